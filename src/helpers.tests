@@ -10,6 +10,6 @@ pub fn descaler() -> Text {
   `{"title":"Descaler","patent_claim":"A descaler of 2 to 5 wt% citric acid, and xanthan gum.",`
     + `"cutoff":"2020-06-01","pot":900,"features":[`
     + `{"name":"acid","description":"citric acid"},`
-    + `{"name":"amount","description":"the amount of acid"},`
+    + `{"name":"amount","description":"the amount of acid","range":{"unit":"wt%","min":2,"max":5}},`
     + `{"name":"gum","description":"xanthan gum"}]}`
 }

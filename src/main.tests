@@ -24,6 +24,7 @@ test "terms that make no sense are refused" with scenarios {
       ("900", "0.001"),
       ("900", "1000000000.01"),
       ("2020-06-01", "2021-02-29"),
+      (`"max":5`, `"max":1`),
       (`"gum"`, `"acid"`),
       (`"Descaler"`, `" "`),
     ] {

@@ -1,6 +1,7 @@
 // What an examiner announces: the patent claim, its features, the cutoff date and the reward.
 import json { Json }
 import time
+import ./ranges { Range }
 
 pub const max_features = 64
 
@@ -12,8 +13,8 @@ pub type Wording = Text where it.size <= 20_000 and not it.is_blank(), "must hav
 pub type Passage = Text where it.size <= 4_000 and not it.is_blank(), "must have 1 to 4,000 bytes"
 pub type FeatureName = Text where it.size <= 40 and not it.is_blank(), "must have 1 to 40 bytes"
 
-// One thing that the claim calls for, such as an ingredient or a step.
-pub data Feature is Json { name: FeatureName, description: Passage }
+// One thing that the claim calls for, such as an ingredient or a step. A numeric one has a range.
+pub data Feature is Json { name: FeatureName, description: Passage, range: Range? = none }
 
 pub type Features = List<Feature>
   where 1 <= it.size <= max_features and have_distinct_names(it),
