@@ -1,13 +1,32 @@
-// The routes that set up a contest.
+// The routes that set up a contest and show it.
+import error
 import json { Json }
 import time
 import server/http { Created, Reply, Request, Response, SignedIn }
 import server/private_rows { Private }
 import server/verbs { Verbs }
-import ./state { database, new_id }
+import ./access { Viewer }
+import ./paging { Paging }
+import ./state { Contest, Seat, State, database, new_id }
 import ./terms { Features, Pot, Terms, Title, Wording }
 
-pub fn add_routes(edit router: http.Router<Text>) { router.write("POST /contests", create) }
+pub fn add_routes(edit router: http.Router<Text>) {
+  router.write("POST /contests", create)
+  router.read("GET /contests", list)
+  router.read("GET /contests/:contest", show)
+  router.write("POST /contests/:contest/searchers", invite)
+}
+
+data ContestResponse is Json { id: Text, examiner: Text, searchers: List<Text>, terms: Terms }
+
+fn describe(state: State, viewer: Viewer) -> ContestResponse {
+  ContestResponse {
+    id: viewer.contest_id(),
+    examiner: access.name_of(state, viewer, viewer.contest.examiner),
+    searchers: access.searchers(state, viewer),
+    terms: access.terms(state, viewer),
+  }
+}
 
 data NewContest is Json {
   title: Title,
@@ -17,14 +36,53 @@ data NewContest is Json {
   pot: Pot,
 }
 
-data ContestResponse is Json { id: Text, terms: Terms }
-
 fn create(caller: SignedIn<Text>, request: Request, new: NewContest) -> Response {
   NewContest { title, patent_claim, features, cutoff, pot } = new
-  terms = Terms { title, patent_claim, features, cutoff, pot }
   database.write(request, caller, (state, tx) => {
+    examiner = error.found(tx.members.get(tx.user_id))
     id = new_id(tx.now)
-    state.terms.insert(id, Private(id, terms))
-    Created(ContestResponse { id, terms }).respond()
+    state.contests.insert(id, Contest { examiner: tx.user_id })
+    state.terms.insert(id, Private(id, Terms { title, patent_claim, features, cutoff, pot }))
+    state.seats.insert((id, tx.user_id), Private(id, Seat { name: examiner.name }))
+    Created(describe(state, access.viewer_for(state, tx.user_id, id))).respond()
+  })
+}
+
+fn show(caller: SignedIn<Text>, request: Request, contest: Str) -> ContestResponse {
+  database.read(request, state => describe(state, access.viewer_for(state, caller.id, contest)))
+}
+
+data Summary is Json { id: Text, title: Text, examiner: Text }
+data ContestsResponse { contests: List<Summary>, next: Text? }
+ContestsResponse is Json { writes_null = true }
+
+// Lists the contests that the caller takes part in, newest first.
+fn list(caller: SignedIn<Text>, request: Request, paging: Paging) -> ContestsResponse {
+  database.read(request, state => {
+    seats = state.seats.all_with_key(it => it.member, caller.id).reversed()
+    page = seats.page<Summary>(paging.from, paging.limit, ((id, _), _) => {
+      viewer = access.viewer_for(state, caller.id, id)
+      examiner = access.name_of(state, viewer, viewer.contest.examiner)
+      Summary { id, title: access.terms(state, viewer).title, examiner }
+    })
+
+    ContestsResponse { contests: page.items, next: page.next }
+  })
+}
+
+data Invitation is Json { name: Text }
+
+// Inviting someone again changes nothing.
+fn invite(caller: SignedIn<Text>, request: Request, contest: Str, invited: Invitation) -> Response {
+  database.write(request, caller, (state, tx) => {
+    viewer = access.viewer_for(state, tx.user_id, contest)
+    viewer.require_examiner()
+    member = error.check_field("name", tx.members.by_name(invited.name), "isn't a member's name")
+    error.check(member.id != viewer.id, "an examiner can't search in their own contest")
+    if not state.seats.has((contest, member.id)) {
+      state.seats.insert((contest, member.id), Private(contest, Seat { name: member.name }))
+    }
+
+    http.json_of(200, describe(state, viewer))
   })
 }

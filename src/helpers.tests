@@ -1,5 +1,6 @@
 // Helpers for the tests that call the server.
-import server/scenarios { TestClient, anonymous, as_user }
+import json
+import server/scenarios { Reply, TestClient, anonymous, as_user }
 
 pub fn sign_up(name: Str) -> TestClient {
   as_user(name).with_login(anonymous().post("/join", "name={name}&password={name}+password", :form))
@@ -12,4 +13,18 @@ pub fn descaler() -> Text {
     + `{"name":"acid","description":"citric acid"},`
     + `{"name":"amount","description":"the amount of acid","range":{"unit":"wt%","min":2,"max":5}},`
     + `{"name":"gum","description":"xanthan gum"}]}`
+}
+
+// A contest at `path`, with Eve as its examiner and Ann and Bo as its searchers.
+pub data Cast { path: Text, eve: TestClient, ann: TestClient, bo: TestClient }
+
+pub fn start_contest(body: Str = descaler()) -> Cast {
+  (eve, ann, bo) = (sign_up("eve"), sign_up("ann"), sign_up("bo"))
+  path = "/contests/{eve.post("/contests", body).text_at("id")}"
+  for name in ["bo", "ann"] { expect invite(eve, path, name).status() == 200 }
+  Cast { path, eve, ann, bo }
+}
+
+pub fn invite(examiner: TestClient, path: Str, name: Str) -> Reply {
+  examiner.post("{path}/searchers", json.object().put("name", name).finish())
 }

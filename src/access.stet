@@ -1,0 +1,54 @@
+// Who may do what. Handlers look inside rows only through these functions, and don't test the
+// caller themselves.
+import error
+import server/private_rows { Reader }
+import ./state { Contest, Seat, State }
+import ./terms { Terms }
+
+// Someone who takes part in a contest, and that contest as it was when they asked.
+pub check Viewer { reader: Reader, pub readonly id: Text, pub readonly contest: Contest }
+
+// A contest that the member has no seat in gets 404, as if it didn't exist.
+pub fn viewer_for(state: State, member_id: Str, contest_id: Str) -> Viewer {
+  claim if succeeds {
+    state.seats.has((contest_id, member_id))
+      and result.id == member_id
+      and result.reader.owner == contest_id
+      and state.contests.row(contest_id) == result.contest
+  }
+
+  if not state.seats.has((contest_id, member_id)) { fail error.not_found() }
+  contest = state.contests.get(contest_id) else panic("every seat is in a contest")
+  Viewer { reader: private_rows.read_as(contest_id), id: member_id, contest }
+}
+
+pub fn Viewer.contest_id(self) -> Str { @reader.owner }
+
+pub fn Viewer.is_examiner(self) -> Bool { @id == @contest.examiner }
+
+pub fn Viewer.require_examiner(self) {
+  if not @is_examiner() {
+    fail error.forbidden("only the examiner can do that", "examiner_only")
+  }
+}
+
+pub fn terms(state: State, viewer: Viewer) -> Terms {
+  stored = state.terms.get(viewer.contest_id()) else panic("every contest has terms")
+  stored.read(viewer.reader) else panic("terms belong to their contest")
+}
+
+// Returns the name of someone who takes part in the viewer's contest.
+pub fn name_of(state: State, viewer: Viewer, member_id: Str) -> Text {
+  stored = state.seats.get((viewer.contest_id(), member_id)) else panic("seats are never removed")
+  seat: Seat = stored.read(viewer.reader) else panic("a seat belongs to its contest")
+  seat.name
+}
+
+// Returns the searchers' names, in alphabetical order.
+pub fn searchers(state: State, viewer: Viewer) -> List<Text> {
+  member_ids = state.seats.all().under(viewer.contest_id()).keys().map(((_, id)) => copy id)
+  member_ids
+    .filter(id => id != viewer.contest.examiner)
+    .map(id => name_of(state, viewer, id))
+    .sorted()
+}
