@@ -2,6 +2,9 @@
 // caller themselves.
 import error
 import server/private_rows { Reader }
+import server/store
+import ./evidence { Find }
+import ./paging { Paging }
 import ./state { Contest, Seat, State }
 import ./terms { Terms }
 
@@ -32,6 +35,12 @@ pub fn Viewer.require_examiner(self) {
   }
 }
 
+pub fn Viewer.require_searcher(self) {
+  if @is_examiner() {
+    fail error.forbidden("only a searcher can do that", "searchers_only")
+  }
+}
+
 pub fn terms(state: State, viewer: Viewer) -> Terms {
   stored = state.terms.get(viewer.contest_id()) else panic("every contest has terms")
   stored.read(viewer.reader) else panic("terms belong to their contest")
@@ -51,4 +60,22 @@ pub fn searchers(state: State, viewer: Viewer) -> List<Text> {
     .filter(id => id != viewer.contest.examiner)
     .map(id => name_of(state, viewer, id))
     .sorted()
+}
+
+// Returns a find in the viewer's contest and its searcher's id, or none if they may not see it.
+pub fn read_find(state: State, viewer: Viewer, id: Str) -> (Text, Find)? {
+  claim if result is some((searcher, _)) {
+    state.finds.row((viewer.reader.owner, id))?.owner == searcher and searcher == viewer.id
+  }
+
+  stored = try state.finds.get((viewer.contest_id(), id))
+  if stored.owner != viewer.id { return none }
+  (stored.owner, try stored.read(private_rows.read_as(stored.owner)))
+}
+
+// Returns the ids of finds that the viewer may see. It doesn't walk past others' sealed finds,
+// since the time taken would show how many there are.
+pub fn page_of_finds(state: State, viewer: Viewer, paging: Paging) -> store.Page<Text> {
+  own = state.finds.all_with_key(it => it.searcher, (viewer.id, viewer.contest_id()))
+  own.page<Text>(paging.from, paging.limit, ((_, id), _) => id)
 }

@@ -28,3 +28,27 @@ pub fn start_contest(body: Str = descaler()) -> Cast {
 pub fn invite(examiner: TestClient, path: Str, name: Str) -> Reply {
   examiner.post("{path}/searchers", json.object().put("name", name).finish())
 }
+
+// Mappings for the descaler's features.
+pub const acid = `{"feature":"acid","passage":"contains citric acid","location":"p. 3"}`
+pub const gum = `{"feature":"gum","passage":"thickened with xanthan"}`
+
+pub fn amount(min: Int, max: Int) -> Text {
+  range = json.object().put("unit", "wt%").put("min", min).put("max", max)
+  json.object().put("feature", "amount").put("passage", "see table").object("range", range).finish()
+}
+
+pub fn citation(title: Str, published: Str = "2019-01-01") -> Text {
+  json.object().put("title", title).put("author", "Curie").put("published", published).finish()
+}
+
+pub fn find_body(document: Str, mappings: [Text]) -> Text {
+  `{"document":` + document + `,"mappings":[` + mappings.join(",") + "]}"
+}
+
+// Returns the new find's path.
+pub fn seal(searcher: TestClient, path: Str, document: Str, mappings: [Text]) -> Text {
+  reply = searcher.post("{path}/finds", find_body(document, mappings))
+  expect reply.status() == 201
+  "{path}/finds/{reply.text_at("id")}"
+}

@@ -13,14 +13,16 @@ import server/saved_state
 import ./access
 import ./accounts
 import ./contests
+import ./finds
 import ./state { database }
 
 // A contest's private rows can only be read through src/access.stet, whose claims say for whom.
-claim never uses private_rows.read_as except [access.viewer_for]
+claim never uses private_rows.read_as except [access.viewer_for, access.read_find]
 
 fn add_routes(edit router: http.Router<Text>) {
   accounts.add_routes(edit router)
   contests.add_routes(edit router)
+  finds.add_routes(edit router)
   router.health("/healthz", () => true)
 }
 

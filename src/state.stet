@@ -4,10 +4,13 @@ import uuid
 import server/private_rows { Private }
 import server/saved_state { Tx }
 import server/store
+import ./evidence { Find }
 import ./terms { Terms }
 
-pub const max_searchers = 100
+const max_searchers = 100
 const max_contests_per_examiner = 1_000
+const max_finds_per_contest = 50  // for each searcher, so that nobody crowds out the rest
+const max_finds_per_searcher = 10_000
 
 // What the rules need to know about a contest. Its text is in its Terms.
 pub data Contest { examiner: Text }
@@ -25,12 +28,23 @@ pub SeatIndexes is store.Indexes<(Text, Text), Private<Seat>> {
   fn add_keys(edit self, key: (Text, Text), _seat: Private<Seat>) { @member.add(key.1) }
 }
 
-// Every key starts with a contest's id, and a `Private` row's owner is that contest.
+pub data FindIndexes { searcher: store.Index<(Text, Text)> }  // by searcher and contest
+
+pub FindIndexes is store.Indexes<(Text, Text), Private<Find>> {
+  fn add_keys(edit self, key: (Text, Text), find: Private<Find>) {
+    @searcher.add((find.owner, key.0))
+  }
+}
+
+// Every key starts with a contest's id. A `Private` row's owner is that contest, except for a find,
+// whose owner is its searcher.
 pub type State {
   pub contests: store.Table<Text, Contest, store.InMemory, ContestIndexes> = store.Table(),
   pub terms: store.Table<Text, Private<Terms>> = store.Table(),
   // By contest and member.
   pub seats: store.Table<(Text, Text), Private<Seat>, store.InMemory, SeatIndexes> = store.Table(),
+  // By contest and the find's id.
+  pub finds: store.Table<(Text, Text), Private<Find>, store.InMemory, FindIndexes> = store.Table(),
 }
 
 pub State is store.Tables
@@ -47,7 +61,7 @@ pub State is saved_state.Stored {
   // This runs after every change, whichever route made it. If a rule is broken, nothing is saved.
   fn rules(before: State, after: State, edit tx: Tx) {
     // A new table won't compile until it's listed here.
-    State { contests, terms, seats } = after
+    State { contests, terms, seats, finds } = after
 
     terms_are_fixed = terms.all_old_rows(before.terms, _ => false)
     tx.guard_rule("a contest's terms never change", terms_are_fixed)
@@ -63,6 +77,15 @@ pub State is saved_state.Stored {
     })
 
     tx.guard_rule("only the examiner gives seats, and they're for good", invited_by_examiner)
+
+    sealed_by_searcher = finds.all_changes(before.finds, ((contest, _), was, is_now) => {
+      (was is none or is_now is none)
+        and (was?.owner == tx.user_id or is_now?.owner == tx.user_id)
+        and seats.has((contest, tx.user_id))
+        and contests.get(contest)?.examiner != tx.user_id
+    })
+
+    tx.guard_rule("a find is only sealed or withdrawn, by its own searcher", sealed_by_searcher)
     guard_quotas(before, after, edit tx)
   }
 }
@@ -83,5 +106,16 @@ fn guard_quotas(before: State, after: State, edit tx: Tx) {
     "a contest has at most 100 searchers",
     has_room,
     message: "This contest has too many searchers.",
+  )
+
+  within_quota = after.finds.all_changes(before.finds, ((contest, _), _, _) => {
+    after.finds.count_by(it => it.searcher, (tx.user_id, contest)) <= max_finds_per_contest
+      and after.finds.all_by(it => it.searcher).under(tx.user_id).count() <= max_finds_per_searcher
+  })
+
+  tx.guard_rule(
+    "a searcher has at most 50 finds in a contest, and 10,000 in all",
+    within_quota,
+    message: "You have too many finds.",
   )
 }

@@ -1,7 +1,8 @@
 // These tests break each rule in `State.rules` on purpose. The routes never do, so nothing else
 // would notice if a rule were weakened or removed.
 import json
-import ./helpers { descaler }
+import ./evidence { Citation, Mapping }
+import ./helpers { acid, citation, descaler }
 
 // Returns whether the rules let `user_id` make this edit.
 fn allows(before: State, user_id: Str, make_edit: fn(edit State)) -> Bool {
@@ -20,11 +21,17 @@ fn add_seat(edit state: State, member: Str) {
   state.seats.put(("c", member), Private("c", Seat { name: member }))
 }
 
-// Eve examines the contest "c", and Ann searches in it.
+fn find_by(searcher: Str, title: Str = "A") -> Private<Find> {
+  document = json.decode<Citation>(citation(title))
+  Private(searcher, Find { document, mappings: [json.decode<Mapping>(acid)] })
+}
+
+// Eve examines the contest "c", and Ann has sealed the find "f" in it.
 fn with_contest() -> State {
   var state = State {}
   add_contest(edit state, "c")
   for member in ["eve", "ann"] { add_seat(edit state, member) }
+  state.finds.put(("c", "f"), find_by("ann"))
   state
 }
 
@@ -60,4 +67,26 @@ test "an examiner has at most 1,000 contests, each with at most 100 searchers" {
   expect not allows(before, "eve", state => for i in 1..1_001 { add_contest(edit state, "{i}") })
   expect allows(before, "eve", state => for i in 1..100 { add_seat(edit state, "{i}") })
   expect not allows(before, "eve", state => for i in 1..101 { add_seat(edit state, "{i}") })
+}
+
+test "a find is only sealed or withdrawn, by its own searcher" {
+  before = with_contest()
+  expect allows(before, "ann", state => state.finds.put(("c", "g"), find_by("ann")))
+  expect allows(before, "ann", state => state.finds.remove(("c", "f")))
+  expect not allows(before, "ann", state => state.finds.put(("c", "f"), find_by("ann", "B")))
+  expect not allows(before, "ann", state => state.finds.put(("c", "g"), find_by("bo")))
+  other = each("eve", "sid")
+  expect not allows(before, other, state => state.finds.put(("c", "g"), find_by(other)))
+  expect not allows(before, other, state => state.finds.remove(("c", "f")))
+}
+
+test "a searcher has at most 50 finds in a contest, and 10,000 in all" {
+  (in_contest, elsewhere) = each((48, 0), (0, 9_998))
+  var before = with_contest()
+  find = find_by("ann")
+  for i in 0..in_contest { before.finds.put(("c", "{i}"), find) }
+  for i in 0..elsewhere { before.finds.put(("other {i}", "f"), find) }
+  expect allows(before, "ann", state => state.finds.put(("c", "g"), find))
+  before.finds.put(("c", "g"), find)
+  expect not allows(before, "ann", state => state.finds.put(("c", "h"), find))
 }

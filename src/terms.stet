@@ -31,3 +31,7 @@ pub data Terms is Json {
   cutoff: time.Date,
   pot: Pot,
 }
+
+pub fn Terms.feature(self, name: Str) -> Feature? {
+  @features.first_where(feature => feature.name == name)
+}

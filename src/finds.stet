@@ -1,0 +1,114 @@
+// The routes for searchers' finds.
+import error
+import json { Json }
+import server/http { Created, Reply, Request, Response, SignedIn }
+import server/private_rows { Private }
+import server/verbs { Verbs }
+import ./access { Viewer }
+import ./evidence { Citation, Find, Fit, Label, Mapping, Mappings }
+import ./paging { Paging }
+import ./ranges { Range }
+import ./state { State, database, new_id }
+import ./terms { Terms }
+
+pub fn add_routes(edit router: http.Router<Text>) {
+  router.write("POST /contests/:contest/finds", seal)
+  router.read("GET /contests/:contest/finds", list)
+  router.read("GET /contests/:contest/finds/:id", show)
+  router.write("DELETE /contests/:contest/finds/:id", withdraw)
+}
+
+data MappingResponse { feature: Text, passage: Text, location: Label?, range: Range?, fit: Fit }
+
+data FindResponse is Json {
+  id: Text,
+  searcher: Text,
+  document: Citation,
+  mappings: List<MappingResponse>,
+}
+
+// Someone else's sealed find gets 404, as if it didn't exist.
+fn describe(state: State, viewer: Viewer, terms: Terms, id: Str) -> FindResponse {
+  (searcher, find) = error.found(access.read_find(state, viewer, id))
+  FindResponse {
+    id,
+    searcher: access.name_of(state, viewer, searcher),
+    document: find.document,
+    mappings: find.mappings.map(mapping => describe_mapping(terms, mapping)),
+  }
+}
+
+fn describe_mapping(terms: Terms, mapping: Mapping) -> MappingResponse {
+  Mapping { feature, passage, location, range } = mapping
+  fit = terms.feature(feature).map(it => evidence.fit(mapping, it)) else none
+  MappingResponse {
+    feature,
+    passage,
+    location,
+    range,
+    fit: fit else panic("a find is checked when it's sealed"),
+  }
+}
+
+fn check_mappings(terms: Terms, mappings: [Mapping]) {
+  for at, mapping in mappings {
+    feature = error.check_field(
+      "mappings[{at}].feature",
+      terms.feature(mapping.feature),
+      "isn't one of the claim's features",
+    )
+
+    _ = error.check_field(
+      "mappings[{at}].range",
+      evidence.fit(mapping, feature),
+      "must be in the feature's unit, or be left out if the feature has no range",
+    )
+  }
+}
+
+data NewFind is Json { document: Citation, mappings: Mappings }
+
+fn seal(caller: SignedIn<Text>, request: Request, contest: Str, new: NewFind) -> Response {
+  database.write(request, caller, (state, tx) => {
+    viewer = access.viewer_for(state, tx.user_id, contest)
+    viewer.require_searcher()
+    terms = access.terms(state, viewer)
+    check_mappings(terms, new.mappings)
+    id = new_id(tx.now)
+    find = Find { document: new.document, mappings: new.mappings }
+    state.finds.insert((contest, id), Private(tx.user_id, find))
+    Created(describe(state, viewer, terms, id)).respond()
+  })
+}
+
+fn show(caller: SignedIn<Text>, request: Request, contest: Str, id: Str) -> FindResponse {
+  database.read(request, state => {
+    viewer = access.viewer_for(state, caller.id, contest)
+    describe(state, viewer, access.terms(state, viewer), id)
+  })
+}
+
+data FindsResponse { finds: List<FindResponse>, next: Text? }
+FindsResponse is Json { writes_null = true }
+
+// Lists the finds that the caller may see, oldest first.
+fn list(caller: SignedIn<Text>, request: Request, contest: Str, paging: Paging) -> FindsResponse {
+  database.read(request, state => {
+    viewer = access.viewer_for(state, caller.id, contest)
+    terms = access.terms(state, viewer)
+    page = access.page_of_finds(state, viewer, paging)
+    FindsResponse {
+      finds: page.items.map(id => describe(state, viewer, terms, id)),
+      next: page.next,
+    }
+  })
+}
+
+fn withdraw(caller: SignedIn<Text>, request: Request, contest: Str, id: Str) -> Response {
+  database.write(request, caller, (state, tx) => {
+    viewer = access.viewer_for(state, tx.user_id, contest)
+    _ = error.found(access.read_find(state, viewer, id))
+    state.finds.remove((contest, id))
+    http.empty(204)
+  })
+}
