@@ -5,7 +5,8 @@ import server/private_rows { Reader }
 import server/store
 import ./evidence { Find }
 import ./paging { Paging }
-import ./state { Contest, Seat, State }
+import ./schedule { Contest }
+import ./state { Seat, State }
 import ./terms { Terms }
 
 // Someone who takes part in a contest, and that contest as it was when they asked.
@@ -65,17 +66,23 @@ pub fn searchers(state: State, viewer: Viewer) -> List<Text> {
 // Returns a find in the viewer's contest and its searcher's id, or none if they may not see it.
 pub fn read_find(state: State, viewer: Viewer, id: Str) -> (Text, Find)? {
   claim if result is some((searcher, _)) {
-    state.finds.row((viewer.reader.owner, id))?.owner == searcher and searcher == viewer.id
+    state.finds.row((viewer.reader.owner, id))?.owner == searcher
+      and (searcher == viewer.id or viewer.contest.phase is not :open)
   }
 
   stored = try state.finds.get((viewer.contest_id(), id))
-  if stored.owner != viewer.id { return none }
+  if stored.owner != viewer.id and viewer.contest.phase is :open { return none }
   (stored.owner, try stored.read(private_rows.read_as(stored.owner)))
 }
 
 // Returns the ids of finds that the viewer may see. It doesn't walk past others' sealed finds,
 // since the time taken would show how many there are.
 pub fn page_of_finds(state: State, viewer: Viewer, paging: Paging) -> store.Page<Text> {
+  if viewer.contest.phase is not :open {
+    pooled = state.finds.all().under(viewer.contest_id())
+    return pooled.page<Text>(paging.from, paging.limit, ((_, id), _) => id)
+  }
+
   own = state.finds.all_with_key(it => it.searcher, (viewer.id, viewer.contest_id()))
   own.page<Text>(paging.from, paging.limit, ((_, id), _) => id)
 }

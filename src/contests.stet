@@ -1,4 +1,4 @@
-// The routes that set up a contest and show it.
+// The routes that set up a contest, show it and close it.
 import error
 import json { Json }
 import time
@@ -7,7 +7,8 @@ import server/private_rows { Private }
 import server/verbs { Verbs }
 import ./access { Viewer }
 import ./paging { Paging }
-import ./state { Contest, Seat, State, database, new_id }
+import ./schedule { Contest, Phase }
+import ./state { Seat, State, database, new_id }
 import ./terms { Features, Pot, Terms, Title, Wording }
 
 pub fn add_routes(edit router: http.Router<Text>) {
@@ -15,15 +16,25 @@ pub fn add_routes(edit router: http.Router<Text>) {
   router.read("GET /contests", list)
   router.read("GET /contests/:contest", show)
   router.write("POST /contests/:contest/searchers", invite)
+  router.write("POST /contests/:contest/close", close)
 }
 
-data ContestResponse is Json { id: Text, examiner: Text, searchers: List<Text>, terms: Terms }
+data ContestResponse is Json {
+  id: Text,
+  examiner: Text,
+  searchers: List<Text>,
+  phase: Phase,
+  deadline: Moment?,
+  terms: Terms,
+}
 
 fn describe(state: State, viewer: Viewer) -> ContestResponse {
   ContestResponse {
     id: viewer.contest_id(),
     examiner: access.name_of(state, viewer, viewer.contest.examiner),
     searchers: access.searchers(state, viewer),
+    phase: viewer.contest.phase,
+    deadline: viewer.contest.deadline,
     terms: access.terms(state, viewer),
   }
 }
@@ -34,14 +45,17 @@ data NewContest is Json {
   features: Features,
   cutoff: time.Date,
   pot: Pot,
+  deadline: Moment? = none,
 }
 
 fn create(caller: SignedIn<Text>, request: Request, new: NewContest) -> Response {
-  NewContest { title, patent_claim, features, cutoff, pot } = new
+  NewContest { title, patent_claim, features, cutoff, pot, deadline } = new
   database.write(request, caller, (state, tx) => {
     examiner = error.found(tx.members.get(tx.user_id))
+    contest = Contest { examiner: tx.user_id, deadline }
+    error.check(contest.takes_finds(tx.now), "the deadline has already passed")
     id = new_id(tx.now)
-    state.contests.insert(id, Contest { examiner: tx.user_id })
+    state.contests.insert(id, contest)
     state.terms.insert(id, Private(id, Terms { title, patent_claim, features, cutoff, pot }))
     state.seats.insert((id, tx.user_id), Private(id, Seat { name: examiner.name }))
     Created(describe(state, access.viewer_for(state, tx.user_id, id))).respond()
@@ -52,7 +66,7 @@ fn show(caller: SignedIn<Text>, request: Request, contest: Str) -> ContestRespon
   database.read(request, state => describe(state, access.viewer_for(state, caller.id, contest)))
 }
 
-data Summary is Json { id: Text, title: Text, examiner: Text }
+data Summary is Json { id: Text, title: Text, examiner: Text, phase: Phase }
 data ContestsResponse { contests: List<Summary>, next: Text? }
 ContestsResponse is Json { writes_null = true }
 
@@ -63,11 +77,20 @@ fn list(caller: SignedIn<Text>, request: Request, paging: Paging) -> ContestsRes
     page = seats.page<Summary>(paging.from, paging.limit, ((id, _), _) => {
       viewer = access.viewer_for(state, caller.id, id)
       examiner = access.name_of(state, viewer, viewer.contest.examiner)
-      Summary { id, title: access.terms(state, viewer).title, examiner }
+      Summary {
+        id,
+        title: access.terms(state, viewer).title,
+        examiner,
+        phase: viewer.contest.phase,
+      }
     })
 
     ContestsResponse { contests: page.items, next: page.next }
   })
+}
+
+pub fn require_open(contest: Contest, now: Moment) {
+  if not contest.takes_finds(now) { fail error.conflict("the search is over", "search_over") }
 }
 
 data Invitation is Json { name: Text }
@@ -77,6 +100,7 @@ fn invite(caller: SignedIn<Text>, request: Request, contest: Str, invited: Invit
   database.write(request, caller, (state, tx) => {
     viewer = access.viewer_for(state, tx.user_id, contest)
     viewer.require_examiner()
+    require_open(viewer.contest, tx.now)
     member = error.check_field("name", tx.members.by_name(invited.name), "isn't a member's name")
     error.check(member.id != viewer.id, "an examiner can't search in their own contest")
     if not state.seats.has((contest, member.id)) {
@@ -84,5 +108,22 @@ fn invite(caller: SignedIn<Text>, request: Request, contest: Str, invited: Invit
     }
 
     http.json_of(200, describe(state, viewer))
+  })
+}
+
+// Closing a contest again changes nothing.
+fn close(caller: SignedIn<Text>, request: Request, contest: Str) -> Response {
+  database.write(request, caller, (state, tx) => {
+    viewer = access.viewer_for(state, tx.user_id, contest)
+    viewer.require_examiner()
+    if viewer.contest.phase is :open {
+      if not viewer.contest.can_close(tx.now) {
+        fail error.conflict("the deadline hasn't passed", "before_deadline")
+      }
+
+      state.contests.put(contest, Contest { ..viewer.contest, phase: :closed })
+    }
+
+    http.json_of(200, describe(state, access.viewer_for(state, tx.user_id, contest)))
   })
 }

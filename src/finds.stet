@@ -5,6 +5,7 @@ import server/http { Created, Reply, Request, Response, SignedIn }
 import server/private_rows { Private }
 import server/verbs { Verbs }
 import ./access { Viewer }
+import ./contests
 import ./evidence { Citation, Find, Fit, Label, Mapping, Mappings }
 import ./paging { Paging }
 import ./ranges { Range }
@@ -72,6 +73,7 @@ fn seal(caller: SignedIn<Text>, request: Request, contest: Str, new: NewFind) ->
   database.write(request, caller, (state, tx) => {
     viewer = access.viewer_for(state, tx.user_id, contest)
     viewer.require_searcher()
+    contests.require_open(viewer.contest, tx.now)
     terms = access.terms(state, viewer)
     check_mappings(terms, new.mappings)
     id = new_id(tx.now)
@@ -108,6 +110,9 @@ fn withdraw(caller: SignedIn<Text>, request: Request, contest: Str, id: Str) -> 
   database.write(request, caller, (state, tx) => {
     viewer = access.viewer_for(state, tx.user_id, contest)
     _ = error.found(access.read_find(state, viewer, id))
+
+    // Until the closing, the only finds that the viewer can read are their own.
+    contests.require_open(viewer.contest, tx.now)
     state.finds.remove((contest, id))
     http.empty(204)
   })

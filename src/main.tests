@@ -1,11 +1,13 @@
 // These tests run the real server on a simulated network, disk and clock.
+import tasks
 import server/access_test { Customer }
 import server/request_search
-import server/scenarios { anonymous }
+import server/scenarios { anonymous, day, wait }
 import server/two_worlds
 import ./helpers {
   Cast, acid, amount, citation, descaler, find_body, gum, invite, seal, sign_up, start_contest,
 }
+import ./schedule { Phase }
 
 fn with_server(scenario: fn()) { scenarios.run(main, scenario) }
 
@@ -105,21 +107,87 @@ test "only its searcher sees or withdraws a sealed find" with scenarios {
 test "nobody else can tell that Ann has sealed a find" with scenarios {
   two_worlds.run(with_server, worlds => {
     Cast { path, eve, ann, bo } = start_contest()
-    _ = worlds.secretly(
+    sealed = worlds.secretly(
       owner: ann,
       outsiders: [eve, bo, anonymous()],
       () => ann.post("{path}/finds", find_body(citation("Secret"), [acid])),
     )
+
+    for outsider in [eve, bo] { _ = outsider.delete("{path}/finds/{sealed.text_at("id")}") }
   })
 }
 
-// A customer is an examiner, their searcher and their contests.
+test "closing pools the finds and fixes them" with scenarios {
+  with_server(() => {
+    Cast { path, eve, ann, bo } = start_contest()
+    find = seal(ann, path, citation("A"), [acid])
+    wait(1s)
+    _ = seal(bo, path, citation("B"), [gum])
+    expect ann.post("{path}/close", "").status() == 403
+    for _ in 0..2 {
+      expect eve.post("{path}/close", "").text_at("phase") == "closed"
+    }
+
+    for member in [eve, ann, bo] {
+      expect member.get(find).text_at("searcher") == "ann"
+      expect member.delete(find).status() == 409
+    }
+
+    first = bo.get("{path}/finds?limit=1")
+    second = bo.get("{path}/finds?limit=1&from={first.text_at("next")}")
+    expect first.text_at("finds.0.searcher") == "ann" and second.text_at("finds.0.searcher") == "bo"
+    expect bo.post("{path}/finds", find_body(citation("A"), [acid])).status() == 409
+    expect sign_up("sid").get(find).status() == 404
+    expect invite(eve, path, "sid").status() == 409
+  })
+}
+
+fn due(deadline: Str) -> Text {
+  descaler().replace(`"pot"`, `"deadline":"` + deadline + `","pot"`)
+}
+
+test "a deadline ends the search, and the examiner can't close before it" with scenarios {
+  with_server(() => {
+    Cast { path, eve, ann, .. } = start_contest(due("2027-03-02T00:00:00Z"))
+    expect eve.post("/contests", due("2027-02-28T00:00:00Z")).status() == 400
+    find = seal(ann, path, citation("A"), [acid])
+    expect eve.post("{path}/close", "").text_at("error") == "before_deadline"
+
+    wait(day)
+    expect ann.post("{path}/finds", find_body(citation("B"), [gum])).status() == 409
+    expect ann.delete(find).status() == 409 and eve.get(find).status() == 404
+    expect eve.post("{path}/close", "").status() == 200 and eve.get(find).status() == 200
+  })
+}
+
+test "a find that races the closing is pooled exactly if it was accepted" with scenarios {
+  with_server(() => {
+    Cast { path, eve, ann, bo } = start_contest()
+    body = find_body(citation("A"), [acid])
+    calls = [(ann, "finds", body), (eve, "close", Text()), (bo, "finds", body)]
+    statuses = simulate(only: [], () => tasks.map_index(3, i => {
+      (client, route, sent) = calls[i]
+      client.post("{path}/{route}", sent).status()
+    }))
+
+    accepted = statuses.count(status => status == 201)
+    expect statuses[1] == 200 and statuses.count(status => status == 409) == 2 - accepted
+    expect eve.get("{path}/finds").int_at("finds.size") == accepted
+  })
+}
+
+// A customer is an examiner, their searcher and a contest in each phase.
 fn set_up_customer(name: Str) -> Customer {
   (examiner, searcher) = (sign_up(name), sign_up("{name}-searcher"))
-  id = examiner.post("/contests", descaler().replace("Descaler", name)).text_at("id")
-  path = "/contests/{id}"
-  expect invite(examiner, path, "{name}-searcher").status() == 200
-  _ = seal(searcher, path, citation(name), [acid, amount(3, 9)])
+  for phase in Phase.all {
+    path =
+      "/contests/{examiner.post("/contests", descaler().replace("Descaler", name)).text_at("id")}"
+    expect invite(examiner, path, "{name}-searcher").status() == 200
+    _ = seal(searcher, path, citation(name), [acid, amount(3, 9)])
+    if phase is :open { continue }
+    expect examiner.post("{path}/close", "").status() == 200
+  }
+
   Customer { people: [examiner, searcher] }
 }
 

@@ -5,6 +5,7 @@ import server/private_rows { Private }
 import server/saved_state { Tx }
 import server/store
 import ./evidence { Find }
+import ./schedule { Contest }
 import ./terms { Terms }
 
 const max_searchers = 100
@@ -12,8 +13,6 @@ const max_contests_per_examiner = 1_000
 const max_finds_per_contest = 50  // for each searcher, so that nobody crowds out the rest
 const max_finds_per_searcher = 10_000
 
-// What the rules need to know about a contest. Its text is in its Terms.
-pub data Contest { examiner: Text }
 pub data ContestIndexes { examiner: store.Index<Text> }
 
 pub ContestIndexes is store.Indexes<Text, Contest> {
@@ -72,6 +71,16 @@ pub State is saved_state.Stored {
 
     tx.guard_rule("only its examiner changes a contest, and it's never removed", run_by_examiner)
 
+    moves_forward = contests.all_changes(before.contests, (_, was, is_now) => match (was, is_now) {
+      (some(earlier), some(later)) => earlier.can_become(later, tx.now)
+      else => is_now?.phase == :open
+    })
+
+    tx.guard_rule(
+      "a contest only moves forward, and never closes before its deadline",
+      moves_forward,
+    )
+
     invited_by_examiner = seats.all_changes(before.seats, ((contest, _), was, _) => {
       was is none and contests.get(contest)?.examiner == tx.user_id
     })
@@ -86,6 +95,12 @@ pub State is saved_state.Stored {
     })
 
     tx.guard_rule("a find is only sealed or withdrawn, by its own searcher", sealed_by_searcher)
+
+    sealed_in_time = finds.all_changes(before.finds, ((id, _), _, _) => {
+      before.contests.get(id) is some(contest) and contest.takes_finds(tx.now)
+    })
+
+    tx.guard_rule("finds don't change after the deadline or the closing", sealed_in_time)
     guard_quotas(before, after, edit tx)
   }
 }

@@ -2,6 +2,7 @@
 // would notice if a rule were weakened or removed.
 import json
 import ./evidence { Citation, Mapping }
+import ./schedule { Phase }
 import ./helpers { acid, citation, descaler }
 
 // Returns whether the rules let `user_id` make this edit.
@@ -89,4 +90,30 @@ test "a searcher has at most 50 finds in a contest, and 10,000 in all" {
   expect allows(before, "ann", state => state.finds.put(("c", "g"), find))
   before.finds.put(("c", "g"), find)
   expect not allows(before, "ann", state => state.finds.put(("c", "h"), find))
+}
+
+fn set_phase(edit state: State, phase: Phase) {
+  _ = state.contests.update("c", it => it.phase = phase)
+}
+
+fn set_deadline(edit state: State, from_now: Duration) {
+  _ = state.contests.update("c", it => it.deadline = Moment.epoch() + from_now)
+}
+
+test "a contest only moves forward, and never closes before its deadline" {
+  var before = with_contest()
+  set_deadline(edit before, 1ms)
+  expect not allows(before, "eve", state => set_phase(edit state, :closed))
+  expect not allows(before, "eve", state => set_deadline(edit state, 0s))
+  set_deadline(edit before, 0s)
+  expect allows(before, "eve", state => set_phase(edit state, :closed))
+  set_phase(edit before, :closed)
+  expect not allows(before, "eve", state => set_phase(edit state, :open))
+}
+
+test "finds don't change after the deadline or the closing" {
+  var before = with_contest()
+  if each(true, false) { set_deadline(edit before, 0s) } else { set_phase(edit before, :closed) }
+  expect not allows(before, "ann", state => state.finds.put(("c", "g"), find_by("ann")))
+  expect not allows(before, "ann", state => state.finds.remove(("c", "f")))
 }

@@ -1,0 +1,22 @@
+// The course of a contest, and when each thing may be done.
+
+// Finds are sealed while it's open, and pooled once it's closed.
+pub type Phase = open | closed
+
+// What the rules need to know about a contest. Its text is in its Terms.
+pub data Contest { examiner: Text, deadline: Moment? = none, phase: Phase = :open }
+
+pub fn Contest.takes_finds(self, now: Moment) -> Bool {
+  @phase is :open and not (@deadline is some(deadline) and deadline <= now)
+}
+
+// Passing the deadline doesn't unseal anything. Only closing does, which is saved, so setting the
+// clock back can't let a searcher seal what they've seen in another's finds.
+pub fn Contest.can_close(self, now: Moment) -> Bool {
+  @phase is :open and not (@deadline is some(deadline) and now < deadline)
+}
+
+// Returns whether the contest may go from this state to `next`.
+pub fn Contest.can_become(self, next: Contest, now: Moment) -> Bool {
+  next == self or (next == Contest { ..self, phase: :closed } and @can_close(now))
+}
