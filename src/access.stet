@@ -3,7 +3,7 @@
 import error
 import server/private_rows { Reader }
 import server/store
-import ./evidence { Find }
+import ./evidence { Find, Ruling }
 import ./paging { Paging }
 import ./schedule { Contest }
 import ./state { Seat, State }
@@ -85,4 +85,10 @@ pub fn page_of_finds(state: State, viewer: Viewer, paging: Paging) -> store.Page
 
   own = state.finds.all_with_key(it => it.searcher, (viewer.id, viewer.contest_id()))
   own.page<Text>(paging.from, paging.limit, ((_, id), _) => id)
+}
+
+// There are no rulings until the finds are pooled, so everyone who takes part may see them.
+pub fn ruling(state: State, viewer: Viewer, find_id: Str) -> Ruling? {
+  stored = try state.rulings.get((viewer.contest_id(), find_id))
+  stored.read(viewer.reader) else panic("a ruling belongs to its contest")
 }

@@ -93,6 +93,13 @@ pub fn require_open(contest: Contest, now: Moment) {
   if not contest.takes_finds(now) { fail error.conflict("the search is over", "search_over") }
 }
 
+pub fn require_under_review(contest: Contest) {
+  match contest.phase {
+    :open => fail error.conflict("the contest is still open", "still_open")
+    :closed => {}
+  }
+}
+
 data Invitation is Json { name: Text }
 
 // Inviting someone again changes nothing.

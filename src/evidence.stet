@@ -1,6 +1,7 @@
 // What a searcher finds, and how it bears on the claim's features.
 import json { Json }
 import time
+import server/store
 import ./ranges { Range }
 import ./terms { Feature, FeatureName, Passage, Title }
 
@@ -54,3 +55,79 @@ pub fn fit(mapping: Mapping, feature: Feature) -> Fit? {
     else => none
   }
 }
+
+// How well a document supports one feature. Only `full` covers it.
+pub type Support = nothing | partial | full
+
+pub spec fn describes_wholly(mapping: Mapping, feature: Feature) -> Bool {
+  mapping.feature == feature.name and match (mapping.range, feature.range) {
+    (none, none) => true
+    (some(disclosed), some(claimed)) =>
+      disclosed.unit == claimed.unit and ranges.lies_within(disclosed, claimed)
+    else => false
+  }
+}
+
+pub spec fn overlaps(mapping: Mapping, feature: Feature) -> Bool {
+  mapping.feature == feature.name
+    and mapping.range is some(disclosed)
+    and feature.range is some(claimed)
+    and disclosed.unit == claimed.unit
+    and ranges.shares_a_value(disclosed, claimed)
+}
+
+// Returns the best support that any confirmed mapping gives. Two ranges that each overlap are never
+// added up into one that covers.
+fn support_for(feature: Feature, mappings: [Mapping], confirmed: [Size]) -> Support {
+  require confirmed.all(at => at < mappings.size)
+  claim (result is :full) == any at in confirmed { describes_wholly(mappings[at], feature) }
+  claim if result is not :full {
+    (result is :partial) == any at in confirmed { overlaps(mappings[at], feature) }
+  }
+
+  var best = Support.nothing
+  for at in confirmed {
+    if mappings[at].feature != feature.name { continue }
+    match fit(mappings[at], feature) {
+      some(:stated | :inside) => return :full
+      some(:overlapping) => best = :partial
+      some(:outside) | none => {}
+    }
+  }
+
+  best
+}
+
+// The examiner's decision on a find. It has all that the report needs, and none of the passages.
+pub type Ruling {
+  pub readonly document: Citation,      // as the examiner accepted or corrected it
+  pub readonly confirmed: List<Size>,   // positions in the find's mappings
+  pub readonly support: List<Support>,  // for each of the claim's features
+  pub readonly note: Passage?,
+}
+
+pub Ruling is store.Row
+
+// Returns none if a position isn't that of one of the mappings.
+pub fn rule_on(
+  features: [Feature],
+  mappings: [Mapping],
+  confirmed: [Size],
+  document: Citation,
+  note: Passage? = none,
+) -> Ruling? {
+  claim (result is not none) == every at in confirmed { at < mappings.size }
+  claim if result is some(ruling) {
+    ruling.document == document
+      and ruling.support.size == features.size
+      and every i in 0..features.size {
+        ruling.support[i] == support_for(features[i], mappings, confirmed)
+      }
+  }
+
+  if confirmed.any(at => at >= mappings.size) { return none }
+  support = features.map(feature => support_for(feature, mappings, confirmed))
+  Ruling { document, confirmed, support, note }
+}
+
+pub fn Citation.is_before(self, cutoff: time.Date) -> Bool { @published < cutoff }

@@ -1,4 +1,4 @@
-// The routes for searchers' finds.
+// The routes for searchers' finds, and the examiner's rulings on them.
 import error
 import json { Json }
 import server/http { Created, Reply, Request, Response, SignedIn }
@@ -10,32 +10,44 @@ import ./evidence { Citation, Find, Fit, Label, Mapping, Mappings }
 import ./paging { Paging }
 import ./ranges { Range }
 import ./state { State, database, new_id }
-import ./terms { Terms }
+import ./terms { Passage, Terms }
 
 pub fn add_routes(edit router: http.Router<Text>) {
   router.write("POST /contests/:contest/finds", seal)
   router.read("GET /contests/:contest/finds", list)
   router.read("GET /contests/:contest/finds/:id", show)
   router.write("DELETE /contests/:contest/finds/:id", withdraw)
+  router.write("PUT /contests/:contest/finds/:id/ruling", rule)
 }
 
 data MappingResponse { feature: Text, passage: Text, location: Label?, range: Range?, fit: Fit }
+
+data RulingResponse { document: Citation, confirmed: List<Size>, note: Passage? }
 
 data FindResponse is Json {
   id: Text,
   searcher: Text,
   document: Citation,
   mappings: List<MappingResponse>,
+  ruling: RulingResponse?,
+  is_before_cutoff: Bool,  // by the ruling's date, once there is one
 }
 
 // Someone else's sealed find gets 404, as if it didn't exist.
 fn describe(state: State, viewer: Viewer, terms: Terms, id: Str) -> FindResponse {
   (searcher, find) = error.found(access.read_find(state, viewer, id))
+  ruling = access.ruling(state, viewer, id)
   FindResponse {
     id,
     searcher: access.name_of(state, viewer, searcher),
     document: find.document,
     mappings: find.mappings.map(mapping => describe_mapping(terms, mapping)),
+    ruling: ruling.map(it => RulingResponse {
+      document: it.document,
+      confirmed: it.confirmed,
+      note: it.note,
+    }),
+    is_before_cutoff: (ruling?.document else find.document).is_before(terms.cutoff),
   }
 }
 
@@ -115,5 +127,37 @@ fn withdraw(caller: SignedIn<Text>, request: Request, contest: Str, id: Str) -> 
     contests.require_open(viewer.contest, tx.now)
     state.finds.remove((contest, id))
     http.empty(204)
+  })
+}
+
+type Positions = List<Size> where it.size <= 128, "can't be more than 128"
+
+// `document` corrects the searcher's citation, such as its date or the identifiers that link it to
+// other editions.
+data NewRuling is Json { confirmed: Positions, document: Citation? = none, note: Passage? = none }
+
+// A ruling replaces any earlier one on the same find.
+fn rule(
+  caller: SignedIn<Text>,
+  request: Request,
+  contest: Str,
+  id: Str,
+  new: NewRuling,
+) -> Response {
+  database.write(request, caller, (state, tx) => {
+    viewer = access.viewer_for(state, tx.user_id, contest)
+    viewer.require_examiner()
+    contests.require_under_review(viewer.contest)
+    (_, find) = error.found(access.read_find(state, viewer, id))
+    terms = access.terms(state, viewer)
+    document = new.document else find.document
+    ruling = error.check_field(
+      "confirmed",
+      evidence.rule_on(terms.features, find.mappings, new.confirmed, document, new.note),
+      "must be positions in the find's mappings, counting from 0",
+    )
+
+    state.rulings.put((contest, id), Private(contest, ruling))
+    http.json_of(200, describe(state, viewer, terms, id))
   })
 }

@@ -52,3 +52,7 @@ pub fn seal(searcher: TestClient, path: Str, document: Str, mappings: [Text]) ->
   expect reply.status() == 201
   "{path}/finds/{reply.text_at("id")}"
 }
+
+pub fn confirm(examiner: TestClient, find: Str, positions: [Int]) -> Reply {
+  examiner.put("{find}/ruling", `{"confirmed":` + "{positions}" + "}")
+}

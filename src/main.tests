@@ -5,7 +5,8 @@ import server/request_search
 import server/scenarios { anonymous, day, wait }
 import server/two_worlds
 import ./helpers {
-  Cast, acid, amount, citation, descaler, find_body, gum, invite, seal, sign_up, start_contest,
+  Cast, acid, amount, citation, confirm, descaler, find_body, gum, invite, seal, sign_up,
+  start_contest,
 }
 import ./schedule { Phase }
 
@@ -176,16 +177,45 @@ test "a find that races the closing is pooled exactly if it was accepted" with s
   })
 }
 
+test "only the examiner confirms mappings, and only after closing" with scenarios {
+  with_server(() => {
+    Cast { path, eve, ann, bo } = start_contest()
+    find = seal(ann, path, citation("A"), [acid, gum])
+    expect confirm(eve, find, [0]).status() == 409
+    expect eve.post("{path}/close", "").status() == 200
+    expect confirm(ann, find, [0]).status() == 403
+    expect confirm(eve, "{path}/finds/none", [0]).status() == 404
+    for wrong in [-1, 2] { expect confirm(eve, find, [wrong]).status() == 400 }
+    for positions in [0, 1] { expect confirm(eve, find, [positions]).status() == 200 }
+    expect bo.get(find).json_at("ruling.confirmed") == "[1]"
+  })
+}
+
+test "the examiner can correct a date, and the searcher's is kept beside it" with scenarios {
+  with_server(() => {
+    Cast { path, eve, ann, .. } = start_contest()
+    find = seal(ann, path, citation("A", "2020-05-31"), [acid])
+    expect ann.get(find).json_at("is_before_cutoff") == "true"
+    expect eve.post("{path}/close", "").status() == 200
+    body = `{"confirmed":[0],"note":"Misdated.","document":` + citation("A", "2020-06-01") + "}"
+    ruled = eve.put("{find}/ruling", body)
+    expect ruled.json_at("is_before_cutoff") == "false"
+    expect ruled.text_at("document.published") == "2020-05-31"
+    expect ruled.text_at("ruling.note") == "Misdated."
+  })
+}
+
 // A customer is an examiner, their searcher and a contest in each phase.
 fn set_up_customer(name: Str) -> Customer {
   (examiner, searcher) = (sign_up(name), sign_up("{name}-searcher"))
-  for phase in Phase.all {
+  for phase in Phase.all.reversed() {
     path =
       "/contests/{examiner.post("/contests", descaler().replace("Descaler", name)).text_at("id")}"
     expect invite(examiner, path, "{name}-searcher").status() == 200
-    _ = seal(searcher, path, citation(name), [acid, amount(3, 9)])
+    find = seal(searcher, path, citation(name), [acid, amount(3, 9)])
     if phase is :open { continue }
     expect examiner.post("{path}/close", "").status() == 200
+    expect confirm(examiner, find, [0, 1]).status() == 200
   }
 
   Customer { people: [examiner, searcher] }

@@ -4,7 +4,7 @@ import uuid
 import server/private_rows { Private }
 import server/saved_state { Tx }
 import server/store
-import ./evidence { Find }
+import ./evidence { Find, Ruling }
 import ./schedule { Contest }
 import ./terms { Terms }
 
@@ -44,6 +44,8 @@ pub type State {
   pub seats: store.Table<(Text, Text), Private<Seat>, store.InMemory, SeatIndexes> = store.Table(),
   // By contest and the find's id.
   pub finds: store.Table<(Text, Text), Private<Find>, store.InMemory, FindIndexes> = store.Table(),
+  // By the same key as the find.
+  pub rulings: store.Table<(Text, Text), Private<Ruling>> = store.Table(),
 }
 
 pub State is store.Tables
@@ -60,7 +62,7 @@ pub State is saved_state.Stored {
   // This runs after every change, whichever route made it. If a rule is broken, nothing is saved.
   fn rules(before: State, after: State, edit tx: Tx) {
     // A new table won't compile until it's listed here.
-    State { contests, terms, seats, finds } = after
+    State { contests, terms, seats, finds, rulings } = after
 
     terms_are_fixed = terms.all_old_rows(before.terms, _ => false)
     tx.guard_rule("a contest's terms never change", terms_are_fixed)
@@ -101,6 +103,15 @@ pub State is saved_state.Stored {
     })
 
     tx.guard_rule("finds don't change after the deadline or the closing", sealed_in_time)
+
+    ruled_by_examiner = rulings.all_changes(before.rulings, (key, _, _) => {
+      finds.has(key)
+        and before.contests.get(key.0) is some(contest)
+        and contest.examiner == tx.user_id
+        and contest.phase is :closed
+    })
+
+    tx.guard_rule("only the examiner rules on a find, while it's under review", ruled_by_examiner)
     guard_quotas(before, after, edit tx)
   }
 }

@@ -117,3 +117,16 @@ test "finds don't change after the deadline or the closing" {
   expect not allows(before, "ann", state => state.finds.put(("c", "g"), find_by("ann")))
   expect not allows(before, "ann", state => state.finds.remove(("c", "f")))
 }
+
+fn add_ruling(edit state: State, find_id: Str) {
+  ruling = evidence.rule_on([], [], [], json.decode<Citation>(citation("A")))
+  state.rulings.put(("c", find_id), Private("c", ruling else panic("nothing is confirmed")))
+}
+
+test "only the examiner rules on a find, while it's under review" {
+  var before = with_contest()
+  (phase, user, find_id) = (each(Phase.all), each("eve", "ann"), each("f", "missing"))
+  set_phase(edit before, phase)
+  is_right = phase is :closed and user == "eve" and find_id == "f"
+  expect allows(before, user, state => add_ruling(edit state, find_id)) == is_right
+}

@@ -1,0 +1,21 @@
+import ./helpers { acid, amount, citation, descaler, gum }
+import ./terms { Terms }
+
+fn support(mappings: [Text], confirmed: [Size]) -> List<Support>? {
+  features = json.decode<Terms>(descaler()).features
+  decoded = mappings.map(mapping => json.decode<Mapping>(mapping))
+  rule_on(features, decoded, confirmed, json.decode<Citation>(citation("A")))?.support
+}
+
+test "only confirmed mappings give support" {
+  expect support([acid, amount(3, 4), gum], [2, 1]) == some([:nothing, :full, :full])
+  expect support([acid], []) == some([:nothing, :nothing, :nothing])
+  expect support([acid], [1]) is none
+}
+
+test "a feature gets the best support of its ranges" {
+  mappings = [amount(1, 4), amount(3, 9), amount(3, 3), amount(7, 8)]
+  expect support(mappings, [0, 1, 3]) == some([:nothing, :partial, :nothing])
+  expect support(mappings, [0, 2, 1]) == some([:nothing, :full, :nothing])
+  expect support(mappings, [3]) == some([:nothing, :nothing, :nothing])
+}
