@@ -114,7 +114,8 @@ test "nobody else can tell that Ann has sealed a find" with scenarios {
       () => ann.post("{path}/finds", find_body(citation("Secret"), [acid])),
     )
 
-    for outsider in [eve, bo] { _ = outsider.delete("{path}/finds/{sealed.text_at("id")}") }
+    find = "{path}/finds/{sealed.text_at("id")}"
+    for outsider in [eve, bo] { _ = (outsider.delete(find), confirm(outsider, find, [0])) }
   })
 }
 
@@ -213,7 +214,11 @@ fn set_up_customer(name: Str) -> Customer {
       "/contests/{examiner.post("/contests", descaler().replace("Descaler", name)).text_at("id")}"
     expect invite(examiner, path, "{name}-searcher").status() == 200
     find = seal(searcher, path, citation(name), [acid, amount(3, 9)])
-    if phase is :open { continue }
+    if phase is :open {
+      expect searcher.delete(seal(searcher, path, citation(name), [gum])).status() == 204
+      continue
+    }
+
     expect examiner.post("{path}/close", "").status() == 200
     expect confirm(examiner, find, [0, 1]).status() == 200
   }
@@ -233,5 +238,6 @@ test "each route keeps customers apart" with scenarios {
 // This sends thousands of generated requests, and fails if one breaks a rule in state.stet, causes
 // a panic or gets a 500.
 test "no sequence of requests breaks a rule" (seed: request_search.Seed) with scenarios {
+  set_time_limit(5m)
   request_search.run(with_server, seed, set_up_customer)
 }
