@@ -57,7 +57,15 @@ pub fn fit(mapping: Mapping, feature: Feature) -> Fit? {
 }
 
 // How well a document supports one feature. Only `full` covers it.
-pub type Support = nothing | partial | full
+pub table Support | halves: Int {
+  nothing         | 0
+  partial         | 1
+  full            | 2
+}
+
+pub fn better(a: Support, b: Support) -> Support {
+  if b.halves > a.halves { b } else { a }
+}
 
 pub spec fn describes_wholly(mapping: Mapping, feature: Feature) -> Bool {
   mapping.feature == feature.name and match (mapping.range, feature.range) {
