@@ -5,6 +5,7 @@ import server/private_rows { Reader }
 import server/store
 import ./evidence { Find, Ruling }
 import ./paging { Paging }
+import ./report { Entry, Report }
 import ./schedule { Contest }
 import ./state { Seat, State }
 import ./terms { Terms }
@@ -91,4 +92,21 @@ pub fn page_of_finds(state: State, viewer: Viewer, paging: Paging) -> store.Page
 pub fn ruling(state: State, viewer: Viewer, find_id: Str) -> Ruling? {
   stored = try state.rulings.get((viewer.contest_id(), find_id))
   stored.read(viewer.reader) else panic("a ruling belongs to its contest")
+}
+
+// Returns the contest's rulings, in the order that their finds were sealed.
+pub fn entries(state: State, viewer: Viewer) -> List<Entry> {
+  state.rulings.all().under(viewer.contest_id()).keys().map(key => {
+    searcher = state.finds.read(key, find => copy find.owner) else panic("every ruling has a find")
+    Entry {
+      find: key.1,
+      searcher: name_of(state, viewer, searcher),
+      ruling: ruling(state, viewer, key.1) else panic("its key was just listed"),
+    }
+  })
+}
+
+pub fn final_report(state: State, viewer: Viewer) -> Report {
+  stored = state.reports.get(viewer.contest_id()) else panic("a settled contest has a report")
+  stored.read(viewer.reader) else panic("a report belongs to its contest")
 }

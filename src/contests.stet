@@ -93,10 +93,13 @@ pub fn require_open(contest: Contest, now: Moment) {
   if not contest.takes_finds(now) { fail error.conflict("the search is over", "search_over") }
 }
 
+pub fn still_open() -> error.Error { error.conflict("the contest is still open", "still_open") }
+
 pub fn require_under_review(contest: Contest) {
   match contest.phase {
-    :open => fail error.conflict("the contest is still open", "still_open")
+    :open => fail still_open()
     :closed => {}
+    :settled => fail error.conflict("the contest is already settled", "settled")
   }
 }
 

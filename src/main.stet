@@ -14,6 +14,7 @@ import ./access
 import ./accounts
 import ./contests
 import ./finds
+import ./settlement
 import ./state { database }
 
 // A contest's private rows can only be read through src/access.stet, whose claims say for whom.
@@ -23,6 +24,7 @@ fn add_routes(edit router: http.Router<Text>) {
   accounts.add_routes(edit router)
   contests.add_routes(edit router)
   finds.add_routes(edit router)
+  settlement.add_routes(edit router)
   router.health("/healthz", () => true)
 }
 

@@ -2,7 +2,7 @@
 import tasks
 import server/access_test { Customer }
 import server/request_search
-import server/scenarios { anonymous, day, wait }
+import server/scenarios { Reply, TestClient, anonymous, day, kill, start, wait }
 import server/two_worlds
 import ./helpers {
   Cast, acid, amount, citation, confirm, descaler, find_body, gum, invite, seal, sign_up,
@@ -206,6 +206,100 @@ test "the examiner can correct a date, and the searcher's is kept beside it" wit
   })
 }
 
+test "a contest runs from sealing to a final report, which outlasts a crash" with scenarios {
+  with_server(() => {
+    Cast { path, eve, ann, bo } = start_contest()
+    first = seal(ann, path, citation("Acids"), [acid, amount(4, 9)])
+    wait(1s)
+    edition = seal(bo, path, citation("ACIDS", "2018-01-01"), [acid, gum])
+    late = seal(bo, path, citation("Gums", "2020-06-01"), [gum, amount(3, 4)])
+    expect eve.get("{path}/report").status() == 409
+      and eve.post("{path}/settle", "").status() == 409
+    expect eve.post("{path}/close", "").status() == 200
+    expect confirm(eve, first, [0, 1]).status() == 200
+      and confirm(eve, edition, [0]).status() == 200
+
+    draft = bo.get("{path}/report")
+    expect draft.json_at("is_final") == "false" and draft.int_at("unruled") == 1
+    expect eve.post("{path}/settle", "").text_at("error") == "unruled_finds"
+    expect confirm(eve, late, [0, 1]).status() == 200
+    expect ann.post("{path}/settle", "").status() == 403
+    award = eve.post("{path}/settle", "")
+    expect award.json_at("payouts.0.amount") == "300.00"
+      and award.json_at("payouts.1.amount") == "150.00"
+    expect award.json_at("unawarded") == "450.00"
+
+    kill()
+    start([])
+    expect confirm(eve, edition, [0, 1]).text_at("error") == "settled"
+    expect eve.post("{path}/settle", "").text_at("error") == "settled"
+    expect eve.post("{path}/close", "").text_at("phase") == "settled"
+    final = ann.get("{path}/report")
+    expect final.json_at("is_final") == "true" and final.json_at("award") == award.body
+    expect final.json_at("covers_claim") == "false"
+      and final.json_at("uncovered") == `["amount","gum"]`
+    expect final.json_at("features.1.overlapped_by") == "[0]"
+    expect final.json_at("documents.0.finders") == `["ann","bo"]`
+      and final.int_at("documents.size") == 1
+    expect final.text_at("excluded.0.reason") == "not_before_cutoff"
+  })
+}
+
+test "a ruling that races the settling is paid for exactly if it was accepted" with scenarios {
+  with_server(() => {
+    Cast { path, eve, ann, .. } = start_contest()
+    find = seal(ann, path, citation("A"), [acid, gum])
+    expect eve.post("{path}/close", "").status() == 200 and confirm(eve, find, [0]).status() == 200
+    statuses = simulate(only: [], () => tasks.map_index(3, i => {
+      if i == 1 {
+        confirm(eve, find, [0, 1]).status()
+      } else {
+        eve.post("{path}/settle", "").status()
+      }
+    }))
+
+    expect [statuses[0], statuses[2]].sorted() == [200, 409]
+    paid = ann.get("{path}/report").json_at("award.payouts.0.amount")
+    expect (statuses[1], paid) == (200, "600.00") or (statuses[1], paid) == (409, "300.00")
+  })
+}
+
+fn post_once(client: TestClient, path: Str, body: Str) -> Reply {
+  client.with_header("idempotency-key", "key").post(path, body)
+}
+
+// These two run many times, each with a different crash, power loss or fault of the disk.
+test "whatever fails, an acknowledged find is kept and a retry doesn't seal it twice"
+    with scenarios {
+  with_server(() => {
+    Cast { path, ann, bo, .. } = start_contest()
+    (searchers, body) = ([ann, bo], find_body(citation("A"), [acid]))
+    replies = simulate(() => tasks.map_index(2, i => post_once(searchers[i], "{path}/finds", body)))
+    for i, reply in replies {
+      if reply.end is :status(201) {
+        expect searchers[i].get("{path}/finds/{reply.text_at("id")}").status() == 200
+      }
+
+      expect post_once(searchers[i], "{path}/finds", body).status() == 201
+      expect searchers[i].get("{path}/finds").int_at("finds.size") == 1
+    }
+  })
+}
+
+test "whatever fails, an acknowledged settlement is kept and a retry gets the same" with scenarios {
+  with_server(() => {
+    Cast { path, eve, ann, .. } = start_contest()
+    find = seal(ann, path, citation("A"), [acid])
+    expect eve.post("{path}/close", "").status() == 200 and confirm(eve, find, [0]).status() == 200
+    reply = simulate(() => post_once(eve, "{path}/settle", ""))
+    if reply.end is :status(200) { expect ann.get(path).text_at("phase") == "settled" }
+
+    retry = post_once(eve, "{path}/settle", "")
+    expect retry.json_at("payouts.0.amount") == "300.00"
+    expect ann.get("{path}/report").json_at("award") == retry.body
+  })
+}
+
 // A customer is an examiner, their searcher and a contest in each phase.
 fn set_up_customer(name: Str) -> Customer {
   (examiner, searcher) = (sign_up(name), sign_up("{name}-searcher"))
@@ -221,6 +315,7 @@ fn set_up_customer(name: Str) -> Customer {
 
     expect examiner.post("{path}/close", "").status() == 200
     expect confirm(examiner, find, [0, 1]).status() == 200
+    if phase is :settled { expect examiner.post("{path}/settle", "").status() == 200 }
   }
 
   Customer { people: [examiner, searcher] }

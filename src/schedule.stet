@@ -1,7 +1,8 @@
 // The course of a contest, and when each thing may be done.
 
-// Finds are sealed while it's open, and pooled once it's closed.
-pub type Phase = open | closed
+// Finds are sealed while it's open, and pooled and ruled on once it's closed, and paid for once
+// it's settled.
+pub type Phase = open | closed | settled
 
 // What the rules need to know about a contest. Its text is in its Terms.
 pub data Contest { examiner: Text, deadline: Moment? = none, phase: Phase = :open }
@@ -18,5 +19,7 @@ pub fn Contest.can_close(self, now: Moment) -> Bool {
 
 // Returns whether the contest may go from this state to `next`.
 pub fn Contest.can_become(self, next: Contest, now: Moment) -> Bool {
-  next == self or (next == Contest { ..self, phase: :closed } and @can_close(now))
+  next == self
+    or (next == Contest { ..self, phase: :closed } and @can_close(now))
+    or (next == Contest { ..self, phase: :settled } and @phase is :closed)
 }

@@ -5,6 +5,7 @@ import server/private_rows { Private }
 import server/saved_state { Tx }
 import server/store
 import ./evidence { Find, Ruling }
+import ./report { Report }
 import ./schedule { Contest }
 import ./terms { Terms }
 
@@ -46,6 +47,7 @@ pub type State {
   pub finds: store.Table<(Text, Text), Private<Find>, store.InMemory, FindIndexes> = store.Table(),
   // By the same key as the find.
   pub rulings: store.Table<(Text, Text), Private<Ruling>> = store.Table(),
+  pub reports: store.Table<Text, Private<Report>> = store.Table(),
 }
 
 pub State is store.Tables
@@ -62,7 +64,7 @@ pub State is saved_state.Stored {
   // This runs after every change, whichever route made it. If a rule is broken, nothing is saved.
   fn rules(before: State, after: State, edit tx: Tx) {
     // A new table won't compile until it's listed here.
-    State { contests, terms, seats, finds, rulings } = after
+    State { contests, terms, seats, finds, rulings, reports } = after
 
     terms_are_fixed = terms.all_old_rows(before.terms, _ => false)
     tx.guard_rule("a contest's terms never change", terms_are_fixed)
@@ -112,6 +114,21 @@ pub State is saved_state.Stored {
     })
 
     tx.guard_rule("only the examiner rules on a find, while it's under review", ruled_by_examiner)
+
+    saved_once = reports.all_changes(before.reports, (id, was, _) => {
+      was is none
+        and before.contests.get(id)?.phase == :closed
+        and contests.get(id)?.phase == :settled
+    })
+
+    tx.guard_rule("a report is saved as its contest is settled, and never changes", saved_once)
+
+    settled_in_full = contests.all_changes(before.contests, (id, _, contest) => {
+      contest?.phase != :settled
+        or (reports.has(id) and rulings.count_under(id) == finds.count_under(id))
+    })
+
+    tx.guard_rule("a settled contest has a report, and a ruling on every find", settled_in_full)
     guard_quotas(before, after, edit tx)
   }
 }

@@ -130,3 +130,28 @@ test "only the examiner rules on a find, while it's under review" {
   is_right = phase is :closed and user == "eve" and find_id == "f"
   expect allows(before, user, state => add_ruling(edit state, find_id)) == is_right
 }
+
+fn add_report(edit state: State, searcher: Str = "ann") {
+  state.reports.put("c", Private("c", report.build(json.decode<Terms>(descaler()), [searcher], [])))
+}
+
+fn settle(edit state: State) {
+  set_phase(edit state, :settled)
+  add_report(edit state)
+}
+
+test "settling takes a ruling on every find and a report, and is final" {
+  var before = with_contest()
+  set_phase(edit before, :closed)
+  expect not allows(before, "eve", state => settle(edit state))
+
+  add_ruling(edit before, "f")
+  expect allows(before, "eve", state => settle(edit state))
+  expect not allows(before, "eve", state => set_phase(edit state, :settled))
+  expect not allows(before, "eve", state => add_report(edit state))
+
+  settle(edit before)
+  expect not allows(before, "eve", state => add_report(edit state, "bo"))
+  expect not allows(before, "eve", state => state.reports.remove("c"))
+  expect not allows(before, "eve", state => set_phase(edit state, :closed))
+}
