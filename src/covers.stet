@@ -96,7 +96,10 @@ fn Search.is_over(self) -> Bool { @sets.size == max_sets or @budget <= 0 }
 // Records each way to cover `missing` by adding exactly `slots` of the candidates to the chosen
 // documents. `repeated` has the features that several of those cover. The most promising candidates
 // come last.
-fn Search.extend(edit self, candidates: [Size], missing: u64, repeated: u64, slots: Int) {
+// allow(deep-input): each level uses up a slot, and there are no more slots than features.
+fn Search.extend(edit self, candidates: [Size], missing: u64, repeated: u64, slots: Size) {
+  claim terminates
+
   if @is_over() { return }
   @budget -= 1 + @chosen.size
   if @chosen.any(at => (@masks[at] & ~repeated) == 0) { return }
