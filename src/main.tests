@@ -115,7 +115,9 @@ test "nobody else can tell that Ann has sealed a find" with scenarios {
     )
 
     find = "{path}/finds/{sealed.text_at("id")}"
-    for outsider in [eve, bo] { _ = (outsider.delete(find), confirm(outsider, find, [0])) }
+    for outsider in [eve, bo] {
+      _ = (outsider.delete(find), confirm(outsider, find, [0]), outsider.post("{path}/settle", ""))
+    }
   })
 }
 

@@ -1,18 +1,31 @@
-// Runs the built server, with real sockets and files.
+// Runs the largest contest through the built server, with real sockets and files: 64 features, and
+// 100 searchers with 50 finds each.
 import exec
 import json { Json }
+import random
 import settings
+import tasks
 import unix
 import web
 
-data Login is Json { name: Text, password: Text }
+const feature_count = 64
+const searcher_count = 100
+const finds_each = 50
+
+type Money = Decimal(2)
 data Joined is Json { token: Text }
 data Saved is Json { id: Text }
+data Payout { amount: Money }
+data Award is Json { payouts: List<Payout>, unawarded: Money }
+data Document { number: Int }
 
-const terms = """
-  \{"title": "Descaler", "patent_claim": "A descaler with citric acid.", "cutoff": "2020-06-01",
-   "pot": 900, "features": [\{"name": "acid", "description": "citric acid"}]}
-  """
+data Report is Json {
+  is_final: Bool,
+  covers_claim: Bool,
+  documents: List<Document>,
+  covering_sets: List<List<Int>>,
+  award: Award,
+}
 
 // Starts the server, and waits until it says that it's ready.
 fn start() -> exec.Child {
@@ -23,13 +36,79 @@ fn start() -> exec.Child {
   server
 }
 
-fn main() {
+fn join(name: Str) -> web.Client {
   url = settings.url("URL") else panic("URL isn't set")
-  var api = web.Client { site: web.site(url) }, server = start()
-  login = Login { name: "ann", password: "a long password" }
-  token = api.post_json<Joined>("/join", json.encode(login)).token
-  api.auth = web.bearer_from_secret(copy token, url)
-  _ = api.post_json<Saved>("/contests", terms)
+  guest = web.Client { site: web.site(url) }
+  login = json.object().put("name", name).put("password", "a long password").finish()
+  token = guest.post_json<Joined>("/join", login).token
+  web.Client { ..guest, auth: web.bearer_from_secret(token, url) }
+}
+
+data Feature is Json { name: Text, description: Text }
+data Mapping is Json { feature: Text, passage: Text }
+
+fn terms() -> Text {
+  features =
+    List.filled_by(feature_count, at => Feature { name: "f{at}", description: "d".repeat(600) })
+  json.object()
+    .put("title", "Largest")
+    .put("patent_claim", "c".repeat(20_000))
+    .put("features", features)
+    .put("cutoff", "2020-06-01")
+    .put("pot", 1_000_000_000)
+    .finish()
+}
+
+// Each find is a different document that has a random few of the features, which is the hardest
+// case for the search for sets. A searcher's first find nearly fills a request.
+fn find(searcher: Int, number: Int) -> Text {
+  var rng = random.new(u64(searcher * finds_each + number))
+  passage = "p".repeat(if number == 0 { 4_000 } else { 40 })
+  mappings = List.filled_by(16, _ => Mapping { feature: "f{rng.below(feature_count)}", passage })
+  document = json.object()
+    .put("title", "Document {searcher} {number}")
+    .put("author", "Curie")
+    .put("published", "2019-01-01")
+
+  json.object().object("document", document).put("mappings", mappings).finish()
+}
+
+fn main() {
+  var server = start()
+  examiner = join("examiner")
+  contest = examiner.post_json<Saved>("/contests", terms()).id
+  searchers = List.filled_by(searcher_count, at => join("searcher{at}"))
+  finds = tasks.map_index(searcher_count, at => {
+    invitation = json.object().put("name", "searcher{at}").finish()
+    _ = examiner.post_json<Saved>("/contests/{contest}/searchers", invitation)
+    List.filled_by(finds_each, number => {
+      searchers[at].post_json<Saved>("/contests/{contest}/finds", find(at, number)).id
+    })
+  })
+
+  _ = examiner.post_json<Saved>("/contests/{contest}/close", `{}`)
+  ruling = json.object().put("confirmed", List.filled_by(16, at => at)).finish()
+  _ = tasks.map_index(searcher_count, at => {
+    for id in finds[at] {
+      call = web.Request { method: "PUT", body: :json(ruling) }
+      _ = examiner.request("/contests/{contest}/finds/{id}/ruling", call)
+    }
+  })
+
+  draft = examiner.get_json<Report>("/contests/{contest}/report")
+  award = examiner.post_json<Award>("/contests/{contest}/settle", `{}`)
+  if award != draft.award { panic("the award isn't the draft's") }
+  if award.payouts.sum(payout => payout.amount) != 1_000_000_000 or award.unawarded != 0 {
+    panic("the pot wasn't paid out")
+  }
+
+  // The report is really on the disk.
+  _ = exec.stop(server, :kill, 0s)
+  server = start()
+  report = searchers[0].get_json<Report>("/contests/{contest}/report")
+  if report != (Report { ..draft, is_final: true }) { panic("the final report isn't the draft") }
+  if report.documents.size != searcher_count * finds_each { panic("documents are missing") }
+  if not report.covers_claim or report.covering_sets.is_empty() { panic("the claim isn't covered") }
 
   // On Windows, :term is a kill.
   stopped = exec.stop(server, :term, 10s)
