@@ -115,6 +115,7 @@ pub type Ruling {
 }
 
 pub Ruling is store.Row
+pub Ruling is Equal
 
 // Returns none if a position isn't that of one of the mappings.
 pub fn rule_on(

@@ -7,22 +7,28 @@ import server/private_rows { Private }
 import server/verbs { Verbs }
 import ./access { Viewer }
 import ./contests
-import ./report { Exclusion, Findings, Report }
+import ./report { Entry, Exclusion, Findings, Report }
 import ./schedule { Contest }
 import ./state { State, database }
+import ./terms { Terms }
 
 pub fn add_routes(edit router: http.Router<Text>) {
   router.read("GET /contests/:contest/report", show)
   router.write("POST /contests/:contest/settle", settle)
 }
 
-fn draft(state: State, viewer: Viewer) -> Report {
-  report.build(
-    access.terms(state, viewer),
-    access.searchers(state, viewer),
-    access.entries(state, viewer),
-  )
+// All that a report depends on.
+data Basis { terms: Terms, searchers: List<Text>, entries: List<Entry> }
+
+fn basis_for(state: State, viewer: Viewer) -> Basis {
+  Basis {
+    terms: access.terms(state, viewer),
+    searchers: access.searchers(state, viewer),
+    entries: access.entries(state, viewer),
+  }
 }
+
+fn Basis.report(self) -> Report { report.build(@terms, @searchers, @entries) }
 
 fn unruled_count(state: State, viewer: Viewer) -> Int {
   state.finds.count_under(viewer.contest_id()) - state.rulings.count_under(viewer.contest_id())
@@ -42,7 +48,7 @@ fn show(caller: SignedIn<Text>, request: Request, contest: Str) -> ReportRespons
     viewer = access.viewer_for(state, caller.id, contest)
     Report { findings, excluded } = match viewer.contest.phase {
       :open => fail contests.still_open()
-      :closed => draft(state, viewer)
+      :closed => basis_for(state, viewer).report()
       :settled => access.final_report(state, viewer)
     }
 
@@ -56,8 +62,16 @@ fn show(caller: SignedIn<Text>, request: Request, contest: Str) -> ReportRespons
   })
 }
 
-// The report is worked out inside the change, so that no ruling can slip in between.
 fn settle(caller: SignedIn<Text>, request: Request, contest: Str) -> Response {
+  // Every other writer waits for a change, so a large report is worked out beforehand. It's only
+  // done again if a ruling slips in between.
+  (drafted_from, draft) = database.read(request, state => {
+    viewer = access.viewer_for(state, caller.id, contest)
+    viewer.require_examiner()
+    basis = basis_for(state, viewer)
+    (basis, basis.report())
+  })
+
   database.write(request, caller, (state, tx) => {
     viewer = access.viewer_for(state, tx.user_id, contest)
     viewer.require_examiner()
@@ -67,7 +81,8 @@ fn settle(caller: SignedIn<Text>, request: Request, contest: Str) -> Response {
       fail error.conflict("every find needs a ruling: {unruled} left", "unruled_finds")
     }
 
-    settled = draft(state, viewer)
+    basis = basis_for(state, viewer)
+    settled = if basis == drafted_from { draft } else { basis.report() }
     response = http.json_of(200, settled.findings.award)
     state.reports.insert(contest, Private(contest, settled))
     state.contests.put(contest, Contest { ..viewer.contest, phase: :settled })
