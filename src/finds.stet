@@ -121,6 +121,7 @@ fn list(caller: SignedIn<Text>, request: Request, contest: Str, paging: Paging) 
 fn withdraw(caller: SignedIn<Text>, request: Request, contest: Str, id: Str) -> Response {
   database.write(request, caller, (state, tx) => {
     viewer = access.viewer_for(state, tx.user_id, contest)
+    viewer.require_searcher()
     _ = error.found(access.read_find(state, viewer, id))
 
     // Until the closing, the only finds that the viewer can read are their own.

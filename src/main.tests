@@ -94,10 +94,11 @@ test "only its searcher sees or withdraws a sealed find" with scenarios {
     expect eve.post("{path}/finds", find_body(citation("A"), [acid])).status() == 403
     find = seal(ann, path, citation("A"), [acid])
     for other in [eve, bo] {
-      expect other.get(find).status() == 404 and other.delete(find).status() == 404
+      expect other.get(find).status() == 404
       expect other.get("{path}/finds").int_at("finds.size") == 0
     }
 
+    expect eve.delete(find).status() == 403 and bo.delete(find).status() == 404
     expect ann.get("{path}/finds").text_at("finds.0.document.title") == "A"
     expect ann.delete(find).status() == 204 and ann.get(find).status() == 404
   })
@@ -132,10 +133,9 @@ test "closing pools the finds and fixes them" with scenarios {
       expect eve.post("{path}/close", "").text_at("phase") == "closed"
     }
 
-    for member in [eve, ann, bo] {
-      expect member.get(find).text_at("searcher") == "ann"
-      expect member.delete(find).status() == 409
-    }
+    for member in [eve, ann, bo] { expect member.get(find).text_at("searcher") == "ann" }
+    for searcher in [ann, bo] { expect searcher.delete(find).status() == 409 }
+    expect eve.delete(find).status() == 403
 
     first = bo.get("{path}/finds?limit=1")
     second = bo.get("{path}/finds?limit=1&from={first.text_at("next")}")

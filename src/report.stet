@@ -88,6 +88,12 @@ fn weigh(terms: Terms, searchers: [Text], admitted: [Entry]) -> Findings {
 
 // Returns a document's support for each feature, which is the best of its editions'.
 fn pooled_support(entries: [Entry], feature_count: Size) -> List<Support> {
+  // Overlaps in several editions never add up to a cover.
+  claim result.size == feature_count and every feature in 0..feature_count {
+    (result[feature] is :full)
+      == any entry in entries { entry.ruling.support.get(feature) == :full }
+  }
+
   List.filled_by(feature_count, feature => {
     var best = Support.nothing
     for entry in entries { best = evidence.better(best, entry.ruling.support[feature]) }
@@ -96,6 +102,11 @@ fn pooled_support(entries: [Entry], feature_count: Size) -> List<Support> {
 }
 
 fn coverage(name: Str, feature: Size, documents: [List<Support>]) -> Coverage {
+  claim every number in 0..documents.size {
+    result.covered_by.has(number) == (documents[number][feature] is :full)
+      and result.overlapped_by.has(number) == (documents[number][feature] is :partial)
+  }
+
   var covered_by = List<Size>(), overlapped_by = List<Size>()
   for number, support in documents {
     match support[feature] {

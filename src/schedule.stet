@@ -8,12 +8,18 @@ pub type Phase = open | closed | settled
 pub data Contest { examiner: Text, deadline: Moment? = none, phase: Phase = :open }
 
 pub fn Contest.takes_finds(self, now: Moment) -> Bool {
+  claim if @phase is not :open { not result }
+  claim if @deadline is some(deadline) and @phase is :open { result == (now < deadline) }
+
   @phase is :open and not (@deadline is some(deadline) and deadline <= now)
 }
 
 // Passing the deadline doesn't unseal anything. Only closing does, which is saved, so setting the
 // clock back can't let a searcher seal what they've seen in another's finds.
 pub fn Contest.can_close(self, now: Moment) -> Bool {
+  // A searcher gets all the time that they were promised.
+  claim if result and @deadline is some(deadline) { now >= deadline }
+
   @phase is :open and not (@deadline is some(deadline) and now < deadline)
 }
 

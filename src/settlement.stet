@@ -77,7 +77,7 @@ fn settle(caller: SignedIn<Text>, request: Request, contest: Str) -> Response {
     viewer.require_examiner()
     contests.require_under_review(viewer.contest)
     unruled = unruled_count(state, viewer)
-    if unruled > 0 {
+    if unruled != 0 {
       fail error.conflict("every find needs a ruling: {unruled} left", "unruled_finds")
     }
 

@@ -67,29 +67,35 @@ pub State is saved_state.Stored {
     State { contests, terms, seats, finds, rulings, reports } = after
 
     terms_are_fixed = terms.all_old_rows(before.terms, _ => false)
-    tx.guard_rule("a contest's terms never change", terms_are_fixed)
+    kept_terms_are_fixed = tx.keeps_rule("a contest's terms never change", terms_are_fixed)
+    proved require kept_terms_are_fixed
 
     run_by_examiner = contests.all_changes(before.contests, (_, was, is_now) => {
       is_now?.examiner == tx.user_id and (was is none or was?.examiner == tx.user_id)
     })
 
-    tx.guard_rule("only its examiner changes a contest, and it's never removed", run_by_examiner)
+    kept_run_by_examiner =
+      tx.keeps_rule("only its examiner changes a contest, and it's never removed", run_by_examiner)
+    proved require kept_run_by_examiner
 
     moves_forward = contests.all_changes(before.contests, (_, was, is_now) => match (was, is_now) {
       (some(earlier), some(later)) => earlier.can_become(later, tx.now)
       else => is_now?.phase == :open
     })
 
-    tx.guard_rule(
+    kept_moves_forward = tx.keeps_rule(
       "a contest only moves forward, and never closes before its deadline",
       moves_forward,
     )
+    proved require kept_moves_forward
 
     invited_by_examiner = seats.all_changes(before.seats, ((contest, _), was, _) => {
       was is none and contests.get(contest)?.examiner == tx.user_id
     })
 
-    tx.guard_rule("only the examiner gives seats, and they're for good", invited_by_examiner)
+    kept_invited_by_examiner =
+      tx.keeps_rule("only the examiner gives seats, and they're for good", invited_by_examiner)
+    proved require kept_invited_by_examiner
 
     sealed_by_searcher = finds.all_changes(before.finds, ((contest, _), was, is_now) => {
       (was is none or is_now is none)
@@ -98,13 +104,17 @@ pub State is saved_state.Stored {
         and contests.get(contest)?.examiner != tx.user_id
     })
 
-    tx.guard_rule("a find is only sealed or withdrawn, by its own searcher", sealed_by_searcher)
+    kept_sealed_by_searcher =
+      tx.keeps_rule("a find is only sealed or withdrawn, by its own searcher", sealed_by_searcher)
+    proved require kept_sealed_by_searcher
 
     sealed_in_time = finds.all_changes(before.finds, ((id, _), _, _) => {
       before.contests.get(id) is some(contest) and contest.takes_finds(tx.now)
     })
 
-    tx.guard_rule("finds don't change after the deadline or the closing", sealed_in_time)
+    kept_sealed_in_time =
+      tx.keeps_rule("finds don't change after the deadline or the closing", sealed_in_time)
+    proved require kept_sealed_in_time
 
     ruled_by_examiner = rulings.all_changes(before.rulings, (key, _, _) => {
       finds.has(key)
@@ -113,7 +123,9 @@ pub State is saved_state.Stored {
         and contest.phase is :closed
     })
 
-    tx.guard_rule("only the examiner rules on a find, while it's under review", ruled_by_examiner)
+    kept_ruled_by_examiner =
+      tx.keeps_rule("only the examiner rules on a find, while it's under review", ruled_by_examiner)
+    proved require kept_ruled_by_examiner
 
     saved_once = reports.all_changes(before.reports, (id, was, _) => {
       was is none
@@ -121,14 +133,19 @@ pub State is saved_state.Stored {
         and contests.get(id)?.phase == :settled
     })
 
-    tx.guard_rule("a report is saved as its contest is settled, and never changes", saved_once)
+    kept_saved_once =
+      tx.keeps_rule("a report is saved as its contest is settled, and never changes", saved_once)
+    proved require kept_saved_once
 
     settled_in_full = contests.all_changes(before.contests, (id, _, contest) => {
       contest?.phase != :settled
         or (reports.has(id) and rulings.count_under(id) == finds.count_under(id))
     })
 
-    tx.guard_rule("a settled contest has a report, and a ruling on every find", settled_in_full)
+    kept_settled_in_full =
+      tx.keeps_rule("a settled contest has a report, and a ruling on every find", settled_in_full)
+    proved require kept_settled_in_full
+
     guard_quotas(before, after, edit tx)
   }
 }
