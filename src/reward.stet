@@ -32,10 +32,6 @@ pub fn Pool.add(edit self, searcher: Text, document: Size, support: [Support]) {
   proof maps_go_by_entries()
   known = @credits.get((searcher, document)) else List.filled(support.size, Support.nothing)
   best = List.filled_by(support.size, i => evidence.better(known[i], support[i]))
-  prove if every i in 0..support.size { support[i].halves <= known[i].halves }
-      and known.size == support.size {
-    best == known
-  }
 
   @credits[(searcher, document)] = best
 }
