@@ -20,3 +20,26 @@
    can add to them or change them. People outside the contest never see any of it.
 6. Only what the examiner confirmed counts, and a set that's said to cover the claim does cover it.
 7. The terms don't change once I've been invited, and the payouts don't change once they're settled.
+
+## Other rules that a user would notice
+- Any member can be invited, without being asked. An invitation can't be taken back, and invitations
+  end when finds do. The examiner can't search in their own contest.
+- A contest that you have no part in, or another's sealed find, gets 404 as if it didn't exist.
+- A deadline stops finds, but nothing is unsealed until the examiner closes. With no deadline, the
+  examiner can close at any time.
+- A find can't be edited: withdraw it and seal another. One that's dated on or after the cutoff is
+  accepted, since the examiner may correct its date, and is shown with `is_before_cutoff: false`.
+- A date is a whole day. If only the month or the year is known, give its last day.
+- A mapping's unit has to be spelled just as its feature's is. Nothing is converted.
+- A ruling can be replaced until the settling, and every participant can see it. It can correct the
+  citation but not a range, so a mapping that misreports its range is left unconfirmed.
+- Identifiers match apart from a DOI's prefix and case, a patent's punctuation, leading zeros and kind
+  code, an ISBN's form and an arXiv version. An `other` has to match exactly. Titles and authors match
+  apart from case, punctuation and the order of an author's names.
+- Sealing first earns nothing. A spare cent goes to whoever lost the most by rounding, and in a tie to
+  the name that sorts first, with the unawarded reward last.
+- Accounts and contests can't be deleted, since others' payouts depend on them.
+- Sizes: a request has at most 64 KiB, a claim 64 features, and a find 128 mappings and 16
+  identifiers. A pot is at most 1,000,000,000.00, and a number in a range has up to six decimal places.
+- Quotas, past which a write gets 409: 100 searchers in a contest, 50 finds from each, 10,000 finds
+  from a member in all, and 1,000 contests from an examiner.

@@ -1,4 +1,105 @@
 # Earlier Inventions Search Contest
 
 An HTTP service that pools searchers' sealed finds against a patent claim, and divides a reward by
-what each document adds to the evidence.
+what each document adds to the evidence. It works out the payouts, and doesn't move any money.
+
+## Running it
+
+    stet build && tmp/main
+
+It listens on `HOST` (127.0.0.1) and `PORT` (8080), and keeps its data in the folder `DATA` (data).
+Here's a whole contest, in which Eve examines and Ann searches:
+
+```sh
+url=http://127.0.0.1:8080
+field() { python3 -c "import json, sys; print(json.load(sys.stdin)['$1'])"; }
+join() { curl -s $url/join --json "{\"name\": \"$1\", \"password\": \"a long password\"}" | field token; }
+eve="Authorization: Bearer $(join eve)"
+ann="Authorization: Bearer $(join ann)"
+
+contest=$url/contests/$(curl -s $url/contests -H "$eve" --json '{
+  "title": "Descaler", "patent_claim": "A descaler of 2 to 5 wt% citric acid, and xanthan gum.",
+  "cutoff": "2020-06-01", "pot": 900,
+  "features": [
+    {"name": "acid", "description": "citric acid"},
+    {"name": "amount", "description": "its amount", "range": {"unit": "wt%", "min": 2, "max": 5}},
+    {"name": "gum", "description": "xanthan gum"}]}' | field id)
+curl -s $contest/searchers -H "$eve" --json '{"name": "ann"}'
+
+find=$contest/finds/$(curl -s $contest/finds -H "$ann" --json '{
+  "document": {"title": "Kettle cleaner", "author": "M. Curie", "published": "2011-03-02",
+    "identifiers": [{"scheme": "patent", "value": "EP 0 123 456 A1"}]},
+  "mappings": [
+    {"feature": "acid", "passage": "The acid is citric acid.", "location": "p. 3"},
+    {"feature": "amount", "passage": "4 to 9 wt%", "range": {"unit": "wt%", "min": 4, "max": 9}}]}' | field id)
+
+curl -s -X POST $contest/close -H "$eve"
+curl -s -X PUT $find/ruling -H "$eve" --json '{"confirmed": [0, 1]}'
+curl -s -X POST $contest/settle -H "$eve"
+curl -s $contest/report -H "$ann"
+```
+
+Ann gets 300.00 for the acid and 150.00 for a range that only overlaps. `amount` and `gum` are
+reported as uncovered, and 450.00 is unawarded.
+
+## Routes
+
+| Route | Who | What it does |
+|-|-|-|
+| `POST /join`, `/login`, `/logout` | anyone | Accounts, by `name` and `password`. The first two return a bearer `token` |
+| `POST /contests` | any member | Opens a contest, with the caller as its examiner. It may have a `deadline`, in RFC 3339 |
+| `GET /contests`, `/contests/:c` | participants | Lists the caller's contests, or shows one |
+| `POST /contests/:c/searchers` | examiner | Invites a member by `name` |
+| `POST /contests/:c/finds` | searcher | Seals a find, until the deadline or the closing |
+| `DELETE /contests/:c/finds/:f` | its searcher | Withdraws it, until the same time |
+| `GET /contests/:c/finds`, `…/finds/:f` | participants | Shows the caller's own finds, or everyone's after closing |
+| `POST /contests/:c/close` | examiner | Unseals the finds. It's refused before a deadline |
+| `PUT /contests/:c/finds/:f/ruling` | examiner | Gives the positions of the `confirmed` mappings, from 0. It may add a `note`, and a corrected `document` |
+| `GET /contests/:c/report` | participants | After closing, a draft from the rulings so far. After settling, the final report |
+| `POST /contests/:c/settle` | examiner | Fixes the report once every find has a ruling, and returns the award |
+
+A list takes `limit`, and `from`, which is the previous page's `next`. An error is
+`{"error": code, "message": …}`. A write that repeats its `Idempotency-Key` gets the first response.
+
+## How finds are judged
+
+**Ranges.** A range has a `unit`, and `min` or `above`, `max` or `below`, or one of each. Each mapping
+is shown with its `fit`: `stated` if the feature has no range, or else `inside`, `overlapping` or
+`outside`. Only a confirmed mapping that's `stated` or `inside` covers its feature.
+
+**Editions.** Finds are editions of one document if they share an identifier (`doi`, `patent`, `isbn`,
+`arxiv` or `other`), or both title and first author, or if other finds link them in those ways. The
+examiner joins or parts them by correcting a `document`. Finds that are late or support nothing are
+listed as `excluded`, and link nothing.
+
+**Sets.** `covering_sets` has up to ten sets of document numbers, smallest first, with no document to
+spare. They cover every feature that isn't `uncovered`, so they cover the whole claim only if
+`covers_claim` is true. If the search is too hard, a greedy set stands in and `is_smallest` is false.
+
+**The reward.** Each feature is worth an equal part of the pot. Half of that is divided equally among
+the documents that cover or overlap the feature, and half among those that cover it. Each document's
+part is divided equally among the searchers whose confirmed mappings earned it. So a rare feature
+pays a document more, and a rare document pays its finder more. A half that nothing earns is unawarded.
+
+## What's proved
+
+- Only finds whose accepted date is before the cutoff reach the code that merges, covers and pays.
+- A range is `inside` exactly when all its values are in the claimed range, and `outside` exactly when
+  none is. A ruling gives a feature full support exactly when a confirmed mapping is `stated` or
+  `inside`, and overlaps in several editions never add up to full support.
+- The payouts and the unawarded reward add up to the contest's pot, to the cent.
+- Crediting a searcher again with what they've already shown in a document changes nothing that the
+  reward is worked out from. Recognizing two editions as one document is only tested.
+- The one function that reads a find gives it only to its searcher until the contest closes, and a
+  contest's private rows are only opened for someone who takes part. That handlers name the real
+  caller, and that no count or status gives a sealed find away, is only tested.
+- No route changes a contest's terms or its final report, changes its finds after the deadline or the
+  closing, or lets anyone but its examiner invite, rule or settle.
+
+**Checked on every call:** each set covers every feature that any document covers, and no payout is
+negative.
+
+**Only tested:** who gets how much, and how the report is put together (against a plain model, and
+the definition of a Shapley value); that a duplicate or a late find changes no payout from end to
+end; that the sets are the smallest (against trying every subset); races, crashes and disk faults
+(in simulation); and the largest contest, through the built server.
