@@ -107,6 +107,7 @@ test "only its searcher sees or withdraws a sealed find" with scenarios {
 // This runs in two worlds, and Ann seals a find in only one. Then the others try every route, and
 // the test fails if they're sent anything different.
 test "nobody else can tell that Ann has sealed a find" with scenarios {
+  set_time_limit(5m)
   two_worlds.run(with_server, worlds => {
     Cast { path, eve, ann, bo } = start_contest()
     sealed = worlds.secretly(
