@@ -1,36 +1,147 @@
 // Decides which citations are editions of one document.
 import graph
 import unicode
-import ./evidence { Citation, Identifier }
+import ./evidence { Citation, Identifier, Scheme }
+
+// Whether two citations share an identifier, or both title and author.
+pub spec fn are_linked(a: Citation, b: Citation) -> Bool {
+  (title_of(a) == title_of(b) and author_of(a) == author_of(b)) or any x in a.identifiers {
+    any y in b.identifiers { x.scheme == y.scheme and normal_value(x) == normal_value(y) }
+  }
+}
+
+// Whether every two citations that are linked have the same label.
+pub spec fn follows_links(citations: [Citation], labels: [Size]) -> Bool {
+  labels.size == citations.size and every i in 0..citations.size {
+    every j in 0..citations.size {
+      if are_linked(citations[i], citations[j]) { labels[i] == labels[j] }
+    }
+  }
+}
 
 // Returns each citation's document. They're numbered from 0, in the order that they first appear.
 // Two citations are of one document if they share an identifier, or both title and author, or if
 // others link them in those ways.
 pub fn merge(citations: [Citation]) -> List<Size> {
-  claim result.size == citations.size
+  claim follows_links(citations, result)
 
-  var sets = graph.UnionFind.new(), first_with_key = Map<Text, Size>()
-  for at, citation in citations {
-    for key in keys(citation) {
+  // Nothing else is merged: two citations stay apart if any grouping that follows the links parts
+  // them.
+  claim every other: List<Size> {
+    if follows_links(citations, other) { refines(result, other) }
+  }
+
+  claim is_numbered_in_order(result)
+
+  keys = citations.map(keys_of)
+  prove every i in 0..keys.size {
+    every j in 0..keys.size {
+      if any key in keys[i] { keys[j].has(key) } { are_linked(citations[i], citations[j]) }
+    }
+  }
+
+  numbered(first_editions(keys))
+}
+
+// Whether positions with the same label in `fine` always have the same one in `coarse`.
+pub spec fn refines(fine: [Size], coarse: [Size]) -> Bool {
+  fine.size == coarse.size and every i in 0..fine.size {
+    every j in 0..fine.size {
+      if fine[i] == fine[j] { coarse[i] == coarse[j] }
+    }
+  }
+}
+
+// Whether each number comes after all those below it, so that none is skipped.
+pub spec fn is_numbered_in_order(numbers: [Size]) -> Bool {
+  every i in 0..numbers.size {
+    every lower in 0..numbers[i] { numbers[..i].has(lower) }
+  }
+}
+
+spec fn follows_keys(keys: [List<Key>], labels: [Size]) -> Bool {
+  labels.size == keys.size and every i in 0..keys.size {
+    every j in 0..keys.size {
+      every key in keys[i] {
+        if keys[j].has(key) { labels[i] == labels[j] }
+      }
+    }
+  }
+}
+
+// Returns, for each list of keys, the position of the first that it's connected to by shared keys.
+fn first_editions(keys: [List<Key>]) -> List<Size> {
+  claim follows_keys(keys, result)
+  claim every other: List<Size> {
+    if follows_keys(keys, other) { refines(result, other) }
+  }
+
+  var sets = graph.UnionFind.new(), first_with_key = Map<Key, Size>()
+  for at, own in keys {
+    invariant every key, first in first_with_key { first < keys.size and keys[first].has(key) }
+
+    for done, key in own {
+      invariant every i in 0..at {
+        every known in keys[i] {
+          first_with_key.get(known) is some(first)
+            and sets.smallest_in_set(first) == sets.smallest_in_set(i)
+        }
+      }
+
+      invariant every k in 0..done {
+        first_with_key.get(own[k]) is some(first)
+          and sets.smallest_in_set(first) == sets.smallest_in_set(at)
+      }
+
+      invariant every other: List<Size> {
+        if follows_keys(keys, other) {
+          every i in 0..keys.size { other[sets.smallest_in_set(i)] == other[i] }
+        }
+      }
+
       first = first_with_key.get_or_insert(key, at)
       _ = sets.union(first, at)
     }
   }
 
+  sets.labels(keys.size)
+}
+
+// Replaces the labels with numbers from 0, in the order that they first appear.
+fn numbered(labels: [Size]) -> List<Size> {
+  claim refines(result, labels) and refines(labels, result)
+  claim is_numbered_in_order(result)
+
   var numbers = Map<Size, Size>(), documents = List<Size>()
-  for root in sets.labels(citations.size) {
+  for at, label in labels {
+    invariant documents.size == at and every i in 0..at { numbers.get(labels[i]) == documents[i] }
+    invariant every _, number in numbers { number < numbers.size }
+    invariant every k, a in numbers {
+      every l, b in numbers {
+        if a == b { k == l }
+      }
+    }
+
+    invariant every number in 0..numbers.size { documents.has(number) }
+
     next_number = numbers.size
-    documents.push(numbers.get_or_insert(root, next_number))
+    documents.push(numbers.get_or_insert(label, next_number))
   }
 
   documents
 }
 
-fn keys(citation: Citation) -> List<Text> {
-  // An author's words are sorted, so that "M. Curie" is "Curie, M.".
-  title_key = "title:{words(citation.title).join(" ")}/{words(citation.author).sorted().join(" ")}"
-  citation.identifiers.map(identifier_key) + [title_key]
+type Key = identifier(Scheme, Text) | title_and_author(Text, Text)
+
+fn keys_of(citation: Citation) -> List<Key> {
+  citation.identifiers.map(it => Key.identifier(it.scheme, normal_value(it)))
+    + [:title_and_author(title_of(citation), author_of(citation))]
 }
+
+fn title_of(citation: Citation) -> Text { words(citation.title).join(" ") }
+
+// The words are sorted, so that "M. Curie" is "Curie, M.".
+fn author_of(citation: Citation) -> Text { words(citation.author).sorted().join(" ") }
 
 // Drops case and punctuation, except for the + that tells (+)-limonene from (-)-limonene.
 fn words(text: Str) -> List<Text> {
@@ -43,7 +154,7 @@ fn words(text: Str) -> List<Text> {
 }
 
 // A value that doesn't have its scheme's form only matches the same spelling.
-fn identifier_key(identifier: Identifier) -> Text {
+fn normal_value(identifier: Identifier) -> Text {
   value = unicode.trim(identifier.value)
   normal = match identifier.scheme {
     :doi => normal_doi(value)
@@ -53,7 +164,7 @@ fn identifier_key(identifier: Identifier) -> Text {
     :other => none
   }
 
-  "{identifier.scheme.name}:{normal else value}"
+  normal else value
 }
 
 // Drops whatever comes before the "10.", such as a resolver's address.

@@ -1,5 +1,5 @@
 import time
-import ./evidence { Label, Scheme }
+import ./evidence { Label }
 
 fn cite(title: Str, author: Str = "Curie", identifiers: [Identifier] = []) -> Citation {
   published = time.Date.of(2019, 1, 1) else panic("that's a date")
