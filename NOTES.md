@@ -35,7 +35,8 @@
   citation but not a range, so a mapping that misreports its range is left unconfirmed.
 - Identifiers match apart from a DOI's prefix and case, a patent's punctuation, leading zeros and kind
   code, an ISBN's form and an arXiv version. An `other` has to match exactly. Titles and authors match
-  apart from case, punctuation and the order of an author's names.
+  apart from case, characters that can't be seen, which mark or space parts two words, and the order
+  of an author's names. So "anti-scale" is "anti scale", but not "antiscale".
 - Sealing first earns nothing. A spare cent goes to whoever lost the most by rounding, and in a tie to
   the name that sorts first, with the unawarded reward last.
 - Accounts and contests can't be deleted, since others' payouts depend on them.

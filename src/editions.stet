@@ -143,9 +143,15 @@ fn title_of(citation: Citation) -> Text { words(citation.title).join(" ") }
 // The words are sorted, so that "M. Curie" is "Curie, M.".
 fn author_of(citation: Citation) -> Text { words(citation.author).sorted().join(" ") }
 
-// Drops case and punctuation, except for the + that tells (+)-limonene from (-)-limonene.
+// Drops case, what can't be seen, and punctuation, except for the + that tells (+)-limonene from
+// (-)-limonene.
 fn words(text: Str) -> List<Text> {
-  folded = unicode.fold_full(unicode.nfkc(text))
+  var visible = ""
+  for c in text.chars {
+    if not unicode.is_default_ignorable(c) { visible.push_char(c) }
+  }
+
+  folded = unicode.fold_full(unicode.nfkc(visible))
   parts = unicode.split_where(folded, c => {
     c != '+' and (c.is_space() or unicode.is_punctuation_or_symbol(c))
   })
@@ -183,12 +189,22 @@ fn normal_patent(value: Str) -> Text? {
 // Returns the ISBN-13 without its check digit.
 fn normal_isbn(value: Str) -> Text? {
   plain = letters_and_digits(value)
-  number = plain.trim_prefix("ISBN")
-  match number.size {
+  if not plain.is_ascii() { return none }
+
+  // Only the size tells the 10 or 13 of "ISBN-13" from the start of the number.
+  number = match plain.size {
+    16 => plain.trim_prefix("ISBN10")
+    19 => plain.trim_prefix("ISBN13")
+    else => plain.trim_prefix("ISBN")
+  }
+
+  normal: Text = match number.size {
     10 => "978{number[..9]}"
     13 => copy number[..12]
-    else => none
+    else => return none
   }
+
+  if normal.bytes.all(byte => byte.is_digit()) { normal } else { none }
 }
 
 // Drops the prefix or the address, and the version.
@@ -196,7 +212,7 @@ fn normal_arxiv(value: Str) -> Text? {
   lower = value.lower_ascii()
   var id = lower.trim_suffix(".pdf")
   for prefix in ["arxiv:", "/abs/", "/pdf/"] {
-    if id.cut_text(prefix) is (_, some(rest)) { id = rest }
+    if id.cut_text(prefix) is (_, some(rest)) { id = rest.trim() }
   }
 
   (paper, version) = id.cut_last('v')
@@ -205,10 +221,11 @@ fn normal_arxiv(value: Str) -> Text? {
 
 const digits = ascii_set("0123456789")
 
+// Keeps those of every script, since 特開平5-1 and 特開昭5-1 are different patents.
 fn letters_and_digits(value: Str) -> Text {
   var kept = ""
-  for byte in value.bytes {
-    if byte.is_digit() or byte.is_letter() { kept.push(byte) }
+  for c in value.chars {
+    if unicode.is_digit(c) or unicode.is_letter(c) { kept.push_char(c) }
   }
 
   kept.upper_ascii()

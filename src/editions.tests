@@ -46,6 +46,15 @@ test "a title and an author match together, apart from case and punctuation" {
   expect merge([cite("(+)-Limonene"), cite("(-)-Limonene")]) == [0, 1]
 }
 
+test "a character that can't be seen doesn't make a new document" {
+  hidden = each("\u{ad}", "\u{200b}", "\u{feff}")
+  expect merge([
+    cite("Säure"),
+    cite("Säu{hidden}re"),
+    cite("Sa{hidden}\u{308}ure", "Cu{hidden}rie"),
+  ]) == [0, 0, 0]
+}
+
 test "a later citation can link two earlier ones" {
   (us, ep) =
     (Identifier { scheme: :patent, value: "US1" }, Identifier { scheme: :patent, value: "EP2" })
@@ -57,4 +66,51 @@ test "a later citation can link two earlier ones" {
   ]
   expect merge(citations) == [0, 1, 2, 3]
   expect merge(citations + [cite("C", identifiers: [ep, us])]) == [0, 1, 1, 2, 1]
+}
+
+// The claims on `merge` take it as given which spellings match. These say so from outside: each
+// list has the ways to write one identifier, and no two lists are of the same one.
+const spellings: List<(Scheme, List<Text>)> = [
+  (
+    :doi,
+    ["10.1021/ja01", "doi:10.1021/JA01", "DOI: 10.1021/ja01", "http://dx.doi.org/10.1021/ja01"],
+  ),
+  (:doi, ["10.1021/ja010"]),
+  (:doi, ["10.1022/ja01"]),
+  (:patent, ["EP123456", "EP 0 123 456 A1", "ep-0123456-b", "EP\u{a0}123\u{2009}456"]),
+  (:patent, ["US123456", "U.S. 123,456", "US–123456"]),
+  (:patent, ["US1234560"]),
+  (:patent, ["JP H05-123456 A", "JPH5123456"]),
+  (:patent, ["JP S05-123456 A"]),
+  (:patent, ["特開平5-123456", "特開平 05－123456"]),
+  (:patent, ["特開昭5-123456"]),
+  (:patent, ["5123456"]),
+  (
+    :isbn,
+    [
+      "080442957X",
+      "0-8044-2957-x",
+      "ISBN 978-0-8044-2957-3",
+      "ISBN-10: 0-8044-2957-X",
+      "ISBN-13: 978-0-8044-2957-3",
+      "isbn13 9780804429573",
+    ],
+  ),
+  (:isbn, ["ISBN 1-3000-0000-9", "9781300000006", "ISBN-10 1300000009"]),
+  (:isbn, ["979-0-8044-2957-2"]),
+  (:isbn, ["see page 101"]),
+  (:isbn, ["see page 102"]),
+  (:isbn, ["12345678é"]),
+  (:arxiv, ["1901.00001", "arXiv:1901.00001v2", "arXiv: 1901.00001", "arxiv.org/abs/1901.00001v1"]),
+  (:arxiv, ["1901.00002v1"]),
+  (:other, ["US123456"]),
+  (:other, ["us123456"]),
+]
+
+test "two identifiers match exactly if they're spellings of the same one" {
+  (i, j) = (each(0..spellings.size), each(0..spellings.size))
+  first = Identifier { scheme: spellings[i].0, value: each(spellings[i].1) }
+  second = Identifier { scheme: spellings[j].0, value: each(spellings[j].1) }
+  numbers = merge([cite("A", identifiers: [first]), cite("B", identifiers: [second])])
+  expect (numbers == [0, 0]) == (i == j)
 }
