@@ -5,9 +5,11 @@
 // documents, which gives each its Shapley value: what it adds, averaged over every order in which
 // they could have been found. A document's part is then divided equally among the searchers who
 // showed that it has that support. A half that no document earns is unawarded.
+import big { Integer }
 import json { Json }
 import server/store
 import ./evidence { Support }
+import ./rounding
 import ./terms { Money, Pot }
 
 // The best support that each searcher has shown in each document. It has no place for a second
@@ -116,8 +118,6 @@ fn itemize(amount: Pot, earnings: Earnings) -> List<Share> {
   })
 }
 
-fn split(amount: Money, points: [Int]) -> List<Money> {
-  claim result.size == points.size and result.sum(part => part.units) == amount.units
-
-  amount.split_by_weights(points) else panic("all evidence earns some points")
+fn split(amount: Pot, points: [Int]) -> List<Pot> {
+  rounding.split(amount, points.map(it => Integer.from_int(it)))
 }
