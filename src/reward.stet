@@ -9,6 +9,7 @@ import big { Integer }
 import json { Json }
 import server/store
 import ./evidence { Support }
+import ./multiple { Multiple }
 import ./rounding
 import ./terms { Money, Pot }
 
@@ -16,8 +17,12 @@ import ./terms { Money, Pot }
 // edition, so there's nothing to pay one for.
 pub type Pool {
   pub readonly feature_count: Size,
+  pub readonly document_count: Size = 0,
   pub readonly credits: Map<(Text, Size), List<Support>> = Map(),  // by searcher and document
 }
+  claim every key, _ in @credits { key.1 < @document_count }
+
+type Credit = MapEntry<(Text, Size), List<Support>>
 
 pub fn Pool.new(feature_count: Size) -> Pool { Pool { feature_count } }
 
@@ -28,14 +33,14 @@ pub fn Pool.add(edit self, searcher: Text, document: Size, support: [Support]) {
   claim if (old @credits).get((searcher, document)) is some(known)
       and known.size == support.size
       and every i in 0..support.size { support[i].halves <= known[i].halves } {
-    identical(self, old self)
+    @credits.entry_list() == (old @credits).entry_list() and @document_count == old @document_count
   }
 
-  proof maps_go_by_entries()
   known = @credits.get((searcher, document)) else List.filled(support.size, Support.nothing)
   best = List.filled_by(support.size, i => evidence.better(known[i], support[i]))
 
   @credits[(searcher, document)] = best
+  @document_count = max(@document_count, document + 1)
 }
 
 pub data Share { document: Size, amount: Money }
@@ -51,41 +56,57 @@ pub type Award {
 pub Award is store.Row
 pub Award is Json
 
-// Shares are counted in points, and only turned into cents at the end, so that small ones aren't
-// rounded away. Every number up to 40 divides this, and 128 times it fits in an Int.
-const points_per_half = 5_342_931_457_063_200
+// Halves are numbered from 0. Each feature has an even one for any support, and then an odd one for
+// full support.
+fn earns(support: [Support], half: Int) -> Bool { support[half / 2].halves > half % 2 }
 
-data Earnings { documents: List<Size> = [], points: List<Int> = [] }
-data Tally { by_searcher: Map<Text, Earnings>, unearned: Int }
-
-fn Pool.tally(self) -> Tally {
-  credits = @credits.entry_list()
-  var points = List.filled(credits.size, 0), unearned = 0
-  for feature in 0..@feature_count {
-    for half in 1..=2 {
-      var earners = List<Size>(), finder_counts = Map<Size, Int>()
-      for at, credit in credits {
-        if credit.value[feature].halves < half { continue }
-        earners.push(at)
-        finder_counts.increment(credit.key.1)
-      }
-
-      if earners.is_empty() { unearned += points_per_half }
-      for at in earners {
-        finders = finder_counts.get(credits[at].key.1) else panic("it was just counted")
-        points[at] += points_per_half / (finder_counts.size * finders)
-      }
-    }
+// Returns how many ways a half is divided before it reaches each credit, or 0 if it doesn't.
+fn divisors_for(half: Int, credits: [Credit], document_count: Size) -> List<Int> {
+  var finder_counts = List.filled(document_count, 0)
+  for credit in credits {
+    if earns(credit.value, half) { finder_counts[credit.key.1] += 1 }
   }
 
-  var by_searcher = Map<Text, Earnings>()
+  documents = finder_counts.count(finders => finders > 0)
+  credits.map(credit => {
+    if earns(credit.value, half) { documents * finder_counts[credit.key.1] } else { 0 }
+  })
+}
+
+// Shares are counted in points, and only turned into cents at the end. A half is worth so many that
+// no share of it is rounded, since even a tiny error would break a tie for a spare cent.
+data Tally { per_half: Integer, points: List<Integer>, unearned_halves: Int }
+
+// The result has the points of each of the pool's credits, in their order.
+fn Pool.tally(self) -> Tally {
+  credits = @credits.entry_list()
+  divisors =
+    List.filled_by(2 * @feature_count, half => divisors_for(half, credits, @document_count))
+  per_half = Multiple.of(divisors.flatten())
+  points = List.filled_by(credits.size, at => {
+    var sum = Integer.from_int(0)
+    for of_half in divisors {
+      if of_half[at] > 0 { sum = sum.add(per_half.divided_by(of_half[at])) }
+    }
+
+    sum
+  })
+
+  unearned_halves = divisors.count(of_half => of_half.all(divisor => divisor == 0))
+  Tally { per_half: per_half.number, points, unearned_halves }
+}
+
+data Earnings { documents: List<Size>, points: List<Integer> }
+
+fn earnings_of(searcher: Str, credits: [Credit], points: [Integer]) -> Earnings {
+  var earnings = Earnings { documents: [], points: [] }
   for at, credit in credits {
-    edit earnings = by_searcher.get_or_insert(credit.key.0, Earnings {})
+    if credit.key.0 != searcher { continue }
     earnings.documents.push(credit.key.1)
     earnings.points.push(points[at])
   }
 
-  Tally { by_searcher, unearned }
+  earnings
 }
 
 // Returns a payout for each of `searchers`. A spare cent goes to whoever lost the most by rounding,
@@ -96,8 +117,11 @@ pub fn divide(pot: Pot, searchers: [Text], pool: Pool) -> Award {
   claim result.pot == pot
 
   tally = pool.tally()
-  earned = searchers.map(searcher => tally.by_searcher.get(searcher) else Earnings {})
-  amounts = split(pot, earned.map(earnings => earnings.points.sum()) + [tally.unearned])
+  credits = pool.credits.entry_list()
+  earned = searchers.map(searcher => earnings_of(searcher, credits, tally.points))
+  unearned = tally.per_half.mul_int(tally.unearned_halves)
+  amounts =
+    rounding.split(pot, earned.map(earnings => rounding.total(earnings.points)) + [unearned])
   payouts = List.filled_by(searchers.size, at => {
     Payout {
       searcher: searchers[at],
@@ -111,13 +135,9 @@ pub fn divide(pot: Pot, searchers: [Text], pool: Pool) -> Award {
 
 fn itemize(amount: Pot, earnings: Earnings) -> List<Share> {
   if earnings.documents.is_empty() { return [] }
-  amounts = split(amount, earnings.points)
+  amounts = rounding.split(amount, earnings.points)
   List.filled_by(amounts.size, at => Share {
     document: earnings.documents[at],
     amount: amounts[at],
   })
-}
-
-fn split(amount: Pot, points: [Int]) -> List<Pot> {
-  rounding.split(amount, points.map(it => Integer.from_int(it)))
 }
