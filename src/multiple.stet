@@ -8,6 +8,10 @@ pub type Multiple { pub readonly number: Integer, quotients: Map<Int, Integer> }
 
 // Returns the least common multiple of those `divisors` that are positive.
 pub fn Multiple.of(divisors: [Int]) -> Multiple {
+  claim every divisor in divisors {
+    if divisor > 0 { result.number.value() % divisor == 0 }
+  }
+
   distinct = Set.of(divisors.filter(divisor => divisor > 0)).keys()
   var number = Integer.from_int(1)
   for at, divisor in distinct {

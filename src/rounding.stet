@@ -4,15 +4,19 @@ import ./terms { Pot }
 
 // How far `part` is below `weight / whole` of the amount, on a scale where `whole` is a cent. It's
 // negative if the part was rounded up.
-pub spec fn shortfall(amount: Pot, weight: Int, whole: Int, part: Pot) -> Int {
+spec fn shortfall(amount: Pot, weight: Int, whole: Int, part: Pot) -> Int {
   amount.units * weight - part.units * whole
+}
+
+pub spec fn is_within_a_cent(amount: Pot, weight: Int, whole: Int, part: Pot) -> Bool {
+  -whole < shortfall(amount, weight, whole, part) < whole
 }
 
 // Whether each part is less than a cent from its exact share, and the right ones are rounded up.
 pub spec fn is_fair(amount: Pot, weights: [Int], whole: Int, parts: [Pot]) -> Bool {
   parts.size == weights.size and every i in 0..parts.size {
     short = shortfall(amount, weights[i], whole, parts[i])
-    -whole < short < whole and every j in 0..parts.size {
+    is_within_a_cent(amount, weights[i], whole, parts[i]) and every j in 0..parts.size {
       keeps_turns(short, shortfall(amount, weights[j], whole, parts[j]), whole, i < j)
     }
   }
