@@ -11,19 +11,21 @@ const usual_budget = 5_000_000
 // `is_smallest` is false if the search gave up before it found one, and a greedy choice stands in.
 pub data Covers { sets: List<List<Size>>, is_smallest: Bool }
 
-// Returns whether `set` fully supports each feature that any of the documents does.
-pub fn is_cover(documents: [List<Support>], set: [Size]) -> Bool {
-  claim if result {
-    every support in documents {
-      every feature in 0..support.size {
-        if support[feature] is :full {
-          any at in set {
-            documents.get(at) is some(chosen) and chosen.get(feature) == :full
-          }
+// Whether `set` fully supports each feature that any of the documents does.
+pub spec fn covers_all(documents: [List<Support>], set: [Size]) -> Bool {
+  every support in documents {
+    every feature in 0..support.size {
+      if support[feature] is :full {
+        any at in set {
+          documents.get(at) is some(chosen) and chosen.get(feature) == :full
         }
       }
     }
   }
+}
+
+pub fn is_cover(documents: [List<Support>], set: [Size]) -> Bool {
+  claim result == covers_all(documents, set)
 
   for support in documents {
     for feature in 0..support.size {
@@ -40,7 +42,8 @@ pub fn is_cover(documents: [List<Support>], set: [Size]) -> Bool {
 // Each document is given as its support for each feature. There are no sets if nothing is covered.
 pub fn find(documents: [List<Support>], budget: Int = usual_budget) -> Covers {
   require documents.all(support => support.size <= max_features)
-  claim every set in result.sets { is_cover(documents, set) }
+  claim every set in result.sets { covers_all(documents, set) }
+  claim result.sets.is_empty() == not documents.any(support => support.has(:full))
 
   covers = search(documents.map(support => mask_of(support)), budget)
   if not covers.sets.all(set => is_cover(documents, set)) { panic("a set doesn't cover the claim") }
@@ -49,6 +52,8 @@ pub fn find(documents: [List<Support>], budget: Int = usual_budget) -> Covers {
 
 // A mask has a bit for each feature.
 fn mask_of(support: [Support]) -> u64 {
+  claim (result != 0) == support.has(:full)
+
   var mask: u64 = 0
   for feature, it in support {
     if it is :full { mask |= bit(feature) }
@@ -60,6 +65,8 @@ fn mask_of(support: [Support]) -> u64 {
 fn bit(feature: Int) -> u64 { u64(1) << feature }
 
 fn union(masks: [u64], documents: [Size]) -> u64 {
+  claim (result == 0) == every document in documents { masks[document] == 0 }
+
   var all: u64 = 0
   for document in documents { all |= masks[document] }
   all
@@ -74,6 +81,8 @@ type Search {
 }
 
 fn search(masks: [u64], budget: Int) -> Covers {
+  claim result.sets.is_empty() == masks.all(mask => mask == 0)
+
   candidates =
     List.filled_by(masks.size, at => Size(at)).sorted_by(at => (masks[at].count_ones(), -at))
   target = union(masks, candidates)

@@ -1,4 +1,6 @@
 // Turns the examiner's rulings into a contest's report.
+part report_rule, proofs/report
+
 import json { Json }
 import time
 import ./covers
@@ -40,13 +42,44 @@ pub Findings is Json
 
 // `searchers` has everyone who was invited.
 pub fn build(terms: Terms, searchers: [Text], entries: [Entry]) -> Report {
+  require Set.of(entries.map(entry => entry.find)).size == entries.size
   claim result.findings.award.pot == terms.pot
+
+  // Every find that's in time and supports something is in a document, and no other is.
+  claim lists_what_counts(result.findings.documents, terms, entries)
+
+  // The rest are listed as excluded, with the right reason.
+  claim every entry in entries {
+    result.excluded.has(Exclusion { find: entry.find, reason: :not_before_cutoff })
+      == not is_timely(entry, terms)
+  }
+
+  claim every entry in entries {
+    result.excluded.any(it => it.find == entry.find) == not counts(entry, terms)
+  }
+
+  // What each document covers or overlaps is what its finds do.
+  claim shows_coverage(result.findings, terms, entries)
+
+  // A feature is uncovered exactly if no find in time covers it.
+  claim shows_uncovered(result.findings, terms, entries)
+
+  // Each set has a find in time for every feature that isn't uncovered.
+  claim sets_cover(result.findings, terms, entries)
 
   admitted = entries.filter(entry => exclusion(entry.ruling, terms.cutoff) is none)
   excluded = entries.filter_map(entry => {
     Exclusion { find: entry.find, reason: try exclusion(entry.ruling, terms.cutoff) }
   })
 
+  prove every entry in entries { admitted.has(entry) == counts(entry, terms) }
+  prove have_own_ids(entries)
+
+  proof filter_same(
+    range_list(0, terms.features.size),
+    at => not is_covered(at, terms, admitted),
+    at => not is_covered(at, terms, entries),
+  )
   Report { findings: weigh(terms, searchers, admitted), excluded }
 }
 
@@ -61,22 +94,30 @@ fn exclusion(ruling: Ruling, cutoff: time.Date) -> Reason? {
 fn weigh(terms: Terms, searchers: [Text], admitted: [Entry]) -> Findings {
   // A late document can't cover a feature, earn, dilute another's share or link two editions.
   proved require every entry in admitted { entry.ruling.document.published < terms.cutoff }
-  claim result.award.pot == terms.pot
+  proved require every entry in admitted { counts(entry, terms) }
+  proved require have_own_ids(admitted)
 
-  numbers = editions.merge(admitted.map(entry => entry.ruling.document))
-  var merged = List<List<Entry>>(), pool = Pool(terms.features.size)
-  for at, entry in admitted {
-    if numbers[at] == merged.size { merged.push([]) }
-    merged[numbers[at]].push(entry)
-    pool.add(entry.searcher, numbers[at], entry.ruling.support)
+  claim result.award.pot == terms.pot
+  claim every document in result.documents {
+    every id in document.finds {
+      any entry in admitted { entry.find == id }
+    }
   }
 
+  claim lists_what_counts(result.documents, terms, admitted)
+  claim shows_coverage(result, terms, admitted)
+  claim shows_uncovered(result, terms, admitted)
+  claim sets_cover(result, terms, admitted)
+
+  numbers = editions.merge(admitted.map(entry => entry.ruling.document))
+  merged = grouped(admitted, numbers)
+  pool = pool_of(terms.features.size, admitted, numbers)
   support = merged.map(entries => pooled_support(entries, terms.features.size))
   features =
     List.filled_by(terms.features.size, at => coverage(terms.features[at].name, at, support))
   found = covers.find(support)
   award = reward.divide(terms.pot, searchers, pool)
-  Findings {
+  findings = Findings {
     documents: describe_documents(merged, award),
     uncovered: features.filter(it => it.covered_by.is_empty()).map(it => it.name),
     features,
@@ -84,15 +125,43 @@ fn weigh(terms: Terms, searchers: [Text], admitted: [Entry]) -> Findings {
     is_smallest: found.is_smallest,
     award,
   }
+
+  proof documents_have_support(findings, terms, admitted, merged, support)
+  proof coverage_follows(findings, terms, admitted, support)
+  proof uncovered_follows(findings, terms, admitted)
+  proof sets_follow(findings, terms, admitted, support)
+  findings
+}
+
+// Returns the entries of each document, given each entry's number.
+fn grouped(entries: [Entry], numbers: [Size]) -> List<List<Entry>> {
+  require numbers.size == entries.size
+  claim every at, entry in entries { numbers[at] < result.size and result[numbers[at]].has(entry) }
+  claim every number, group in result {
+    every entry in group {
+      any at in 0..entries.size { entries[at] == entry and numbers[at] == number }
+    }
+  }
+
+  var groups = List<List<Entry>>()
+  for at, entry in entries {
+    if numbers[at] == groups.size { groups.push([]) }
+    groups[numbers[at]].push(entry)
+  }
+
+  groups
+}
+
+fn pool_of(feature_count: Size, entries: [Entry], numbers: [Size]) -> Pool {
+  var pool = Pool(feature_count)
+  for at, entry in entries { pool.add(entry.searcher, numbers[at], entry.ruling.support) }
+  pool
 }
 
 // Returns a document's support for each feature, which is the best of its editions'.
 fn pooled_support(entries: [Entry], feature_count: Size) -> List<Support> {
   // Overlaps in several editions never add up to a cover.
-  claim result.size == feature_count and every feature in 0..feature_count {
-    (result[feature] is :full)
-      == any entry in entries { entry.ruling.support.get(feature) == :full }
-  }
+  claim is_best_of(result, entries, feature_count)
 
   List.filled_by(feature_count, feature => {
     var best = Support.nothing
@@ -102,10 +171,7 @@ fn pooled_support(entries: [Entry], feature_count: Size) -> List<Support> {
 }
 
 fn coverage(name: Str, feature: Size, documents: [List<Support>]) -> Coverage {
-  claim every number in 0..documents.size {
-    result.covered_by.has(number) == (documents[number][feature] is :full)
-      and result.overlapped_by.has(number) == (documents[number][feature] is :partial)
-  }
+  claim result.name == name and lists_support(result, feature, documents)
 
   var covered_by = List<Size>(), overlapped_by = List<Size>()
   for number, support in documents {
@@ -120,6 +186,11 @@ fn coverage(name: Str, feature: Size, documents: [List<Support>]) -> Coverage {
 }
 
 fn describe_documents(merged: [List<Entry>], award: Award) -> List<Document> {
+  claim result.size == merged.size
+  claim every number, document in result {
+    document.number == number and document.finds == merged[number].map(entry => entry.find)
+  }
+
   var rewards = List.filled(merged.size, Money.units(0))
   for payout in award.payouts {
     for share in payout.shares { rewards[share.document] += share.amount }

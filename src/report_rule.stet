@@ -1,0 +1,92 @@
+// What a report has to say, given the rulings. The claims in report.stet use this, and none of it
+// is built.
+part of report
+
+pub spec fn is_timely(entry: Entry, terms: Terms) -> Bool {
+  entry.ruling.document.published < terms.cutoff
+}
+
+pub spec fn counts(entry: Entry, terms: Terms) -> Bool {
+  is_timely(entry, terms) and entry.ruling.support.any(it => it is not :nothing)
+}
+
+// Whether a find is in time, and has just this support for the feature.
+spec fn gives(entry: Entry, terms: Terms, feature: Int, support: Support) -> Bool {
+  is_timely(entry, terms) and entry.ruling.support.get(feature) == support
+}
+
+pub spec fn is_covered(feature: Int, terms: Terms, entries: [Entry]) -> Bool {
+  any entry in entries { gives(entry, terms, feature, :full) }
+}
+
+spec fn Document.has(self, entry: Entry) -> Bool { @finds.has(entry.find) }
+
+// Whether any of the finds in the document with this number gives that support.
+spec fn Findings.has_find(
+  self,
+  number: Int,
+  terms: Terms,
+  entries: [Entry],
+  feature: Int,
+  support: Support,
+) -> Bool {
+  @documents.get(number) is some(document) and any entry in entries {
+    document.has(entry) and gives(entry, terms, feature, support)
+  }
+}
+
+pub spec fn lists_what_counts(documents: [Document], terms: Terms, entries: [Entry]) -> Bool {
+  every entry in entries {
+    counts(entry, terms) == any document in documents { document.has(entry) }
+  }
+}
+
+pub spec fn shows_coverage(findings: Findings, terms: Terms, entries: [Entry]) -> Bool {
+  findings.features.size == terms.features.size and every at, shown in findings.features {
+    shown.name == terms.features[at].name and every number: Size {
+      is_full = findings.has_find(number, terms, entries, at, :full)
+      is_partial = findings.has_find(number, terms, entries, at, :partial)
+      shown.covered_by.has(number) == is_full
+        and shown.overlapped_by.has(number) == (is_partial and not is_full)
+    }
+  }
+}
+
+pub spec fn shows_uncovered(findings: Findings, terms: Terms, entries: [Entry]) -> Bool {
+  uncovered = range_list(0, terms.features.size).filter(at => not is_covered(at, terms, entries))
+  findings.uncovered == uncovered.map(at => terms.features[at].name)
+}
+
+pub spec fn sets_cover(findings: Findings, terms: Terms, entries: [Entry]) -> Bool {
+  every at in 0..terms.features.size {
+    if is_covered(at, terms, entries) {
+      not findings.covering_sets.is_empty() and every set in findings.covering_sets {
+        any number in set { findings.has_find(number, terms, entries, at, :full) }
+      }
+    }
+  }
+}
+
+spec fn have_own_ids(entries: [Entry]) -> Bool {
+  every a in entries {
+    every b in entries {
+      if a.find == b.find { a == b }
+    }
+  }
+}
+
+spec fn is_best_of(support: [Support], entries: [Entry], feature_count: Int) -> Bool {
+  support.size == feature_count and every at in 0..feature_count {
+    is_full = any entry in entries { entry.ruling.support.get(at) == :full }
+    is_partial = any entry in entries { entry.ruling.support.get(at) == :partial }
+    (support[at] is :full) == is_full and (support[at] is :partial) == (is_partial and not is_full)
+  }
+}
+
+spec fn lists_support(shown: Coverage, feature: Int, documents: [List<Support>]) -> Bool {
+  every number: Size {
+    support = documents.get(number)?.get(feature)
+    shown.covered_by.has(number) == (support == :full)
+      and shown.overlapped_by.has(number) == (support == :partial)
+  }
+}
