@@ -1,12 +1,14 @@
 // Turns the examiner's rulings into a contest's report.
 part report_rule, proofs/report
 
+import big { Integer }
 import json { Json }
 import time
 import ./covers
 import ./editions
 import ./evidence { Citation, Ruling, Support }
 import ./reward { Award, Pool }
+import ./rounding
 import ./terms { Money, Terms }
 
 // A find that the examiner has ruled on. `searcher` is a name.
@@ -67,6 +69,22 @@ pub fn build(terms: Terms, searchers: [Text], entries: [Entry]) -> Report {
   // Each set has a find in time for every feature that isn't uncovered.
   claim sets_cover(result.findings, terms, entries)
 
+  // The finds that count are merged just as editions.merge says, and paid for as merged.
+  spec counted = entries.filter(entry => counts(entry, terms))
+  spec numbers = editions.merge(counted.map(entry => entry.ruling.document))
+  claim are_numbered(result.findings.documents, counted, numbers)
+  claim pays_for(result.findings.award, terms, searchers, counted, numbers)
+
+  // A searcher with no find that counts gets nothing.
+  claim every payout in result.findings.award.payouts {
+    if not any entry in entries { entry.searcher == payout.searcher and counts(entry, terms) } {
+      payout.amount == 0
+    }
+  }
+
+  // The part of the pot for what nobody found in time stays unawarded, and no more does.
+  claim leaves_unfound(result.findings.award, terms, entries)
+
   admitted = entries.filter(entry => exclusion(entry.ruling, terms.cutoff) is none)
   excluded = entries.filter_map(entry => {
     Exclusion { find: entry.find, reason: try exclusion(entry.ruling, terms.cutoff) }
@@ -74,6 +92,12 @@ pub fn build(terms: Terms, searchers: [Text], entries: [Entry]) -> Report {
 
   prove every entry in entries { admitted.has(entry) == counts(entry, terms) }
   prove have_own_ids(entries)
+  proof filter_same(
+    entries,
+    entry => exclusion(entry.ruling, terms.cutoff) is none,
+    entry => counts(entry, terms),
+  )
+  proof same_unfound(terms, admitted, entries)
 
   proof filter_same(
     range_list(0, terms.features.size),
@@ -108,15 +132,22 @@ fn weigh(terms: Terms, searchers: [Text], admitted: [Entry]) -> Findings {
   claim shows_coverage(result, terms, admitted)
   claim shows_uncovered(result, terms, admitted)
   claim sets_cover(result, terms, admitted)
+  spec merging = editions.merge(admitted.map(entry => entry.ruling.document))
+  claim are_numbered(result.documents, admitted, merging)
+  claim pays_for(result.award, terms, searchers, admitted, merging)
+  claim every payout in result.award.payouts {
+    if not any entry in admitted { entry.searcher == payout.searcher } { payout.amount == 0 }
+  }
+
+  claim leaves_unfound(result.award, terms, admitted)
 
   numbers = editions.merge(admitted.map(entry => entry.ruling.document))
   merged = grouped(admitted, numbers)
-  pool = pool_of(terms.features.size, admitted, numbers)
   support = merged.map(entries => pooled_support(entries, terms.features.size))
   features =
     List.filled_by(terms.features.size, at => coverage(terms.features[at].name, at, support))
   found = covers.find(support)
-  award = reward.divide(terms.pot, searchers, pool)
+  award = pay(terms, searchers, admitted, numbers)
   findings = Findings {
     documents: describe_documents(merged, award),
     uncovered: features.filter(it => it.covered_by.is_empty()).map(it => it.name),
@@ -152,9 +183,35 @@ fn grouped(entries: [Entry], numbers: [Size]) -> List<List<Entry>> {
   groups
 }
 
+fn pay(terms: Terms, searchers: [Text], admitted: [Entry], numbers: [Size]) -> Award {
+  require numbers.size == admitted.size
+  proved require every entry in admitted { is_timely(entry, terms) }
+  claim result.pot == terms.pot
+  claim pays_for(result, terms, searchers, admitted, numbers)
+  claim every payout in result.payouts {
+    if not any entry in admitted { entry.searcher == payout.searcher } { payout.amount == 0 }
+  }
+
+  claim leaves_unfound(result, terms, admitted)
+
+  pool = pool_of(terms.features.size, admitted, numbers)
+  proof unearned_is_unfound(pool, terms, admitted, numbers)
+  reward.divide(terms.pot, searchers, pool)
+}
+
 fn pool_of(feature_count: Size, entries: [Entry], numbers: [Size]) -> Pool {
+  require numbers.size == entries.size
+  claim result.feature_count == feature_count and credits_just(result, entries, numbers)
+
   var pool = Pool(feature_count)
-  for at, entry in entries { pool.add(entry.searcher, numbers[at], entry.ruling.support) }
+  for at, entry in entries {
+    invariant every key, _ in pool.credits {
+      any i in 0..at { key == (entries[i].searcher, numbers[i]) }
+    }
+
+    pool.add(entry.searcher, numbers[at], entry.ruling.support)
+  }
+
   pool
 }
 

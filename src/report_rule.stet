@@ -67,6 +67,57 @@ pub spec fn sets_cover(findings: Findings, terms: Terms, entries: [Entry]) -> Bo
   }
 }
 
+// Whether each find is in the document that has its number, and in no other.
+pub spec fn are_numbered(documents: [Document], entries: [Entry], numbers: [Size]) -> Bool {
+  numbers.size == entries.size and every number, document in documents {
+    document.number == number
+      and every at, entry in entries { document.has(entry) == (numbers[at] == number) }
+  }
+}
+
+// Whether the award is the rule's, for a pool that has just what the finds show.
+pub spec fn pays_for(
+  award: Award,
+  terms: Terms,
+  searchers: [Text],
+  entries: [Entry],
+  numbers: [Size],
+) -> Bool {
+  award.payouts.map(payout => payout.searcher) == searchers and any pool: Pool {
+    pool.feature_count == terms.features.size
+      and credits_just(pool, entries, numbers)
+      and any per_half: Integer { pool.is_paid_by(award, searchers, per_half.value()) }
+  }
+}
+
+// It only matters whether a searcher has shown something in a document, and not how many times.
+spec fn credits_just(pool: Pool, entries: [Entry], numbers: [Size]) -> Bool {
+  numbers.size == entries.size
+    and every key, _ in pool.credits {
+      any i in 0..entries.size { key == (entries[i].searcher, numbers[i]) }
+    }
+    and every key: (Text, Size) {
+      every half in 0..2 * pool.feature_count {
+        pool.has_shown(key, half) == any i in 0..entries.size {
+          key == (entries[i].searcher, numbers[i])
+            and reward.is_earned_by(entries[i].ruling.support, half)
+        }
+      }
+    }
+}
+
+spec fn is_found(half: Int, terms: Terms, entries: [Entry]) -> Bool {
+  any entry in entries {
+    is_timely(entry, terms) and reward.is_earned_by(entry.ruling.support, half)
+  }
+}
+
+pub spec fn leaves_unfound(award: Award, terms: Terms, entries: [Entry]) -> Bool {
+  halves = range_list(0, 2 * terms.features.size)
+  unfound = halves.count(half => not is_found(half, terms, entries))
+  rounding.is_within_a_cent(terms.pot, unfound, halves.size, award.unawarded)
+}
+
 spec fn have_own_ids(entries: [Entry]) -> Bool {
   every a in entries {
     every b in entries {

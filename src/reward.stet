@@ -24,12 +24,25 @@ pub type Pool {
 }
   claim every key, _ in @credits { key.1 < @document_count }
 
-type Credit = MapEntry<(Text, Size), List<Support>>
+pub type Credit = MapEntry<(Text, Size), List<Support>>
 
 pub fn Pool.new(feature_count: Size) -> Pool { Pool { feature_count } }
 
 pub fn Pool.add(edit self, searcher: Text, document: Size, support: [Support]) {
   require support.size == @feature_count
+
+  claim @feature_count == old @feature_count
+  claim every key: (Text, Size) {
+    @credits.has(key) == ((old @credits).has(key) or key == (searcher, document))
+  }
+
+  claim every key: (Text, Size) {
+    every half in 0..2 * @feature_count {
+      @has_shown(key, half)
+        == ((old self).has_shown(key, half)
+          or (key == (searcher, document) and is_earned_by(support, half)))
+    }
+  }
 
   // Showing again what one has already shown in a document changes nothing.
   claim if (old @credits).get((searcher, document)) is some(known)

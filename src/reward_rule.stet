@@ -11,6 +11,11 @@ pub spec fn is_earned_by(support: [Support], half: Int) -> Bool {
   }
 }
 
+// `key` is a searcher and a document.
+pub spec fn Pool.has_shown(self, key: (Text, Size), half: Int) -> Bool {
+  @credits.get(key) is some(support) and is_earned_by(support, half)
+}
+
 // How many searchers have shown that the document earns the half.
 spec fn finder_count(credits: [Credit], half: Int, document: Int) -> Int {
   credits.count(credit => credit.key.1 == document and is_earned_by(credit.value, half))
@@ -43,7 +48,7 @@ spec fn Pool.due(self, searcher: Text, per_half: Int) -> Int {
   @credits.entry_list().sum(credit => only_if(credit.key.0 == searcher, @points(credit, per_half)))
 }
 
-spec fn is_earned(credits: [Credit], half: Int) -> Bool {
+pub spec fn is_earned(credits: [Credit], half: Int) -> Bool {
   credits.any(credit => is_earned_by(credit.value, half))
 }
 

@@ -89,3 +89,31 @@ proof fn sets_follow(findings: Findings, terms: Terms, entries: [Entry], support
   require findings.covering_sets.is_empty() == not support.any(it => it.has(:full))
   claim sets_cover(findings, terms, entries)
 }
+
+proof fn unearned_is_unfound(pool: Pool, terms: Terms, entries: [Entry], numbers: [Size]) {
+  require credits_just(pool, entries, numbers), every entry in entries { is_timely(entry, terms) }
+  claim pool.unearned_halves() == pool.halves().count(half => not is_found(half, terms, entries))
+
+  prove every half in 0..2 * pool.feature_count {
+    reward.is_earned(pool.credits.entry_list(), half) == is_found(half, terms, entries)
+  } by {
+    if pool.credits.entry_list().first_where(credit => reward.is_earned_by(credit.value, half))
+        is some(credit) {
+      prove pool.has_shown(credit.key, half)
+    }
+
+    if entries.find_where(entry => reward.is_earned_by(entry.ruling.support, half)) is some(at) {
+      prove pool.has_shown((entries[at].searcher, numbers[at]), half)
+    }
+  }
+}
+
+proof fn same_unfound(terms: Terms, admitted: [Entry], entries: [Entry]) {
+  require admitted == entries.filter(entry => counts(entry, terms))
+  claim range_list(0, 2 * terms.features.size).count(half => not is_found(half, terms, admitted))
+    == range_list(0, 2 * terms.features.size).count(half => not is_found(half, terms, entries))
+
+  prove every half in 0..2 * terms.features.size {
+    is_found(half, terms, admitted) == is_found(half, terms, entries)
+  }
+}
