@@ -1,10 +1,14 @@
 // Decides which citations are editions of one document.
+part proofs/editions
+
 import graph
 import unicode
 import ./evidence { Citation, Identifier, Scheme }
 
 // Whether two citations share an identifier, or both title and author.
 pub spec fn are_linked(a: Citation, b: Citation) -> Bool {
+  opaque
+
   (title_of(a) == title_of(b) and author_of(a) == author_of(b)) or any x in a.identifiers {
     any y in b.identifiers { x.scheme == y.scheme and normal_value(x) == normal_value(y) }
   }
@@ -56,6 +60,15 @@ pub spec fn refines(fine: [Size], coarse: [Size]) -> Bool {
 pub spec fn is_numbered_in_order(numbers: [Size]) -> Bool {
   every i in 0..numbers.size {
     every lower in 0..numbers[i] { numbers[..i].has(lower) }
+  }
+}
+
+// All that `merge` claims.
+pub spec fn is_merging(citations: [Citation], numbers: [Size]) -> Bool {
+  opaque
+
+  follows_links(citations, numbers) and is_numbered_in_order(numbers) and every other: List<Size> {
+    if follows_links(citations, other) { refines(numbers, other) }
   }
 }
 

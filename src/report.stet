@@ -1,5 +1,5 @@
 // Turns the examiner's rulings into a contest's report.
-part report_rule, proofs/report
+part report_rule, proofs/report, proofs/duplicates
 
 import big { Integer }
 import json { Json }
@@ -69,11 +69,8 @@ pub fn build(terms: Terms, searchers: [Text], entries: [Entry]) -> Report {
   // Each set has a find in time for every feature that isn't uncovered.
   claim sets_cover(result.findings, terms, entries)
 
-  // The finds that count are merged just as editions.merge says, and paid for as merged.
-  spec counted = entries.filter(entry => counts(entry, terms))
-  spec numbers = editions.merge(counted.map(entry => entry.ruling.document))
-  claim are_numbered(result.findings.documents, counted, numbers)
-  claim pays_for(result.findings.award, terms, searchers, counted, numbers)
+  // The finds that count are merged exactly where they're linked, and paid for as merged.
+  claim merges_and_pays(result.findings, terms, searchers, counting(entries, terms))
 
   // A searcher with no find that counts gets nothing.
   claim every payout in result.findings.award.payouts {
@@ -132,9 +129,7 @@ fn weigh(terms: Terms, searchers: [Text], admitted: [Entry]) -> Findings {
   claim shows_coverage(result, terms, admitted)
   claim shows_uncovered(result, terms, admitted)
   claim sets_cover(result, terms, admitted)
-  spec merging = editions.merge(admitted.map(entry => entry.ruling.document))
-  claim are_numbered(result.documents, admitted, merging)
-  claim pays_for(result.award, terms, searchers, admitted, merging)
+  claim merges_and_pays(result, terms, searchers, admitted)
   claim every payout in result.award.payouts {
     if not any entry in admitted { entry.searcher == payout.searcher } { payout.amount == 0 }
   }
@@ -161,6 +156,8 @@ fn weigh(terms: Terms, searchers: [Text], admitted: [Entry]) -> Findings {
   proof coverage_follows(findings, terms, admitted, support)
   proof uncovered_follows(findings, terms, admitted)
   proof sets_follow(findings, terms, admitted, support)
+  prove are_numbered(findings.documents, admitted, numbers)
+  prove editions.is_merging(citations_of(admitted), numbers)
   findings
 }
 
@@ -204,13 +201,7 @@ fn pool_of(feature_count: Size, entries: [Entry], numbers: [Size]) -> Pool {
   claim result.feature_count == feature_count and credits_just(result, entries, numbers)
 
   var pool = Pool(feature_count)
-  for at, entry in entries {
-    invariant every key, _ in pool.credits {
-      any i in 0..at { key == (entries[i].searcher, numbers[i]) }
-    }
-
-    pool.add(entry.searcher, numbers[at], entry.ruling.support)
-  }
+  for at, entry in entries { pool.add(entry.searcher, numbers[at], entry.ruling.support) }
 
   pool
 }

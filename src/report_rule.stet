@@ -10,6 +10,10 @@ pub spec fn counts(entry: Entry, terms: Terms) -> Bool {
   is_timely(entry, terms) and entry.ruling.support.any(it => it is not :nothing)
 }
 
+pub spec fn counting(entries: [Entry], terms: Terms) -> [Entry] {
+  entries.filter(entry => counts(entry, terms))
+}
+
 // Whether a find is in time, and has just this support for the feature.
 spec fn gives(entry: Entry, terms: Terms, feature: Int, support: Support) -> Bool {
   is_timely(entry, terms) and entry.ruling.support.get(feature) == support
@@ -67,6 +71,21 @@ pub spec fn sets_cover(findings: Findings, terms: Terms, entries: [Entry]) -> Bo
   }
 }
 
+spec fn citations_of(entries: [Entry]) -> [Citation] { entries.map(entry => entry.ruling.document) }
+
+pub spec fn merges_and_pays(
+  findings: Findings,
+  terms: Terms,
+  searchers: [Text],
+  counted: [Entry],
+) -> Bool {
+  any numbers: List<Size> {
+    editions.is_merging(citations_of(counted), numbers)
+      and are_numbered(findings.documents, counted, numbers)
+      and pays_for(findings.award, terms, searchers, counted, numbers)
+  }
+}
+
 // Whether each find is in the document that has its number, and in no other.
 pub spec fn are_numbered(documents: [Document], entries: [Entry], numbers: [Size]) -> Bool {
   numbers.size == entries.size and every number, document in documents {
@@ -83,27 +102,27 @@ pub spec fn pays_for(
   entries: [Entry],
   numbers: [Size],
 ) -> Bool {
-  award.payouts.map(payout => payout.searcher) == searchers and any pool: Pool {
-    pool.feature_count == terms.features.size
-      and credits_just(pool, entries, numbers)
-      and any per_half: Integer { pool.is_paid_by(award, searchers, per_half.value()) }
-  }
+  opaque
+
+  award.pot == terms.pot
+    and award.payouts.map(payout => payout.searcher) == searchers
+    and any pool: Pool {
+      pool.feature_count == terms.features.size
+        and credits_just(pool, entries, numbers)
+        and any per_half: Integer { pool.is_paid_by(award, searchers, per_half.value()) }
+    }
 }
 
 // It only matters whether a searcher has shown something in a document, and not how many times.
 spec fn credits_just(pool: Pool, entries: [Entry], numbers: [Size]) -> Bool {
-  numbers.size == entries.size
-    and every key, _ in pool.credits {
-      any i in 0..entries.size { key == (entries[i].searcher, numbers[i]) }
-    }
-    and every key: (Text, Size) {
-      every half in 0..2 * pool.feature_count {
-        pool.has_shown(key, half) == any i in 0..entries.size {
-          key == (entries[i].searcher, numbers[i])
-            and reward.is_earned_by(entries[i].ruling.support, half)
+  numbers.size == entries.size and every key: (Text, Size) {
+    pool.credits.has(key) == any i, entry in entries { key == (entry.searcher, numbers[i]) }
+      and every half in 0..2 * pool.feature_count {
+        pool.has_shown(key, half) == any i, entry in entries {
+          key == (entry.searcher, numbers[i]) and reward.is_earned_by(entry.ruling.support, half)
         }
       }
-    }
+  }
 }
 
 spec fn is_found(half: Int, terms: Terms, entries: [Entry]) -> Bool {

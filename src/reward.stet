@@ -5,7 +5,7 @@
 // documents, which gives each its Shapley value: what it adds, averaged over every order in which
 // they could have been found. A document's part is then divided equally among the searchers who
 // showed that it has that support. A half that no document earns is unawarded.
-part reward_rule, proofs/reward
+part reward_rule, proofs/reward, proofs/one_award
 
 import big { Integer }
 import json { Json }
@@ -22,7 +22,10 @@ pub type Pool {
   pub readonly document_count: Size = 0,
   pub readonly credits: Map<(Text, Size), List<Support>> = Map(),  // by searcher and document
 }
-  claim every key, _ in @credits { key.1 < @document_count }
+  claim every key, support in @credits {
+    key.1 < @document_count and support.size == @feature_count
+  }
+  claim @document_count == 0 or any key, _ in @credits { key.1 + 1 == @document_count }
 
 pub type Credit = MapEntry<(Text, Size), List<Support>>
 
@@ -214,7 +217,7 @@ pub fn divide(pot: Pot, searchers: [Text], pool: Pool) -> Award {
   })
 
   award = Award { pot, payouts, unawarded: amounts[searchers.size] }
-  prove award.payouts.map(payout => payout.amount) + [award.unawarded] == amounts
+  prove award.amounts() == amounts
   award
 }
 

@@ -71,14 +71,16 @@ spec fn Pool.divides_exactly(self, per_half: Int) -> Bool {
   }
 }
 
+// What each searcher gets, and last what's unawarded.
+pub spec fn Award.amounts(self) -> [Pot] { @payouts.map(payout => payout.amount) + [@unawarded] }
+
 // Whether the award gives everyone their exact due, fairly rounded to cents.
 pub spec fn Pool.is_paid_by(self, award: Award, searchers: [Text], per_half: Int) -> Bool {
-  amounts = award.payouts.map(payout => payout.amount) + [award.unawarded]
   @divides_exactly(per_half)
     and rounding.is_fair(
       award.pot,
       @dues(searchers, per_half),
       2 * @feature_count * per_half,
-      amounts,
+      award.amounts(),
     )
 }

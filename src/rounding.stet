@@ -1,4 +1,6 @@
 // Splits an amount into whole cents, in proportion to weights of any size.
+part proofs/rounding
+
 import big { Integer }
 import ./terms { Pot }
 
@@ -82,16 +84,6 @@ pub fn split(amount: Pot, weights: [Integer]) -> List<Pot> {
   }
 
   parts
-}
-
-proof fn shortfalls_add_up(amount: Pot, weights: [Int], whole: Int, parts: [Pot], shorts: [Int]) {
-  require parts.size == weights.size, shorts.size == weights.size
-  require every i in 0..weights.size { shorts[i] == shortfall(amount, weights[i], whole, parts[i]) }
-  claim shorts.sum() == amount.units * weights.sum() - parts.sum(part => part.units) * whole
-
-  if weights.is_empty() { return }
-  last = weights.size - 1
-  shortfalls_add_up(amount, weights[..last], whole, parts[..last], shorts[..last])
 }
 
 fn first_largest(numbers: [Integer]) -> Size {

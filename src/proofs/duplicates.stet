@@ -1,0 +1,188 @@
+// Proves that a duplicate edition earns nothing extra.
+part of report
+
+// Whether the find at `at` repeats an earlier one that counts. It's the same searcher's, it shares
+// an identifier or the title and author, and it has no support or link that the original lacks. Its
+// date, its other details and how much it leaves out don't matter.
+pub spec fn is_duplicate(terms: Terms, entries: [Entry], at: Int, original: Int) -> Bool {
+  0 <= original < at < entries.size
+    and counts(entries[original], terms)
+    and repeats(entries[at], entries[original])
+    and editions.are_linked(entries[at].ruling.document, entries[original].ruling.document)
+    and every other in entries {
+      if counts(other, terms)
+          and editions.are_linked(other.ruling.document, entries[at].ruling.document) {
+        editions.are_linked(other.ruling.document, entries[original].ruling.document)
+      }
+    }
+}
+
+spec fn repeats(entry: Entry, original: Entry) -> Bool {
+  entry.searcher == original.searcher
+    and entry.ruling.support.size == original.ruling.support.size
+    and every i, support in entry.ruling.support {
+      support.halves <= original.ruling.support[i].halves
+    }
+}
+
+// Everyone is paid just what they would be without the duplicate. Nothing calls this.
+pub fn duplicate_earns_nothing(
+  terms: Terms,
+  searchers: [Text],
+  entries: [Entry],
+  at: Size,
+  original: Size,
+) -> ProofOnly<Bool> {
+  proved require is_duplicate(terms, entries, at, original)
+  claim result
+
+  var others = copy entries
+  _ = others.remove(at)
+  with_it = build(terms, searchers, entries).findings
+  without = build(terms, searchers, others).findings
+  proof rule_ignores_duplicate(with_it, without, terms, searchers, entries, at, original)
+  proof_only(with_it.award.amounts() == without.award.amounts())
+}
+
+proof fn rule_ignores_duplicate(
+  a: Findings,
+  b: Findings,
+  terms: Terms,
+  searchers: [Text],
+  entries: [Entry],
+  at: Size,
+  original: Size,
+) {
+  spec counted = counting(entries, terms)
+  spec rest = counting(entries.without(at), terms)
+
+  require is_duplicate(terms, entries, at, original)
+  require merges_and_pays(a, terms, searchers, counted), merges_and_pays(b, terms, searchers, rest)
+
+  claim a.award.amounts() == b.award.amounts()
+
+  prove every numbers: List<Size> {
+    every others: List<Size> {
+      if editions.is_merging(citations_of(counted), numbers)
+          and editions.is_merging(citations_of(rest), others)
+          and pays_for(a.award, terms, searchers, counted, numbers)
+          and pays_for(b.award, terms, searchers, rest, others) {
+        a.award.amounts() == b.award.amounts()
+      }
+    }
+  } by {
+    duplicate_shows_nothing(terms, entries, at, original, numbers, others)
+    same_showing_same_pay(a.award, b.award, terms, searchers, counted, numbers, rest, others)
+  }
+}
+
+// Whether each of the first finds is matched by one of the second.
+spec fn is_outdone(entries: [Entry], numbers: [Size], rivals: [Entry], others: [Size]) -> Bool {
+  numbers.size == entries.size and others.size == rivals.size and every i, entry in entries {
+    any j, rival in rivals { repeats(entry, rival) and numbers[i] == others[j] }
+  }
+}
+
+proof fn duplicate_shows_nothing(
+  terms: Terms,
+  entries: [Entry],
+  at: Size,
+  original: Size,
+  numbers: [Size],
+  others: [Size],
+) {
+  spec counted = counting(entries, terms)
+  spec rest = counting(entries.without(at), terms)
+
+  require is_duplicate(terms, entries, at, original)
+  require editions.is_merging(citations_of(counted), numbers),
+    editions.is_merging(citations_of(rest), others)
+
+  claim is_outdone(counted, numbers, rest, others) and is_outdone(rest, others, counted, numbers)
+
+  if not counts(entries[at], terms) {
+    editions.one_merging(citations_of(counted), numbers, others)
+    return
+  }
+
+  place = entries[..at].count(entry => counts(entry, terms))
+  first = entries[..original].count(entry => counts(entry, terms))
+  places_in_filter(terms, entries, at)
+  places_in_filter(terms, entries, original)
+  prove first < place
+  prove citations_of(counted)[place] == entries[at].ruling.document
+    and citations_of(counted)[first] == entries[original].ruling.document
+  prove editions.is_edition_of(citations_of(counted), place, first)
+  editions.edition_changes_no_number(citations_of(counted), place, first, numbers, others)
+  repeat_is_outdone(counted, numbers, place, first)
+}
+
+proof fn repeat_is_outdone(entries: [Entry], numbers: [Size], at: Size, original: Size) {
+  require original < at < entries.size, numbers.size == entries.size
+  require repeats(entries[at], entries[original]), numbers[at] == numbers[original]
+
+  spec rest = entries.without(at)
+  spec others = numbers.without(at)
+  claim is_outdone(entries, numbers, rest, others) and is_outdone(rest, others, entries, numbers)
+}
+
+proof fn places_in_filter(terms: Terms, entries: [Entry], at: Size) {
+  require at < entries.size, counts(entries[at], terms)
+
+  spec counted = counting(entries, terms)
+  spec place = entries[..at].count(entry => counts(entry, terms))
+  claim place < counted.size and counted[place] == entries[at]
+  claim counted.without(place) == counting(entries.without(at), terms)
+
+  prove entries == entries[..at] + [entries[at]] + entries[at + 1..]
+}
+
+proof fn same_showing_same_pay(
+  a: Award,
+  b: Award,
+  terms: Terms,
+  searchers: [Text],
+  entries: [Entry],
+  numbers: [Size],
+  rivals: [Entry],
+  others: [Size],
+) {
+  require pays_for(a, terms, searchers, entries, numbers),
+    pays_for(b, terms, searchers, rivals, others)
+  require is_outdone(entries, numbers, rivals, others), is_outdone(rivals, others, entries, numbers)
+  claim a.amounts() == b.amounts()
+
+  prove every p: Pool {
+    every q: Pool {
+      every u: Integer {
+        every v: Integer {
+          if p.feature_count == q.feature_count
+              and credits_just(p, entries, numbers)
+              and credits_just(q, rivals, others)
+              and p.is_paid_by(a, searchers, u.value())
+              and q.is_paid_by(b, searchers, v.value()) {
+            a.amounts() == b.amounts()
+          }
+        }
+      }
+    }
+  } by {
+    pool_is_outdone(p, q, entries, numbers, rivals, others)
+    reward.one_award(a, b, searchers, p, q, u.value(), v.value())
+  }
+}
+
+proof fn pool_is_outdone(
+  p: Pool,
+  q: Pool,
+  entries: [Entry],
+  numbers: [Size],
+  rivals: [Entry],
+  others: [Size],
+) {
+  require p.feature_count == q.feature_count,
+    credits_just(p, entries, numbers),
+    credits_just(q, rivals, others)
+  require is_outdone(entries, numbers, rivals, others)
+  claim p.is_within(q)
+}
