@@ -1,5 +1,6 @@
 import ./evidence { Identifier, Mapping }
 import ./helpers { acid, amount, descaler, gum }
+import ./terms { Pot }
 
 type Searcher = ann | bo | cy
 type Few = Int where 0 <= it < 5
@@ -7,11 +8,14 @@ type Days = Int where -3 <= it <= 1
 type Amount = unconfirmed | outside | overlapping | inside
 
 // A ruling on a find for the descaler. `days` is from the cutoff to its publication, and `family`
-// is another of the five documents that it says it's an edition of.
+// is another of the five documents that it says it's an edition of. Without a `title`, it has one
+// that no other find has.
 data Sample {
   searcher: Searcher,
   patent: Few,
   family: Few? = none,
+  title: Few? = none,
+  cites_patents: Bool = true,
   days: Days = -1,
   has_acid: Bool = false,
   amount: Amount = :unconfirmed,
@@ -20,7 +24,9 @@ data Sample {
 
 const announced: Terms = json.decode<Terms>(descaler()) catch _ { panic("those terms are valid") }
 
-fn Sample.patents(self) -> List<Int> { [@patent, @family else @patent] }
+fn Sample.patents(self) -> List<Int> {
+  if @cites_patents { [@patent, @family else @patent] } else { [] }
+}
 
 fn Sample.entry(self, id: Int) -> Entry {
   texts: List<Text> = [acid, amount(6, 9), amount(4, 9), amount(3, 4), gum]
@@ -32,8 +38,11 @@ fn Sample.entry(self, id: Int) -> Entry {
     @has_gum,
   ]
   document = Citation {
-    title: "Edition {id}",
-    author: "Curie",
+    title: match @title {
+      some(title) => if id % 2 == 0 { "Descalers, part {title}" } else { "DESCALERS: PART {title}" }
+      none => "Edition {id}"
+    },
+    author: if id % 2 == 0 { "M. Curie" } else { "Curie, M." },
     published: announced.cutoff.plus_days(@days) else panic("that's a date"),
     identifiers: @patents()
       .map(number => Identifier { scheme: :patent, value: "US{number + 1}A{id % 10}" }),
@@ -46,8 +55,12 @@ fn Sample.entry(self, id: Int) -> Entry {
   Entry { find: "{id}", searcher: @searcher.name, ruling }
 }
 
-fn report_on(samples: [Sample]) -> Report {
-  build(announced, ["ann", "bo", "cy"], List.filled_by(samples.size, id => samples[id].entry(id)))
+fn report_on(samples: [Sample], pot: Pot = 900) -> Report {
+  build(
+    Terms { ..announced, pot },
+    ["ann", "bo", "cy"],
+    List.filled_by(samples.size, id => samples[id].entry(id)),
+  )
 }
 
 test "a report merges editions, and tells covered from overlapped and excluded" {
@@ -82,11 +95,77 @@ test "a late find changes nothing" (samples: [Sample], late: Sample, is_on_the_d
   expect report_on(with_late).findings == report_on(samples).findings
 }
 
-test "a duplicate edition changes no payout" (samples: [Sample], original: Sample, is_first: Bool) {
+test "a duplicate edition changes no payout" (samples: [Sample], sample: Sample, is_first: Bool) {
+  original = Sample { ..sample, cites_patents: true }
   once = samples + [original]
   twice = if is_first { [original] + once } else { once + [original] }
   expect report_on(twice).findings.award.payouts.map(it => it.amount)
     == report_on(once).findings.award.payouts.map(it => it.amount)
+}
+
+fn payouts(samples: [Sample], pot: Pot) -> List<Pot> {
+  report_on(samples, pot).findings.award.payouts.map(payout => payout.amount)
+}
+
+// How another edition differs from a find. It can only lack features and links.
+data Reissue { days: Days, keeps_acid: Bool, amount: Amount, keeps_gum: Bool, shares: Shared }
+type Shared = title | patent | both
+
+fn Sample.reissued(self, how: Reissue) -> Sample {
+  Sample {
+    ..self,
+    days: how.days,
+    has_acid: @has_acid and how.keeps_acid,
+    amount: if Int(how.amount) < Int(@amount) { how.amount } else { @amount },
+    has_gum: @has_gum and how.keeps_gum,
+    title: if how.shares is :patent { none } else { @title },
+    cites_patents: how.shares is not :title,
+  }
+}
+
+// The proof only covers a duplicate that's sealed after its original.
+test "an edition with another date, fewer features or less in common changes no payout" (
+  samples: [Sample],
+  sample: Sample,
+  title: Few,
+  how: Reissue,
+  place: u8,
+  pot: Pot,
+) {
+  original = Sample { ..sample, days: min(sample.days, -1), title, cites_patents: true }
+  once = samples[..samples.size / 2] + [original] + samples[samples.size / 2..]
+  var twice = copy once
+  twice.insert(place % (once.size + 1), original.reissued(how))
+  expect payouts(twice, pot) == payouts(once, pot)
+}
+
+test "another searcher's edition only takes from those who found that document" {
+  first = Sample { searcher: :ann, patent: 0, title: 0, has_acid: true, has_gum: true }
+  rival = Sample { searcher: :cy, patent: 1, has_acid: true }
+  how = Reissue {
+    days: each(-3, -1),
+    keeps_acid: true,
+    amount: :unconfirmed,
+    keeps_gum: false,
+    shares: each(Shared.all),
+  }
+
+  expect payouts([first, rival], 900) == [450, 0, 150]
+  expect payouts([first, rival, Sample { ..first.reissued(how), searcher: :bo }], 900)
+    == [375, 75, 150]
+}
+
+// NOTES.md asks the owner about this.
+test "an edition that links others' documents makes every other document rarer" {
+  samples = [
+    Sample { searcher: :ann, patent: 0, has_acid: true },
+    Sample { searcher: :ann, patent: 1, has_acid: true },
+    Sample { searcher: :bo, patent: 2, title: 0, has_acid: true },
+    Sample { searcher: :cy, patent: 3, has_acid: true },
+  ]
+
+  expect payouts(samples, 900) == [150, 75, 75]
+  expect payouts(samples + [Sample { ..samples[0], family: 3, title: 0 }], 900) == [200, 50, 50]
 }
 
 // The rest is a plain model, written from README.md's words.
@@ -99,37 +178,48 @@ fn Sample.earns(self, feature: Int, needs_cover: Bool) -> Bool {
   }
 }
 
-// Returns the lowest patent that the samples link to this one.
-fn family_of(patent: Int, samples: [Sample]) -> Int {
-  var family = Set.of([patent])
-  for _ in 0..5 {
-    for sample in samples {
-      counts = [0, 1, 2].any(feature => sample.earns(feature, false))
-      if counts and sample.patents().any(it => family.has(it)) { family.extend(sample.patents()) }
+// Returns each sample's document, as the position of the first sample that it's linked to.
+fn families(samples: [Sample]) -> List<Int> {
+  counted = samples.map(sample => [0, 1, 2].any(feature => sample.earns(feature, false)))
+  var family = List.filled_by(samples.size, id => id)
+  loop {
+    before = copy family
+    for i, a in samples {
+      for j, b in samples {
+        is_linked =
+          (a.title is not none and a.title == b.title) or a.patents().any(it => b.patents().has(it))
+        if counted[i] and counted[j] and is_linked { family[i] = min(family[i], family[j]) }
+      }
     }
-  }
 
-  family.keys().min() else panic("it has its own patent")
+    if family == before { return family }
+  }
 }
 
-test "a report matches the plain model" (samples: [Sample]) {
-  findings = report_on(samples).findings
-  var due = [0.0; 3], unawarded = 0.0
+type Samples = List<Sample> where it.size <= 40
+
+// Every number of documents times every number of finders divides this.
+const per_half: i128 = 6 * 5_342_931_457_063_200
+
+test "a report matches the plain model" (samples: Samples, pot: Pot) {
+  findings = report_on(samples, pot).findings
+  family = families(samples)
+  var due = List<i128>.filled(4, 0)  // for Ann, Bo, Cy and nobody
   for feature, shown in findings.features {
     for needs_cover in [false, true] {
-      earners = samples.filter(sample => sample.earns(feature, needs_cover))
-      documents = Set.of(earners.map(sample => family_of(sample.patent, samples)))
-      if documents.is_empty() { unawarded += 150 }
+      earners =
+        List.filled_by(samples.size, id => id).filter(id => samples[id].earns(feature, needs_cover))
+      documents = Set.of(earners.map(id => family[id]))
+      if documents.is_empty() { due[3] += per_half }
       for document in documents {
-        of_document = earners.filter(sample => family_of(sample.patent, samples) == document)
-        finders = Set.of(of_document.map(sample => Int(sample.searcher)))
-        for finder in finders { due[finder] += 150 / F64(documents.size * finders.size) }
+        of_document = earners.filter(id => family[id] == document)
+        finders = Set.of(of_document.map(id => Int(samples[id].searcher)))
+        for finder in finders { due[finder] += per_half / (documents.size * finders.size) }
       }
 
       listed = if needs_cover { shown.covered_by } else { shown.covered_by + shown.overlapped_by }
       cited = listed.map(number => findings.documents[number].finds[0].to_int() else panic("an id"))
-      expect cited.map(id => family_of(samples[id].patent, samples)).sorted()
-        == documents.keys().sorted()
+      expect cited.map(id => family[id]).sorted() == documents.keys().sorted()
       if needs_cover {
         expect findings.uncovered.has(shown.name) == documents.is_empty()
       }
@@ -140,8 +230,11 @@ test "a report matches the plain model" (samples: [Sample]) {
       or findings.covering_sets.all(set => set.any(it => shown.covered_by.has(it)))
   }
 
+  var cents = due.map(points => Int(points * pot.units / (6 * per_half)))
+  in_line = [0, 1, 2, 3].sorted_by(at => -(due[at] * pot.units % (6 * per_half)))
+  for at in in_line[..pot.units - cents.sum()] { cents[at] += 1 }
+
   award = findings.award
-  expect F64(award.unawarded.units) == 100 * unawarded
-  for at, payout in award.payouts { expect (F64(payout.amount.units) - 100 * due[at]).abs() < 1 }
-  expect findings.documents.sum(it => it.reward.units) + award.unawarded.units == 90_000
+  expect award.payouts.map(it => it.amount.units) + [award.unawarded.units] == cents
+  expect findings.documents.sum(it => it.reward.units) + award.unawarded.units == pot.units
 }
