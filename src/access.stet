@@ -44,6 +44,8 @@ pub fn Viewer.require_searcher(self) {
 }
 
 pub fn terms(state: State, viewer: Viewer) -> Terms {
+  claim stored_terms(state, viewer) == result
+
   stored = state.terms.get(viewer.contest_id()) else panic("every contest has terms")
   stored.read(viewer.reader) else panic("terms belong to their contest")
 }
@@ -71,6 +73,8 @@ pub fn read_find(state: State, viewer: Viewer, id: Str) -> (Text, Find)? {
       and (searcher == viewer.id or viewer.contest.phase is not :open)
   }
 
+  claim if result is some((_, find)) { stored_find(state, viewer, id) == find }
+
   stored = try state.finds.get((viewer.contest_id(), id))
   if stored.owner != viewer.id and viewer.contest.phase is :open { return none }
   (stored.owner, try stored.read(private_rows.read_as(stored.owner)))
@@ -96,6 +100,8 @@ pub fn ruling(state: State, viewer: Viewer, find_id: Str) -> Ruling? {
 
 // Returns the contest's rulings, in the order that their finds were sealed.
 pub fn entries(state: State, viewer: Viewer) -> List<Entry> {
+  claim are_entries(state, viewer, result)
+
   state.rulings.all().under(viewer.contest_id()).keys().map(key => {
     searcher = state.finds.read(key, find => copy find.owner) else panic("every ruling has a find")
     Entry {
@@ -109,4 +115,37 @@ pub fn entries(state: State, viewer: Viewer) -> List<Entry> {
 pub fn final_report(state: State, viewer: Viewer) -> Report {
   stored = state.reports.get(viewer.contest_id()) else panic("a settled contest has a report")
   stored.read(viewer.reader) else panic("a report belongs to its contest")
+}
+
+// The rest is for claims, and isn't built. These give the rows of the viewer's contest.
+
+pub spec fn stored_terms(state: State, viewer: Viewer) -> Terms? {
+  (try state.terms.row(viewer.reader.owner)).read(viewer.reader)
+}
+
+pub spec fn stored_find(state: State, viewer: Viewer, id: Str) -> Find? {
+  stored = try state.finds.row((viewer.reader.owner, id))
+  stored.read(private_rows.read_as(stored.owner))
+}
+
+pub spec fn stored_ruling(state: State, viewer: Viewer, find_id: Str) -> Ruling? {
+  (try state.rulings.row((viewer.reader.owner, find_id))).read(viewer.reader)
+}
+
+spec fn stored_name(state: State, viewer: Viewer, member_id: Str) -> Text? {
+  (try state.seats.row((viewer.reader.owner, member_id))).read(viewer.reader)?.name
+}
+
+// Whether the entries are all of the contest's rulings, each under its own searcher's name.
+pub spec fn are_entries(state: State, viewer: Viewer, entries: [Entry]) -> Bool {
+  every id: Text {
+    if state.rulings.row((viewer.reader.owner, id)) is not none {
+      any entry in entries { entry.find == id }
+    }
+  }
+    and every entry in entries {
+      stored_ruling(state, viewer, entry.find) == entry.ruling
+        and state.finds.row((viewer.reader.owner, entry.find)) is some(find)
+        and stored_name(state, viewer, find.owner) == entry.searcher
+    }
 }

@@ -117,26 +117,39 @@ pub type Ruling {
 pub Ruling is store.Row
 pub Ruling is Equal
 
+// Whether the ruling supports each feature just as far as the find's confirmed mappings do.
+pub spec fn Ruling.follows(self, features: [Feature], find: Find) -> Bool {
+  @support.size == features.size and every i, feature in features {
+    is_full = any at in @confirmed {
+      find.mappings.get(at) is some(mapping) and describes_wholly(mapping, feature)
+    }
+
+    is_partial = any at in @confirmed {
+      find.mappings.get(at) is some(mapping) and overlaps(mapping, feature)
+    }
+
+    (@support[i] is :full) == is_full and (@support[i] is :partial) == (is_partial and not is_full)
+  }
+}
+
 // Returns none if a position isn't that of one of the mappings.
 pub fn rule_on(
   features: [Feature],
-  mappings: [Mapping],
+  find: Find,
   confirmed: [Size],
-  document: Citation,
+  correction: Citation? = none,
   note: Passage? = none,
 ) -> Ruling? {
-  claim (result is not none) == every at in confirmed { at < mappings.size }
+  claim (result is not none) == every at in confirmed { at < find.mappings.size }
   claim if result is some(ruling) {
-    ruling.document == document
-      and ruling.support.size == features.size
-      and every i in 0..features.size {
-        ruling.support[i] == support_for(features[i], mappings, confirmed)
-      }
+    ruling.document == (correction else find.document)
+      and ruling.confirmed == confirmed
+      and ruling.follows(features, find)
   }
 
-  if confirmed.any(at => at >= mappings.size) { return none }
-  support = features.map(feature => support_for(feature, mappings, confirmed))
-  Ruling { document, confirmed, support, note }
+  if confirmed.any(at => at >= find.mappings.size) { return none }
+  support = features.map(feature => support_for(feature, find.mappings, confirmed))
+  Ruling { document: correction else find.document, confirmed, support, note }
 }
 
 pub fn Citation.is_before(self, cutoff: time.Date) -> Bool { @published < cutoff }

@@ -4,7 +4,11 @@ import ./terms { Terms }
 fn support(mappings: [Text], confirmed: [Size]) -> List<Support>? {
   features = json.decode<Terms>(descaler()).features
   decoded = mappings.map(mapping => json.decode<Mapping>(mapping))
-  rule_on(features, decoded, confirmed, json.decode<Citation>(citation("A")))?.support
+  rule_on(
+    features,
+    Find { document: json.decode<Citation>(citation("A")), mappings: decoded },
+    confirmed,
+  )?.support
 }
 
 test "only confirmed mappings give support" {

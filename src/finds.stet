@@ -149,16 +149,30 @@ fn rule(
     viewer = access.viewer_for(state, tx.user_id, contest)
     viewer.require_examiner()
     contests.require_under_review(viewer.contest)
-    (_, find) = error.found(access.read_find(state, viewer, id))
-    terms = access.terms(state, viewer)
-    document = new.document else find.document
-    ruling = error.check_field(
-      "confirmed",
-      evidence.rule_on(terms.features, find.mappings, new.confirmed, document, new.note),
-      "must be positions in the find's mappings, counting from 0",
-    )
-
-    state.rulings.put((contest, id), Private(contest, ruling))
-    http.json_of(200, describe(state, viewer, terms, id))
+    save_ruling(edit state, viewer, id, new)
+    http.json_of(200, describe(state, viewer, access.terms(state, viewer), id))
   })
+}
+
+fn save_ruling(edit state: State, viewer: Viewer, id: Str, new: NewRuling) {
+  // What's saved has the examiner's citation, or else the searcher's own, and the support of just
+  // the mappings that were confirmed.
+  claim if succeeds {
+    access.stored_find(state, viewer, id) is some(find)
+      and access.stored_terms(state, viewer) is some(terms)
+      and access.stored_ruling(state, viewer, id) is some(ruling)
+      and ruling.document == (new.document else find.document)
+      and ruling.confirmed == new.confirmed
+      and ruling.follows(terms.features, find)
+  }
+
+  (_, find) = error.found(access.read_find(state, viewer, id))
+  features = access.terms(state, viewer).features
+  ruling = error.check_field(
+    "confirmed",
+    evidence.rule_on(features, find, new.confirmed, new.document, new.note),
+    "must be positions in the find's mappings, counting from 0",
+  )
+
+  state.rulings.put((viewer.contest_id(), id), Private(viewer.contest_id(), ruling))
 }

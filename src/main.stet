@@ -13,12 +13,16 @@ import server/saved_state
 import ./access
 import ./accounts
 import ./contests
+import ./evidence
 import ./finds
 import ./settlement
 import ./state { database }
 
 // A contest's private rows can only be read through src/access.stet, whose claims say for whom.
 claim never uses private_rows.read_as except [access.viewer_for, access.read_find]
+
+// So every ruling is made where the claims say what it has to hold.
+claim never uses evidence.rule_on except [finds.save_ruling]
 
 fn add_routes(edit router: http.Router<Text>) {
   accounts.add_routes(edit router)

@@ -1,4 +1,4 @@
-import ./evidence { Identifier, Mapping }
+import ./evidence { Find, Identifier, Mapping }
 import ./helpers { acid, amount, descaler, gum }
 import ./terms { Pot }
 
@@ -50,8 +50,8 @@ fn Sample.entry(self, id: Int) -> Entry {
 
   mappings = texts.map(text => json.decode<Mapping>(text))
   confirmed = List.filled_by(5, at => Size(at)).filter(at => is_confirmed[at])
-  ruling =
-    evidence.rule_on(announced.features, mappings, confirmed, document) else panic("those exist")
+  ruling = evidence.rule_on(announced.features, Find { document, mappings }, confirmed)
+    else panic("those exist")
   Entry { find: "{id}", searcher: @searcher.name, ruling }
 }
 

@@ -22,10 +22,11 @@ fn add_seat(edit state: State, member: Str) {
   state.seats.put(("c", member), Private("c", Seat { name: member }))
 }
 
-fn find_by(searcher: Str, title: Str = "A") -> Private<Find> {
-  document = json.decode<Citation>(citation(title))
-  Private(searcher, Find { document, mappings: [json.decode<Mapping>(acid)] })
+fn titled(title: Str) -> Find {
+  Find { document: json.decode<Citation>(citation(title)), mappings: [json.decode<Mapping>(acid)] }
 }
+
+fn find_by(searcher: Str, title: Str = "A") -> Private<Find> { Private(searcher, titled(title)) }
 
 // Eve examines the contest "c", and Ann has sealed the find "f" in it.
 fn with_contest() -> State {
@@ -119,7 +120,7 @@ test "finds don't change after the deadline or the closing" {
 }
 
 fn add_ruling(edit state: State, find_id: Str) {
-  ruling = evidence.rule_on([], [], [], json.decode<Citation>(citation("A")))
+  ruling = evidence.rule_on([], titled("A"), [])
   state.rulings.put(("c", find_id), Private("c", ruling else panic("nothing is confirmed")))
 }
 
