@@ -52,6 +52,8 @@ pub fn terms(state: State, viewer: Viewer) -> Terms {
 
 // Returns the name of someone who takes part in the viewer's contest.
 pub fn name_of(state: State, viewer: Viewer, member_id: Str) -> Text {
+  claim stored_name(state, viewer, member_id) == result
+
   stored = state.seats.get((viewer.contest_id(), member_id)) else panic("seats are never removed")
   seat: Seat = stored.read(viewer.reader) else panic("a seat belongs to its contest")
   seat.name
@@ -59,7 +61,13 @@ pub fn name_of(state: State, viewer: Viewer, member_id: Str) -> Text {
 
 // Returns the searchers' names, in alphabetical order.
 pub fn searchers(state: State, viewer: Viewer) -> List<Text> {
+  claim are_searchers(state, viewer, result)
+
   member_ids = state.seats.all().under(viewer.contest_id()).keys().map(((_, id)) => copy id)
+  prove every id: Text {
+    member_ids.has(id) == (state.seats.row((viewer.reader.owner, id)) is not none)
+  }
+
   member_ids
     .filter(id => id != viewer.contest.examiner)
     .map(id => name_of(state, viewer, id))
@@ -132,8 +140,21 @@ pub spec fn stored_ruling(state: State, viewer: Viewer, find_id: Str) -> Ruling?
   (try state.rulings.row((viewer.reader.owner, find_id))).read(viewer.reader)
 }
 
+pub spec fn stored_report(state: State, viewer: Viewer) -> Report? {
+  (try state.reports.row(viewer.reader.owner)).read(viewer.reader)
+}
+
 spec fn stored_name(state: State, viewer: Viewer, member_id: Str) -> Text? {
   (try state.seats.row((viewer.reader.owner, member_id))).read(viewer.reader)?.name
+}
+
+// Whether these are the names of everyone with a seat but the examiner, in order.
+pub spec fn are_searchers(state: State, viewer: Viewer, names: [Text]) -> Bool {
+  names.is_sorted() and every name: Text {
+    names.has(name) == any id: Text {
+      id != viewer.contest.examiner and stored_name(state, viewer, id) == name
+    }
+  }
 }
 
 // Whether the entries are all of the contest's rulings, each under its own searcher's name.

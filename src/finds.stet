@@ -35,6 +35,11 @@ data FindResponse is Json {
 
 // Someone else's sealed find gets 404, as if it didn't exist.
 fn describe(state: State, viewer: Viewer, terms: Terms, id: Str) -> FindResponse {
+  // It's shown as in time exactly if the report will take it to be.
+  claim if succeeds and access.stored_ruling(state, viewer, id) is some(ruling) {
+    result.is_before_cutoff == (ruling.document.published < terms.cutoff)
+  }
+
   (searcher, find) = error.found(access.read_find(state, viewer, id))
   ruling = access.ruling(state, viewer, id)
   FindResponse {

@@ -45,42 +45,17 @@ pub Findings is Json
 // `searchers` has everyone who was invited.
 pub fn build(terms: Terms, searchers: [Text], entries: [Entry]) -> Report {
   require Set.of(entries.map(entry => entry.find)).size == entries.size
-  claim result.findings.award.pot == terms.pot
+  claim follows_from(result.findings, terms, searchers, entries)
 
-  // Every find that's in time and supports something is in a document, and no other is.
-  claim lists_what_counts(result.findings.documents, terms, entries)
-
-  // The rest are listed as excluded, with the right reason.
-  claim every entry in entries {
-    result.excluded.has(Exclusion { find: entry.find, reason: :not_before_cutoff })
-      == not is_timely(entry, terms)
-  }
-
+  // The finds that don't count are listed as excluded, with the right reason.
   claim every entry in entries {
     result.excluded.any(it => it.find == entry.find) == not counts(entry, terms)
   }
 
-  // What each document covers or overlaps is what its finds do.
-  claim shows_coverage(result.findings, terms, entries)
-
-  // A feature is uncovered exactly if no find in time covers it.
-  claim shows_uncovered(result.findings, terms, entries)
-
-  // Each set has a find in time for every feature that isn't uncovered.
-  claim sets_cover(result.findings, terms, entries)
-
-  // The finds that count are merged exactly where they're linked, and paid for as merged.
-  claim merges_and_pays(result.findings, terms, searchers, counting(entries, terms))
-
-  // A searcher with no find that counts gets nothing.
-  claim every payout in result.findings.award.payouts {
-    if not any entry in entries { entry.searcher == payout.searcher and counts(entry, terms) } {
-      payout.amount == 0
-    }
+  claim every entry in entries {
+    result.excluded.has(Exclusion { find: entry.find, reason: :not_before_cutoff })
+      == not is_timely(entry, terms)
   }
-
-  // The part of the pot for what nobody found in time stays unawarded, and no more does.
-  claim leaves_unfound(result.findings.award, terms, entries)
 
   admitted = entries.filter(entry => exclusion(entry.ruling, terms.cutoff) is none)
   excluded = entries.filter_map(entry => {
@@ -130,10 +105,7 @@ fn weigh(terms: Terms, searchers: [Text], admitted: [Entry]) -> Findings {
   claim shows_uncovered(result, terms, admitted)
   claim sets_cover(result, terms, admitted)
   claim merges_and_pays(result, terms, searchers, admitted)
-  claim every payout in result.award.payouts {
-    if not any entry in admitted { entry.searcher == payout.searcher } { payout.amount == 0 }
-  }
-
+  claim pays_only_finders(result.award, terms, admitted)
   claim leaves_unfound(result.award, terms, admitted)
 
   numbers = editions.merge(admitted.map(entry => entry.ruling.document))
@@ -182,13 +154,10 @@ fn grouped(entries: [Entry], numbers: [Size]) -> List<List<Entry>> {
 
 fn pay(terms: Terms, searchers: [Text], admitted: [Entry], numbers: [Size]) -> Award {
   require numbers.size == admitted.size
-  proved require every entry in admitted { is_timely(entry, terms) }
+  proved require every entry in admitted { counts(entry, terms) }
   claim result.pot == terms.pot
   claim pays_for(result, terms, searchers, admitted, numbers)
-  claim every payout in result.payouts {
-    if not any entry in admitted { entry.searcher == payout.searcher } { payout.amount == 0 }
-  }
-
+  claim pays_only_finders(result, terms, admitted)
   claim leaves_unfound(result, terms, admitted)
 
   pool = pool_of(terms.features.size, admitted, numbers)

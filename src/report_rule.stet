@@ -2,15 +2,40 @@
 // is built.
 part of report
 
-pub spec fn is_timely(entry: Entry, terms: Terms) -> Bool {
+pub spec fn follows_from(
+  findings: Findings,
+  terms: Terms,
+  searchers: [Text],
+  entries: [Entry],
+) -> Bool {
+  opaque
+
+  findings.award.pot == terms.pot
+    // Every find that's in time and supports something is in a document, and no other is.
+    and lists_what_counts(findings.documents, terms, entries)
+    // What each document covers or overlaps is what its finds do.
+    and shows_coverage(findings, terms, entries)
+    // A feature is uncovered exactly if no find in time covers it.
+    and shows_uncovered(findings, terms, entries)
+    // Each set has a find in time for every feature that isn't uncovered.
+    and sets_cover(findings, terms, entries)
+    // The finds that count are merged exactly where they're linked, and paid for as merged.
+    and merges_and_pays(findings, terms, searchers, counting(entries, terms))
+    // A searcher with no find that counts gets nothing.
+    and pays_only_finders(findings.award, terms, entries)
+    // The part of the pot for what nobody found in time stays unawarded, and no more does.
+    and leaves_unfound(findings.award, terms, entries)
+}
+
+spec fn is_timely(entry: Entry, terms: Terms) -> Bool {
   entry.ruling.document.published < terms.cutoff
 }
 
-pub spec fn counts(entry: Entry, terms: Terms) -> Bool {
+spec fn counts(entry: Entry, terms: Terms) -> Bool {
   is_timely(entry, terms) and entry.ruling.support.any(it => it is not :nothing)
 }
 
-pub spec fn counting(entries: [Entry], terms: Terms) -> [Entry] {
+spec fn counting(entries: [Entry], terms: Terms) -> [Entry] {
   entries.filter(entry => counts(entry, terms))
 }
 
@@ -19,7 +44,7 @@ spec fn gives(entry: Entry, terms: Terms, feature: Int, support: Support) -> Boo
   is_timely(entry, terms) and entry.ruling.support.get(feature) == support
 }
 
-pub spec fn is_covered(feature: Int, terms: Terms, entries: [Entry]) -> Bool {
+spec fn is_covered(feature: Int, terms: Terms, entries: [Entry]) -> Bool {
   any entry in entries { gives(entry, terms, feature, :full) }
 }
 
@@ -39,13 +64,13 @@ spec fn Findings.has_find(
   }
 }
 
-pub spec fn lists_what_counts(documents: [Document], terms: Terms, entries: [Entry]) -> Bool {
+spec fn lists_what_counts(documents: [Document], terms: Terms, entries: [Entry]) -> Bool {
   every entry in entries {
     counts(entry, terms) == any document in documents { document.has(entry) }
   }
 }
 
-pub spec fn shows_coverage(findings: Findings, terms: Terms, entries: [Entry]) -> Bool {
+spec fn shows_coverage(findings: Findings, terms: Terms, entries: [Entry]) -> Bool {
   findings.features.size == terms.features.size and every at, shown in findings.features {
     shown.name == terms.features[at].name and every number: Size {
       is_full = findings.has_find(number, terms, entries, at, :full)
@@ -56,12 +81,12 @@ pub spec fn shows_coverage(findings: Findings, terms: Terms, entries: [Entry]) -
   }
 }
 
-pub spec fn shows_uncovered(findings: Findings, terms: Terms, entries: [Entry]) -> Bool {
+spec fn shows_uncovered(findings: Findings, terms: Terms, entries: [Entry]) -> Bool {
   uncovered = range_list(0, terms.features.size).filter(at => not is_covered(at, terms, entries))
   findings.uncovered == uncovered.map(at => terms.features[at].name)
 }
 
-pub spec fn sets_cover(findings: Findings, terms: Terms, entries: [Entry]) -> Bool {
+spec fn sets_cover(findings: Findings, terms: Terms, entries: [Entry]) -> Bool {
   every at in 0..terms.features.size {
     if is_covered(at, terms, entries) {
       not findings.covering_sets.is_empty() and every set in findings.covering_sets {
@@ -73,7 +98,7 @@ pub spec fn sets_cover(findings: Findings, terms: Terms, entries: [Entry]) -> Bo
 
 spec fn citations_of(entries: [Entry]) -> [Citation] { entries.map(entry => entry.ruling.document) }
 
-pub spec fn merges_and_pays(
+spec fn merges_and_pays(
   findings: Findings,
   terms: Terms,
   searchers: [Text],
@@ -87,7 +112,7 @@ pub spec fn merges_and_pays(
 }
 
 // Whether each find is in the document that has its number, and in no other.
-pub spec fn are_numbered(documents: [Document], entries: [Entry], numbers: [Size]) -> Bool {
+spec fn are_numbered(documents: [Document], entries: [Entry], numbers: [Size]) -> Bool {
   numbers.size == entries.size and every number, document in documents {
     document.number == number
       and every at, entry in entries { document.has(entry) == (numbers[at] == number) }
@@ -95,7 +120,7 @@ pub spec fn are_numbered(documents: [Document], entries: [Entry], numbers: [Size
 }
 
 // Whether the award is the rule's, for a pool that has just what the finds show.
-pub spec fn pays_for(
+spec fn pays_for(
   award: Award,
   terms: Terms,
   searchers: [Text],
@@ -125,13 +150,20 @@ spec fn credits_just(pool: Pool, entries: [Entry], numbers: [Size]) -> Bool {
   }
 }
 
+spec fn pays_only_finders(award: Award, terms: Terms, entries: [Entry]) -> Bool {
+  every payout in award.payouts {
+    payout.amount == 0
+      or any entry in entries { entry.searcher == payout.searcher and counts(entry, terms) }
+  }
+}
+
 spec fn is_found(half: Int, terms: Terms, entries: [Entry]) -> Bool {
   any entry in entries {
     is_timely(entry, terms) and reward.is_earned_by(entry.ruling.support, half)
   }
 }
 
-pub spec fn leaves_unfound(award: Award, terms: Terms, entries: [Entry]) -> Bool {
+spec fn leaves_unfound(award: Award, terms: Terms, entries: [Entry]) -> Bool {
   halves = range_list(0, 2 * terms.features.size)
   unfound = halves.count(half => not is_found(half, terms, entries))
   rounding.is_within_a_cent(terms.pot, unfound, halves.size, award.unawarded)

@@ -8,6 +8,7 @@ import server/verbs { Verbs }
 import ./access { Viewer }
 import ./contests
 import ./report { Entry, Exclusion, Findings, Report }
+import ./reward { Award }
 import ./schedule { Contest }
 import ./state { State, database }
 import ./terms { Terms }
@@ -21,6 +22,8 @@ pub fn add_routes(edit router: http.Router<Text>) {
 data Basis { terms: Terms, searchers: List<Text>, entries: List<Entry> }
 
 fn basis_for(state: State, viewer: Viewer) -> Basis {
+  claim result.is_stored(state, viewer)
+
   Basis {
     terms: access.terms(state, viewer),
     searchers: access.searchers(state, viewer),
@@ -28,7 +31,31 @@ fn basis_for(state: State, viewer: Viewer) -> Basis {
   }
 }
 
-fn Basis.report(self) -> Report { report.build(@terms, @searchers, @entries) }
+spec fn Basis.is_stored(self, state: State, viewer: Viewer) -> Bool {
+  access.stored_terms(state, viewer) == @terms
+    and access.are_searchers(state, viewer, @searchers)
+    and access.are_entries(state, viewer, @entries)
+}
+
+spec fn Basis.leads_to(self, findings: Findings) -> Bool {
+  report.follows_from(findings, @terms, @searchers, @entries)
+}
+
+// A report, and what it was worked out from.
+type Draft { basis: Basis, report: Report }
+  claim @basis.leads_to(@report.findings)
+
+fn draft_for(state: State, viewer: Viewer) -> Draft {
+  claim result.basis.is_stored(state, viewer)
+
+  basis = basis_for(state, viewer)
+  Draft { report: report.build(basis.terms, basis.searchers, basis.entries), basis }
+}
+
+// Whether the findings follow from the terms and the rulings that are stored.
+spec fn is_current(findings: Findings, state: State, viewer: Viewer) -> Bool {
+  any basis: Basis { basis.is_stored(state, viewer) and basis.leads_to(findings) }
+}
 
 fn unruled_count(state: State, viewer: Viewer) -> Int {
   state.finds.count_under(viewer.contest_id()) - state.rulings.count_under(viewer.contest_id())
@@ -42,34 +69,45 @@ data ReportResponse is Json {
   excluded: List<Exclusion>,
 }
 
-// Until the contest is settled, this is a draft from the rulings so far.
 fn show(caller: SignedIn<Text>, request: Request, contest: Str) -> ReportResponse {
-  database.read(request, state => {
-    viewer = access.viewer_for(state, caller.id, contest)
-    Report { findings, excluded } = match viewer.contest.phase {
-      :open => fail contests.still_open()
-      :closed => basis_for(state, viewer).report()
-      :settled => access.final_report(state, viewer)
-    }
+  database.read(request, state => describe(state, access.viewer_for(state, caller.id, contest)))
+}
 
-    ReportResponse {
-      is_final: viewer.contest.phase is :settled,
-      unruled: unruled_count(state, viewer),
-      covers_claim: findings.uncovered.is_empty(),
-      findings: format.Flat(findings),
-      excluded,
-    }
-  })
+// Until the contest is settled, this is a draft from the rulings so far.
+fn describe(state: State, viewer: Viewer) -> ReportResponse {
+  claim if succeeds {
+    result.covers_claim == result.findings.value.uncovered.is_empty()
+  }
+
+  claim if succeeds { result.is_final == (viewer.contest.phase is :settled) }
+  claim match viewer.contest.phase {
+    :open => fails
+    :closed => succeeds and is_current(result.findings.value, state, viewer)
+    :settled => succeeds and access.stored_report(state, viewer)?.findings == result.findings.value
+  }
+
+  Report { findings, excluded } = match viewer.contest.phase {
+    :open => fail contests.still_open()
+    :closed => draft_for(state, viewer).report
+    :settled => access.final_report(state, viewer)
+  }
+
+  ReportResponse {
+    is_final: viewer.contest.phase is :settled,
+    unruled: unruled_count(state, viewer),
+    covers_claim: findings.uncovered.is_empty(),
+    findings: format.Flat(findings),
+    excluded,
+  }
 }
 
 fn settle(caller: SignedIn<Text>, request: Request, contest: Str) -> Response {
   // Every other writer waits for a change, so a large report is worked out beforehand. It's only
   // done again if a ruling slips in between.
-  (drafted_from, draft) = database.read(request, state => {
+  draft = database.read(request, state => {
     viewer = access.viewer_for(state, caller.id, contest)
     viewer.require_examiner()
-    basis = basis_for(state, viewer)
-    (basis, basis.report())
+    draft_for(state, viewer)
   })
 
   database.write(request, caller, (state, tx) => {
@@ -81,11 +119,22 @@ fn settle(caller: SignedIn<Text>, request: Request, contest: Str) -> Response {
       fail error.conflict("every find needs a ruling: {unruled} left", "unruled_finds")
     }
 
-    basis = basis_for(state, viewer)
-    settled = if basis == drafted_from { draft } else { basis.report() }
-    response = http.json_of(200, settled.findings.award)
-    state.reports.insert(contest, Private(contest, settled))
-    state.contests.put(contest, Contest { ..viewer.contest, phase: :settled })
-    response
+    http.json_of(200, save_report(edit state, viewer, draft))
   })
+}
+
+fn save_report(edit state: State, viewer: Viewer, draft: Draft) -> Award {
+  // A stale draft is never saved, and the award that's returned is the one that's saved.
+  claim if succeeds {
+    access.stored_report(state, viewer) is some(saved)
+      and is_current(saved.findings, old state, viewer)
+      and saved.findings.award == result
+  }
+
+  is_fresh = basis_for(state, viewer) == draft.basis
+  settled = if is_fresh { draft.report } else { draft_for(state, viewer).report }
+  award = copy settled.findings.award
+  state.reports.insert(viewer.contest_id(), Private(viewer.contest_id(), settled))
+  state.contests.put(viewer.contest_id(), Contest { ..viewer.contest, phase: :settled })
+  award
 }
