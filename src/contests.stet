@@ -19,7 +19,7 @@ pub fn add_routes(edit router: http.Router<Text>) {
   router.write("POST /contests/:contest/close", close)
 }
 
-data ContestResponse is Json {
+pub data ContestResponse is Json {
   id: Text,
   examiner: Text,
   searchers: List<Text>,
@@ -63,30 +63,32 @@ fn create(caller: SignedIn<Text>, request: Request, new: NewContest) -> Response
 }
 
 fn show(caller: SignedIn<Text>, request: Request, contest: Str) -> ContestResponse {
-  database.read(request, state => describe(state, access.viewer_for(state, caller.id, contest)))
+  database.read(request, state => shown_to(state, caller.id, contest))
 }
 
-data Summary is Json { id: Text, title: Text, examiner: Text, phase: Phase }
-data ContestsResponse { contests: List<Summary>, next: Text? }
+pub fn shown_to(state: State, member_id: Str, contest: Str) -> ContestResponse {
+  describe(state, access.viewer_for(state, member_id, contest))
+}
+
+pub data Summary is Json { id: Text, title: Text, examiner: Text, phase: Phase }
+pub data ContestsResponse { contests: List<Summary>, next: Text? }
 ContestsResponse is Json { writes_null = true }
 
-// Lists the contests that the caller takes part in, newest first.
 fn list(caller: SignedIn<Text>, request: Request, paging: Paging) -> ContestsResponse {
-  database.read(request, state => {
-    seats = state.seats.all_with_key(it => it.member, caller.id).reversed()
-    page = seats.page<Summary>(paging.from, paging.limit, ((id, _), _) => {
-      viewer = access.viewer_for(state, caller.id, id)
-      examiner = access.name_of(state, viewer, viewer.contest.examiner)
-      Summary {
-        id,
-        title: access.terms(state, viewer).title,
-        examiner,
-        phase: viewer.contest.phase,
-      }
-    })
+  database.read(request, state => listed_for(state, caller.id, paging))
+}
 
-    ContestsResponse { contests: page.items, next: page.next }
+// Lists the contests that the member takes part in, newest first.
+pub fn listed_for(state: State, member_id: Str, paging: Paging) -> ContestsResponse {
+  seats = state.seats.all_with_key(it => it.member, member_id).reversed()
+  page = seats.page<Text>(paging.from, paging.limit, ((id, _), _) => id)
+  contests = page.items.map(id => {
+    viewer = access.viewer_for(state, member_id, id)
+    examiner = access.name_of(state, viewer, viewer.contest.examiner)
+    Summary { id, title: access.terms(state, viewer).title, examiner, phase: viewer.contest.phase }
   })
+
+  ContestsResponse { contests, next: page.next }
 }
 
 pub fn require_open(contest: Contest, now: Moment) {

@@ -20,11 +20,11 @@ pub fn add_routes(edit router: http.Router<Text>) {
   router.write("PUT /contests/:contest/finds/:id/ruling", rule)
 }
 
-data MappingResponse { feature: Text, passage: Text, location: Label?, range: Range?, fit: Fit }
+pub data MappingResponse { feature: Text, passage: Text, location: Label?, range: Range?, fit: Fit }
 
-data RulingResponse { document: Citation, confirmed: List<Size>, note: Passage? }
+pub data RulingResponse { document: Citation, confirmed: List<Size>, note: Passage? }
 
-data FindResponse is Json {
+pub data FindResponse is Json {
   id: Text,
   searcher: Text,
   document: Citation,
@@ -101,26 +101,27 @@ fn seal(caller: SignedIn<Text>, request: Request, contest: Str, new: NewFind) ->
 }
 
 fn show(caller: SignedIn<Text>, request: Request, contest: Str, id: Str) -> FindResponse {
-  database.read(request, state => {
-    viewer = access.viewer_for(state, caller.id, contest)
-    describe(state, viewer, access.terms(state, viewer), id)
-  })
+  database.read(request, state => shown_to(state, caller.id, contest, id))
+}
+
+pub fn shown_to(state: State, member_id: Str, contest: Str, id: Str) -> FindResponse {
+  viewer = access.viewer_for(state, member_id, contest)
+  describe(state, viewer, access.terms(state, viewer), id)
 }
 
 data FindsResponse { finds: List<FindResponse>, next: Text? }
 FindsResponse is Json { writes_null = true }
 
-// Lists the finds that the caller may see, oldest first.
 fn list(caller: SignedIn<Text>, request: Request, contest: Str, paging: Paging) -> FindsResponse {
-  database.read(request, state => {
-    viewer = access.viewer_for(state, caller.id, contest)
-    terms = access.terms(state, viewer)
-    page = access.page_of_finds(state, viewer, paging)
-    FindsResponse {
-      finds: page.items.map(id => describe(state, viewer, terms, id)),
-      next: page.next,
-    }
-  })
+  database.read(request, state => listed_for(state, caller.id, contest, paging))
+}
+
+// Lists the finds that the member may see, oldest first.
+fn listed_for(state: State, member_id: Str, contest: Str, paging: Paging) -> FindsResponse {
+  viewer = access.viewer_for(state, member_id, contest)
+  terms = access.terms(state, viewer)
+  page = access.page_of_finds(state, viewer, paging)
+  FindsResponse { finds: page.items.map(id => describe(state, viewer, terms, id)), next: page.next }
 }
 
 fn withdraw(caller: SignedIn<Text>, request: Request, contest: Str, id: Str) -> Response {

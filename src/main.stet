@@ -15,6 +15,7 @@ import ./accounts
 import ./contests
 import ./evidence
 import ./finds
+import ./secrecy
 import ./settlement
 import ./state { database }
 

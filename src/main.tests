@@ -123,6 +123,44 @@ test "nobody else can tell that Ann has sealed a find" with scenarios {
   })
 }
 
+test "Ann's sealed find doesn't show in the pages or the quota of Bo's own" with scenarios {
+  set_time_limit(5m)
+  two_worlds.run(with_server, worlds => {
+    Cast { path, ann, bo, .. } = start_contest()
+    body = find_body(citation("Same"), [acid])
+    first = seal(bo, path, citation("Same"), [acid])
+    wait(1s)
+    sealed = worlds.secretly(owner: ann, outsiders: [bo], () => ann.post("{path}/finds", body))
+    wait(1s)
+    _ = bo.get("{path}/finds?limit=1")
+
+    // His 50th find is his last.
+    others = List.filled_by(49, _ => seal(bo, path, citation("Same"), [acid]))
+    expect bo.post("{path}/finds", body).status() == 409
+    _ = bo.get("{path}/finds?limit=1&from={bo.get("{path}/finds?limit=1").text_at("next")}")
+    for find in others { expect bo.delete(find).status() == 204 }
+    expect bo.get(first).status() == 200
+    _ = confirm(bo, "{path}/finds/{sealed.text_at("id")}", [0])
+  })
+}
+
+test "someone outside a contest can't tell how it's going" with scenarios {
+  set_time_limit(5m)
+  settles = each(false, true)
+  two_worlds.run(with_server, worlds => {
+    Cast { path, eve, ann, .. } = start_contest()
+    find = seal(ann, path, citation("A"), [acid])
+    sid = sign_up("sid")
+    _ = worlds.secretly(owner: eve, outsiders: [sid], () => {
+      expect eve.post("{path}/close", "").status() == 200
+      ruled = confirm(eve, find, [0])
+      if settles { eve.post("{path}/settle", "") } else { ruled }
+    })
+
+    _ = (sid.delete(find), confirm(sid, find, [0]))
+  })
+}
+
 test "closing pools the finds and fixes them" with scenarios {
   with_server(() => {
     Cast { path, eve, ann, bo } = start_contest()

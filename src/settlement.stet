@@ -61,7 +61,7 @@ fn unruled_count(state: State, viewer: Viewer) -> Int {
   state.finds.count_under(viewer.contest_id()) - state.rulings.count_under(viewer.contest_id())
 }
 
-data ReportResponse is Json {
+pub data ReportResponse is Json {
   is_final: Bool,
   unruled: Int,
   covers_claim: Bool,
@@ -70,7 +70,11 @@ data ReportResponse is Json {
 }
 
 fn show(caller: SignedIn<Text>, request: Request, contest: Str) -> ReportResponse {
-  database.read(request, state => describe(state, access.viewer_for(state, caller.id, contest)))
+  database.read(request, state => shown_to(state, caller.id, contest))
+}
+
+pub fn shown_to(state: State, member_id: Str, contest: Str) -> ReportResponse {
+  describe(state, access.viewer_for(state, member_id, contest))
 }
 
 // Until the contest is settled, this is a draft from the rulings so far.
