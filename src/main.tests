@@ -247,6 +247,91 @@ test "the examiner can correct a date, and the searcher's is kept beside it" wit
   })
 }
 
+fn correct(examiner: TestClient, find: Str, positions: [Int], document: Str) -> Reply {
+  examiner.put("{find}/ruling", `{"confirmed":` + "{positions}" + `,"document":` + document + "}")
+}
+
+test "the date that counts is the latest ruling's correction, or else the searcher's"
+    with scenarios {
+  (early, late) = ("2020-05-31", each("2020-06-01", "9999-12-31"))
+  own = each(early, late)
+  with_server(() => {
+    Cast { path, eve, ann, .. } = start_contest()
+    find = seal(ann, path, citation("A", own), [acid, amount(3, 4), gum])
+    expect eve.post("{path}/close", "").status() == 200
+    for correction in [none, some(early), some(late), none] {
+      ruled = match correction {
+        some(date) => correct(eve, find, [0, 1, 2], citation("A", date))
+        none => confirm(eve, find, [0, 1, 2])
+      }
+
+      counts = (correction else own) == early
+      report = ann.get("{path}/report")
+      expect ruled.json_at("is_before_cutoff") == "{counts}"
+      expect report.json_at("covers_claim") == "{counts}"
+      expect report.json_at("covering_sets") == if counts { "[[0]]" } else { "[]" }
+      expect report.json_at("award.payouts.0.amount") == if counts { "900.00" } else { "0.00" }
+    }
+  })
+}
+
+test "a claim isn't covered while a range only overlaps, or a mapping is unconfirmed"
+    with scenarios {
+  with_server(() => {
+    Cast { path, eve, ann, .. } = start_contest()
+    find = seal(ann, path, citation("A"), [acid, gum, amount(1, 4), amount(3, 9), amount(3, 4)])
+    expect eve.post("{path}/close", "").status() == 200
+    cases: List<(List<Int>, Str)> = [
+      ([0, 1, 2, 3], `["amount"]`),
+      ([0, 4], `["gum"]`),
+      ([0, 1, 4], "[]"),
+    ]
+    for (confirmed, uncovered) in cases {
+      expect confirm(eve, find, confirmed).status() == 200
+      report = ann.get("{path}/report")
+      expect report.json_at("uncovered") == uncovered
+      expect report.json_at("covers_claim") == "{uncovered == "[]"}"
+    }
+  })
+}
+
+test "a duplicate under another title earns nothing once the examiner corrects it" with scenarios {
+  with_server(() => {
+    Cast { path, eve, ann, bo } = start_contest()
+    disguised = seal(ann, path, citation("Kettles", "2019-06-01"), [acid])
+    finds = [
+      disguised,
+      seal(ann, path, citation("A"), [acid]),
+      seal(bo, path, citation("B"), [acid]),
+    ]
+    expect eve.post("{path}/close", "").status() == 200
+    for find in finds { expect confirm(eve, find, [0]).status() == 200 }
+    expect eve.get("{path}/report").json_at("award.payouts.0.amount") == "200.00"
+
+    expect correct(eve, disguised, [0], citation("A", "2019-06-01")).status() == 200
+    award = eve.post("{path}/settle", "")
+    expect award.json_at("payouts.0.amount") == "150.00"
+      and award.json_at("payouts.1.amount") == "150.00"
+  })
+}
+
+test "one contest's finds and rulings don't count in another" with scenarios {
+  with_server(() => {
+    Cast { path, eve, ann, bo } = start_contest()
+    other = "/contests/{eve.post("/contests", descaler()).text_at("id")}"
+    expect invite(eve, other, "bo").status() == 200
+    (ours, theirs) =
+      (seal(ann, path, citation("A"), [acid]), seal(bo, other, citation("A"), [acid, gum]))
+    for contest in [path, other] { expect eve.post("{contest}/close", "").status() == 200 }
+    expect confirm(eve, theirs.replace(other, path), [0]).status() == 404
+    expect confirm(eve, ours, [0]).status() == 200 and confirm(eve, theirs, [0, 1]).status() == 200
+    award = eve.post("{path}/settle", "")
+    expect award.json_at("payouts.0.amount") == "300.00"
+      and award.json_at("payouts.1.amount") == "0.00"
+    expect eve.post("{other}/settle", "").json_at("payouts.0.amount") == "600.00"
+  })
+}
+
 test "a contest runs from sealing to a final report, which outlasts a crash" with scenarios {
   with_server(() => {
     Cast { path, eve, ann, bo } = start_contest()
