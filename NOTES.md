@@ -8,6 +8,10 @@
   adds nothing, even if an early edition of the same document was found.
 - **Is a second edition a duplicate if it describes a feature that the first lacks?** Here that
   feature counts, once, for the merged document. What both editions describe earns nothing extra.
+- **May a second edition that links others' documents raise its finder's payout?** Here it may. If its
+  citation makes two rivals' documents one, there are fewer documents, and so each is worth more, the
+  finder's others included. That's right if the link is true, and only the examiner can tell. The same
+  goes for a duplicate that shares nothing with its original, which earns until they correct it.
 - **What if the examiner never closes or settles a contest?** Here it waits. Nobody else can rule,
   and the service holds no money.
 
@@ -34,9 +38,10 @@
 - A ruling can be replaced until the settling, and every participant can see it. It can correct the
   citation but not a range, so a mapping that misreports its range is left unconfirmed.
 - Identifiers match apart from a DOI's prefix and case, a patent's punctuation, leading zeros and kind
-  code, an ISBN's form and an arXiv version. An `other` has to match exactly. Titles and authors match
-  apart from case, characters that can't be seen, which mark or space parts two words, and the order
-  of an author's names. So "anti-scale" is "anti scale", but not "antiscale".
+  code, an ISBN's form and an arXiv version. An `other` has to match exactly, and so does a value
+  that isn't in its scheme's form.
+- Titles and authors match apart from case, invisible characters, the punctuation between words and
+  the order of an author's names. So "anti-scale" is "anti scale", but not "antiscale".
 - Sealing first earns nothing. A spare cent goes to whoever lost the most by rounding, and in a tie to
   the name that sorts first, with the unawarded reward last.
 - Accounts and contests can't be deleted, since others' payouts depend on them.

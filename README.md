@@ -83,23 +83,50 @@ pays a document more, and a rare document pays its finder more. A half that noth
 
 ## What's proved
 
-- Only finds whose accepted date is before the cutoff reach the code that merges, covers and pays.
+The proofs are about calls that return, and take Stet's store and libraries as given.
+src/report_rule.stet and src/reward_rule.stet say exactly what a report has to hold.
+
+**Rulings and the cutoff**
+- A ruling is saved with the examiner's corrected citation, or else the searcher's own, and that's the
+  date that's judged. It supports a feature only as far as the find's confirmed mappings do.
 - A range is `inside` exactly when all its values are in the claimed range, and `outside` exactly when
-  none is. A ruling gives a feature full support exactly when a confirmed mapping is `stated` or
-  `inside`, and overlaps in several editions never add up to full support.
-- The payouts and the unawarded reward add up to the contest's pot, to the cent.
-- Crediting a searcher again with what they've already shown in a document changes nothing that the
-  reward is worked out from. Recognizing two editions as one document is only tested.
-- The one function that reads a find gives it only to its searcher until the contest closes, and a
-  contest's private rows are only opened for someone who takes part. That handlers name the real
-  caller, and that no count or status gives a sealed find away, is only tested.
+  none is. Only a `stated` or `inside` mapping covers, and overlaps never add up to a cover.
+- A draft is worked out from all of its contest's rulings, and from no others. Settling saves a report
+  of the rulings as they are then, and that's the one that's shown afterward.
+- A find is in one of the report's documents exactly if it's dated before the cutoff and supports a
+  feature. No other find covers, earns or links anything.
+- `covered_by`, `overlapped_by`, `uncovered` and `covers_claim` are exactly what those finds support.
+  If any feature is covered, there's at least one covering set.
+
+**Editions**
+- Finds that count are one document exactly if they match in an identifier, or in title and author, or
+  are linked that way through others. Which spellings match is only tested.
+- A duplicate changes nobody's payout, whatever its date and however many features it leaves out.
+  That's proved for one that comes after the same searcher's original, and has no support or link that
+  the original lacks. One that comes first is only tested. For one with a new link, see NOTES.md.
+
+**The reward**
+- The payouts and the unawarded reward add up to the pot, to the cent.
+- Each is less than a cent from its exact share by the rule above, and the spare cents go as NOTES.md
+  says.
+- A searcher with no find that counts gets nothing. The halves that nothing earns are what's
+  unawarded, to less than a cent.
+
+**Who may do what**
 - No route changes a contest's terms or its final report, changes its finds after the deadline or the
   closing, or lets anyone but its examiner invite, rule or settle.
+- The one function that reads a find gives it only to its searcher until the contest closes, and a
+  contest's private rows are only opened for someone who takes part.
+- Until the closing, sealing or withdrawing a find makes no difference to what anyone else is told,
+  refusals included, when they get a contest, their list of contests, any one find or that contest's
+  report. That the list of finds, other contests' reports and the routes that write give nothing away
+  is only tested, and the time that a reply takes isn't checked.
 
-**Checked on every call:** each set covers every feature that any document covers, and no payout is
-negative.
+**Checked on every call:** each set covers every feature that isn't `uncovered` (the check is proved
+right, but not the search), no payout is negative, and the quotas are kept.
 
-**Only tested:** who gets how much, and how the report is put together (against a plain model, and
-the definition of a Shapley value); that a duplicate or a late find changes no payout from end to
-end; that the sets are the smallest (against trying every subset); races, crashes and disk faults
-(in simulation); and the largest contest, through the built server.
+**Only tested:** that handlers pass on the real caller and what was sent, and send what the proved
+functions return; that the sets are the smallest, with no document to spare (against trying every
+subset); how a payout is itemized, and each document's `reward`, `citation` and `finders`; that the
+rule gives each document its Shapley value; races, crashes and disk faults (in simulation); and the
+largest contest, through the built server. Two plain models also check the payouts to the cent.
