@@ -315,6 +315,31 @@ test "a duplicate under another title earns nothing once the examiner corrects i
   })
 }
 
+fn with_patent(document: Str, number: Str) -> Text {
+  document.replace("}", `,"identifiers":[{"scheme":"patent","value":"` + number + `"}]}`)
+}
+
+test "correcting an edition's date doesn't make it a new document" with scenarios {
+  with_server(() => {
+    Cast { path, eve, ann, bo } = start_contest()
+    german = seal(ann, path, with_patent(citation("Entkalker"), "EP1B1"), [acid])
+    english = seal(ann, path, with_patent(citation("Descaler"), "EP1A1"), [acid])
+    rival = seal(bo, path, citation("B"), [acid])
+    expect eve.post("{path}/close", "").status() == 200
+    for find in [english, rival] { expect confirm(eve, find, [0]).status() == 200 }
+
+    redated = citation("Entkalker", "2019-02-02")
+    expect correct(eve, german, [0], redated).status() == 200
+    expect eve.get("{path}/report").json_at("award.payouts.0.amount") == "150.00"
+
+    // The examiner can still part them, by saying so.
+    for parted in [with_patent(redated, "EP2"), redated.replace("}", `,"identifiers":[]}`)] {
+      expect correct(eve, german, [0], parted).status() == 200
+      expect eve.get("{path}/report").json_at("award.payouts.0.amount") == "200.00"
+    }
+  })
+}
+
 test "one contest's finds and rulings don't count in another" with scenarios {
   with_server(() => {
     Cast { path, eve, ann, bo } = start_contest()
