@@ -1,16 +1,17 @@
 // The routes for searchers' finds, and the examiner's rulings on them.
 import error
 import json { Json }
+import time
 import server/http { Created, Reply, Request, Response, SignedIn }
 import server/private_rows { Private }
 import server/verbs { Verbs }
 import ./access { Viewer }
 import ./contests
-import ./evidence { Citation, Find, Fit, Label, Mapping, Mappings }
+import ./evidence { Citation, Find, Fit, Identifiers, Label, Mapping, Mappings }
 import ./paging { Paging }
 import ./ranges { Range }
 import ./state { State, database, new_id }
-import ./terms { Passage, Terms }
+import ./terms { Passage, Terms, Title }
 
 pub fn add_routes(edit router: http.Router<Text>) {
   router.write("POST /contests/:contest/finds", seal)
@@ -139,9 +140,16 @@ fn withdraw(caller: SignedIn<Text>, request: Request, contest: Str, id: Str) -> 
 
 type Positions = List<Size> where it.size <= 128, "can't be more than 128"
 
-// `document` corrects the searcher's citation, such as its date or the identifiers that link it to
-// other editions.
-data NewRuling is Json { confirmed: Positions, document: Citation? = none, note: Passage? = none }
+// Corrects the searcher's citation, such as its date or the identifiers that link it to other
+// editions.
+data Correction {
+  title: Title,
+  author: Label,
+  published: time.Date,
+  identifiers: Identifiers? = none,
+}
+
+data NewRuling is Json { confirmed: Positions, document: Correction? = none, note: Passage? = none }
 
 // A ruling replaces any earlier one on the same find.
 fn rule(
@@ -161,22 +169,32 @@ fn rule(
 }
 
 fn save_ruling(edit state: State, viewer: Viewer, id: Str, new: NewRuling) {
-  // What's saved has the examiner's citation, or else the searcher's own, and the support of just
-  // the mappings that were confirmed.
+  // Each part of the saved citation is what the examiner sent, or else the searcher's own. The
+  // ruling has the support of just the mappings that were confirmed.
   claim if succeeds {
     access.stored_find(state, viewer, id) is some(find)
       and access.stored_terms(state, viewer) is some(terms)
       and access.stored_ruling(state, viewer, id) is some(ruling)
-      and ruling.document == (new.document else find.document)
+      and ruling.document.title == (new.document?.title else find.document.title)
+      and ruling.document.author == (new.document?.author else find.document.author)
+      and ruling.document.published == (new.document?.published else find.document.published)
+      and ruling.document.identifiers == (new.document?.identifiers else find.document.identifiers)
       and ruling.confirmed == new.confirmed
       and ruling.follows(terms.features, find)
   }
 
   (_, find) = error.found(access.read_find(state, viewer, id))
   features = access.terms(state, viewer).features
+  corrected = new.document.map(it => Citation {
+    title: it.title,
+    author: it.author,
+    published: it.published,
+    identifiers: it.identifiers else [],
+  })
+
   ruling = error.check_field(
     "confirmed",
-    evidence.rule_on(features, find, new.confirmed, new.document, new.note),
+    evidence.rule_on(features, find, new.confirmed, corrected, new.note),
     "must be positions in the find's mappings, counting from 0",
   )
 
