@@ -69,8 +69,9 @@ is shown with its `fit`: `stated` if the feature has no range, or else `inside`,
 
 **Editions.** Finds are editions of one document if they share an identifier (`doi`, `patent`, `isbn`,
 `arxiv` or `other`), or both title and first author, or if other finds link them in those ways. The
-examiner joins or parts them by correcting a `document`. Finds that are late or support nothing are
-listed as `excluded`, and link nothing.
+examiner joins or parts them by correcting a `document`, which keeps the searcher's `identifiers`
+unless it has a list of its own. Finds that are late or support nothing are listed as `excluded`, and
+link nothing.
 
 **Sets.** `covering_sets` has up to ten sets of document numbers, smallest first, with no document to
 spare. They cover every feature that isn't `uncovered`, so they cover the whole claim only if
@@ -87,8 +88,8 @@ The proofs are about calls that return, and take Stet's store and libraries as g
 src/report_rule.stet and src/reward_rule.stet say exactly what a report has to hold.
 
 **Rulings and the cutoff**
-- A ruling is saved with the examiner's corrected citation, or else the searcher's own, and that's the
-  date that's judged. It supports a feature only as far as the find's confirmed mappings do.
+- Each part of a ruling's citation is what the examiner sent with it, or else the searcher's own, and
+  that's the date that's judged. It supports a feature only as far as the find's confirmed mappings do.
 - A range is `inside` exactly when all its values are in the claimed range, and `outside` exactly when
   none is. Only a `stated` or `inside` mapping covers, and overlaps never add up to a cover.
 - A draft is worked out from all of its contest's rulings, and from no others. Settling saves a report

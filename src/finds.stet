@@ -149,6 +149,11 @@ data Correction {
   identifiers: Identifiers? = none,
 }
 
+fn Correction.applied_to(self, own: Citation) -> Citation {
+  identifiers = @identifiers else own.identifiers
+  Citation { title: @title, author: @author, published: @published, identifiers }
+}
+
 data NewRuling is Json { confirmed: Positions, document: Correction? = none, note: Passage? = none }
 
 // A ruling replaces any earlier one on the same find.
@@ -185,13 +190,7 @@ fn save_ruling(edit state: State, viewer: Viewer, id: Str, new: NewRuling) {
 
   (_, find) = error.found(access.read_find(state, viewer, id))
   features = access.terms(state, viewer).features
-  corrected = new.document.map(it => Citation {
-    title: it.title,
-    author: it.author,
-    published: it.published,
-    identifiers: it.identifiers else [],
-  })
-
+  corrected = new.document.map(correction => correction.applied_to(find.document))
   ruling = error.check_field(
     "confirmed",
     evidence.rule_on(features, find, new.confirmed, corrected, new.note),
