@@ -55,6 +55,11 @@ test "a character that can't be seen doesn't make a new document" {
   ]) == [0, 0, 0]
 }
 
+test "a citation that was pasted from a PDF or a web page is the same document" {
+  expect merge([cite("Descaler"), cite("Des\u{2}caler")]) == [0, 0]
+  expect are_merged(:doi, "10.1007/s1", "10.\u{200b}1007/\u{200b}s1")
+}
+
 test "a later citation can link two earlier ones" {
   (us, ep) =
     (Identifier { scheme: :patent, value: "US1" }, Identifier { scheme: :patent, value: "EP2" })
