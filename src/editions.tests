@@ -119,3 +119,41 @@ test "two identifiers match exactly if they're spellings of the same one" {
   numbers = merge([cite("A", identifiers: [first]), cite("B", identifiers: [second])])
   expect (numbers == [0, 0]) == (i == j)
 }
+
+// These come from Unicode's own lists, and not from the functions that the code calls.
+fn invisible_chars() -> List<Char> {
+  var chars = List<Char>()
+  for ends in [
+    unicode.property_ranges("Default_Ignorable_Code_Point"),
+    unicode.category_ranges("Cc"),
+    unicode.category_ranges("Cf"),
+  ] {
+    for range in (ends else panic("Unicode has that list")).chunks(2) {
+      for code in range[0]..=range[1] { chars.push(Char(u32(code))) }
+    }
+  }
+
+  chars.filter(c => not c.is_space())
+}
+
+fn with_char(text: Str, place: Int, c: Char) -> Text {
+  var chars = text.char_list()
+  chars.insert(place % (chars.size + 1), c)
+  chars.map(it => "{it}").join("")
+}
+
+test "no invisible character, anywhere in a title or an author, makes a new document" {
+  (title, author) = ("Über (+)-Limonene", "M. Curie")
+  for place, c in invisible_chars() {
+    citations = [cite(title, author), cite(with_char(title, place, c), with_char(author, place, c))]
+    expect merge(citations) == [0, 0]
+  }
+}
+
+test "no invisible character, anywhere in an identifier, makes a new document" {
+  (scheme, values) = each(spellings)
+  for place, c in invisible_chars() {
+    value = values[place % values.size]
+    expect are_merged(scheme, value, with_char(value, place / values.size, c))
+  }
+}
