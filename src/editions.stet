@@ -156,15 +156,20 @@ fn title_of(citation: Citation) -> Text { words(citation.title).join(" ") }
 // The words are sorted, so that "M. Curie" is "Curie, M.".
 fn author_of(citation: Citation) -> Text { words(citation.author).sorted().join(" ") }
 
+fn visible(text: Str) -> Text {
+  var kept = ""
+  for c in text.chars {
+    is_hidden = unicode.is_default_ignorable(c) or unicode.category(c) is :control | :format
+    if c.is_space() or not is_hidden { kept.push_char(c) }
+  }
+
+  kept
+}
+
 // Drops case, what can't be seen, and punctuation, except for the + that tells (+)-limonene from
 // (-)-limonene.
 fn words(text: Str) -> List<Text> {
-  var visible = ""
-  for c in text.chars {
-    if not unicode.is_default_ignorable(c) { visible.push_char(c) }
-  }
-
-  folded = unicode.fold_full(unicode.nfkc(visible))
+  folded = unicode.fold_full(unicode.nfkc(visible(text)))
   parts = unicode.split_where(folded, c => {
     c != '+' and (c.is_space() or unicode.is_punctuation_or_symbol(c))
   })
@@ -174,7 +179,8 @@ fn words(text: Str) -> List<Text> {
 
 // A value that doesn't have its scheme's form only matches the same spelling.
 fn normal_value(identifier: Identifier) -> Text {
-  value = unicode.trim(identifier.value)
+  shown = visible(identifier.value)
+  value = unicode.trim(shown)
   normal = match identifier.scheme {
     :doi => normal_doi(value)
     :patent => normal_patent(value)
