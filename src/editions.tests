@@ -60,6 +60,11 @@ test "a citation that was pasted from a PDF or a web page is the same document" 
   expect are_merged(:doi, "10.1007/s1", "10.\u{200b}1007/\u{200b}s1")
 }
 
+test "papers on a racemate and on one enantiomer are different documents" {
+  expect merge([cite("Synthesis of (±)-morphine"), cite("Synthesis of (−)-morphine")]) == [0, 1]
+  expect merge([cite("Synthesis of (+/-)-morphine"), cite("Synthesis of (+)-morphine")]) == [0, 1]
+}
+
 test "a later citation can link two earlier ones" {
   (us, ep) =
     (Identifier { scheme: :patent, value: "US1" }, Identifier { scheme: :patent, value: "EP2" })
