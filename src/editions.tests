@@ -125,6 +125,25 @@ test "two identifiers match exactly if they're spellings of the same one" {
   expect (numbers == [0, 0]) == (i == j)
 }
 
+// Each list has the ways that journals and indexes write one form of a compound.
+const signs: List<List<Text>> = [
+  [""],
+  ["(+)-", "(+) ", "( + )-", "（＋）－", "(+)−"],
+  ["(-)-", "(−)-", "(–)-", "(‐)‐", "(--)-", "( - ) ", "（－）－", "(−)−"],
+  ["(±)-", "(+/-)-", "(+/−)-", "(+-)-", "(+,-)-", "( ± ) ", "(.+-.)-"],
+  ["(R)-(+)-", "(r)-(+)-"],
+  ["(R)-(-)-", "(R)-(−)-"],
+  ["(R)-", "R-"],
+]
+
+test "two titles match exactly if they name the same form of a compound" {
+  (i, j) = (each(0..signs.size), each(0..signs.size))
+  (first, second) = (each(signs[i]), each(signs[j]))
+  (before, after) = each(("", "Carvone"), ("Diels−Alder routes (part 2) to ", "carvone (review)"))
+  numbers = merge([cite(before + first + after), cite(before.replace("−", "-") + second + after)])
+  expect (numbers == [0, 0]) == (i == j)
+}
+
 // These come from Unicode's own lists, and not from the functions that the code calls.
 fn invisible_chars() -> List<Char> {
   var chars = List<Char>()
