@@ -40,8 +40,9 @@
 - Identifiers match apart from a DOI's prefix and case, a patent's punctuation, leading zeros and kind
   code, an ISBN's form and an arXiv version. An `other` has to match exactly, and so does a value
   that isn't in its scheme's form.
-- Titles and authors match apart from case, the punctuation between words and the order of an
-  author's names. So "anti-scale" is "anti scale", but not "antiscale".
+- Titles and authors match apart from case, punctuation, symbols other than + and the order of an
+  author's names. So "anti-scale" is "anti scale", but not "antiscale". A sign in brackets counts, so
+  (+)-carvone, (−)-carvone, (±)-carvone and carvone all differ, and (+/-) is (±).
 - Invisible characters, including control characters, are ignored in every part of a citation.
 - Sealing first earns nothing. A spare cent goes to whoever lost the most by rounding, and in a tie to
   the name that sorts first, with the unawarded reward last.

@@ -166,15 +166,42 @@ fn visible(text: Str) -> Text {
   kept
 }
 
-// Drops case, what can't be seen, and punctuation, except for the + that tells (+)-limonene from
-// (-)-limonene.
+// Drops case, what can't be seen, punctuation and symbols, except for + and a compound's sign.
 fn words(text: Str) -> List<Text> {
   folded = unicode.fold_full(unicode.nfkc(visible(text)))
-  parts = unicode.split_where(folded, c => {
+  spelled = with_signs_as_words(folded)
+  parts = unicode.split_where(spelled, c => {
     c != '+' and (c.is_space() or unicode.is_punctuation_or_symbol(c))
   })
 
   parts.filter(part => not part.is_empty()).map(part => copy part)
+}
+
+// (+)-Carvone, (−)-carvone and (±)-carvone are different substances.
+fn with_signs_as_words(text: Str) -> Text {
+  pieces = text.split('(').map(piece => match piece.cut(')') {
+    (inside, some(rest)) if sign_word(inside) is some(word) => "{word}){rest}"
+    else => copy piece
+  })
+
+  pieces.join("(")
+}
+
+// Returns none unless the text is just a sign, such as "−" or "+/-".
+fn sign_word(text: Str) -> Text? {
+  var has_plus = false, has_minus = false
+  for c in text.chars {
+    if c == '+' or c == '±' { has_plus = true }
+    if c == '−' or c == '±' or unicode.category(c) is :dash_punctuation { has_minus = true }
+    if not c.is_space() and not unicode.is_punctuation_or_symbol(c) { return none }
+  }
+
+  match (has_plus, has_minus) {
+    (true, true) => "racemic"
+    (true, false) => "+"
+    (false, true) => "minus"
+    (false, false) => none
+  }
 }
 
 // A value that doesn't have its scheme's form only matches the same spelling.
