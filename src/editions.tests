@@ -33,6 +33,11 @@ test "different identifiers don't match" {
   expect not are_merged(each(Scheme.all), "?", "—")
 }
 
+test "a remark in place of an identifier doesn't match another remark" {
+  expect not are_merged(:doi, "None, see p. 110.", "Vol. 210.")
+  expect not are_merged(:arxiv, "v1", "v2")
+}
+
 test "any identifier matches itself" (scheme: Scheme, value: Label) {
   expect are_merged(scheme, value, value)
 }
