@@ -130,6 +130,28 @@ test "two identifiers match exactly if they're spellings of the same one" {
   expect (numbers == [0, 0]) == (i == j)
 }
 
+// No three of a scheme's scraps make one of its identifiers, though they look like parts of one.
+const scraps: List<(Scheme, List<Text>)> = [
+  (:doi, ["10.", "1021", "doi:", "ja", "JA", "."]),
+  (:doi, ["10.", "/ja", "/JA", "doi.org/", "%41"]),
+  (:arxiv, ["arXiv:", "arxiv:", "/abs/", "v1", "v2", ".pdf", "1901", "math/"]),
+  (:isbn, ["ISBN", "080442957", "a", "b", "-"]),
+  (:isbn, ["ISBN", "978080442957", "x", "X", "-"]),
+  (:patent, ["US", "us", "A", ".", "-"]),
+  (:other, ["10.1021/ja01", "doi:", "US", "us", "0", "1"]),
+]
+
+test "text that isn't in its scheme's form matches nothing but itself" {
+  (scheme, parts) = each(scraps)
+  ends = parts + [""]
+  values = Set.of(parts.flat_map(a => ends.flat_map(b => ends.map(c => a + b + c)))).keys()
+  citations = List.filled_by(values.size, at => {
+    cite("{at}", identifiers: [Identifier { scheme, value: values[at] }])
+  })
+
+  for at, number in merge(citations) { expect values[number] == values[at] }
+}
+
 // Each list has the ways that journals and indexes write one form of a compound.
 const signs: List<List<Text>> = [
   [""],
