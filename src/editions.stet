@@ -219,8 +219,21 @@ fn normal_value(identifier: Identifier) -> Text {
   normal else value
 }
 
-// Drops whatever comes before the "10.", such as a resolver's address.
-fn normal_doi(value: Str) -> Text? { value[try value.find_bytes("10.")..].lower_ascii() }
+// A DOI is like 10.1021/ja01. This drops whatever comes before it, such as a resolver's address.
+fn normal_doi(value: Str) -> Text? {
+  var rest = value
+  while rest.cut('/') is (before, some(name)) {
+    (_, numbers) = unicode.split_suffix_where(before, c => c.is_digit() or c == '.')
+    prefix = numbers.trim_prefix(".")
+    if prefix.starts_with("10.") and prefix.split('.').all(part => is_number(part)) {
+      return if name.is_empty() { none } else { "{prefix}/{name.lower_ascii()}" }
+    }
+
+    rest = name
+  }
+
+  none
+}
 
 // Keeps the office and the number, and drops the kind code, so EP 0 123 456 A1 is EP123456B1.
 fn normal_patent(value: Str) -> Text? {
@@ -244,13 +257,11 @@ fn normal_isbn(value: Str) -> Text? {
     else => plain.trim_prefix("ISBN")
   }
 
-  normal: Text = match number.size {
-    10 => "978{number[..9]}"
-    13 => copy number[..12]
-    else => return none
+  match number.size {
+    10 if is_number(number[..9]) and number[9] is '0'..='9' | 'X' => "978{number[..9]}"
+    13 if is_number(number) => copy number[..12]
+    else => none
   }
-
-  if normal.bytes.all(byte => byte.is_digit()) { normal } else { none }
 }
 
 // Drops the prefix or the address, and the version.
@@ -262,7 +273,21 @@ fn normal_arxiv(value: Str) -> Text? {
   }
 
   (paper, version) = id.cut_last('v')
-  if version is some(number) and number.to_u64() is not none { paper } else { id }
+  if version is some(number) and is_number(number) { id = paper }
+  if is_arxiv_id(id) { id } else { none }
+}
+
+// An id is like 1901.00001, or before April 2007 like solv-int/9901001.
+fn is_arxiv_id(id: Str) -> Bool {
+  if id.cut('/') is (_, some(number)) { return number.size == 7 and is_number(number) }
+  id.cut('.') is (month, some(number))
+    and month.size == 4
+    and is_number(month)
+    and is_number(number)
+}
+
+fn is_number(text: Str) -> Bool {
+  not text.is_empty() and text.bytes.all(byte => byte.is_digit())
 }
 
 const digits = ascii_set("0123456789")
