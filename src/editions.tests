@@ -24,6 +24,13 @@ test "an identifier matches however it's written" {
   expect are_merged(:arxiv, "solv-int/9901001", "https://arxiv.org/abs/solv-int/9901001v1")
 }
 
+test "an identifier matches as its publisher prints it" {
+  expect are_merged(:arxiv, "1901.00001", "arXiv:1901.00001v2 [cond-mat.soft]")
+  expect are_merged(:doi, "10.1016/0021-9797(85)9", "https://doi.org/10.1016/0021-9797%2885%299")
+  expect are_merged(:doi, "10.1021/ja01", "doi: 10.1021/ja01.")
+  expect are_merged(:patent, "特開平5-123456", "特開平５－１２３４５６")
+}
+
 test "different identifiers don't match" {
   expect not are_merged(:doi, "10.1021/ja01", "10.1021/ja0.1")
   expect not are_merged(:patent, "US5123456", "EP5123456")
