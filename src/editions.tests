@@ -137,6 +137,56 @@ test "two identifiers match exactly if they're spellings of the same one" {
   expect (numbers == [0, 0]) == (i == j)
 }
 
+type Serial = Int where 0 <= it <= 9_999
+
+fn wide(text: Str) -> Text {
+  text.bytes.map(byte => "{Char(u32(byte) + 0xfee0)}").join("")
+}
+
+// Returns five kinds of identifier with this serial, each as it's printed, linked to and cited.
+fn printed_forms(serial: Serial) -> List<(Scheme, List<Text>)> {
+  n = serial.zero_pad(4)
+  (doi, escaped) = ("10.1016/0021-9797(85){n}-X", "10.1016%2F0021-9797%2885%29{n}-x")
+  dois: List<Text> = [
+    doi,
+    "doi: {doi}.",
+    "https://doi.org/{escaped}",
+    "https://doi.org/{escaped}%E2%80%8B",
+    "https://doi-org.proxy10.example.edu/{doi}",
+  ]
+
+  (new, old_style) = ("1901.0{n}", "solv-int/990{n}")
+  [
+    (:doi, dois),
+    (:arxiv, arxiv_forms(new)),
+    (:arxiv, arxiv_forms(old_style) + arxiv_forms(old_style.replace("/", ".GT/"))),
+    (:patent, ["JP 1{n} B2", "JP1{n}", wide("JP01{n}B2"), "JP\u{3000}{wide("1,{n}")}"]),
+    (:isbn, ["08044{n}X", "ISBN 978-0-8044-{n}-3", wide("ISBN0-8044-{n}-x")]),
+  ]
+}
+
+fn arxiv_forms(id: Str) -> List<Text> {
+  [
+    id,
+    "arXiv:{id}.",
+    "arXiv:{id}v2 [cond-mat.soft]",
+    "arXiv:{id}v2  [cond-mat.soft]  3 Jan 2019",
+    "arXiv preprint arXiv:{id} (2019)",
+    "https://arxiv.org/abs/{id}?context=physics",
+    "https://arxiv.org/html/{id}v3/",
+    "https://arxiv.org/pdf/{id}v1.pdf#page=4",
+  ]
+}
+
+test "printed identifiers match exactly if they have the same serial" (a: Serial, b: Serial) {
+  for kind, (scheme, values) in printed_forms(a) {
+    for value in values {
+      expect are_merged(scheme, values[0], value)
+      expect printed_forms(b)[kind].1.all(other => are_merged(scheme, value, other) == (a == b))
+    }
+  }
+}
+
 // No three of a scheme's scraps make one of its identifiers, though they look like parts of one.
 const scraps: List<(Scheme, List<Text>)> = [
   (:doi, ["10.", "1021", "doi:", "ja", "JA", "."]),
