@@ -37,9 +37,10 @@
 - A mapping's unit has to be spelled just as its feature's is. Nothing is converted.
 - A ruling can be replaced until the settling, and every participant can see it. It can correct the
   citation but not a range, so a mapping that misreports its range is left unconfirmed.
-- Identifiers match apart from a DOI's prefix and case, a patent's punctuation, leading zeros and kind
-  code, an ISBN's form and an arXiv version. An `other` has to match exactly, and so does a value
-  that isn't in its scheme's form.
+- Identifiers match apart from a DOI's prefix, case, %-escapes and final full stop, a patent's
+  punctuation, wide characters, leading zeros and kind code, an ISBN's form, and an arXiv id's version,
+  subject class and the text around it. An `other` has to match exactly, and so does a value that
+  isn't in its scheme's form.
 - Titles and authors match apart from case, punctuation, symbols other than + and the order of an
   author's names. So "anti-scale" is "anti scale", but not "antiscale". A sign in brackets counts, so
   (+)-carvone, (−)-carvone, (±)-carvone and carvone all differ, and (+/-) is (±).

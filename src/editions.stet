@@ -219,9 +219,11 @@ fn normal_value(identifier: Identifier) -> Text {
   normal else value
 }
 
-// A DOI is like 10.1021/ja01. This drops whatever comes before it, such as a resolver's address.
+// A DOI is like 10.1021/ja01. This drops whatever comes before it, such as a resolver's address,
+// and an address's escapes, and a citation's full stop.
 fn normal_doi(value: Str) -> Text? {
-  var rest = value
+  unescaped = visible(value.percent_decode() else value)
+  var rest = unescaped.trim_suffix(".")
   while rest.cut('/') is (before, some(name)) {
     (_, numbers) = unicode.split_suffix_where(before, c => c.is_digit() or c == '.')
     prefix = numbers.trim_prefix(".")
@@ -264,26 +266,34 @@ fn normal_isbn(value: Str) -> Text? {
   }
 }
 
-// Drops the prefix or the address, and the version.
+const around_arxiv_id = ascii_set(" \t\r\n:,;()[]?#")
+
+// Picks the id out of a citation or an address.
 fn normal_arxiv(value: Str) -> Text? {
   lower = value.lower_ascii()
-  var id = lower.trim_suffix(".pdf")
-  for prefix in ["arxiv:", "/abs/", "/pdf/"] {
-    if id.cut_text(prefix) is (_, some(rest)) { id = rest.trim() }
+  for word in lower.split_in(around_arxiv_id) {
+    if arxiv_id(word.trim_suffix(".").trim_suffix("/").trim_suffix(".pdf")) is some(id) {
+      return id
+    }
   }
 
-  (paper, version) = id.cut_last('v')
-  if version is some(number) and is_number(number) { id = paper }
-  if is_arxiv_id(id) { id } else { none }
+  none
 }
 
-// An id is like 1901.00001, or before April 2007 like solv-int/9901001.
-fn is_arxiv_id(id: Str) -> Bool {
-  if id.cut('/') is (_, some(number)) { return number.size == 7 and is_number(number) }
-  id.cut('.') is (month, some(number))
-    and month.size == 4
-    and is_number(month)
-    and is_number(number)
+// Returns the id that the path ends with, less its version. An id is like 1901.00001, or before
+// April 2007 like math.GT/0309136, whose subject class is dropped too.
+fn arxiv_id(path: Str) -> Text? {
+  parts = path.split('/').list()
+  (number, version) = (try parts.last()).cut('v')
+  if version is some(it) and not is_number(it) { return none }
+  match number.cut('.') {
+    (month, some(serial)) if month.size == 4 and is_number(month) and is_number(serial) => number
+    (_, none) if number.size == 7 and is_number(number) => {
+      (archive, _) = (try parts.get(parts.size - 2)).cut('.')
+      "{archive}/{number}"
+    }
+    else => none
+  }
 }
 
 fn is_number(text: Str) -> Bool {
@@ -296,8 +306,14 @@ const digits = ascii_set("0123456789")
 fn letters_and_digits(value: Str) -> Text {
   var kept = ""
   for c in value.chars {
-    if unicode.is_digit(c) or unicode.is_letter(c) { kept.push_char(c) }
+    if unicode.is_digit(c) or unicode.is_letter(c) { kept.push_char(narrow(c)) }
   }
 
   kept.upper_ascii()
+}
+
+// Turns ５ into 5. NFKC would too, but it can make a text eleven times as long, and a contest may
+// have 16 MB of identifiers.
+fn narrow(c: Char) -> Char {
+  if c is '！'..='～' { Char(u32(c) - 0xfee0) } else { c }
 }
