@@ -46,16 +46,7 @@ pub Findings is Json
 pub fn build(terms: Terms, searchers: [Text], entries: [Entry]) -> Report {
   require Set.of(entries.map(entry => entry.find)).size == entries.size
   claim follows_from(result.findings, terms, searchers, entries)
-
-  // The finds that don't count are listed as excluded, with the right reason.
-  claim every entry in entries {
-    result.excluded.any(it => it.find == entry.find) == not counts(entry, terms)
-  }
-
-  claim every entry in entries {
-    result.excluded.has(Exclusion { find: entry.find, reason: :not_before_cutoff })
-      == not is_timely(entry, terms)
-  }
+  claim lists_exclusions(result.excluded, terms, entries)
 
   admitted = entries.filter(entry => exclusion(entry.ruling, terms.cutoff) is none)
   excluded = entries.filter_map(entry => {

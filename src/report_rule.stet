@@ -27,6 +27,18 @@ pub spec fn follows_from(
     and leaves_unfound(findings.award, terms, entries)
 }
 
+// Whether just the finds that don't count are listed, with the right reason.
+pub spec fn lists_exclusions(excluded: [Exclusion], terms: Terms, entries: [Entry]) -> Bool {
+  opaque
+
+  every exclusion in excluded { entries.any(entry => entry.find == exclusion.find) }
+    and every entry in entries {
+      excluded.any(it => it.find == entry.find) == not counts(entry, terms)
+        and excluded.has(Exclusion { find: entry.find, reason: :not_before_cutoff })
+          == not is_timely(entry, terms)
+    }
+}
+
 spec fn is_timely(entry: Entry, terms: Terms) -> Bool {
   entry.ruling.document.published < terms.cutoff
 }

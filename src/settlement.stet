@@ -37,13 +37,14 @@ spec fn Basis.is_stored(self, state: State, viewer: Viewer) -> Bool {
     and access.are_entries(state, viewer, @entries)
 }
 
-spec fn Basis.leads_to(self, findings: Findings) -> Bool {
+spec fn Basis.leads_to(self, findings: Findings, excluded: [Exclusion]) -> Bool {
   report.follows_from(findings, @terms, @searchers, @entries)
+    and report.lists_exclusions(excluded, @terms, @entries)
 }
 
 // A report, and what it was worked out from.
 type Draft { basis: Basis, report: Report }
-  claim @basis.leads_to(@report.findings)
+  claim @basis.leads_to(@report.findings, @report.excluded)
 
 fn draft_for(state: State, viewer: Viewer) -> Draft {
   claim result.basis.is_stored(state, viewer)
@@ -52,9 +53,16 @@ fn draft_for(state: State, viewer: Viewer) -> Draft {
   Draft { report: report.build(basis.terms, basis.searchers, basis.entries), basis }
 }
 
-// Whether the findings follow from the terms and the rulings that are stored.
-spec fn is_current(findings: Findings, state: State, viewer: Viewer) -> Bool {
-  any basis: Basis { basis.is_stored(state, viewer) and basis.leads_to(findings) }
+// Whether both parts of a report follow from the terms and the rulings that are stored.
+spec fn is_current(
+  findings: Findings,
+  excluded: [Exclusion],
+  state: State,
+  viewer: Viewer,
+) -> Bool {
+  any basis: Basis {
+    basis.is_stored(state, viewer) and basis.leads_to(findings, excluded)
+  }
 }
 
 fn unruled_count(state: State, viewer: Viewer) -> Int {
@@ -86,8 +94,10 @@ fn describe(state: State, viewer: Viewer) -> ReportResponse {
   claim if succeeds { result.is_final == (viewer.contest.phase is :settled) }
   claim match viewer.contest.phase {
     :open => fails
-    :closed => succeeds and is_current(result.findings.value, state, viewer)
-    :settled => succeeds and access.stored_report(state, viewer)?.findings == result.findings.value
+    :closed => succeeds and is_current(result.findings.value, result.excluded, state, viewer)
+    :settled => succeeds
+      and access.stored_report(state, viewer)?.findings == result.findings.value
+      and access.stored_report(state, viewer)?.excluded == result.excluded
   }
 
   Report { findings, excluded } = match viewer.contest.phase {
@@ -131,7 +141,7 @@ fn save_report(edit state: State, viewer: Viewer, draft: Draft) -> Award {
   // A stale draft is never saved, and the award that's returned is the one that's saved.
   claim if succeeds {
     access.stored_report(state, viewer) is some(saved)
-      and is_current(saved.findings, old state, viewer)
+      and is_current(saved.findings, saved.excluded, old state, viewer)
       and saved.findings.award == result
   }
 
