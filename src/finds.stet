@@ -188,6 +188,11 @@ fn save_ruling(edit state: State, viewer: Viewer, id: Str, new: NewRuling) {
       and ruling.follows(terms.features, find)
   }
 
+  // No other find gets that ruling, or loses its own.
+  claim every key: (Text, Text) {
+    if key != (viewer.contest_id(), id) { state.rulings.row(key) == (old state).rulings.row(key) }
+  }
+
   (_, find) = error.found(access.read_find(state, viewer, id))
   features = access.terms(state, viewer).features
   corrected = new.document.map(correction => correction.applied_to(find.document))

@@ -10,6 +10,7 @@ pub data Contest { examiner: Text, deadline: Moment? = none, phase: Phase = :ope
 pub fn Contest.takes_finds(self, now: Moment) -> Bool {
   claim if @phase is not :open { not result }
   claim if @deadline is some(deadline) and @phase is :open { result == (now < deadline) }
+  claim if @deadline is none and @phase is :open { result }
 
   @phase is :open and not (@deadline is some(deadline) and deadline <= now)
 }
@@ -19,6 +20,9 @@ pub fn Contest.takes_finds(self, now: Moment) -> Bool {
 pub fn Contest.can_close(self, now: Moment) -> Bool {
   // A searcher gets all the time that they were promised.
   claim if result and @deadline is some(deadline) { now >= deadline }
+
+  // Nothing else holds an open contest up.
+  claim if @phase is :open and (@deadline else now) <= now { result }
 
   @phase is :open and not (@deadline is some(deadline) and now < deadline)
 }
