@@ -1,17 +1,36 @@
 # Notes
 
 ## Open questions about the spec
+- **Who may join, and how much may they store?** Here anyone may, everything is kept in memory, and
+  nothing is ever deleted. Within the quotas, two accounts can store about 750 MB in seconds. Once
+  memory is three quarters full, everyone's finds and rulings get 507 until it's raised. The quotas
+  are also for life, and anyone can fill another's list of contests with invitations. The alternative
+  is to admit only known members, and to remove old contests or keep them on disk.
 - **Does a partly overlapping range earn anything?** The spec only says that it's told apart from
   one inside the claim. Here it never covers its feature, and it competes for half of that feature's
   reward. A disclosed range that encloses the claimed one counts as partly overlapping.
 - **Does the cutoff apply to a document or to each edition?** Here it's each edition. A late edition
-  adds nothing, even if an early edition of the same document was found.
+  adds nothing, even if an early edition of the same document was found. It doesn't even link two
+  early ones, which are then both paid until the examiner joins them.
+- **Should a corrected citation outlast its ruling?** Here a new ruling replaces all of the old one.
+  So if the examiner corrects a date to after the cutoff, and rules again without `document`, the
+  searcher's date is back and the find counts. The alternative is to keep the last correction.
 - **Is a second edition a duplicate if it describes a feature that the first lacks?** Here that
   feature counts, once, for the merged document. What both editions describe earns nothing extra.
 - **May a second edition that links others' documents raise its finder's payout?** Here it may. If its
   citation makes two rivals' documents one, there are fewer documents, and so each is worth more, the
-  finder's others included. That's right if the link is true, and only the examiner can tell. The same
-  goes for a duplicate that shares nothing with its original, which earns until they correct it.
+  finder's others included. A first edition with that citation would gain just as much, and ignoring a
+  true link would pay the rivals' editions twice. Only the examiner can tell whether it's true. The
+  same goes for a duplicate that shares nothing with its original, which earns until they correct it.
+  The alternative is that no link counts until the examiner confirms it.
+- **How far should the service go in telling documents apart?** Here it knows no patent office's own
+  rules, and the examiner has to check the draft's `documents` for these:
+  - Wrongly merged: one inventor's different patents with the same title, such as "Detergent
+    composition"; JP H05-12345 A, B2 and U; JP H1-12345 and H11-2345; titles that differ only in a
+    symbol, as "C=C" and "C≡C" do; and finds that give the same placeholder, such as "n/a", as an
+    identifier. The report may then say that one document covers what takes two.
+  - Wrongly kept apart, unless something else links them: US 2005/0123456 and US2005123456; a patent
+    that's written as "U.S. Patent No. …"; and a look-alike character, such as a Cyrillic а.
 - **What if the examiner never closes or settles a contest?** Here it waits. Nobody else can rule,
   and the service holds no money.
 

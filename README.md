@@ -8,6 +8,7 @@ what each document adds to the evidence. It works out the payouts, and doesn't m
     stet build && tmp/main
 
 It listens on `HOST` (127.0.0.1) and `PORT` (8080), and keeps its data in the folder `DATA` (data).
+Anyone who can reach it can join and fill its memory, so read NOTES.md before you open it to the public.
 Here's a whole contest, in which Eve examines and Ann searches:
 
 ```sh
@@ -89,13 +90,14 @@ src/report_rule.stet and src/reward_rule.stet say exactly what a report has to h
 
 **Rulings and the cutoff**
 - Each part of a ruling's citation is what the examiner sent with it, or else the searcher's own, and
-  that's the date that's judged. It supports a feature only as far as the find's confirmed mappings do.
+  that's the date that's judged. It supports a feature only as far as the find's confirmed mappings do,
+  and saving it changes no other find's ruling.
 - A range is `inside` exactly when all its values are in the claimed range, and `outside` exactly when
   none is. Only a `stated` or `inside` mapping covers, and overlaps never add up to a cover.
 - A draft is worked out from all of its contest's rulings, and from no others. Settling saves a report
   of the rulings as they are then, and that's the one that's shown afterward.
 - A find is in one of the report's documents exactly if it's dated before the cutoff and supports a
-  feature. No other find covers, earns or links anything.
+  feature. Every other is listed as `excluded`, and doesn't cover, earn or link anything.
 - `covered_by`, `overlapped_by`, `uncovered` and `covers_claim` are exactly what those finds support.
   If any feature is covered, there's at least one covering set.
 
@@ -103,8 +105,9 @@ src/report_rule.stet and src/reward_rule.stet say exactly what a report has to h
 - Finds that count are one document exactly if they match in an identifier, or in title and author, or
   are linked that way through others. Which spellings match is only tested.
 - A duplicate changes nobody's payout, whatever its date and however many features it leaves out.
-  That's proved for one that comes after the same searcher's original, and has no support or link that
-  the original lacks. One that comes first is only tested. For one with a new link, see NOTES.md.
+  That's proved for one that comes after the same searcher's original, if the original counts and has
+  all of the duplicate's support and links. One that comes first is only tested. For one with a new
+  link, see NOTES.md.
 
 **The reward**
 - The payouts and the unawarded reward add up to the pot, to the cent.
