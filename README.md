@@ -106,8 +106,8 @@ src/report_rule.stet and src/reward_rule.stet say exactly what a report has to h
   are linked that way through others. Which spellings match is only tested.
 - A duplicate changes nobody's payout, whatever its date and however many features it leaves out.
   That's proved for one that comes after the same searcher's original, if the original counts and has
-  all of the duplicate's support and links. One that comes first is only tested. For one with a new
-  link, see NOTES.md.
+  all of the duplicate's support and links. One that comes first is only tested. One with a new link
+  can raise its finder's payout, as NOTES.md allows.
 
 **The reward**
 - The payouts and the unawarded reward add up to the pot, to the cent.

@@ -155,7 +155,7 @@ test "another searcher's edition only takes from those who found that document" 
     == [375, 75, 150]
 }
 
-// NOTES.md asks the owner about this.
+// A link counts without being confirmed, even if it raises a payout.
 test "an edition that links others' documents makes every other document rarer" {
   samples = [
     Sample { searcher: :ann, patent: 0, has_acid: true },
