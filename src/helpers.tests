@@ -1,6 +1,6 @@
 // Helpers for the tests that call the server.
 import json
-import server/scenarios { Reply, TestClient, anonymous, as_user }
+import server/scenarios { Reply, TestClient, anonymous, as_user, wait }
 
 pub fn sign_up(name: Str) -> TestClient {
   as_user(name).with_login(anonymous().post("/join", "name={name}&password={name}+password", :form))
@@ -55,4 +55,59 @@ pub fn seal(searcher: TestClient, path: Str, document: Str, mappings: [Text]) ->
 
 pub fn confirm(examiner: TestClient, find: Str, positions: [Int]) -> Reply {
   examiner.put("{find}/ruling", `{"confirmed":` + "{positions}" + "}")
+}
+
+// Returns the body that creates a contest with a pot of 600, whose features are just acid and gum.
+pub fn acid_and_gum() -> Text {
+  `{"title":"Descaler","patent_claim":"A descaler of citric acid and xanthan gum.",`
+    + `"cutoff":"2020-06-01","pot":600,"features":[`
+    + `{"name":"acid","description":"citric acid"},{"name":"gum","description":"xanthan gum"}]}`
+}
+
+// Returns a citation by M. Curie. It has no list of identifiers unless it's given one.
+pub fn paper(title: Str, identifiers: Str? = none, published: Str = "2011-03-02") -> Text {
+  fields = json.object().put("title", title).put("author", "M. Curie").put("published", published)
+  list = identifiers else return fields.finish()
+  fields.finish().trim_suffix("}") + `,"identifiers":` + list + "}"
+}
+
+// Returns a list of one identifier.
+pub fn known_as(scheme: Str, value: Str) -> Text {
+  "[{json.object().put("scheme", scheme).put("value", value).finish()}]"
+}
+
+// A closed contest for acid and gum. `finds` has their paths, in the order that they were sealed.
+pub data Review { path: Text, eve: TestClient, finds: List<Text> }
+
+// Each find is a searcher's name, a citation and one mapping, which Eve confirms.
+pub fn start_review(sealed: [(Str, Text, Str)]) -> Review {
+  Cast { path, eve, ann, bo } = start_contest(acid_and_gum())
+  cy = sign_up("cy")
+  expect invite(eve, path, "cy").status() == 200
+  finds = sealed.map(((name, document, mapping)) => {
+    wait(1s)
+    searcher = [ann, bo, cy].first_where(it => it.name == name) else panic("that's a searcher")
+    seal(searcher, path, document, [mapping])
+  })
+
+  expect eve.post("{path}/close", "").status() == 200
+  for find in finds { expect confirm(eve, find, [0]).status() == 200 }
+  Review { path, eve, finds }
+}
+
+// Confirms a find's mapping again. `fields` is the rest of the ruling's JSON.
+pub fn Review.rule(self, at: Size, fields: Str) -> Reply {
+  @eve.put("{@finds[at]}/ruling", `{"confirmed":[0],` + fields + "}")
+}
+
+pub fn Review.correct(self, at: Size, document: Str) {
+  expect @rule(at, `"document":` + document).status() == 200
+}
+
+pub fn Review.report(self) -> Reply { @eve.get("{@path}/report") }
+
+// Returns what Ann, Bo and Cy would get.
+pub fn Review.payouts(self) -> List<Text> {
+  report = @report()
+  List.filled_by(3, at => report.json_at("award.payouts.{at}.amount"))
 }

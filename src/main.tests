@@ -6,7 +6,7 @@ import server/scenarios { Reply, TestClient, anonymous, day, kill, start, wait }
 import server/two_worlds
 import ./helpers {
   Cast, acid, amount, citation, confirm, descaler, find_body, gum, invite, seal, sign_up,
-  start_contest,
+  start_contest, known_as, paper, start_review,
 }
 import ./schedule { Phase }
 
@@ -337,6 +337,43 @@ test "correcting an edition's date doesn't make it a new document" with scenario
       expect correct(eve, german, [0], parted).status() == 200
       expect eve.get("{path}/report").json_at("award.payouts.0.amount") == "200.00"
     }
+  })
+}
+
+test "a find that was corrected to a late date stays late when a note is added" with scenarios {
+  with_server(() => {
+    review = start_review([("ann", paper("One"), acid)])
+    review.correct(0, paper("One", published: "2021-03-02"))
+    kill()
+    start([])
+    ruled = review.rule(0, `"note":"See the imprint."`)
+    expect ruled.text_at("ruling.document.published") == "2021-03-02"
+    expect review.report().text_at("excluded.0.reason") == "not_before_cutoff"
+    expect review.report().json_at("award.unawarded") == "600.00"
+
+    review.correct(0, paper("One"))
+    expect review.payouts() == ["300.00", "0.00", "0.00"]
+  })
+}
+
+test "identifiers that the examiner added outlast a correction of the date" with scenarios {
+  with_server(() => {
+    review = start_review([
+      ("ann", paper("One"), acid),
+      ("ann", paper("Two"), acid),
+      ("bo", paper("Three"), acid),
+    ])
+    expect review.payouts() == ["200.00", "100.00", "0.00"]
+
+    review.correct(0, paper("One", known_as("doi", "10.1021/ja01")))
+    review.correct(1, paper("Two", known_as("doi", "10.1021/ja01")))
+    expect review.payouts() == ["150.00", "150.00", "0.00"]
+
+    review.correct(1, paper("Two", published: "2012-01-01"))
+    expect review.payouts() == ["150.00", "150.00", "0.00"]
+
+    review.correct(1, paper("Two", "[]", "2012-01-01"))
+    expect review.payouts() == ["200.00", "100.00", "0.00"]
   })
 }
 
