@@ -156,6 +156,13 @@ fn Correction.applied_to(self, own: Citation) -> Citation {
 
 data NewRuling is Json { confirmed: Positions, document: Correction? = none, note: Passage? = none }
 
+spec fn NewRuling.changes_just_what_it_sends(self, was: Citation, is_now: Citation) -> Bool {
+  is_now.title == (@document?.title else was.title)
+    and is_now.author == (@document?.author else was.author)
+    and is_now.published == (@document?.published else was.published)
+    and is_now.identifiers == (@document?.identifiers else was.identifiers)
+}
+
 // A ruling replaces any earlier one on the same find.
 fn rule(
   caller: SignedIn<Text>,
@@ -174,16 +181,15 @@ fn rule(
 }
 
 fn save_ruling(edit state: State, viewer: Viewer, id: Str, new: NewRuling) {
-  // Each part of the saved citation is what the examiner sent, or else the searcher's own. The
-  // ruling has the support of just the mappings that were confirmed.
+  // Each part of the saved citation is what the examiner sent, or else what it was before: the last
+  // ruling's, or the searcher's if there was none. The ruling has the support of just the mappings
+  // that were confirmed.
+  spec last = access.stored_ruling(old state, viewer, id)
   claim if succeeds {
     access.stored_find(state, viewer, id) is some(find)
       and access.stored_terms(state, viewer) is some(terms)
       and access.stored_ruling(state, viewer, id) is some(ruling)
-      and ruling.document.title == (new.document?.title else find.document.title)
-      and ruling.document.author == (new.document?.author else find.document.author)
-      and ruling.document.published == (new.document?.published else find.document.published)
-      and ruling.document.identifiers == (new.document?.identifiers else find.document.identifiers)
+      and new.changes_just_what_it_sends(last?.document else find.document, ruling.document)
       and ruling.confirmed == new.confirmed
       and ruling.follows(terms.features, find)
   }

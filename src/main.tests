@@ -251,21 +251,22 @@ fn correct(examiner: TestClient, find: Str, positions: [Int], document: Str) -> 
   examiner.put("{find}/ruling", `{"confirmed":` + "{positions}" + `,"document":` + document + "}")
 }
 
-test "the date that counts is the latest ruling's correction, or else the searcher's"
-    with scenarios {
+test "the date that counts is the latest correction, or else the searcher's" with scenarios {
   (early, late) = ("2020-05-31", each("2020-06-01", "9999-12-31"))
   own = each(early, late)
   with_server(() => {
     Cast { path, eve, ann, .. } = start_contest()
     find = seal(ann, path, citation("A", own), [acid, amount(3, 4), gum])
     expect eve.post("{path}/close", "").status() == 200
-    for correction in [none, some(early), some(late), none] {
+    var latest = own
+    for correction in [none, some(early), none, some(late), none] {
       ruled = match correction {
         some(date) => correct(eve, find, [0, 1, 2], citation("A", date))
         none => confirm(eve, find, [0, 1, 2])
       }
 
-      counts = (correction else own) == early
+      latest = correction else latest
+      counts = latest == early
       report = ann.get("{path}/report")
       expect ruled.json_at("is_before_cutoff") == "{counts}"
       expect report.json_at("covers_claim") == "{counts}"

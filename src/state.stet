@@ -127,6 +127,11 @@ pub State is saved_state.Stored {
       tx.keeps_rule("only the examiner rules on a find, while it's under review", ruled_by_examiner)
     proved require kept_ruled_by_examiner
 
+    // A correction would go with it.
+    rulings_stay = rulings.all_changes(before.rulings, (_, _, is_now) => is_now is not none)
+    kept_rulings_stay = tx.keeps_rule("a ruling is never removed", rulings_stay)
+    proved require kept_rulings_stay
+
     saved_once = reports.all_changes(before.reports, (id, was, _) => {
       was is none
         and before.contests.get(id)?.phase == :closed

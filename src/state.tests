@@ -132,6 +132,13 @@ test "only the examiner rules on a find, while it's under review" {
   expect allows(before, user, state => add_ruling(edit state, find_id)) == is_right
 }
 
+test "a ruling is never removed" {
+  var before = with_contest()
+  set_phase(edit before, :closed)
+  add_ruling(edit before, "f")
+  expect not allows(before, "eve", state => state.rulings.remove(("c", "f")))
+}
+
 fn add_report(edit state: State, searcher: Str = "ann") {
   state.reports.put("c", Private("c", report.build(json.decode<Terms>(descaler()), [searcher], [])))
 }
