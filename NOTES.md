@@ -37,6 +37,9 @@ None.
   strikes a false one by a correction or a label.
 - A ruling can be replaced until the settling, and every participant can see it. It can correct the
   citation but not a range, so a mapping that misreports its range is left unconfirmed.
+- A ruling that leaves out `document`, or its `identifiers`, keeps those of the find's last ruling, or
+  the searcher's if there is none. `confirmed` and `note` are always replaced. To undo a correction,
+  send the searcher's citation as the find shows it, with its `identifiers` even if that's `[]`.
 - A ruling's `family` is a label of up to 200 bytes, which takes the place of the find's title and
   author in matching. Labels match only if they're exactly the same. One lasts through rulings that
   leave it out, `""` removes it, and one of only spaces is refused. It changes no citation.

@@ -70,8 +70,8 @@ is shown with its `fit`: `stated` if the feature has no range, or else `inside`,
 
 **Editions.** Finds are editions of one document if they share an identifier (`doi`, `patent`, `isbn`,
 `arxiv` or `other`), or both title and first author, or if other finds link them in those ways. The
-examiner joins or parts them by correcting a `document`, which keeps the searcher's `identifiers`
-unless it has a list of its own. Finds that are late or support nothing are listed as `excluded`, and
+examiner joins or parts them by correcting a `document`, which keeps the find's `identifiers` as they
+were unless it has a list of its own. Finds that are late or support nothing are listed as `excluded`, and
 link nothing.
 
 **Sets.** `covering_sets` has up to ten sets of document numbers, smallest first, with no document to
@@ -89,9 +89,10 @@ The proofs are about calls that return, and take Stet's store and libraries as g
 src/report_rule.stet and src/reward_rule.stet say exactly what a report has to hold.
 
 **Rulings and the cutoff**
-- Each part of a ruling's citation is what the examiner sent with it, or else the searcher's own, and
-  that's the date that's judged. It supports a feature only as far as the find's confirmed mappings do,
-  and saving it changes no other find's ruling.
+- Each part of a ruling's citation is what the examiner sent with it, or else the last ruling's, or the
+  searcher's own if there was none, and that's the date that's judged. It supports a feature only as
+  far as the find's confirmed mappings do. Saving it changes no other find's ruling, and no route
+  removes one.
 - A range is `inside` exactly when all its values are in the claimed range, and `outside` exactly when
   none is. Only a `stated` or `inside` mapping covers, and overlaps never add up to a cover.
 - A draft is worked out from all of its contest's rulings, and from no others. Settling saves a report

@@ -140,8 +140,7 @@ fn withdraw(caller: SignedIn<Text>, request: Request, contest: Str, id: Str) -> 
 
 type Positions = List<Size> where it.size <= 128, "can't be more than 128"
 
-// Corrects the searcher's citation, such as its date or the identifiers that link it to other
-// editions.
+// Corrects a find's citation, such as its date or the identifiers that link it to other editions.
 data Correction {
   title: Title,
   author: Label,
@@ -149,8 +148,8 @@ data Correction {
   identifiers: Identifiers? = none,
 }
 
-fn Correction.applied_to(self, own: Citation) -> Citation {
-  identifiers = @identifiers else own.identifiers
+fn Correction.applied_to(self, current: Citation) -> Citation {
+  identifiers = @identifiers else current.identifiers
   Citation { title: @title, author: @author, published: @published, identifiers }
 }
 
@@ -163,7 +162,7 @@ spec fn NewRuling.changes_just_what_it_sends(self, was: Citation, is_now: Citati
     and is_now.identifiers == (@document?.identifiers else was.identifiers)
 }
 
-// A ruling replaces any earlier one on the same find.
+// A ruling replaces any earlier one on the same find, but keeps its corrections.
 fn rule(
   caller: SignedIn<Text>,
   request: Request,
@@ -201,7 +200,8 @@ fn save_ruling(edit state: State, viewer: Viewer, id: Str, new: NewRuling) {
 
   (_, find) = error.found(access.read_find(state, viewer, id))
   features = access.terms(state, viewer).features
-  corrected = new.document.map(correction => correction.applied_to(find.document))
+  current = access.ruling(state, viewer, id)?.document else find.document
+  corrected = new.document.map(correction => correction.applied_to(current)) else current
   ruling = error.check_field(
     "confirmed",
     evidence.rule_on(features, find, new.confirmed, corrected, new.note),
