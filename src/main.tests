@@ -378,6 +378,26 @@ test "identifiers that the examiner added outlast a correction of the date" with
   })
 }
 
+test "a patent is paid once, in whichever of its usual forms it's cited" with scenarios {
+  (first, second, payouts) = each(
+    ("US 2005/0123456 A1", "US2005123456A1", "150.00 150.00 0.00"),
+    ("U.S. Pat. No. 5,123,456", "US5123456A", "150.00 150.00 0.00"),
+    ("U.S. Patent No. 5,123,456", "US5123456A", "150.00 150.00 0.00"),
+    ("WO 98/12345", "WO1998012345A1", "150.00 150.00 0.00"),
+    ("WO 03/012345", "WO2003012345A1", "150.00 150.00 0.00"),
+    ("US 2005/0123456 A1", "US 2006/0123456 A1", "200.00 100.00 0.00"),
+  )
+
+  with_server(() => {
+    review = start_review([
+      ("ann", paper("One", known_as("patent", first)), acid),
+      ("ann", paper("Two", known_as("patent", second)), acid),
+      ("bo", paper("Three"), acid),
+    ])
+    expect review.payouts().join(" ") == payouts
+  })
+}
+
 test "one contest's finds and rulings don't count in another" with scenarios {
   with_server(() => {
     Cast { path, eve, ann, bo } = start_contest()
