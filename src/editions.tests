@@ -102,6 +102,13 @@ const spellings: List<(Scheme, List<Text>)> = [
   (:patent, ["EP123456", "EP 0 123 456 A1", "ep-0123456-b", "EP\u{a0}123\u{2009}456"]),
   (:patent, ["US123456", "U.S. 123,456", "US–123456"]),
   (:patent, ["US1234560"]),
+  (:patent, ["U.S. Pat. Appl. No. 123,456"]),
+  (:patent, ["WO 98/12345", "WO1998012345A1", "WO09812345", "WO001998012345A1"]),
+  (:patent, ["WO 03/012345", "WO2003012345A1", "WO312345", "WO3012345"]),
+  (:patent, ["WO 04/012345"]),
+  (:patent, ["WO 2004/012345"]),
+  (:patent, ["WO 77/12345"]),
+  (:patent, ["WO 1977/012345"]),
   (:patent, ["JP H05-123456 A", "JPH5123456"]),
   (:patent, ["JP S05-123456 A"]),
   (:patent, ["特開平5-123456", "特開平 05－123456"]),
@@ -184,6 +191,59 @@ test "printed identifiers match exactly if they have the same serial" (a: Serial
       expect are_merged(scheme, values[0], value)
       expect printed_forms(b)[kind].1.all(other => are_merged(scheme, value, other) == (a == b))
     }
+  }
+}
+
+type PatentSerial = Int where 1 <= it <= 9_999_999
+
+// Returns the ways to write each patent or application that has this serial, in any year.
+fn patent_forms(serial: PatentSerial) -> List<List<Text>> {
+  var patents = List<List<Text>>()
+  for series in ["", "D", "RE"] {
+    number = "{series}{serial.with_commas()}"
+    patents.push([
+      "US{series}{serial}A",
+      "US{series}{serial.zero_pad(10)}",
+      "U.S. Pat. No. {number}",
+      "U.S. Patent No. {number}",
+      "us patent no {number} B2",
+    ])
+  }
+
+  for year in 1978..=2030 {
+    padded = [6, 7].map(width => serial.zero_pad(width))
+    patents.push(padded.flat_map(it => ["US {year}/{it} A1", "US{year}{it}A1", "US0{year}{it}"]))
+    if serial > 999_999 { continue }
+
+    // Only those two offices leave a zero out after the year.
+    for it in padded { patents.push(["JP {year}-{it} A"]) }
+
+    short_year = (year % 100).zero_pad(2)
+    years: List<Text> = if year <= 2003 { ["{year}", short_year] } else { ["{year}"] }
+    numbers = years.flat_map(start => [5, 6].map(width => "{start}/{serial.zero_pad(width)}"))
+    patents.push(numbers.flat_map(it => ["WO {it}", "WO{it.replace("/", "")}A1"]))
+  }
+
+  patents
+}
+
+test "patent numbers match exactly if they have the same office, year and serial" (
+  a: PatentSerial,
+  b: PatentSerial,
+) {
+  serials = Set.of([Int(a), b, a % 99_999 + 1, 12_345, 112_345, 1_112_345]).keys()
+  var citations = List<Citation>(), documents = List<Size>()
+  for document, values in serials.flat_map(serial => patent_forms(serial)) {
+    for value in values {
+      identifiers = [Identifier { scheme: :patent, value }]
+      citations.push(cite("{citations.size}", identifiers: identifiers))
+      documents.push(document)
+    }
+  }
+
+  for at, number in merge(citations) {
+    value = citations[at].identifiers[0].value
+    expect (value, number) == (value, documents[at])
   }
 }
 
