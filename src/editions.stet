@@ -244,7 +244,32 @@ fn normal_patent(value: Str) -> Text? {
   end = plain.bytes.skip(start, digits)
   kind_code = plain[end..]
   if kind_code.size > 2 { return plain }
-  "{plain[..start]}{plain[plain.bytes.skip(start, "0")..end]}"
+  office = plain[..start].replace("USPATENTNO", "US").replace("USPATNO", "US")
+  number = plain[plain.bytes.skip(start, "0")..end]
+  match office[..] {
+    // A published application has a year, and then a serial of six digits or seven.
+    "US" if number.size == 10 => "US{number[..4]}0{number[4..]}"
+
+    // The years 00 to 03 start with zeros, which may be dropped or added to like any others.
+    "WO" => wo_number(plain[start..end])
+      else wo_number(number.pad_start(7, '0'))
+      else wo_number(number.pad_start(8, '0'))
+      else "WO{number}"
+    else => "{office}{number}"
+  }
+}
+
+// Writes WO 98/12345 as WO1998012345. A year has two digits or four, and a serial five or six, so
+// the size says where the year ends. Returns none if there's no such year.
+fn wo_number(number: Str) -> Text? {
+  (year, serial) = match number.size {
+    7 | 8 if number[..2] >= "78" => ("19{number[..2]}", number[2..])
+    7 | 8 if number[..2] <= "03" => ("20{number[..2]}", number[2..])
+    9 | 10 if number[0] != '0' => (copy number[..4], number[4..])
+    else => return none
+  }
+
+  "WO{year}{serial.pad_start(6, '0')}"
 }
 
 // Returns the ISBN-13 without its check digit.
