@@ -398,6 +398,20 @@ test "a patent is paid once, in whichever of its usual forms it's cited" with sc
   })
 }
 
+test "a placeholder for a DOI is shown and merges nothing, unlike an `other`" with scenarios {
+  (scheme, value, count, sets) = each(("doi", "n/a", 2, "[[0,1]]"), ("other", "kettle", 1, "[[0]]"))
+  with_server(() => {
+    review = start_review([
+      ("ann", paper("One", known_as(scheme, value)), acid),
+      ("bo", paper("Two", known_as(scheme, value)), gum),
+    ])
+
+    report = review.report()
+    expect report.int_at("documents.size") == count and report.json_at("covering_sets") == sets
+    expect report.text_at("documents.0.citation.identifiers.0.value") == value
+  })
+}
+
 test "one contest's finds and rulings don't count in another" with scenarios {
   with_server(() => {
     Cast { path, eve, ann, bo } = start_contest()
