@@ -45,8 +45,36 @@ test "a remark in place of an identifier doesn't match another remark" {
   expect not are_merged(:arxiv, "v1", "v2")
 }
 
-test "any identifier matches itself" (scheme: Scheme, value: Label) {
-  expect are_merged(scheme, value, value)
+type Remark = Text where it.size <= 190
+
+test "an identifier matches itself exactly if it has a digit or is an `other`" (
+  scheme: Scheme,
+  remark: Remark,
+  place: u8,
+) {
+  letters = remark.char_list().filter(c => unicode.category(c) is not :decimal_number)
+  value = letters.map(c => "{c}").join("") + each("n/a", "?", "なし")
+  expect are_merged(scheme, value, value) == (scheme is :other)
+
+  with_digit = with_char(value, place, each('0', '７', '٣'))
+  expect are_merged(scheme, with_digit, with_digit)
+}
+
+test "any identifier with an ASCII digit matches itself" (scheme: Scheme, value: Label) {
+  if scheme is :other or value.bytes.any(byte => byte.is_digit()) {
+    expect are_merged(scheme, value, value)
+  }
+}
+
+test "a placeholder doesn't hide a find's other links" {
+  (missing, patent) =
+    (Identifier { scheme: :doi, value: "n/a" }, Identifier { scheme: :patent, value: "US1" })
+  expect merge([
+    cite("A", identifiers: [missing, patent]),
+    cite("B", identifiers: [missing, patent]),
+    cite("B", identifiers: [missing]),
+    cite("C", identifiers: [missing]),
+  ]) == [0, 0, 0, 1]
 }
 
 test "a title and an author match together, apart from case and punctuation" {
