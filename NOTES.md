@@ -46,7 +46,8 @@ None.
 - Identifiers match apart from a DOI's prefix, case, %-escapes and final full stop, a patent's
   punctuation, wide characters, leading zeros and kind code, an ISBN's form, and an arXiv id's version,
   subject class and the text around it. An `other` has to match exactly, and so does a value that
-  isn't in its scheme's form.
+  isn't in its scheme's form. One with no digit in any script, such as "n/a", matches nothing unless
+  it's an `other`, but is still accepted and shown.
 - "U.S. Pat. No." and "U.S. Patent No." are "US". After its year, a US application's serial has six
   digits or seven. A WO number's year has two digits, from 78 to 03, or four, and its serial five or six.
 - Titles and authors match apart from case, punctuation, symbols other than + and the order of an

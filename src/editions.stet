@@ -9,8 +9,17 @@ import ./evidence { Citation, Identifier, Scheme }
 pub spec fn are_linked(a: Citation, b: Citation) -> Bool {
   opaque
 
-  (title_of(a) == title_of(b) and author_of(a) == author_of(b)) or any x in a.identifiers {
-    any y in b.identifiers { x.scheme == y.scheme and normal_value(x) == normal_value(y) }
+  (title_of(a) == title_of(b) and author_of(a) == author_of(b)) or share_an_identifier(a, b)
+}
+
+pub spec fn share_an_identifier(a: Citation, b: Citation) -> Bool {
+  any x in a.identifiers {
+    any y in b.identifiers {
+      not is_placeholder(x)
+        and not is_placeholder(y)
+        and x.scheme == y.scheme
+        and normal_value(x) == normal_value(y)
+    }
   }
 }
 
@@ -147,7 +156,8 @@ fn numbered(labels: [Size]) -> List<Size> {
 type Key = identifier(Scheme, Text) | title_and_author(Text, Text)
 
 fn keys_of(citation: Citation) -> List<Key> {
-  citation.identifiers.map(it => Key.identifier(it.scheme, normal_value(it)))
+  identifiers = citation.identifiers.filter(it => not is_placeholder(it))
+  identifiers.map(it => Key.identifier(it.scheme, normal_value(it)))
     + [:title_and_author(title_of(citation), author_of(citation))]
 }
 
@@ -202,6 +212,11 @@ fn sign_word(text: Str) -> Text? {
     (false, true) => "minus"
     (false, false) => none
   }
+}
+
+// Text such as "n/a" identifies nothing. Only an `other` can do without a digit.
+fn is_placeholder(identifier: Identifier) -> Bool {
+  identifier.scheme is not :other and not identifier.value.chars.any(c => unicode.is_digit(c))
 }
 
 // A value that doesn't have its scheme's form only matches the same spelling.
