@@ -55,7 +55,7 @@ reported as uncovered, and 450.00 is unawarded.
 | `DELETE /contests/:c/finds/:f` | its searcher | Withdraws it, until the same time |
 | `GET /contests/:c/finds`, `…/finds/:f` | participants | Shows the caller's own finds, or everyone's after closing |
 | `POST /contests/:c/close` | examiner | Unseals the finds. It's refused before a deadline |
-| `PUT /contests/:c/finds/:f/ruling` | examiner | Gives the positions of the `confirmed` mappings, from 0. It may add a `note`, and a corrected `document` |
+| `PUT /contests/:c/finds/:f/ruling` | examiner | Gives the positions of the `confirmed` mappings, from 0. It may add a `note`, a corrected `document` and a `family` label |
 | `GET /contests/:c/report` | participants | After closing, a draft from the rulings so far. After settling, the final report |
 | `POST /contests/:c/settle` | examiner | Fixes the report once every find has a ruling, and returns the award |
 
@@ -69,10 +69,26 @@ is shown with its `fit`: `stated` if the feature has no range, or else `inside`,
 `outside`. Only a confirmed mapping that's `stated` or `inside` covers its feature.
 
 **Editions.** Finds are editions of one document if they share an identifier (`doi`, `patent`, `isbn`,
-`arxiv` or `other`), or both title and first author, or if other finds link them in those ways. The
-examiner joins or parts them by correcting a `document`, which keeps the find's `identifiers` as they
-were unless it has a list of its own. Finds that are late or support nothing are listed as `excluded`, and
-link nothing.
+`arxiv` or `other`), or both title and first author, or if other finds link them in those ways. If a
+find's ruling has a `family` label, that takes the place of its title and author. Finds that are late
+or support nothing are listed as `excluded`, and link nothing.
+
+**Check the draft's `documents` before you settle.** The service knows few of the patent offices' rules,
+and can't tell that a citation is false. So it makes mistakes such as these:
+- Wrongly merged: one inventor's different patents with the same title; JP H05-12345 A, B2 and U;
+  JP H1-12345 and H11-2345; and titles that differ only in a symbol, as "C=C" and "C≡C" do.
+- Wrongly kept apart: a translation or a family member with nothing in common; a number in a form
+  that NOTES.md doesn't list; and a look-alike letter, such as a Cyrillic а.
+
+To put one right, rule on the finds again:
+- To join finds, give each the same `family`. Label every edition, since a find with a label no longer
+  matches one without by its title.
+- To part finds that share a title and an author, give them different labels.
+- To part finds that share an identifier, which no label can do, send a `document` with other
+  `identifiers`. A Japanese number can go in an `other`, which keeps its kind code.
+
+A correction or a label lasts through later rulings, until you send another. `"family": ""` removes a
+label.
 
 **Sets.** `covering_sets` has up to ten sets of document numbers, smallest first, with no document to
 spare. They cover every feature that isn't `uncovered`, so they cover the whole claim only if
@@ -93,6 +109,7 @@ src/report_rule.stet and src/reward_rule.stet say exactly what a report has to h
   searcher's own if there was none, and that's the date that's judged. It supports a feature only as
   far as the find's confirmed mappings do. Saving it changes no other find's ruling, and no route
   removes one.
+- A ruling's label is the one that was sent, none if that was `""`, or else the last ruling's.
 - A range is `inside` exactly when all its values are in the claimed range, and `outside` exactly when
   none is. Only a `stated` or `inside` mapping covers, and overlaps never add up to a cover.
 - A draft is worked out from all of its contest's rulings, and from no others. Settling saves a report
@@ -103,8 +120,9 @@ src/report_rule.stet and src/reward_rule.stet say exactly what a report has to h
   If any feature is covered, there's at least one covering set.
 
 **Editions**
-- Finds that count are one document exactly if they match in an identifier, or in title and author, or
-  are linked that way through others. Which spellings match is only tested.
+- Finds that count are one document exactly if they match in an identifier or a label, or have no label
+  and match in title and author, or are linked in those ways through others. Which spellings match, and
+  that a placeholder doesn't, is only tested.
 - A duplicate changes nobody's payout, whatever its date and however many features it leaves out.
   That's proved for one that comes after the same searcher's original, if the original counts and has
   all of the duplicate's support and links. One that comes first is only tested. One with a new link

@@ -3,54 +3,58 @@ part proofs/editions
 
 import graph
 import unicode
-import ./evidence { Citation, Identifier, Scheme }
+import ./evidence { Citation, Identifier, Label, Scheme }
 
-// Whether two citations share an identifier, or both title and author.
-pub spec fn are_linked(a: Citation, b: Citation) -> Bool {
+// All that a find is matched by. `family` is the examiner's label for it.
+pub data Edition { citation: Citation, family: Label? = none }
+
+// Whether two editions share an identifier or a family, or have no family and share both title and
+// author.
+pub spec fn are_linked(a: Edition, b: Edition) -> Bool {
   opaque
 
-  (title_of(a) == title_of(b) and author_of(a) == author_of(b)) or share_an_identifier(a, b)
+  share_an_identifier(a.citation, b.citation) or match (a.family, b.family) {
+    (none, none) => title_of(a.citation) == title_of(b.citation)
+      and author_of(a.citation) == author_of(b.citation)
+    else => a.family == b.family
+  }
 }
 
 pub spec fn share_an_identifier(a: Citation, b: Citation) -> Bool {
   any x in a.identifiers {
-    any y in b.identifiers {
-      not is_placeholder(x)
-        and not is_placeholder(y)
-        and x.scheme == y.scheme
-        and normal_value(x) == normal_value(y)
+    key_of(x) is some(key) and any y in b.identifiers { key_of(y) == key }
+  }
+}
+
+// Whether every two editions that are linked are in the same group.
+pub spec fn follows_links(editions: [Edition], labels: [Size]) -> Bool {
+  labels.size == editions.size and every i in 0..editions.size {
+    every j in 0..editions.size {
+      if are_linked(editions[i], editions[j]) { labels[i] == labels[j] }
     }
   }
 }
 
-// Whether every two citations that are linked have the same label.
-pub spec fn follows_links(citations: [Citation], labels: [Size]) -> Bool {
-  labels.size == citations.size and every i in 0..citations.size {
-    every j in 0..citations.size {
-      if are_linked(citations[i], citations[j]) { labels[i] == labels[j] }
-    }
-  }
-}
+// Returns each edition's document. They're numbered from 0, in the order that they first appear.
+// Two editions are of one document if they're linked, directly or through others.
+pub fn merge(editions: [Edition]) -> List<Size> {
+  claim follows_links(editions, result)
 
-// Returns each citation's document. They're numbered from 0, in the order that they first appear.
-// Two citations are of one document if they share an identifier, or both title and author, or if
-// others link them in those ways.
-pub fn merge(citations: [Citation]) -> List<Size> {
-  claim follows_links(citations, result)
-
-  // Nothing else is merged: two citations stay apart if any grouping that follows the links parts
+  // Nothing else is merged: two editions stay apart if any grouping that follows the links parts
   // them.
   claim every other: List<Size> {
-    if follows_links(citations, other) { refines(result, other) }
+    if follows_links(editions, other) { refines(result, other) }
   }
 
   claim is_numbered_in_order(result)
 
-  keys = citations.map(keys_of)
+  keys = editions.map(keys_of)
   prove every i in 0..keys.size {
     every j in 0..keys.size {
-      if any key in keys[i] { keys[j].has(key) } { are_linked(citations[i], citations[j]) }
+      are_linked(editions[i], editions[j]) == any key in keys[i] { keys[j].has(key) }
     }
+  } by {
+    links_are_shared_keys(editions[i], editions[j], keys[i], keys[j])
   }
 
   numbered(first_editions(keys))
@@ -73,11 +77,11 @@ pub spec fn is_numbered_in_order(numbers: [Size]) -> Bool {
 }
 
 // All that `merge` claims.
-pub spec fn is_merging(citations: [Citation], numbers: [Size]) -> Bool {
+pub spec fn is_merging(editions: [Edition], numbers: [Size]) -> Bool {
   opaque
 
-  follows_links(citations, numbers) and is_numbered_in_order(numbers) and every other: List<Size> {
-    if follows_links(citations, other) { refines(numbers, other) }
+  follows_links(editions, numbers) and is_numbered_in_order(numbers) and every other: List<Size> {
+    if follows_links(editions, other) { refines(numbers, other) }
   }
 }
 
@@ -153,12 +157,25 @@ fn numbered(labels: [Size]) -> List<Size> {
   documents
 }
 
-type Key = identifier(Scheme, Text) | title_and_author(Text, Text)
+type Key = identifier(Scheme, Text) | family(Text) | title_and_author(Text, Text)
 
-fn keys_of(citation: Citation) -> List<Key> {
-  identifiers = citation.identifiers.filter(it => not is_placeholder(it))
-  identifiers.map(it => Key.identifier(it.scheme, normal_value(it)))
-    + [:title_and_author(title_of(citation), author_of(citation))]
+fn keys_of(edition: Edition) -> List<Key> {
+  claim every key: Key { result.has(key) == has_key(edition, key) }
+
+  Edition { citation, family } = edition
+  name: Key = match family {
+    some(label) => :family(label)
+    none => :title_and_author(title_of(citation), author_of(citation))
+  }
+
+  citation.identifiers.filter_map(key_of) + [name]
+}
+
+// Text such as "n/a" identifies nothing. Only an `other` can do without a digit.
+fn key_of(identifier: Identifier) -> Key? {
+  has_digit = identifier.value.chars.any(c => unicode.is_digit(c))
+  if not has_digit and identifier.scheme is not :other { return none }
+  :identifier(identifier.scheme, normal_value(identifier))
 }
 
 fn title_of(citation: Citation) -> Text { words(citation.title).join(" ") }
@@ -212,11 +229,6 @@ fn sign_word(text: Str) -> Text? {
     (false, true) => "minus"
     (false, false) => none
   }
-}
-
-// Text such as "n/a" identifies nothing. Only an `other` can do without a digit.
-fn is_placeholder(identifier: Identifier) -> Bool {
-  identifier.scheme is not :other and not identifier.value.chars.any(c => unicode.is_digit(c))
 }
 
 // A value that doesn't have its scheme's form only matches the same spelling.

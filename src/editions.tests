@@ -1,9 +1,8 @@
 import time
-import ./evidence { Label }
 
-fn cite(title: Str, author: Str = "Curie", identifiers: [Identifier] = []) -> Citation {
+fn cite(title: Str, author: Str = "Curie", identifiers: [Identifier] = []) -> Edition {
   published = time.Date.of(2019, 1, 1) else panic("that's a date")
-  Citation { title, author, published, identifiers }
+  Edition { citation: Citation { title, author, published, identifiers } }
 }
 
 fn are_merged(scheme: Scheme, first: Str, second: Str) -> Bool {
@@ -116,6 +115,18 @@ test "a later citation can link two earlier ones" {
   ]
   expect merge(citations) == [0, 1, 2, 3]
   expect merge(citations + [cite("C", identifiers: [ep, us])]) == [0, 1, 1, 2, 1]
+}
+
+fn Edition.labelled(self, family: Label) -> Edition { Edition { ..self, family } }
+
+test "a label takes the place of a title and an author, and only matches exactly itself" {
+  (first, second) = (cite("A").labelled("kettle"), cite("B", "Joliot"))
+  expect merge([first, second.labelled("kettle")]) == [0, 0]
+  expect merge([first, cite("A"), cite("A").labelled("two"), cite("A")]) == [0, 1, 2, 1]
+  expect merge([first, second.labelled(each("Kettle", "kettle ", "ket\u{ad}tle"))]) == [0, 1]
+
+  namesake = cite("kettle", "kettle", [Identifier { scheme: :other, value: "kettle" }])
+  expect merge([first, namesake]) == [0, 1]
 }
 
 // The claims on `merge` take it as given which spellings match. These say so from outside: each
@@ -260,7 +271,7 @@ test "patent numbers match exactly if they have the same office, year and serial
   b: PatentSerial,
 ) {
   serials = Set.of([Int(a), b, a % 99_999 + 1, 12_345, 112_345, 1_112_345]).keys()
-  var citations = List<Citation>(), documents = List<Size>()
+  var citations = List<Edition>(), documents = List<Size>()
   for document, values in serials.flat_map(serial => patent_forms(serial)) {
     for value in values {
       identifiers = [Identifier { scheme: :patent, value }]
@@ -270,7 +281,7 @@ test "patent numbers match exactly if they have the same office, year and serial
   }
 
   for at, number in merge(citations) {
-    value = citations[at].identifiers[0].value
+    value = citations[at].citation.identifiers[0].value
     expect (value, number) == (value, documents[at])
   }
 }

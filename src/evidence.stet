@@ -112,6 +112,7 @@ pub type Ruling {
   pub readonly confirmed: List<Size>,   // positions in the find's mappings
   pub readonly support: List<Support>,  // for each of the claim's features
   pub readonly note: Passage?,
+  pub readonly family: Label? = none,  // takes the place of the title and author in matching
 }
 
 pub Ruling is store.Row
@@ -139,17 +140,19 @@ pub fn rule_on(
   confirmed: [Size],
   correction: Citation? = none,
   note: Passage? = none,
+  family: Label? = none,
 ) -> Ruling? {
   claim (result is not none) == every at in confirmed { at < find.mappings.size }
   claim if result is some(ruling) {
     ruling.document == (correction else find.document)
+      and ruling.family == family
       and ruling.confirmed == confirmed
       and ruling.follows(features, find)
   }
 
   if confirmed.any(at => at >= find.mappings.size) { return none }
   support = features.map(feature => support_for(feature, find.mappings, confirmed))
-  Ruling { document: correction else find.document, confirmed, support, note }
+  Ruling { document: correction else find.document, confirmed, support, note, family }
 }
 
 pub fn Citation.is_before(self, cutoff: time.Date) -> Bool { @published < cutoff }

@@ -23,7 +23,12 @@ pub fn add_routes(edit router: http.Router<Text>) {
 
 pub data MappingResponse { feature: Text, passage: Text, location: Label?, range: Range?, fit: Fit }
 
-pub data RulingResponse { document: Citation, confirmed: List<Size>, note: Passage? }
+pub data RulingResponse {
+  document: Citation,
+  confirmed: List<Size>,
+  note: Passage?,
+  family: Label?,
+}
 
 pub data FindResponse is Json {
   id: Text,
@@ -52,6 +57,7 @@ fn describe(state: State, viewer: Viewer, terms: Terms, id: Str) -> FindResponse
       document: it.document,
       confirmed: it.confirmed,
       note: it.note,
+      family: it.family,
     }),
     is_before_cutoff: (ruling?.document else find.document).is_before(terms.cutoff),
   }
@@ -153,7 +159,17 @@ fn Correction.applied_to(self, current: Citation) -> Citation {
   Citation { title: @title, author: @author, published: @published, identifiers }
 }
 
-data NewRuling is Json { confirmed: Positions, document: Correction? = none, note: Passage? = none }
+// A label, or "" to remove one.
+type NewFamily = Text
+  where it.size <= 200 and (it.is_empty() or not it.is_blank()),
+    "must be empty, or have 1 to 200 bytes that aren't all spaces"
+
+data NewRuling is Json {
+  confirmed: Positions,
+  document: Correction? = none,
+  family: NewFamily? = none,
+  note: Passage? = none,
+}
 
 spec fn NewRuling.changes_just_what_it_sends(self, was: Citation, is_now: Citation) -> Bool {
   is_now.title == (@document?.title else was.title)
@@ -162,7 +178,7 @@ spec fn NewRuling.changes_just_what_it_sends(self, was: Citation, is_now: Citati
     and is_now.identifiers == (@document?.identifiers else was.identifiers)
 }
 
-// A ruling replaces any earlier one on the same find, but keeps its corrections.
+// A ruling replaces any earlier one on the same find, but keeps its corrections and its label.
 fn rule(
   caller: SignedIn<Text>,
   request: Request,
@@ -193,6 +209,14 @@ fn save_ruling(edit state: State, viewer: Viewer, id: Str, new: NewRuling) {
       and ruling.follows(terms.features, find)
   }
 
+  // The label stays as it was, unless the examiner sends another or removes it.
+  claim if succeeds {
+    access.stored_ruling(state, viewer, id) is some(ruling) and match new.family {
+      none => ruling.family == last?.family
+      some(sent) => if sent.is_empty() { ruling.family is none } else { ruling.family == sent }
+    }
+  }
+
   // No other find gets that ruling, or loses its own.
   claim every key: (Text, Text) {
     if key != (viewer.contest_id(), id) { state.rulings.row(key) == (old state).rulings.row(key) }
@@ -200,11 +224,18 @@ fn save_ruling(edit state: State, viewer: Viewer, id: Str, new: NewRuling) {
 
   (_, find) = error.found(access.read_find(state, viewer, id))
   features = access.terms(state, viewer).features
-  current = access.ruling(state, viewer, id)?.document else find.document
+  previous = access.ruling(state, viewer, id)
+  current = previous?.document else find.document
   corrected = new.document.map(correction => correction.applied_to(current)) else current
+  family: Label? = match new.family {
+    none => previous?.family
+    some("") => none
+    some(label) => label
+  }
+
   ruling = error.check_field(
     "confirmed",
-    evidence.rule_on(features, find, new.confirmed, corrected, new.note),
+    evidence.rule_on(features, find, new.confirmed, corrected, new.note, family),
     "must be positions in the find's mappings, counting from 0",
   )
 

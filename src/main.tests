@@ -1,11 +1,12 @@
 // These tests run the real server on a simulated network, disk and clock.
+import json
 import tasks
 import server/access_test { Customer }
 import server/request_search
 import server/scenarios { Reply, TestClient, anonymous, day, kill, start, wait }
 import server/two_worlds
 import ./helpers {
-  Cast, acid, amount, citation, confirm, descaler, find_body, gum, invite, seal, sign_up,
+  Cast, Review, acid, amount, citation, confirm, descaler, find_body, gum, invite, seal, sign_up,
   start_contest, known_as, paper, start_review,
 }
 import ./schedule { Phase }
@@ -409,6 +410,97 @@ test "a placeholder for a DOI is shown and merges nothing, unlike an `other`" wi
     report = review.report()
     expect report.int_at("documents.size") == count and report.json_at("covering_sets") == sets
     expect report.text_at("documents.0.citation.identifiers.0.value") == value
+  })
+}
+
+fn Review.label(self, at: Size, family: Str) -> Reply {
+  @rule(at, `"family":` + json.quote(family))
+}
+
+// Returns the finders of each document, and the covering sets.
+fn Review.documents(self) -> Text {
+  report = @report()
+  finders =
+    List.filled_by(report.int_at("documents.size"), at => report.json_at("documents.{at}.finders"))
+  "{finders.join(" ")} in {report.json_at("covering_sets")}"
+}
+
+test "a label parts two inventions with one title, but not finds that share a number"
+    with scenarios {
+  with_server(() => {
+    title = "Detergent composition"
+    review = start_review([
+      ("ann", paper(title, known_as("patent", "EP 0 111 111 A1")), acid),
+      ("bo", paper(title, known_as("patent", "EP 0 222 222 A1")), gum),
+      ("cy", paper(title, known_as("patent", "EP111111B1")), acid),
+    ])
+
+    (merged, parted) = (`["ann","bo","cy"] in [[0]]`, `["ann","cy"] ["bo"] in [[0,1]]`)
+    payouts: List<Text> = ["150.00", "300.00", "150.00"]
+    expect review.documents() == merged and review.payouts() == payouts
+    for (at, family) in [(1, "two"), (0, "one"), (2, "three")] {
+      expect review.label(at, family).text_at("ruling.family") == family
+      expect review.documents() == parted and review.payouts() == payouts
+    }
+
+    kill()
+    start([])
+    expect confirm(review.eve, review.finds[1], [0]).text_at("ruling.family") == "two"
+    expect review.documents() == parted and review.payouts() == payouts
+
+    for at in 0..3 { expect not review.label(at, "").contains("family") }
+    expect review.documents() == merged and review.payouts() == payouts
+  })
+}
+
+test "a label joins finds without changing a citation, unless they're excluded" with scenarios {
+  with_server(() => {
+    doi = known_as("doi", "10.1021/ja01")
+    review = start_review([
+      ("ann", paper("Kettle cleaner", "[]"), acid),
+      ("ann", paper("Wasserkocherreiniger", "[]"), acid),
+      ("bo", paper("Descaler", doi), acid),
+      ("cy", paper("Late", doi, "2020-06-01"), acid),
+    ])
+
+    for at in [0, 1, 3] {
+      sealed = review.eve.get(review.finds[at]).json_at("document")
+      ruled = review.label(at, "kettle")
+      expect ruled.json_at("document") == sealed and ruled.json_at("ruling.document") == sealed
+    }
+
+    report = review.report()
+    expect review.payouts() == ["150.00", "150.00", "0.00"]
+    expect report.int_at("documents.size") == 2
+    expect report.json_at("documents.0.citation") == paper("Kettle cleaner", "[]")
+    expect report.text_at("excluded.0.reason") == "not_before_cutoff"
+  })
+}
+
+test "a label that's too long or only spaces is refused, and the ruling stays" with scenarios {
+  with_server(() => {
+    review = start_review([("ann", paper("One"), acid)])
+    ruling = review.label(0, "k".repeat(200)).json_at("ruling")
+    for family in ["k".repeat(201), "é".repeat(101), " ", "\t\u{3000}"] {
+      refusal = review.label(0, family)
+      expect refusal.status() == 400 and refusal.text_at("field") == "family"
+      expect review.eve.get(review.finds[0]).json_at("ruling") == ruling
+    }
+  })
+}
+
+test "a correction, a label and a note that race each other lose neither of the first two"
+    with scenarios {
+  with_server(() => {
+    review = start_review([("ann", paper("One"), acid)])
+    sent: List<Text> = [`"document":` + paper("Two"), `"family":"kettle"`, `"note":"Checked."`]
+    statuses = simulate(only: [], () => tasks.map_index(3, i => review.rule(0, sent[i]).status()))
+    expect statuses == [200, 200, 200]
+
+    find = review.eve.get(review.finds[0])
+    expect find.text_at("ruling.document.title") == "Two"
+      and find.text_at("ruling.family") == "kettle"
+    expect not confirm(review.eve, review.finds[0], [0]).contains("Checked.")
   })
 }
 

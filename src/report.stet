@@ -5,7 +5,7 @@ import big { Integer }
 import json { Json }
 import time
 import ./covers
-import ./editions
+import ./editions { Edition }
 import ./evidence { Citation, Ruling, Support }
 import ./reward { Award, Pool }
 import ./rounding
@@ -13,6 +13,10 @@ import ./terms { Money, Terms }
 
 // A find that the examiner has ruled on. `searcher` is a name.
 pub data Entry { find: Text, searcher: Text, ruling: Ruling }
+
+fn Entry.edition(self) -> Edition {
+  Edition { citation: @ruling.document, family: @ruling.family }
+}
 
 // A document with its editions merged, and cited by the earliest. The rest of the report refers to
 // it by `number`, which is its position.
@@ -99,7 +103,7 @@ fn weigh(terms: Terms, searchers: [Text], admitted: [Entry]) -> Findings {
   claim pays_only_finders(result.award, terms, admitted)
   claim leaves_unfound(result.award, terms, admitted)
 
-  numbers = editions.merge(admitted.map(entry => entry.ruling.document))
+  numbers = editions.merge(admitted.map(entry => entry.edition()))
   merged = grouped(admitted, numbers)
   support = merged.map(entries => pooled_support(entries, terms.features.size))
   features =
@@ -120,7 +124,7 @@ fn weigh(terms: Terms, searchers: [Text], admitted: [Entry]) -> Findings {
   proof uncovered_follows(findings, terms, admitted)
   proof sets_follow(findings, terms, admitted, support)
   prove are_numbered(findings.documents, admitted, numbers)
-  prove editions.is_merging(citations_of(admitted), numbers)
+  prove editions.is_merging(editions_of(admitted), numbers)
   findings
 }
 

@@ -1,4 +1,4 @@
-import ./evidence { Find, Identifier, Mapping }
+import ./evidence { Find, Identifier, Label, Mapping }
 import ./helpers { acid, amount, descaler, gum }
 import ./terms { Pot }
 
@@ -9,12 +9,13 @@ type Amount = unconfirmed | outside | overlapping | inside
 
 // A ruling on a find for the descaler. `days` is from the cutoff to its publication, and `family`
 // is another of the five documents that it says it's an edition of. Without a `title`, it has one
-// that no other find has.
+// that no other find has. `label` is the ruling's `family`.
 data Sample {
   searcher: Searcher,
   patent: Few,
   family: Few? = none,
   title: Few? = none,
+  label: Few? = none,
   cites_patents: Bool = true,
   days: Days = -1,
   has_acid: Bool = false,
@@ -50,8 +51,13 @@ fn Sample.entry(self, id: Int) -> Entry {
 
   mappings = texts.map(text => json.decode<Mapping>(text))
   confirmed = List.filled_by(5, at => Size(at)).filter(at => is_confirmed[at])
-  ruling = evidence.rule_on(announced.features, Find { document, mappings }, confirmed)
-    else panic("those exist")
+  family: Label? = @label.map(label => "Descalers, part {label}")
+  ruling = evidence.rule_on(
+    announced.features,
+    Find { document, mappings },
+    confirmed,
+    family: family,
+  ) else panic("those exist")
   Entry { find: "{id}", searcher: @searcher.name, ruling }
 }
 
@@ -119,6 +125,7 @@ fn Sample.reissued(self, how: Reissue) -> Sample {
     amount: if Int(how.amount) < Int(@amount) { how.amount } else { @amount },
     has_gum: @has_gum and how.keeps_gum,
     title: if how.shares is :patent { none } else { @title },
+    label: if how.shares is :patent { none } else { @label },
     cites_patents: how.shares is not :title,
   }
 }
@@ -186,8 +193,9 @@ fn families(samples: [Sample]) -> List<Int> {
     before = copy family
     for i, a in samples {
       for j, b in samples {
-        is_linked =
-          (a.title is not none and a.title == b.title) or a.patents().any(it => b.patents().has(it))
+        shares_title = a.title is not none and a.title == b.title
+        is_linked = (a.label == b.label and (a.label is not none or shares_title))
+          or a.patents().any(it => b.patents().has(it))
         if counted[i] and counted[j] and is_linked { family[i] = min(family[i], family[j]) }
       }
     }

@@ -108,7 +108,11 @@ spec fn sets_cover(findings: Findings, terms: Terms, entries: [Entry]) -> Bool {
   }
 }
 
-spec fn citations_of(entries: [Entry]) -> [Citation] { entries.map(entry => entry.ruling.document) }
+spec fn edition_of(entry: Entry) -> Edition {
+  Edition { citation: entry.ruling.document, family: entry.ruling.family }
+}
+
+spec fn editions_of(entries: [Entry]) -> [Edition] { entries.map(entry => edition_of(entry)) }
 
 spec fn merges_and_pays(
   findings: Findings,
@@ -117,7 +121,7 @@ spec fn merges_and_pays(
   counted: [Entry],
 ) -> Bool {
   any numbers: List<Size> {
-    editions.is_merging(citations_of(counted), numbers)
+    editions.is_merging(editions_of(counted), numbers)
       and are_numbered(findings.documents, counted, numbers)
       and pays_for(findings.award, terms, searchers, counted, numbers)
   }

@@ -1,18 +1,17 @@
 // Proves that a duplicate edition earns nothing extra.
 part of report
 
-// Whether the find at `at` repeats an earlier one that counts. It's the same searcher's, it shares
-// an identifier or the title and author, and it has no support or link that the original lacks. Its
-// date, its other details and how much it leaves out don't matter.
+// Whether the find at `at` repeats an earlier one that counts. It's the same searcher's, it's
+// linked to the original, and it has no support or other link that the original lacks. Its date,
+// its other details and how much it leaves out don't matter.
 pub spec fn is_duplicate(terms: Terms, entries: [Entry], at: Int, original: Int) -> Bool {
   0 <= original < at < entries.size
     and counts(entries[original], terms)
     and repeats(entries[at], entries[original])
-    and editions.are_linked(entries[at].ruling.document, entries[original].ruling.document)
+    and editions.are_linked(edition_of(entries[at]), edition_of(entries[original]))
     and every other in entries {
-      if counts(other, terms)
-          and editions.are_linked(other.ruling.document, entries[at].ruling.document) {
-        editions.are_linked(other.ruling.document, entries[original].ruling.document)
+      if counts(other, terms) and editions.are_linked(edition_of(other), edition_of(entries[at])) {
+        editions.are_linked(edition_of(other), edition_of(entries[original]))
       }
     }
 }
@@ -63,8 +62,8 @@ proof fn rule_ignores_duplicate(
 
   prove every numbers: List<Size> {
     every others: List<Size> {
-      if editions.is_merging(citations_of(counted), numbers)
-          and editions.is_merging(citations_of(rest), others)
+      if editions.is_merging(editions_of(counted), numbers)
+          and editions.is_merging(editions_of(rest), others)
           and pays_for(a.award, terms, searchers, counted, numbers)
           and pays_for(b.award, terms, searchers, rest, others) {
         a.award.amounts() == b.award.amounts()
@@ -95,13 +94,13 @@ proof fn duplicate_shows_nothing(
   spec rest = counting(entries.without(at), terms)
 
   require is_duplicate(terms, entries, at, original)
-  require editions.is_merging(citations_of(counted), numbers),
-    editions.is_merging(citations_of(rest), others)
+  require editions.is_merging(editions_of(counted), numbers),
+    editions.is_merging(editions_of(rest), others)
 
   claim is_outdone(counted, numbers, rest, others) and is_outdone(rest, others, counted, numbers)
 
   if not counts(entries[at], terms) {
-    editions.one_merging(citations_of(counted), numbers, others)
+    editions.one_merging(editions_of(counted), numbers, others)
     return
   }
 
@@ -110,10 +109,10 @@ proof fn duplicate_shows_nothing(
   places_in_filter(terms, entries, at)
   places_in_filter(terms, entries, original)
   prove first < place
-  prove citations_of(counted)[place] == entries[at].ruling.document
-    and citations_of(counted)[first] == entries[original].ruling.document
-  prove editions.is_edition_of(citations_of(counted), place, first)
-  editions.edition_changes_no_number(citations_of(counted), place, first, numbers, others)
+  prove editions_of(counted)[place] == edition_of(entries[at])
+    and editions_of(counted)[first] == edition_of(entries[original])
+  prove editions.is_edition_of(editions_of(counted), place, first)
+  editions.edition_changes_no_number(editions_of(counted), place, first, numbers, others)
   repeat_is_outdone(counted, numbers, place, first)
 }
 
