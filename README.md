@@ -123,6 +123,7 @@ src/report_rule.stet and src/reward_rule.stet say exactly what a report has to h
 - Finds that count are one document exactly if they match in an identifier or a label, or have no label
   and match in title and author, or are linked in those ways through others. Which spellings match, and
   that a placeholder doesn't, is only tested.
+- Two finds that count and share an identifier are in the same document, whatever their labels.
 - A duplicate changes nobody's payout, whatever its date and however many features it leaves out.
   That's proved for one that comes after the same searcher's original, if the original counts and has
   all of the duplicate's support and links. One that comes first is only tested. One with a new link

@@ -1,5 +1,5 @@
 // Turns the examiner's rulings into a contest's report.
-part report_rule, proofs/report, proofs/duplicates
+part report_rule, proofs/report, proofs/duplicates, proofs/labels
 
 import big { Integer }
 import json { Json }
