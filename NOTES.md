@@ -19,7 +19,8 @@ None.
 ## Other rules that a user would notice
 - If `JOIN_CODE` is set, joining takes exactly that text in a `Join-Code` header. Any other attempt
   gets 403, whether or not the name is taken. Logging in needs no code. Without the setting anyone may
-  join, and with a blank one the server doesn't start. The code is never shown or logged.
+  join, and with a blank one the server doesn't start. The code is never shown or logged. HTTP drops
+  the spaces around a header's value, so a code that starts or ends with one lets nobody join.
 - Any member can be invited, without being asked. An invitation can't be taken back, and invitations
   end when finds do. The examiner can't search in their own contest.
 - A contest that you have no part in, or another's sealed find, gets 404 as if it didn't exist.

@@ -8,7 +8,11 @@ what each document adds to the evidence. It works out the payouts, and doesn't m
     stet build && tmp/main
 
 It listens on `HOST` (127.0.0.1) and `PORT` (8080), and keeps its data in the folder `DATA` (data).
-Anyone who can reach it can join and fill its memory, so read NOTES.md before you open it to the public.
+Everything is also kept in memory, for good, and two accounts can store about 750 MB within the quotas.
+Once memory is three quarters full, everyone's finds and rulings get 507. So before strangers can reach
+it, set `JOIN_CODE`, and only those who send that text in a `Join-Code` header can join. Make it long
+and random, since wrong guesses aren't limited. Accounts that already exist need no code.
+
 Here's a whole contest, in which Eve examines and Ann searches:
 
 ```sh
@@ -47,7 +51,7 @@ reported as uncovered, and 450.00 is unawarded.
 
 | Route | Who | What it does |
 |-|-|-|
-| `POST /join`, `/login`, `/logout` | anyone | Accounts, by `name` and `password`. The first two return a bearer `token` |
+| `POST /join`, `/login`, `/logout` | anyone | Accounts, by `name` and `password`. The first two return a bearer `token`. Joining needs the `Join-Code`, if one is set |
 | `POST /contests` | any member | Opens a contest, with the caller as its examiner. It may have a `deadline`, in RFC 3339 |
 | `GET /contests`, `/contests/:c` | participants | Lists the caller's contests, or shows one |
 | `POST /contests/:c/searchers` | examiner | Invites a member by `name` |
@@ -137,6 +141,9 @@ src/report_rule.stet and src/reward_rule.stet say exactly what a report has to h
   unawarded, to less than a cent.
 
 **Who may do what**
+- Only `POST /join` signs anyone up, and only once the join code's check has passed. That passes exactly
+  if no code is set, or it's given the same bytes. Reading the setting and the header is only tested,
+  and so is that the code is never shown or logged.
 - No route changes a contest's terms or its final report, changes its finds after the deadline or the
   closing, or lets anyone but its examiner invite, rule or settle.
 - The one function that reads a find gives it only to its searcher until the contest closes, and a
