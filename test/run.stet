@@ -87,9 +87,12 @@ fn main() {
   })
 
   _ = examiner.post_json<Saved>("/contests/{contest}/close", `{}`)
-  ruling = json.object().put("confirmed", List.filled_by(16, at => at)).finish()
+  confirmed = List.filled_by(16, at => at)
   _ = tasks.map_index(searcher_count, at => {
     for id in finds[at] {
+      // Half of the finds have a label of their own, as long as one can be.
+      family = if at % 2 == 0 { id.pad_end(200, 'k') } else { "" }
+      ruling = json.object().put("confirmed", confirmed).put("family", family).finish()
       call = web.Request { method: "PUT", body: :json(ruling) }
       _ = examiner.request("/contests/{contest}/finds/{id}/ruling", call)
     }
