@@ -15,6 +15,10 @@ None.
 8. What the examiner corrected or labelled stays so until they change it.
 9. Finds that count and share an identifier are one document, whatever their labels.
 10. With a join code set, nobody gets an account without it.
+11. An amount never covers, overlaps or earns in a document that doesn't cover its ingredient.
+12. The chart never disagrees with the report.
+13. Every passage in a chart is word for word one that the examiner confirmed, from an edition
+    published before the cutoff.
 
 ## Other rules that a user would notice
 - If `JOIN_CODE` is set, joining takes exactly that text in a `Join-Code` header. Any other attempt
@@ -34,6 +38,20 @@ None.
   never covers it.
 - The cutoff applies to each edition, so a late one adds nothing even if an early one was found. A
   second edition earns only for the features that the first lacks.
+- A feature's `of` ties it to an earlier one, its parent, whose name has to be spelled exactly. Where a
+  document doesn't cover the parent, in any edition that counts, the feature is detached: it covers
+  nothing, earns nothing and dilutes nobody's share. Ties can chain.
+- A find with only detached features still counts, so it links editions and its searcher is among the
+  document's `finders`. A payout's `shares` leave out a document in which all that the searcher showed
+  is detached.
+- A chart's `documents` are 1 to 64 different numbers from the report, in digits with only commas
+  between them. The report's refusals come first, so a bad list gets 400 only where a good one would
+  get a chart.
+- A cell quotes the confirmed mapping with the best fit, then the earliest date as ruled, then the find
+  that its document lists first, then the first in that find. An excluded find is never quoted, so one
+  whose only range is outside the claim leaves its cell `missing`.
+- A settled contest is charted by its final report's documents and numbers, even if this release would
+  merge its finds differently.
 - A link between finds counts without being confirmed, even if it raises a payout. The examiner
   strikes a false one by a correction or a label.
 - A ruling can be replaced until the settling, and every participant can see it. It can correct the
