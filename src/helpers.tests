@@ -15,6 +15,15 @@ pub fn descaler() -> Text {
     + `{"name":"gum","description":"xanthan gum"}]}`
 }
 
+// Adds an `of` to one of the features in a contest's body.
+pub fn tie(body: Str, feature: Str, parent: Str) -> Text {
+  name = `"name":` + json.quote(feature)
+  body.replace(name, name + `,"of":` + json.quote(parent))
+}
+
+// The descaler with a pot of 600, and its amount tied to its acid.
+pub fn tied_descaler() -> Text { tie(descaler().replace("900", "600"), "amount", "acid") }
+
 // A contest at `path`, with Eve as its examiner and Ann and Bo as its searchers.
 pub data Cast { path: Text, eve: TestClient, ann: TestClient, bo: TestClient }
 

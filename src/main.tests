@@ -10,7 +10,7 @@ import server/scenarios {
 import server/two_worlds
 import ./helpers {
   Cast, Review, acid, amount, citation, confirm, descaler, find_body, gum, invite, seal, sign_up,
-  start_contest, known_as, paper, start_review,
+  start_contest, known_as, paper, start_review, tie, tied_descaler,
 }
 import ./schedule { Phase }
 
@@ -103,6 +103,21 @@ test "terms that make no sense are refused" with scenarios {
     ] {
       expect eve.post("/contests", descaler().replace(good, bad)).status() == 400
     }
+  })
+}
+
+test "a feature can be tied only to an earlier one, and the terms show it" with scenarios {
+  with_server(() => {
+    Cast { path, eve, ann, .. } = start_contest(tied_descaler())
+    for parent in ["salt", "amount", "gum", "Acid", ""] {
+      expect eve.post("/contests", tie(descaler(), "amount", parent)).status() == 400
+    }
+
+    kill()
+    start([])
+    shown = ann.get(path)
+    expect shown.text_at("terms.features.1.of") == "acid"
+    expect shown.json_at("terms.features.2") == `{"name":"gum","description":"xanthan gum"}`
   })
 }
 
@@ -685,8 +700,8 @@ test "whatever fails, an acknowledged settlement is kept and a retry gets the sa
 fn set_up_customer(name: Str) -> Customer {
   (examiner, searcher) = (sign_up(name), sign_up("{name}-searcher"))
   for phase in Phase.all.reversed() {
-    path =
-      "/contests/{examiner.post("/contests", descaler().replace("Descaler", name)).text_at("id")}"
+    body = tied_descaler().replace("Descaler", name)
+    path = "/contests/{examiner.post("/contests", body).text_at("id")}"
     expect invite(examiner, path, "{name}-searcher").status() == 200
     find = seal(searcher, path, citation(name), [acid, amount(3, 9)])
     if phase is :open {

@@ -14,14 +14,27 @@ pub type Passage = Text where it.size <= 4_000 and not it.is_blank(), "must have
 pub type FeatureName = Text where it.size <= 40 and not it.is_blank(), "must have 1 to 40 bytes"
 
 // One thing that the claim calls for, such as an ingredient or a step. A numeric one has a range.
-pub data Feature is Json { name: FeatureName, description: Passage, range: Range? = none }
+// `of` ties it to an earlier feature, its parent, as an amount is tied to its ingredient.
+pub data Feature is Json {
+  name: FeatureName,
+  description: Passage,
+  range: Range? = none,
+  of: FeatureName? = none,
+}
 
 pub type Features = List<Feature>
   where 1 <= it.size <= max_features and have_distinct_names(it),
-    "must be 1 to 64 features with different names"
+    "must be 1 to 64 features with different names",
+    follow_their_parents(it), "can only be `of` an earlier feature"
 
 fn have_distinct_names(features: [Feature]) -> Bool {
   features.all(feature => features.count(other => other.name == feature.name) == 1)
+}
+
+fn follow_their_parents(features: [Feature]) -> Bool {
+  every at, feature in features {
+    feature.of is none or features[..at].any(earlier => feature.of == earlier.name)
+  }
 }
 
 pub data Terms is Json {
