@@ -85,22 +85,40 @@ pub fn known_as(scheme: Str, value: Str) -> Text {
   "[{json.object().put("scheme", scheme).put("value", value).finish()}]"
 }
 
-// A closed contest for acid and gum. `finds` has their paths, in the order that they were sealed.
+// A closed contest. `finds` has their paths, in the order that they were sealed.
 pub data Review { path: Text, eve: TestClient, finds: List<Text> }
 
-// Each find is a searcher's name, a citation and one mapping, which Eve confirms.
+// Each find is a searcher's name, a citation and one mapping for acid or gum, which Eve confirms.
 pub fn start_review(sealed: [(Str, Text, Str)]) -> Review {
-  Cast { path, eve, ann, bo } = start_contest(acid_and_gum())
+  review_of(
+    acid_and_gum(),
+    sealed.map(((name, document, mapping)) => by(name, document, [mapping])),
+  )
+}
+
+pub data Sealed { searcher: Text, document: Text, mappings: List<Text> }
+
+pub fn by(searcher: Str, document: Str, mappings: [Text]) -> Sealed {
+  Sealed { searcher, document, mappings }
+}
+
+// Ann, Bo and Cy are invited to the contest that `body` creates, and Eve confirms every mapping.
+pub fn review_of(body: Str, sealed: [Sealed]) -> Review {
+  Cast { path, eve, ann, bo } = start_contest(body)
   cy = sign_up("cy")
   expect invite(eve, path, "cy").status() == 200
-  finds = sealed.map(((name, document, mapping)) => {
+  finds = sealed.map(find => {
     wait(1s)
-    searcher = [ann, bo, cy].first_where(it => it.name == name) else panic("that's a searcher")
-    seal(searcher, path, document, [mapping])
+    searcher =
+      [ann, bo, cy].first_where(it => it.name == find.searcher) else panic("that's a searcher")
+    seal(searcher, path, find.document, find.mappings)
   })
 
   expect eve.post("{path}/close", "").status() == 200
-  for find in finds { expect confirm(eve, find, [0]).status() == 200 }
+  for at, find in finds {
+    expect confirm(eve, find, List.filled_by(sealed[at].mappings.size, i => i)).status() == 200
+  }
+
   Review { path, eve, finds }
 }
 

@@ -10,7 +10,7 @@ import server/scenarios {
 import server/two_worlds
 import ./helpers {
   Cast, Review, acid, amount, citation, confirm, descaler, find_body, gum, invite, seal, sign_up,
-  start_contest, known_as, paper, start_review, tie, tied_descaler,
+  start_contest, known_as, paper, start_review, tie, tied_descaler, by, review_of,
 }
 import ./schedule { Phase }
 
@@ -582,6 +582,123 @@ test "a correction, a label and a note that race each other lose neither of the 
     expect find.text_at("ruling.document.title") == "Two"
       and find.text_at("ruling.family") == "kettle"
     expect not confirm(review.eve, review.finds[0], [0]).contains("Checked.")
+  })
+}
+
+// Returns what Ann, Bo and Cy would get, and then what's unawarded.
+fn Review.award(self) -> Text {
+  "{@payouts().join(" ")} {@report().json_at("award.unawarded")}"
+}
+
+fn vinegar_and_lemonade(body: Str = tied_descaler()) -> Review {
+  review_of(body, [
+    by("ann", paper("Vinegar"), [amount(3, 4), gum]),
+    by("bo", paper("Lemonade"), [acid]),
+  ])
+}
+
+test "one document's amount isn't joined to another's ingredient" with scenarios {
+  with_server(() => {
+    review = vinegar_and_lemonade()
+    report = review.report()
+    expect report.json_at("uncovered") == `["amount"]` and report.json_at("covers_claim") == "false"
+    expect report.json_at("features")
+      == `[{"name":"acid","covered_by":[1],"overlapped_by":[]},`
+        + `{"name":"amount","covered_by":[],"overlapped_by":[],"detached_in":[0]},`
+        + `{"name":"gum","covered_by":[0],"overlapped_by":[]}]`
+    expect report.json_at("covering_sets") == "[[0,1]]"
+    expect review.award() == "200.00 200.00 0.00 200.00"
+
+    expect review.eve.post("{review.path}/settle", "").status() == 200
+    kill()
+    start([])
+    expect review.report().body == report.body.replace(`"is_final":false`, `"is_final":true`)
+  })
+}
+
+test "without a tie, an amount counts in any document" with scenarios {
+  with_server(() => {
+    review = vinegar_and_lemonade(descaler().replace("900", "600"))
+    expect review.report().json_at("covers_claim") == "true"
+    expect not review.report().contains("detached_in")
+    expect review.award() == "400.00 200.00 0.00 0.00"
+  })
+}
+
+fn two_kettles_and_vinegar() -> Review {
+  review_of(tied_descaler(), [
+    by("ann", paper("Kettle"), [amount(3, 4)]),
+    by("bo", paper("Kettle", published: "2012-01-01"), [acid]),
+    by("cy", paper("Vinegar"), [amount(3, 4), gum]),
+  ])
+}
+
+test "another searcher's edition meets a tie, for as long as it counts" with scenarios {
+  with_server(() => {
+    review = two_kettles_and_vinegar()
+    met = review.report()
+    expect met.json_at("covers_claim") == "true" and met.json_at("covering_sets") == "[[0,1]]"
+    expect met.json_at("features.1.detached_in") == "[1]"
+    expect review.award() == "200.00 200.00 200.00 0.00"
+
+    review.correct(1, paper("Kettle", published: "2020-06-01"))
+    unmet = review.report()
+    expect unmet.int_at("excluded.size") == 1
+    expect review.finds[1].ends_with(unmet.text_at("excluded.0.find"))
+    expect unmet.json_at("features.1.detached_in") == "[0,1]"
+    expect unmet.json_at("documents.0.reward") == "0.00"
+      and unmet.json_at("covering_sets") == "[[1]]"
+    expect unmet.json_at("award.payouts.0.shares") == "[]"
+    expect review.award() == "0.00 0.00 200.00 400.00"
+  })
+}
+
+test "a label that parts an amount from its ingredient detaches it" with scenarios {
+  with_server(() => {
+    review = two_kettles_and_vinegar()
+    expect review.label(1, "other").status() == 200
+    expect review.documents() == `["ann"] ["bo"] ["cy"] in [[1,2]]`
+    expect review.report().json_at("features.1.detached_in") == "[0,2]"
+    expect review.award() == "0.00 200.00 200.00 200.00"
+  })
+}
+
+fn amounts_that_miss() -> Review {
+  review_of(tied_descaler(), [
+    by("ann", paper("One"), [acid, amount(4, 9)]),
+    by("bo", paper("Two"), [acid, amount(6, 8)]),
+    by("cy", paper("Three"), [amount(4, 9)]),
+  ])
+}
+
+test "a detached overlap earns nothing and dilutes nobody's share" with scenarios {
+  with_server(() => {
+    review = amounts_that_miss()
+    expect review.report().json_at("features.1")
+      == `{"name":"amount","covered_by":[],"overlapped_by":[0],"detached_in":[2]}`
+    expect review.award() == "200.00 100.00 0.00 300.00"
+  })
+}
+
+test "a parent has to be covered, and to meet its own tie" with scenarios {
+  body = tied_descaler().replace(
+    `"name":"gum","description":"xanthan gum"`,
+    `"name":"ph","description":"its pH","range":{"unit":"pH","min":1,"max":3},"of":"amount"`,
+  )
+
+  ph = `{"feature":"ph","passage":"at pH 2","range":{"unit":"pH","min":2,"max":2}}`
+  with_server(() => {
+    review = review_of(body, [
+      by("ann", paper("One"), [acid, amount(4, 9), ph]),
+      by("bo", paper("Two"), [amount(3, 4), ph]),
+      by("cy", paper("Three"), [acid, amount(3, 4), ph]),
+    ])
+
+    report = review.report()
+    expect report.json_at("features.1.detached_in") == "[1]"
+    expect report.json_at("features.2.detached_in") == "[0,1]"
+    expect report.json_at("covering_sets") == "[[2]]"
+    expect review.award() == "150.00 0.00 450.00 0.00"
   })
 }
 

@@ -9,7 +9,7 @@ import ./editions { Edition }
 import ./evidence { Citation, Ruling, Support }
 import ./reward { Award, Pool }
 import ./rounding
-import ./terms { Money, Terms }
+import ./terms { Feature, Money, Terms }
 
 // A find that the examiner has ruled on. `searcher` is a name.
 pub data Entry { find: Text, searcher: Text, ruling: Ruling }
@@ -28,7 +28,14 @@ pub data Document {
   reward: Money,
 }
 
-pub data Coverage { name: Text, covered_by: List<Size>, overlapped_by: List<Size> }
+// Only a tied feature has `detached_in`: the documents that would cover or overlap it, but don't
+// cover its parent.
+pub data Coverage {
+  name: Text,
+  covered_by: List<Size>,
+  overlapped_by: List<Size>,
+  detached_in: List<Size>? = none,
+}
 
 // All that follows from the evidence. `uncovered` includes the features that are only overlapped.
 pub data Findings {
@@ -105,11 +112,12 @@ fn weigh(terms: Terms, searchers: [Text], admitted: [Entry]) -> Findings {
 
   numbers = editions.merge(admitted.map(entry => entry.edition()))
   merged = grouped(admitted, numbers)
-  support = merged.map(entries => pooled_support(entries, terms.features.size))
+  pooled = merged.map(entries => pooled_support(entries, terms.features.size))
+  support = pooled.map(it => attached_support(terms.features, it))
   features =
-    List.filled_by(terms.features.size, at => coverage(terms.features[at].name, at, support))
+    List.filled_by(terms.features.size, at => coverage(terms.features[at], at, pooled, support))
   found = covers.find(support)
-  award = pay(terms, searchers, admitted, numbers)
+  award = pay(terms, searchers, admitted, numbers, features)
   findings = Findings {
     documents: describe_documents(merged, award),
     uncovered: features.filter(it => it.covered_by.is_empty()).map(it => it.name),
@@ -147,7 +155,13 @@ fn grouped(entries: [Entry], numbers: [Size]) -> List<List<Entry>> {
   groups
 }
 
-fn pay(terms: Terms, searchers: [Text], admitted: [Entry], numbers: [Size]) -> Award {
+fn pay(
+  terms: Terms,
+  searchers: [Text],
+  admitted: [Entry],
+  numbers: [Size],
+  features: [Coverage],
+) -> Award {
   require numbers.size == admitted.size
   proved require every entry in admitted { counts(entry, terms) }
   claim result.pot == terms.pot
@@ -155,17 +169,25 @@ fn pay(terms: Terms, searchers: [Text], admitted: [Entry], numbers: [Size]) -> A
   claim pays_only_finders(result, terms, admitted)
   claim leaves_unfound(result, terms, admitted)
 
-  pool = pool_of(terms.features.size, admitted, numbers)
+  pool = pool_of(features, admitted, numbers)
   proof unearned_is_unfound(pool, terms, admitted, numbers)
   reward.divide(terms.pot, searchers, pool)
 }
 
-fn pool_of(feature_count: Size, entries: [Entry], numbers: [Size]) -> Pool {
+fn pool_of(features: [Coverage], entries: [Entry], numbers: [Size]) -> Pool {
   require numbers.size == entries.size
-  claim result.feature_count == feature_count and credits_just(result, entries, numbers)
+  claim result.feature_count == features.size and credits_just(result, entries, numbers)
 
-  var pool = Pool(feature_count)
-  for at, entry in entries { pool.add(entry.searcher, numbers[at], entry.ruling.support) }
+  detached = features.map(it => Set.of(it.detached_in else []))
+  var pool = Pool(features.size)
+  for at, entry in entries {
+    earning: List<Support> = List.filled_by(features.size, feature => {
+      if detached[feature].has(numbers[at]) { :nothing } else { entry.ruling.support[feature] }
+    })
+
+    // A find with only detached features has no share to itemize.
+    if earning.any(it => it is not :nothing) { pool.add(entry.searcher, numbers[at], earning) }
+  }
 
   pool
 }
@@ -182,19 +204,45 @@ fn pooled_support(entries: [Entry], feature_count: Size) -> List<Support> {
   })
 }
 
-fn coverage(name: Str, feature: Size, documents: [List<Support>]) -> Coverage {
-  claim result.name == name and lists_support(result, feature, documents)
+// Takes away a document's support for each feature whose parent it doesn't cover. A parent comes
+// first, so its own tie has been applied by then.
+fn attached_support(features: [Feature], pooled: [Support]) -> List<Support> {
+  var support = List<Support>()
+  for at, feature in features {
+    is_attached = feature.of is none or any parent in 0..at {
+      support[parent] is :full and feature.of == features[parent].name
+    }
 
-  var covered_by = List<Size>(), overlapped_by = List<Size>()
-  for number, support in documents {
-    match support[feature] {
+    support.push(if is_attached { pooled[at] } else { :nothing })
+  }
+
+  support
+}
+
+// `pooled` has each document's support before ties are applied, and `attached` has it afterward.
+fn coverage(
+  feature: Feature,
+  at: Size,
+  pooled: [List<Support>],
+  attached: [List<Support>],
+) -> Coverage {
+  claim result.name == feature.name and lists_support(result, at, attached)
+
+  var covered_by = List<Size>(), overlapped_by = List<Size>(), detached_in = List<Size>()
+  for number, support in attached {
+    match support[at] {
       :full => covered_by.push(number)
       :partial => overlapped_by.push(number)
-      :nothing => {}
+      :nothing => if pooled[number][at] is not :nothing { detached_in.push(number) }
     }
   }
 
-  Coverage { name, covered_by, overlapped_by }
+  Coverage {
+    name: feature.name,
+    covered_by,
+    overlapped_by,
+    detached_in: if feature.of is none { none } else { detached_in },
+  }
 }
 
 fn describe_documents(merged: [List<Entry>], award: Award) -> List<Document> {

@@ -61,9 +61,26 @@ fn Sample.entry(self, id: Int) -> Entry {
   Entry { find: "{id}", searcher: @searcher.name, ruling }
 }
 
-fn report_on(samples: [Sample], pot: Pot = 900) -> Report {
+// Any of the ways to tie the descaler's features.
+data Ties { amount_of_acid: Bool = false, gum_of: Parent? = none }
+type Parent = acid | amount
+
+fn Ties.parent(self, feature: Int) -> Int? {
+  match feature {
+    1 if @amount_of_acid => 0
+    2 => @gum_of.map(parent => Int(parent))
+    else => none
+  }
+}
+
+fn report_on(samples: [Sample], pot: Pot = 900, ties: Ties = Ties {}) -> Report {
+  features = List.filled_by(3, at => Feature {
+    ..announced.features[at],
+    of: ties.parent(at).map(parent => copy announced.features[parent].name),
+  })
+
   build(
-    Terms { ..announced, pot },
+    Terms { ..announced, pot, features },
     ["ann", "bo", "cy"],
     List.filled_by(samples.size, id => samples[id].entry(id)),
   )
@@ -96,9 +113,14 @@ test "with no finds, nothing is covered or awarded" {
   expect findings.award.unawarded == 900
 }
 
-test "a late find changes nothing" (samples: [Sample], late: Sample, is_on_the_day: Bool) {
+test "a late find changes nothing" (
+  samples: [Sample],
+  late: Sample,
+  is_on_the_day: Bool,
+  ties: Ties,
+) {
   with_late = samples + [Sample { ..late, days: if is_on_the_day { 0 } else { 1 } }]
-  expect report_on(with_late).findings == report_on(samples).findings
+  expect report_on(with_late, ties: ties).findings == report_on(samples, ties: ties).findings
 }
 
 test "a duplicate edition changes no payout" (samples: [Sample], sample: Sample, is_first: Bool) {
@@ -109,8 +131,8 @@ test "a duplicate edition changes no payout" (samples: [Sample], sample: Sample,
     == report_on(once).findings.award.payouts.map(it => it.amount)
 }
 
-fn payouts(samples: [Sample], pot: Pot) -> List<Pot> {
-  report_on(samples, pot).findings.award.payouts.map(payout => payout.amount)
+fn payouts(samples: [Sample], pot: Pot, ties: Ties = Ties {}) -> List<Pot> {
+  report_on(samples, pot, ties).findings.award.payouts.map(payout => payout.amount)
 }
 
 // How another edition differs from a find. It can only lack features and links.
@@ -138,12 +160,13 @@ test "an edition with another date, fewer features or less in common changes no 
   how: Reissue,
   place: u8,
   pot: Pot,
+  ties: Ties,
 ) {
   original = Sample { ..sample, days: min(sample.days, -1), title, cites_patents: true }
   once = samples[..samples.size / 2] + [original] + samples[samples.size / 2..]
   var twice = copy once
   twice.insert(place % (once.size + 1), original.reissued(how))
-  expect payouts(twice, pot) == payouts(once, pot)
+  expect payouts(twice, pot, ties) == payouts(once, pot, ties)
 }
 
 test "another searcher's edition only takes from those who found that document" {
@@ -175,6 +198,13 @@ test "an edition that links others' documents makes every other document rarer" 
   expect payouts(samples + [Sample { ..samples[0], family: 3, title: 0 }], 900) == [200, 50, 50]
 }
 
+test "ties don't change which finds are merged or excluded" (samples: [Sample], ties: Ties) {
+  (tied, untied) = (report_on(samples, ties: ties), report_on(samples))
+  expect tied.excluded == untied.excluded
+  expect tied.findings.documents.map(it => Document { ..it, reward: 0 })
+    == untied.findings.documents.map(it => Document { ..it, reward: 0 })
+}
+
 // The rest is a plain model, written from README.md's words.
 
 fn Sample.earns(self, feature: Int, needs_cover: Bool) -> Bool {
@@ -204,19 +234,37 @@ fn families(samples: [Sample]) -> List<Int> {
   }
 }
 
+// Whether the feature has no parent, or some edition covers the parent and that meets its own tie.
+fn Ties.are_met(self, feature: Int, editions: [Sample]) -> Bool {
+  parent = @parent(feature) else return true
+  editions.any(edition => edition.earns(parent, true)) and @are_met(parent, editions)
+}
+
 type Samples = List<Sample> where it.size <= 40
 
 // Every number of documents times every number of finders divides this.
 const per_half: i128 = 6 * 5_342_931_457_063_200
 
-test "a report matches the plain model" (samples: Samples, pot: Pot) {
-  findings = report_on(samples, pot).findings
+test "a report matches the plain model" (samples: Samples, pot: Pot, drawn: Ties) {
+  ties = each(Ties {}, drawn)
+  findings = report_on(samples, pot, ties).findings
   family = families(samples)
+  ids = List.filled_by(samples.size, id => id)
+  family_of = findings.documents.map(it => family[it.finds[0].to_int() else panic("an id")])
   var due = List<i128>.filled(4, 0)  // for Ann, Bo, Cy and nobody
   for feature, shown in findings.features {
+    is_attached = ids.map(id => {
+      ties.are_met(feature, ids.filter(it => family[it] == family[id]).map(it => samples[it]))
+    })
+
+    detached = ids.filter(id => samples[id].earns(feature, false) and not is_attached[id])
+    expect (shown.detached_in is none) == (ties.parent(feature) is none)
+    expect (shown.detached_in else []).is_sorted()
+    expect (shown.detached_in else []).map(number => family_of[number]).sorted()
+      == Set.of(detached.map(id => family[id])).keys().sorted()
+
     for needs_cover in [false, true] {
-      earners =
-        List.filled_by(samples.size, id => id).filter(id => samples[id].earns(feature, needs_cover))
+      earners = ids.filter(id => samples[id].earns(feature, needs_cover) and is_attached[id])
       documents = Set.of(earners.map(id => family[id]))
       if documents.is_empty() { due[3] += per_half }
       for document in documents {
@@ -226,8 +274,7 @@ test "a report matches the plain model" (samples: Samples, pot: Pot) {
       }
 
       listed = if needs_cover { shown.covered_by } else { shown.covered_by + shown.overlapped_by }
-      cited = listed.map(number => findings.documents[number].finds[0].to_int() else panic("an id"))
-      expect cited.map(id => family[id]).sorted() == documents.keys().sorted()
+      expect listed.map(number => family_of[number]).sorted() == documents.keys().sorted()
       if needs_cover {
         expect findings.uncovered.has(shown.name) == documents.is_empty()
       }
@@ -245,4 +292,8 @@ test "a report matches the plain model" (samples: Samples, pot: Pot) {
   award = findings.award
   expect award.payouts.map(it => it.amount.units) + [award.unawarded.units] == cents
   expect findings.documents.sum(it => it.reward.units) + award.unawarded.units == pot.units
+  for number, document in findings.documents {
+    expect document.reward == 0
+      or findings.features.any(it => it.covered_by.has(number) or it.overlapped_by.has(number))
+  }
 }
