@@ -110,14 +110,18 @@ pub fn ruling(state: State, viewer: Viewer, find_id: Str) -> Ruling? {
 pub fn entries(state: State, viewer: Viewer) -> List<Entry> {
   claim are_entries(state, viewer, result)
 
-  state.rulings.all().under(viewer.contest_id()).keys().map(key => {
-    searcher = state.finds.read(key, find => copy find.owner) else panic("every ruling has a find")
-    Entry {
-      find: key.1,
-      searcher: name_of(state, viewer, searcher),
-      ruling: ruling(state, viewer, key.1) else panic("its key was just listed"),
-    }
-  })
+  state.rulings.all().under(viewer.contest_id()).keys().map(key => entry(state, viewer, key.1))
+}
+
+// The find has to have a ruling.
+pub fn entry(state: State, viewer: Viewer, find_id: Str) -> Entry {
+  searcher = state.finds.read((viewer.contest_id(), find_id), find => copy find.owner)
+    else panic("every ruling has a find")
+  Entry {
+    find: find_id,
+    searcher: name_of(state, viewer, searcher),
+    ruling: ruling(state, viewer, find_id) else panic("the find has a ruling"),
+  }
 }
 
 pub fn final_report(state: State, viewer: Viewer) -> Report {

@@ -12,6 +12,7 @@ import server/private_rows
 import server/saved_state
 import ./access
 import ./accounts
+import ./charts
 import ./contests
 import ./evidence
 import ./finds
@@ -33,6 +34,7 @@ fn add_routes(edit router: http.Router<Text>) {
   contests.add_routes(edit router)
   finds.add_routes(edit router)
   settlement.add_routes(edit router)
+  charts.add_routes(edit router)
   router.health("/healthz", () => true)
 }
 

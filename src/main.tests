@@ -4,8 +4,8 @@ import tasks
 import server/access_test { Customer }
 import server/request_search
 import server/scenarios {
-  Reply, TestClient, anonymous, checkpoint, count_writes_containing, day, kill, run_command,
-  send_sigterm, start, wait,
+  Reply, TestClient, anonymous, as_user, checkpoint, count_writes_containing, day, kill,
+  run_command, send_sigterm, start, wait,
 }
 import server/two_worlds
 import ./helpers {
@@ -699,6 +699,101 @@ test "a parent has to be covered, and to meet its own tie" with scenarios {
     expect report.json_at("features.2.detached_in") == "[0,1]"
     expect report.json_at("covering_sets") == "[[2]]"
     expect review.award() == "150.00 0.00 450.00 0.00"
+  })
+}
+
+fn Review.chart(self) -> Reply { @eve.get("{@path}/chart") }
+
+// Returns a line for each of a chart's rows, with its feature and its cells' statuses.
+fn statuses(chart: Reply) -> List<Text> {
+  List.filled_by(chart.int_at("rows.size"), row => {
+    cells = List.filled_by(chart.int_at("rows.{row}.cells.size"), column => {
+      chart.text_at("rows.{row}.cells.{column}.status")
+    })
+
+    "{chart.text_at("rows.{row}.feature")}: {cells.join(" ")}"
+  })
+}
+
+test "the chart is of the first covering set, and shows what's detached" with scenarios {
+  with_server(() => {
+    review = vinegar_and_lemonade()
+    chart = review.chart()
+    expect chart.json_at("documents") == "[0,1]" and chart.json_at("is_final") == "false"
+    expect statuses(chart)
+      == ["acid: missing covered", "amount: detached missing", "gum: covered missing"]
+    expect chart.json_at("uncovered") == `["amount"]` and chart.json_at("covers_claim") == "false"
+
+    find = review.eve.get(review.finds[0])
+    expect chart.json_at("rows.1.cells.0.quote")
+      == `{"passage":"see table","range":`
+        + find.json_at("mappings.0.range")
+        + `,"fit":"inside","find":`
+        + find.json_at("id")
+        + `,"searcher":"ann","citation":`
+        + paper("Vinegar", "[]")
+        + "}"
+  })
+}
+
+test "a chart quotes the best fit in the earliest edition that counts, as ruled" with scenarios {
+  pages = [1, 2, 3].map(page => acid.replace("p. 3", "p. {page}"))
+  with_server(() => {
+    review = review_of(tied_descaler(), [
+      by("ann", paper("Kettle"), pages + [amount(4, 9)]),
+      by("bo", paper("Kettle", published: "2012-01-01"), [acid, amount(3, 4)]),
+      by("cy", paper("Kettle", published: "2020-06-01"), [acid, gum]),
+    ])
+
+    expect confirm(review.eve, review.finds[0], [3, 2, 1]).status() == 200
+    (of_acid, of_amount) = ("rows.0.cells.0.quote", "rows.1.cells.0.quote")
+    first = review.chart()
+    expect statuses(first) == ["acid: covered", "amount: covered", "gum: missing"]
+    expect first.text_at("{of_acid}.searcher") == "ann"
+      and first.text_at("{of_acid}.location") == "p. 2"
+    expect first.text_at("{of_amount}.searcher") == "bo"
+    expect first.text_at("{of_amount}.citation.published") == "2012-01-01"
+    expect first.json_at("rows.2.cells.0") == `{"status":"missing"}`
+
+    redated = paper("Kettle", published: "2010-01-01")
+    expect correct(review.eve, review.finds[1], [0, 1], redated).status() == 200
+    draft = review.chart()
+    for quote in [of_acid, of_amount] {
+      expect review.finds[1].ends_with(draft.text_at("{quote}.find"))
+      expect draft.text_at("{quote}.citation.published") == "2010-01-01"
+    }
+
+    expect review.eve.post("{review.path}/settle", "").status() == 200
+    kill()
+    start([])
+    cy = as_user("cy").with_login(anonymous().post("/login", "name=cy&password=cy+password", :form))
+    expect cy.get("{review.path}/chart").body
+      == draft.body.replace(`"is_final":false`, `"is_final":true`)
+  })
+}
+
+test "a chart is refused just as the report is" with scenarios {
+  with_server(() => {
+    Cast { path, eve, ann, .. } = start_contest(tied_descaler())
+    sid = sign_up("sid")
+    for (client, status) in [(eve, 409), (ann, 409), (sid, 404), (anonymous(), 401)] {
+      refusal = client.get("{path}/chart")
+      expect refusal.status() == status and refusal.body == client.get("{path}/report").body
+    }
+
+    for step in ["close", "settle"] {
+      expect eve.post("{path}/{step}", "").status() == 200
+      expect sid.get("{path}/chart").status() == 404 and ann.get("{path}/chart").status() == 200
+    }
+  })
+}
+
+test "with no finds, a chart has no documents and covers nothing" with scenarios {
+  with_server(() => {
+    expect review_of(tied_descaler(), []).chart().body
+      == `{"is_final":false,"documents":[],"rows":[`
+        + `{"feature":"acid","cells":[]},{"feature":"amount","cells":[]},{"feature":"gum","cells":[]}],`
+        + `"uncovered":["acid","amount","gum"],"covers_claim":false}`
   })
 }
 

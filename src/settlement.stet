@@ -86,7 +86,7 @@ pub fn shown_to(state: State, member_id: Str, contest: Str) -> ReportResponse {
 }
 
 // Until the contest is settled, this is a draft from the rulings so far.
-fn describe(state: State, viewer: Viewer) -> ReportResponse {
+pub fn describe(state: State, viewer: Viewer) -> ReportResponse {
   claim if succeeds {
     result.covers_claim == result.findings.value.uncovered.is_empty()
   }

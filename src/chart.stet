@@ -1,0 +1,98 @@
+// A claim chart: for each feature, the passage in each chosen document that discloses it.
+import json { Json }
+import ./evidence { Citation, Find, Fit, Label }
+import ./ranges { Range }
+import ./report { Coverage, Entry }
+import ./terms { Feature, Passage }
+
+// A confirmed mapping. `citation` is its own edition's, as ruled, since that's what `location` is
+// in.
+pub data Quote {
+  passage: Passage,
+  location: Label?,
+  range: Range?,
+  fit: Fit,
+  find: Text,
+  searcher: Text,
+  citation: Citation,
+}
+
+pub type Status = covered | overlapped | detached | outside | missing
+
+pub data Cell { status: Status, quote: Quote? } where (status is :missing) == (quote is none)
+
+pub data Row { feature: Text, cells: List<Cell> }
+
+pub data Chart is Json {
+  is_final: Bool,
+  documents: List<Size>,
+  rows: List<Row>,
+  uncovered: List<Text>,
+  covers_claim: Bool,
+}
+
+table rank(fit: Fit) -> Int {
+  :stated or :inside => 0
+  :overlapping       => 1
+  :outside           => 2
+}
+
+// Replaces a feature's quote if the find has a better one. A tie leaves it, so a document's finds
+// have to be offered in the order that it lists them.
+pub fn offer(edit best: Quote?, feature: Feature, entry: Entry, find: Find) {
+  citation = entry.ruling.document
+  for at, mapping in find.mappings {
+    if mapping.feature != feature.name or not entry.ruling.confirmed.has(at) { continue }
+    fit = evidence.fit(mapping, feature) else panic("a find is checked when it's sealed")
+    if best is some(held)
+        and (rank(held.fit), held.citation.published) <= (rank(fit), citation.published) {
+      continue
+    }
+
+    best = Quote {
+      passage: mapping.passage,
+      location: mapping.location,
+      range: mapping.range,
+      fit,
+      find: entry.find,
+      searcher: entry.searcher,
+      citation,
+    }
+  }
+}
+
+// `features` is the report's, and `quotes` has each charted document's best for each of them.
+pub fn draw(
+  features: [Coverage],
+  documents: [Size],
+  quotes: [List<Quote?>],
+  is_final: Bool,
+) -> Chart {
+  rows = List.filled_by(features.size, at => Row {
+    feature: features[at].name,
+    cells: List.filled_by(documents.size, column => {
+      cell(features[at], documents[column], quotes[column][at])
+    }),
+  })
+
+  uncovered = features
+    .filter(feature => not documents.any(number => feature.covered_by.has(number)))
+    .map(feature => feature.name)
+  Chart { is_final, documents, rows, covers_claim: uncovered.is_empty(), uncovered }
+}
+
+fn cell(feature: Coverage, document: Size, quote: Quote?) -> Cell {
+  status: Status = if feature.covered_by.has(document) {
+    :covered
+  } else if feature.overlapped_by.has(document) {
+    :overlapped
+  } else if feature.detached_in is some(detached) and detached.has(document) {
+    :detached
+  } else if quote is not none {
+    :outside
+  } else {
+    :missing
+  }
+
+  Cell { status, quote }
+}

@@ -1,0 +1,42 @@
+// The route that charts a report's documents against the claim.
+import server/http { Request, Response, SignedIn }
+import server/verbs { Verbs }
+import ./access { Viewer }
+import ./chart { Chart, Quote }
+import ./report { Document }
+import ./settlement
+import ./state { State, database }
+import ./terms { Terms }
+
+pub fn add_routes(edit router: http.Router<Text>) {
+  router.read("GET /contests/:contest/chart", show)
+}
+
+fn show(caller: SignedIn<Text>, request: Request, contest: Str) -> Chart {
+  database.read(request, state => shown_to(state, caller.id, contest))
+}
+
+// It's drawn from the report that the member would be shown, and so it's refused whenever that is.
+pub fn shown_to(state: State, member_id: Str, contest: Str) -> Chart {
+  viewer = access.viewer_for(state, member_id, contest)
+  report = settlement.describe(state, viewer)
+  findings = report.findings.value
+  numbers = findings.covering_sets.first() else []
+  terms = access.terms(state, viewer)
+  quotes = numbers.map(number => quotes_in(state, viewer, terms, findings.documents[number]))
+  chart.draw(findings.features, numbers, quotes, report.is_final)
+}
+
+// Returns the document's best quote for each feature. It reads one find at a time, since a document
+// may have more of them than fit in a request's memory.
+fn quotes_in(state: State, viewer: Viewer, terms: Terms, document: Document) -> List<Quote?> {
+  var quotes = List<Quote?>.filled(terms.features.size, none)
+  for id in document.finds {
+    entry = access.entry(state, viewer, id)
+    if not entry.ruling.document.is_before(terms.cutoff) { panic("a report lists no late edition") }
+    (_, find) = access.read_find(state, viewer, id) else panic("a report's finds are pooled")
+    for at, feature in terms.features { chart.offer(edit quotes[at], feature, entry, find) }
+  }
+
+  quotes
+}
