@@ -5,6 +5,8 @@ import ./ranges { Range }
 import ./report { Coverage, Entry }
 import ./terms { Feature, Passage }
 
+const max_documents = 64
+
 // A confirmed mapping. `citation` is its own edition's, as ruled, since that's what `location` is
 // in.
 pub data Quote {
@@ -29,6 +31,22 @@ pub data Chart is Json {
   rows: List<Row>,
   uncovered: List<Text>,
   covers_claim: Bool,
+}
+
+// Reads a list such as "2,0". Returns none unless it has 1 to 64 different numbers, all below
+// `document_count`.
+pub fn parse_numbers(list: Str, document_count: Size) -> List<Size>? {
+  var numbers = List<Size>()
+  for digits in list.split(',') {
+    number = try Size.of(try digits.to_u64())
+    if number >= document_count or numbers.has(number) or numbers.size == max_documents {
+      return none
+    }
+
+    numbers.push(number)
+  }
+
+  numbers
 }
 
 table rank(fit: Fit) -> Int {

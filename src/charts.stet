@@ -1,9 +1,10 @@
 // The route that charts a report's documents against the claim.
+import error
 import server/http { Request, Response, SignedIn }
 import server/verbs { Verbs }
 import ./access { Viewer }
 import ./chart { Chart, Quote }
-import ./report { Document }
+import ./report { Document, Findings }
 import ./settlement
 import ./state { State, database }
 import ./terms { Terms }
@@ -12,19 +13,37 @@ pub fn add_routes(edit router: http.Router<Text>) {
   router.read("GET /contests/:contest/chart", show)
 }
 
-fn show(caller: SignedIn<Text>, request: Request, contest: Str) -> Chart {
-  database.read(request, state => shown_to(state, caller.id, contest))
+// `documents` is like "2,0". An empty one is refused, and isn't taken to be left out.
+pub data Choice { documents: Text? = none }
+pub Choice is http.Query { null_is_none = false }
+
+fn show(
+  caller: SignedIn<Text>,
+  request: Request,
+  contest: Str,
+  choice: http.Later<Choice>,
+) -> Chart {
+  database.read(request, state => shown_to(state, caller.id, contest, choice))
 }
 
 // It's drawn from the report that the member would be shown, and so it's refused whenever that is.
-pub fn shown_to(state: State, member_id: Str, contest: Str) -> Chart {
+pub fn shown_to(state: State, member_id: Str, contest: Str, choice: http.Later<Choice>) -> Chart {
   viewer = access.viewer_for(state, member_id, contest)
   report = settlement.describe(state, viewer)
   findings = report.findings.value
-  numbers = findings.covering_sets.first() else []
+  numbers = chosen(findings, choice.read())
   terms = access.terms(state, viewer)
   quotes = numbers.map(number => quotes_in(state, viewer, terms, findings.documents[number]))
   chart.draw(findings.features, numbers, quotes, report.is_final)
+}
+
+fn chosen(findings: Findings, choice: Choice) -> List<Size> {
+  list = choice.documents else return findings.covering_sets.first() else []
+  error.check_field(
+    "documents",
+    chart.parse_numbers(list, findings.documents.size),
+    "must be 1 to 64 different numbers of the report's documents, with commas between them",
+  )
 }
 
 // Returns the document's best quote for each feature. It reads one find at a time, since a document

@@ -702,7 +702,7 @@ test "a parent has to be covered, and to meet its own tie" with scenarios {
   })
 }
 
-fn Review.chart(self) -> Reply { @eve.get("{@path}/chart") }
+fn Review.chart(self, query: Str = "") -> Reply { @eve.get("{@path}/chart{query}") }
 
 // Returns a line for each of a chart's rows, with its feature and its cells' statuses.
 fn statuses(chart: Reply) -> List<Text> {
@@ -733,6 +733,29 @@ test "the chart is of the first covering set, and shows what's detached" with sc
         + `,"searcher":"ann","citation":`
         + paper("Vinegar", "[]")
         + "}"
+  })
+}
+
+test "a chart has the documents that were asked for, in that order" with scenarios {
+  with_server(() => {
+    chart = amounts_that_miss().chart("?documents=2,0,1")
+    expect chart.json_at("documents") == "[2,0,1]"
+    expect statuses(chart)[1] == "amount: detached overlapped outside"
+    for column, fit in ["overlapping", "overlapping", "outside"] {
+      expect chart.text_at("rows.1.cells.{column}.quote.fit") == fit
+    }
+  })
+}
+
+test "a chart covers only what its own documents do, and they have to be the report's"
+    with scenarios {
+  with_server(() => {
+    review = vinegar_and_lemonade()
+    expect review.chart("?documents=1").json_at("uncovered") == `["amount","gum"]`
+    expect review.chart("?documents=0%2C1").body == review.chart().body
+    for wrong in ["0,0", "2", "-1", "x", "", "%ff", "0&documents=1"] {
+      expect review.chart("?documents={wrong}").status() == 400
+    }
   })
 }
 
@@ -772,13 +795,15 @@ test "a chart quotes the best fit in the earliest edition that counts, as ruled"
   })
 }
 
-test "a chart is refused just as the report is" with scenarios {
+test "a chart is refused just as the report is, whatever it asks for" with scenarios {
   with_server(() => {
     Cast { path, eve, ann, .. } = start_contest(tied_descaler())
     sid = sign_up("sid")
     for (client, status) in [(eve, 409), (ann, 409), (sid, 404), (anonymous(), 401)] {
-      refusal = client.get("{path}/chart")
-      expect refusal.status() == status and refusal.body == client.get("{path}/report").body
+      for query in ["", "?documents=0", "?documents=", "?documents=x", "?documents=0&documents=1"] {
+        refusal = client.get("{path}/chart{query}")
+        expect refusal.status() == status and refusal.body == client.get("{path}/report").body
+      }
     }
 
     for step in ["close", "settle"] {
@@ -923,6 +948,7 @@ fn set_up_customer(name: Str) -> Customer {
 
     expect examiner.post("{path}/close", "").status() == 200
     expect confirm(examiner, find, [0, 1]).status() == 200
+    expect searcher.get("{path}/chart?documents=0").status() == 200
     if phase is :settled { expect examiner.post("{path}/settle", "").status() == 200 }
   }
 
