@@ -5,7 +5,7 @@ import server/verbs { Verbs }
 import ./access { Viewer }
 import ./chart { Chart, Quote }
 import ./report { Document, Findings }
-import ./settlement
+import ./settlement { ReportResponse }
 import ./state { State, database }
 import ./terms { Terms }
 
@@ -30,8 +30,11 @@ fn show(
 pub fn shown_to(state: State, member_id: Str, contest: Str, choice: http.Later<Choice>) -> Chart {
   viewer = access.viewer_for(state, member_id, contest)
   report = settlement.describe(state, viewer)
+  describe(state, viewer, report, chosen(report.findings.value, choice.read()))
+}
+
+fn describe(state: State, viewer: Viewer, report: ReportResponse, numbers: [Size]) -> Chart {
   findings = report.findings.value
-  numbers = chosen(findings, choice.read())
   terms = access.terms(state, viewer)
   quotes = numbers.map(number => quotes_in(state, viewer, terms, findings.documents[number]))
   chart.draw(findings.features, numbers, quotes, report.is_final)

@@ -795,6 +795,24 @@ test "a chart quotes the best fit in the earliest edition that counts, as ruled"
   })
 }
 
+test "a chart that races a ruling and the settling is all from one moment" with scenarios {
+  with_server(() => {
+    review = two_kettles_and_vinegar()
+    before = review.chart().body
+    replies = simulate(only: [], () => tasks.map_index(3, i => match i {
+      0 => review.rule(1, `"document":` + paper("Kettle", published: "2020-06-01"))
+      1 => review.chart()
+      else => review.eve.post("{review.path}/settle", "")
+    }))
+
+    final = review.chart()
+    expect final.json_at("covers_claim") == "{replies[0].status() == 409}"
+    expect [before, final.body.replace(`"is_final":true`, `"is_final":false`), final.body].has(
+      replies[1].body
+    )
+  })
+}
+
 test "a chart is refused just as the report is, whatever it asks for" with scenarios {
   with_server(() => {
     Cast { path, eve, ann, .. } = start_contest(tied_descaler())
