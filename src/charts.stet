@@ -10,7 +10,10 @@ import ./state { State, database }
 import ./terms { Terms }
 
 pub fn add_routes(edit router: http.Router<Text>) {
-  router.read("GET /contests/:contest/chart", show)
+  // The largest chart has 4,096 quotes, which take 200 MB as JSON.
+  router.with(http.Options { memory: 512 << 20 }, group => {
+    group.read("GET /contests/:contest/chart", show)
+  })
 }
 
 // `documents` is like "2,0". An empty one is refused, and isn't taken to be left out.
@@ -22,8 +25,9 @@ fn show(
   request: Request,
   contest: Str,
   choice: http.Later<Choice>,
-) -> Chart {
-  database.read(request, state => shown_to(state, caller.id, contest, choice))
+) -> Response {
+  // The largest chart takes too long to encode anywhere but in the read, which lets others run.
+  database.read(request, state => http.json_of(200, shown_to(state, caller.id, contest, choice)))
 }
 
 // It's drawn from the report that the member would be shown, and so it's refused whenever that is.

@@ -1,5 +1,5 @@
 // Runs the largest contest through the built server, with real sockets and files: 64 features, and
-// 100 searchers with 50 finds each.
+// 100 searchers with 50 finds each. Then it runs the largest chart.
 import exec
 import json { Json }
 import random
@@ -44,12 +44,17 @@ fn join(name: Str) -> web.Client {
   web.Client { ..guest, auth: web.bearer_from_secret(token, url) }
 }
 
-data Feature is Json { name: Text, description: Text }
-data Mapping is Json { feature: Text, passage: Text }
+data Feature is Json { name: Text, description: Text, of: Text? }
+data Mapping is Json { feature: Text, passage: Text, location: Text? = none }
 
-fn terms() -> Text {
-  features =
-    List.filled_by(feature_count, at => Feature { name: "f{at}", description: "d".repeat(600) })
+// With ties, each feature is tied to the one before it.
+fn terms(has_ties: Bool = false) -> Text {
+  features = List.filled_by(feature_count, at => Feature {
+    name: "f{at}",
+    description: "d".repeat(600),
+    of: if has_ties and at > 0 { "f{at - 1}" } else { none },
+  })
+
   json.object()
     .put("title", "Largest")
     .put("patent_claim", "c".repeat(20_000))
@@ -71,6 +76,67 @@ fn find(searcher: Int, number: Int) -> Text {
     .put("published", "2019-01-01")
 
   json.object().object("document", document).put("mappings", mappings).finish()
+}
+
+// Fills a text with a character that takes six bytes in JSON.
+fn longest(start: Str, size: Size) -> Text { start + "\u{1}".repeat(size - start.size) }
+
+data Identifier is Json { scheme: Text, value: Text }
+
+// Returns an edition of the document that shows one feature, with every text as long as it can be.
+fn long_find(document: Int, feature: Int) -> Text {
+  identifiers =
+    List.filled_by(16, at => Identifier { scheme: "other", value: longest("{document} {at}", 200) })
+  citation = json.object()
+    .put("title", longest("{document}", 500))
+    .put("author", longest("Curie", 200))
+    .put("published", "2019-01-01")
+    .put("identifiers", identifiers)
+
+  mapping = Mapping {
+    feature: "f{feature}",
+    passage: longest("p", 4_000),
+    location: longest("l", 200),
+  }
+
+  json.object().object("document", citation).put("mappings", [mapping]).finish()
+}
+
+data Cell { status: Text }
+data Row { cells: List<Cell> }
+data Chart is Json { rows: List<Row>, covers_claim: Bool }
+
+// Charts 64 documents, each with an edition for every feature. The reply has 200 MB.
+fn run_largest_chart(examiner: web.Client, searchers: [web.Client]) {
+  contest = examiner.post_json<Saved>("/contests", terms(has_ties: true)).id
+  for at in 0..searcher_count {
+    _ = examiner.post_json<Saved>(
+      "/contests/{contest}/searchers",
+      json.object().put("name", "searcher{at}").finish(),
+    )
+  }
+
+  finds = tasks.map_index(64, document => List.filled_by(feature_count, feature => {
+    searcher = searchers[(document * feature_count + feature) % searcher_count]
+    searcher.post_json<Saved>("/contests/{contest}/finds", long_find(document, feature)).id
+  }))
+
+  _ = examiner.post_json<Saved>("/contests/{contest}/close", `{}`)
+  _ = tasks.map_index(64, document => {
+    call = web.Request { method: "PUT", body: :json(`{"confirmed":[0]}`) }
+    for id in finds[document] {
+      _ = examiner.request("/contests/{contest}/finds/{id}/ruling", call)
+    }
+  })
+
+  numbers = List.filled_by(64, number => "{number}").join(",")
+  reply = examiner.request("/contests/{contest}/chart?documents={numbers}", web.Request {
+    max_body: 256 << 20,
+  })
+
+  chart = json.decode<Chart>(reply.body)
+  covered = chart.rows.sum(row => row.cells.count(cell => cell.status == "covered"))
+  if covered != 64 * feature_count or not chart.covers_claim { panic("the chart isn't full") }
 }
 
 fn main() {
@@ -112,6 +178,12 @@ fn main() {
   if report != (Report { ..draft, is_final: true }) { panic("the final report isn't the draft") }
   if report.documents.size != searcher_count * finds_each { panic("documents are missing") }
   if not report.covers_claim or report.covering_sets.is_empty() { panic("the claim isn't covered") }
+
+  if not examiner.get_json<Chart>("/contests/{contest}/chart").covers_claim {
+    panic("the chart of a covering set doesn't cover the claim")
+  }
+
+  run_largest_chart(examiner, searchers)
 
   // On Windows, :term is a kill.
   stopped = exec.stop(server, :term, 10s)
