@@ -1,5 +1,5 @@
 // Turns the examiner's rulings into a contest's report.
-part report_rule, proofs/report, proofs/duplicates, proofs/labels
+part report_rule, proofs/report, proofs/duplicates, proofs/labels, proofs/ties
 
 import big { Integer }
 import json { Json }
@@ -71,13 +71,6 @@ pub fn build(terms: Terms, searchers: [Text], entries: [Entry]) -> Report {
     entry => exclusion(entry.ruling, terms.cutoff) is none,
     entry => counts(entry, terms),
   )
-  proof same_unfound(terms, admitted, entries)
-
-  proof filter_same(
-    range_list(0, terms.features.size),
-    at => not is_covered(at, terms, admitted),
-    at => not is_covered(at, terms, entries),
-  )
   Report { findings: weigh(terms, searchers, admitted), excluded }
 }
 
@@ -104,11 +97,11 @@ fn weigh(terms: Terms, searchers: [Text], admitted: [Entry]) -> Findings {
 
   claim lists_what_counts(result.documents, terms, admitted)
   claim shows_coverage(result, terms, admitted)
-  claim shows_uncovered(result, terms, admitted)
-  claim sets_cover(result, terms, admitted)
+  claim shows_uncovered(result)
+  claim sets_cover(result)
   claim merges_and_pays(result, terms, searchers, admitted)
-  claim pays_only_finders(result.award, terms, admitted)
-  claim leaves_unfound(result.award, terms, admitted)
+  claim pays_only_finders(result, terms, admitted)
+  claim leaves_unfound(result.award, terms, result.features)
 
   numbers = editions.merge(admitted.map(entry => entry.edition()))
   merged = grouped(admitted, numbers)
@@ -127,11 +120,12 @@ fn weigh(terms: Terms, searchers: [Text], admitted: [Entry]) -> Findings {
     award,
   }
 
-  proof documents_have_support(findings, terms, admitted, merged, support)
-  proof coverage_follows(findings, terms, admitted, support)
-  proof uncovered_follows(findings, terms, admitted)
-  proof sets_follow(findings, terms, admitted, support)
+  proof documents_have_support(findings, terms, admitted, merged, pooled)
+  proof coverage_follows(findings, terms, admitted, pooled, support)
+  proof sets_follow(findings, terms, pooled, support)
   prove are_numbered(findings.documents, admitted, numbers)
+  proof earned_is_found(findings, terms, admitted, numbers)
+  proof earners_are_finders(findings, terms, admitted, numbers)
   prove editions.is_merging(editions_of(admitted), numbers)
   findings
 }
@@ -163,27 +157,38 @@ fn pay(
   features: [Coverage],
 ) -> Award {
   require numbers.size == admitted.size
-  proved require every entry in admitted { counts(entry, terms) }
+  proved require features.size == terms.features.size
   claim result.pot == terms.pot
-  claim pays_for(result, terms, searchers, admitted, numbers)
-  claim pays_only_finders(result, terms, admitted)
-  claim leaves_unfound(result, terms, admitted)
+  claim pays_for(result, terms, searchers, admitted, numbers, features)
+  claim pays_only_earners(result, admitted, numbers, features)
+  claim leaves_unearned(result, admitted, numbers, features)
 
   pool = pool_of(features, admitted, numbers)
-  proof unearned_is_unfound(pool, terms, admitted, numbers)
+  proof unearned_has_no_earner(pool, admitted, numbers, features)
   reward.divide(terms.pot, searchers, pool)
 }
 
 fn pool_of(features: [Coverage], entries: [Entry], numbers: [Size]) -> Pool {
   require numbers.size == entries.size
-  claim result.feature_count == features.size and credits_just(result, entries, numbers)
+  claim result.feature_count == features.size and credits_just(result, entries, numbers, features)
 
   detached = features.map(it => Set.of(it.detached_in else []))
   var pool = Pool(features.size)
   for at, entry in entries {
+    invariant pool.feature_count == features.size
+    invariant credits_just(pool, entries[..at], numbers[..at], features)
+
     earning: List<Support> = List.filled_by(features.size, feature => {
       if detached[feature].has(numbers[at]) { :nothing } else { entry.ruling.support[feature] }
     })
+
+    prove every half in 0..2 * features.size {
+      reward.is_earned_by(earning, half) == earns(entry, numbers[at], features, half)
+    }
+
+    prove every feature in 0..features.size {
+      (earning[feature] is not :nothing) == reward.is_earned_by(earning, 2 * feature)
+    }
 
     // A find with only detached features has no share to itemize.
     if earning.any(it => it is not :nothing) { pool.add(entry.searcher, numbers[at], earning) }
@@ -207,8 +212,12 @@ fn pooled_support(entries: [Entry], feature_count: Size) -> List<Support> {
 // Takes away a document's support for each feature whose parent it doesn't cover. A parent comes
 // first, so its own tie has been applied by then.
 fn attached_support(features: [Feature], pooled: [Support]) -> List<Support> {
+  claim applies_ties(result, features, pooled)
+
   var support = List<Support>()
   for at, feature in features {
+    invariant applies_ties(support, features[..at], pooled)
+
     is_attached = feature.of is none or any parent in 0..at {
       support[parent] is :full and feature.of == features[parent].name
     }
@@ -226,7 +235,7 @@ fn coverage(
   pooled: [List<Support>],
   attached: [List<Support>],
 ) -> Coverage {
-  claim result.name == feature.name and lists_support(result, at, attached)
+  claim lists_support(result, feature, at, pooled, attached)
 
   var covered_by = List<Size>(), overlapped_by = List<Size>(), detached_in = List<Size>()
   for number, support in attached {

@@ -56,23 +56,148 @@ proof fn rule_ignores_duplicate(
   spec rest = counting(entries.without(at), terms)
 
   require is_duplicate(terms, entries, at, original)
-  require merges_and_pays(a, terms, searchers, counted), merges_and_pays(b, terms, searchers, rest)
+  require follows_from(a, terms, searchers, entries),
+    follows_from(b, terms, searchers, entries.without(at))
 
   claim a.award.amounts() == b.award.amounts()
 
+  only_counted_matter(a, terms, entries)
+  only_counted_matter(b, terms, entries.without(at))
+  prove merges_and_pays(a, terms, searchers, counted) and merges_and_pays(b, terms, searchers, rest)
   prove every numbers: List<Size> {
     every others: List<Size> {
       if editions.is_merging(editions_of(counted), numbers)
           and editions.is_merging(editions_of(rest), others)
-          and pays_for(a.award, terms, searchers, counted, numbers)
-          and pays_for(b.award, terms, searchers, rest, others) {
+          and are_numbered(a.documents, counted, numbers)
+          and are_numbered(b.documents, rest, others)
+          and pays_for(a.award, terms, searchers, counted, numbers, a.features)
+          and pays_for(b.award, terms, searchers, rest, others, b.features) {
         a.award.amounts() == b.award.amounts()
       }
     }
   } by {
     duplicate_shows_nothing(terms, entries, at, original, numbers, others)
-    same_showing_same_pay(a.award, b.award, terms, searchers, counted, numbers, rest, others)
+    same_showing_same_ties(a, b, terms, counted, numbers, rest, others)
+    same_showing_same_pay(a, b, terms, searchers, counted, numbers, rest, others)
   }
+}
+
+proof fn only_counted_matter(findings: Findings, terms: Terms, entries: [Entry]) {
+  require lists_what_counts(findings.documents, terms, entries),
+    shows_coverage(findings, terms, entries)
+
+  spec counted = counting(entries, terms)
+  claim lists_what_counts(findings.documents, terms, counted)
+    and shows_coverage(findings, terms, counted)
+
+  prove every entry in entries { counted.has(entry) == counts(entry, terms) }
+  prove every number: Size {
+    every at in 0..terms.features.size {
+      findings.has_find(number, terms, counted, at, :full)
+          == findings.has_find(number, terms, entries, at, :full)
+        and findings.has_find(number, terms, counted, at, :partial)
+          == findings.has_find(number, terms, entries, at, :partial)
+    }
+  }
+}
+
+spec fn detach_alike(a: [Coverage], b: [Coverage]) -> Bool {
+  a.size == b.size and every at in 0..a.size {
+    every number: Size { a[at].detaches(number) == b[at].detaches(number) }
+  }
+}
+
+proof fn same_showing_same_ties(
+  a: Findings,
+  b: Findings,
+  terms: Terms,
+  entries: [Entry],
+  numbers: [Size],
+  rivals: [Entry],
+  others: [Size],
+) {
+  require is_report_of(a, terms, entries, numbers), is_report_of(b, terms, rivals, others)
+  require is_outdone(entries, numbers, rivals, others), is_outdone(rivals, others, entries, numbers)
+  claim detach_alike(a.features, b.features)
+
+  prove every number: Size {
+    every at in 0..terms.features.size { finds_alike(a, b, terms, entries, rivals, number, at) }
+  } by {
+    outdone_is_found(a, b, terms, entries, numbers, rivals, others, number, at)
+    outdone_is_found(b, a, terms, rivals, others, entries, numbers, number, at)
+  }
+
+  prove every number: Size {
+    every at in 0..terms.features.size {
+      a.meets_tie(number, terms, at) == b.meets_tie(number, terms, at)
+    }
+  } by {
+    same_covers_before(a, b, terms, entries, rivals, number, at)
+  }
+}
+
+spec fn finds_alike(
+  a: Findings,
+  b: Findings,
+  terms: Terms,
+  entries: [Entry],
+  rivals: [Entry],
+  number: Size,
+  at: Int,
+) -> Bool {
+  is_full = a.has_find(number, terms, entries, at, :full)
+  is_full == b.has_find(number, terms, rivals, at, :full)
+    and (is_full
+      or a.has_find(number, terms, entries, at, :partial)
+        == b.has_find(number, terms, rivals, at, :partial))
+}
+
+proof fn outdone_is_found(
+  a: Findings,
+  b: Findings,
+  terms: Terms,
+  entries: [Entry],
+  numbers: [Size],
+  rivals: [Entry],
+  others: [Size],
+  number: Size,
+  at: Int,
+) {
+  require is_report_of(a, terms, entries, numbers), is_report_of(b, terms, rivals, others)
+  require is_outdone(entries, numbers, rivals, others)
+  claim if a.has_find(number, terms, entries, at, :full) {
+    b.has_find(number, terms, rivals, at, :full)
+  }
+
+  claim if a.has_find(number, terms, entries, at, :partial) {
+    b.has_find(number, terms, rivals, at, :full) or b.has_find(number, terms, rivals, at, :partial)
+  }
+
+  has_find_by_number(a, terms, entries, numbers, number, at)
+  has_find_by_number(b, terms, rivals, others, number, at)
+}
+
+// A parent comes first, so this goes by induction on the features.
+proof fn same_covers_before(
+  a: Findings,
+  b: Findings,
+  terms: Terms,
+  entries: [Entry],
+  rivals: [Entry],
+  number: Size,
+  end: Size,
+) {
+  require shows_coverage(a, terms, entries),
+    shows_coverage(b, terms, rivals),
+    end <= terms.features.size
+  require every at in 0..end { finds_alike(a, b, terms, entries, rivals, number, at) }
+  claim every at in 0..end {
+    a.features[at].covered_by.has(number) == b.features[at].covered_by.has(number)
+  }
+
+  if end == 0 { return }
+  same_covers_before(a, b, terms, entries, rivals, number, end - 1)
+  prove a.meets_tie(number, terms, end - 1) == b.meets_tie(number, terms, end - 1)
 }
 
 // Whether each of the first finds is matched by one of the second.
@@ -137,8 +262,8 @@ proof fn places_in_filter(terms: Terms, entries: [Entry], at: Size) {
 }
 
 proof fn same_showing_same_pay(
-  a: Award,
-  b: Award,
+  a: Findings,
+  b: Findings,
   terms: Terms,
   searchers: [Text],
   entries: [Entry],
@@ -146,28 +271,30 @@ proof fn same_showing_same_pay(
   rivals: [Entry],
   others: [Size],
 ) {
-  require pays_for(a, terms, searchers, entries, numbers),
-    pays_for(b, terms, searchers, rivals, others)
+  require pays_for(a.award, terms, searchers, entries, numbers, a.features),
+    pays_for(b.award, terms, searchers, rivals, others, b.features)
+  require detach_alike(a.features, b.features)
   require is_outdone(entries, numbers, rivals, others), is_outdone(rivals, others, entries, numbers)
-  claim a.amounts() == b.amounts()
+  claim a.award.amounts() == b.award.amounts()
 
   prove every p: Pool {
     every q: Pool {
       every u: Integer {
         every v: Integer {
           if p.feature_count == q.feature_count
-              and credits_just(p, entries, numbers)
-              and credits_just(q, rivals, others)
-              and p.is_paid_by(a, searchers, u.value())
-              and q.is_paid_by(b, searchers, v.value()) {
-            a.amounts() == b.amounts()
+              and credits_just(p, entries, numbers, a.features)
+              and credits_just(q, rivals, others, b.features)
+              and p.is_paid_by(a.award, searchers, u.value())
+              and q.is_paid_by(b.award, searchers, v.value()) {
+            a.award.amounts() == b.award.amounts()
           }
         }
       }
     }
   } by {
-    pool_is_outdone(p, q, entries, numbers, rivals, others)
-    reward.one_award(a, b, searchers, p, q, u.value(), v.value())
+    pool_is_outdone(p, q, entries, numbers, rivals, others, a.features, b.features)
+    pool_is_outdone(q, p, rivals, others, entries, numbers, b.features, a.features)
+    reward.one_award(a.award, b.award, searchers, p, q, u.value(), v.value())
   }
 }
 
@@ -178,10 +305,13 @@ proof fn pool_is_outdone(
   numbers: [Size],
   rivals: [Entry],
   others: [Size],
+  ours: [Coverage],
+  theirs: [Coverage],
 ) {
   require p.feature_count == q.feature_count,
-    credits_just(p, entries, numbers),
-    credits_just(q, rivals, others)
+    credits_just(p, entries, numbers, ours),
+    credits_just(q, rivals, others, theirs)
+  require detach_alike(ours, theirs)
   require is_outdone(entries, numbers, rivals, others)
   claim p.is_within(q)
 }
