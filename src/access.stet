@@ -115,6 +115,8 @@ pub fn entries(state: State, viewer: Viewer) -> List<Entry> {
 
 // The find has to have a ruling.
 pub fn entry(state: State, viewer: Viewer, find_id: Str) -> Entry {
+  claim stored_entry(state, viewer, find_id) == result
+
   searcher = state.finds.read((viewer.contest_id(), find_id), find => copy find.owner)
     else panic("every ruling has a find")
   Entry {
@@ -142,6 +144,15 @@ pub spec fn stored_find(state: State, viewer: Viewer, id: Str) -> Find? {
 
 pub spec fn stored_ruling(state: State, viewer: Viewer, find_id: Str) -> Ruling? {
   (try state.rulings.row((viewer.reader.owner, find_id))).read(viewer.reader)
+}
+
+pub spec fn stored_entry(state: State, viewer: Viewer, find_id: Str) -> Entry? {
+  find = try state.finds.row((viewer.reader.owner, find_id))
+  Entry {
+    find: find_id,
+    searcher: try stored_name(state, viewer, find.owner),
+    ruling: try stored_ruling(state, viewer, find_id),
+  }
 }
 
 pub spec fn stored_report(state: State, viewer: Viewer) -> Report? {

@@ -1,4 +1,6 @@
 // A claim chart: for each feature, the passage in each chosen document that discloses it.
+part chart_rule
+
 import json { Json }
 import ./evidence { Citation, Find, Fit, Label }
 import ./ranges { Range }
@@ -36,6 +38,12 @@ pub data Chart is Json {
 // Reads a list such as "2,0". Returns none unless it has 1 to 64 different numbers, all below
 // `document_count`.
 pub fn parse_numbers(list: Str, document_count: Size) -> List<Size>? {
+  claim if result is some(chosen) {
+    1 <= chosen.size <= 64
+      and chosen.all_distinct(it => it)
+      and chosen.all(it => it < document_count)
+  }
+
   var numbers = List<Size>()
   for digits in list.split(',') {
     number = try Size.of(try digits.to_u64())
@@ -58,6 +66,12 @@ table rank(fit: Fit) -> Int {
 // Replaces a feature's quote if the find has a better one. A tie leaves it, so a document's finds
 // have to be offered in the order that it lists them.
 pub fn offer(edit best: Quote?, feature: Feature, entry: Entry, find: Find) {
+  claim best == old best or (best is some(quote) and quote.is_from(feature, entry, find))
+  claim is_unbeaten(best, feature, entry, find)
+  claim if old best is some(held) {
+    best is some(quote) and (quote == held or held.loses_to(quote.fit, quote.citation))
+  }
+
   citation = entry.ruling.document
   for at, mapping in find.mappings {
     if mapping.feature != feature.name or not entry.ruling.confirmed.has(at) { continue }
@@ -86,6 +100,12 @@ pub fn draw(
   quotes: [List<Quote?>],
   is_final: Bool,
 ) -> Chart {
+  claim result.documents == documents and result.is_final == is_final
+  claim result.agrees_with(features)
+  claim every at, row in result.rows {
+    every column, it in row.cells { quotes.get(column)?.get(at) == some(it.quote) }
+  }
+
   rows = List.filled_by(features.size, at => Row {
     feature: features[at].name,
     cells: List.filled_by(documents.size, column => {

@@ -32,12 +32,27 @@ fn show(
 
 // It's drawn from the report that the member would be shown, and so it's refused whenever that is.
 pub fn shown_to(state: State, member_id: Str, contest: Str, choice: http.Later<Choice>) -> Chart {
+  claim if succeeds {
+    settlement.shown_to(state, member_id, contest) returns shown
+      and result.is_final == shown.is_final
+      and result.agrees_with(shown.findings.value.features)
+  }
+
   viewer = access.viewer_for(state, member_id, contest)
   report = settlement.describe(state, viewer)
   describe(state, viewer, report, chosen(report.findings.value, choice.read()))
 }
 
 fn describe(state: State, viewer: Viewer, report: ReportResponse, numbers: [Size]) -> Chart {
+  claim result.documents == numbers and result.is_final == report.is_final
+  claim result.agrees_with(report.findings.value.features)
+  claim access.stored_terms(state, viewer) is some(stored) and every at, row in result.rows {
+    every column, cell in row.cells {
+      report.findings.value.documents.get(numbers[column]) is some(document)
+        and is_right(cell.quote, state, viewer, stored, at, document.finds)
+    }
+  }
+
   findings = report.findings.value
   terms = access.terms(state, viewer)
   quotes = numbers.map(number => quotes_in(state, viewer, terms, findings.documents[number]))
@@ -56,13 +71,62 @@ fn chosen(findings: Findings, choice: Choice) -> List<Size> {
 // Returns the document's best quote for each feature. It reads one find at a time, since a document
 // may have more of them than fit in a request's memory.
 fn quotes_in(state: State, viewer: Viewer, terms: Terms, document: Document) -> List<Quote?> {
+  claim result.size == terms.features.size
+  claim every at, best in result { is_right(best, state, viewer, terms, at, document.finds) }
+
   var quotes = List<Quote?>.filled(terms.features.size, none)
-  for id in document.finds {
+  for done, id in document.finds {
+    invariant quotes.size == terms.features.size
+    invariant every at, best in quotes {
+      is_right(best, state, viewer, terms, at, document.finds[..done])
+    }
+
     entry = access.entry(state, viewer, id)
     if not entry.ruling.document.is_before(terms.cutoff) { panic("a report lists no late edition") }
     (_, find) = access.read_find(state, viewer, id) else panic("a report's finds are pooled")
-    for at, feature in terms.features { chart.offer(edit quotes[at], feature, entry, find) }
+    prove access.stored_entry(state, viewer, id) == entry
+      and access.stored_find(state, viewer, id) == find
+    for at, feature in terms.features {
+      invariant quotes.size == terms.features.size
+      invariant every i in 0..at {
+        is_right(quotes[i], state, viewer, terms, i, document.finds[..done + 1])
+      }
+
+      invariant every i in at..quotes.size {
+        is_right(quotes[i], state, viewer, terms, i, document.finds[..done])
+      }
+
+      chart.offer(edit quotes[at], feature, entry, find)
+    }
   }
 
   quotes
+}
+
+// Whether `best` is the best of these stored finds' confirmed mappings for a feature, or none if
+// they have none. It has to be from an edition that was ruled to be before the cutoff.
+spec fn is_right(
+  best: Quote?,
+  state: State,
+  viewer: Viewer,
+  terms: Terms,
+  at: Int,
+  finds: [Text],
+) -> Bool {
+  feature = terms.features.get(at) else return false
+  is_genuine = if best is some(quote) {
+    finds.has(quote.find)
+      and access.stored_entry(state, viewer, quote.find) is some(entry)
+      and access.stored_find(state, viewer, quote.find) is some(find)
+      and quote.is_from(feature, entry, find)
+      and quote.citation.published < terms.cutoff
+  } else {
+    true
+  }
+
+  is_genuine and every id in finds {
+    access.stored_entry(state, viewer, id) is some(entry)
+      and access.stored_find(state, viewer, id) is some(find)
+      and chart.is_unbeaten(best, feature, entry, find)
+  }
 }

@@ -91,7 +91,7 @@ spec fn Findings.meets_tie(self, number: Size, terms: Terms, at: Int) -> Bool {
     })
 }
 
-spec fn Coverage.detaches(self, number: Size) -> Bool {
+pub spec fn Coverage.detaches(self, number: Size) -> Bool {
   @detached_in is some(numbers) and numbers.has(number)
 }
 

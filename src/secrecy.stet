@@ -4,7 +4,9 @@
 // page of a table that has changed. The tests in main.tests that use two worlds cover that, and the
 // routes that write.
 import error
+import server/http
 import server/private_rows { Private }
+import ./charts { Choice }
 import ./contests
 import ./evidence { Find }
 import ./finds
@@ -90,5 +92,21 @@ pub fn report_tells_nothing(edit state: State, change: Change, member_id: Str) -
   before = outcome(() => settlement.shown_to(state, member_id, change.key.0))
   change.apply(edit state)
   after = outcome(() => settlement.shown_to(state, member_id, change.key.0))
+  proof_only(identical(before, after))
+}
+
+// And this only covers its chart.
+pub fn chart_tells_nothing(
+  edit state: State,
+  change: Change,
+  member_id: Str,
+  choice: http.Later<Choice>,
+) -> ProofOnly<Bool> fails nothing {
+  proved require change.is_hidden(state, member_id)
+  claim result
+
+  before = outcome(() => charts.shown_to(state, member_id, change.key.0, choice))
+  change.apply(edit state)
+  after = outcome(() => charts.shown_to(state, member_id, change.key.0, choice))
   proof_only(identical(before, after))
 }
