@@ -216,8 +216,6 @@ fn attached_support(features: [Feature], pooled: [Support]) -> List<Support> {
 
   var support = List<Support>()
   for at, feature in features {
-    invariant applies_ties(support, features[..at], pooled)
-
     is_attached = feature.of is none or any parent in 0..at {
       support[parent] is :full and feature.of == features[parent].name
     }

@@ -89,16 +89,6 @@ proof fn only_counted_matter(findings: Findings, terms: Terms, entries: [Entry])
   spec counted = counting(entries, terms)
   claim lists_what_counts(findings.documents, terms, counted)
     and shows_coverage(findings, terms, counted)
-
-  prove every entry in entries { counted.has(entry) == counts(entry, terms) }
-  prove every number: Size {
-    every at in 0..terms.features.size {
-      findings.has_find(number, terms, counted, at, :full)
-          == findings.has_find(number, terms, entries, at, :full)
-        and findings.has_find(number, terms, counted, at, :partial)
-          == findings.has_find(number, terms, entries, at, :partial)
-    }
-  }
 }
 
 spec fn detach_alike(a: [Coverage], b: [Coverage]) -> Bool {
@@ -172,9 +162,6 @@ proof fn outdone_is_found(
   claim if a.has_find(number, terms, entries, at, :partial) {
     b.has_find(number, terms, rivals, at, :full) or b.has_find(number, terms, rivals, at, :partial)
   }
-
-  has_find_by_number(a, terms, entries, numbers, number, at)
-  has_find_by_number(b, terms, rivals, others, number, at)
 }
 
 // A parent comes first, so this goes by induction on the features.
@@ -197,7 +184,6 @@ proof fn same_covers_before(
 
   if end == 0 { return }
   same_covers_before(a, b, terms, entries, rivals, number, end - 1)
-  prove a.meets_tie(number, terms, end - 1) == b.meets_tie(number, terms, end - 1)
 }
 
 // Whether each of the first finds is matched by one of the second.

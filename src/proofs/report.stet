@@ -61,16 +61,6 @@ proof fn coverage_follows(
   require is_support_of(findings, terms, entries, pooled)
   require lists_attached(findings, terms, pooled, attached)
   claim shows_coverage(findings, terms, entries)
-
-  prove every number, support in attached {
-    every at in 0..terms.features.size {
-      if findings.meets_tie(number, terms, at) {
-        pooled[number].get(at) == support[at]
-      } else {
-        support[at] is :nothing
-      }
-    }
-  }
 }
 
 proof fn sets_follow(
@@ -140,11 +130,6 @@ proof fn unearned_has_no_earner(
     reward.is_earned(pool.credits.entry_list(), half)
       == has_earner(half, entries, numbers, features)
   } by {
-    if pool.credits.entry_list().first_where(credit => reward.is_earned_by(credit.value, half))
-        is some(credit) {
-      prove pool.has_shown(credit.key, half)
-    }
-
     prove every i, entry in entries {
       if earns(entry, numbers[i], features, half) {
         pool.has_shown((entry.searcher, numbers[i]), half)

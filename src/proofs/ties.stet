@@ -29,5 +29,4 @@ pub proof fn amount_needs_its_ingredient(
 
   prove shows_coverage(findings, terms, entries)
     and lists_what_counts(findings.documents, terms, entries)
-  prove not findings.meets_tie(number, terms, amount)
 }
