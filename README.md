@@ -11,7 +11,8 @@ It listens on `HOST` (127.0.0.1) and `PORT` (8080), and keeps its data in the fo
 Everything is also kept in memory, for good, and two accounts can store about 750 MB within the quotas.
 Once memory is three quarters full, everyone's finds and rulings get 507. So before strangers can reach
 it, set `JOIN_CODE`, and only those who send that text in a `Join-Code` header can join. Make it long
-and random, since wrong guesses aren't limited. Accounts that already exist need no code.
+and random, since wrong guesses aren't limited. Accounts that already exist need no code. The largest chart
+that the limits allow has 200 MB, so a request for a chart may use up to 512 MiB.
 
 Here's a whole contest, in which Eve examines and Ann searches:
 
@@ -27,25 +28,41 @@ contest=$url/contests/$(curl -s $url/contests -H "$eve" --json '{
   "cutoff": "2020-06-01", "pot": 900,
   "features": [
     {"name": "acid", "description": "citric acid"},
-    {"name": "amount", "description": "its amount", "range": {"unit": "wt%", "min": 2, "max": 5}},
+    {"name": "amount", "description": "its amount", "of": "acid",
+      "range": {"unit": "wt%", "min": 2, "max": 5}},
     {"name": "gum", "description": "xanthan gum"}]}' | field id)
 curl -s $contest/searchers -H "$eve" --json '{"name": "ann"}'
 
-find=$contest/finds/$(curl -s $contest/finds -H "$ann" --json '{
+kettle=$contest/finds/$(curl -s $contest/finds -H "$ann" --json '{
   "document": {"title": "Kettle cleaner", "author": "M. Curie", "published": "2011-03-02",
     "identifiers": [{"scheme": "patent", "value": "EP 0 123 456 A1"}]},
   "mappings": [
     {"feature": "acid", "passage": "The acid is citric acid.", "location": "p. 3"},
     {"feature": "amount", "passage": "4 to 9 wt%", "range": {"unit": "wt%", "min": 4, "max": 9}}]}' | field id)
 
+vinegar=$contest/finds/$(curl -s $contest/finds -H "$ann" --json '{
+  "document": {"title": "Vinegar gel", "author": "L. Pasteur", "published": "2014-07-01"},
+  "mappings": [
+    {"feature": "amount", "passage": "3 to 4 wt%", "range": {"unit": "wt%", "min": 3, "max": 4}},
+    {"feature": "gum", "passage": "Thickened with xanthan.", "location": "p. 8"}]}' | field id)
+
 curl -s -X POST $contest/close -H "$eve"
-curl -s -X PUT $find/ruling -H "$eve" --json '{"confirmed": [0, 1]}'
+curl -s -X PUT $kettle/ruling -H "$eve" --json '{"confirmed": [0, 1]}'
+curl -s -X PUT $vinegar/ruling -H "$eve" --json '{"confirmed": [0, 1]}'
 curl -s -X POST $contest/settle -H "$eve"
 curl -s $contest/report -H "$ann"
+curl -s "$contest/chart?documents=0,1" -H "$eve"
 ```
 
-Ann gets 300.00 for the acid and 150.00 for a range that only overlaps. `amount` and `gum` are
-reported as uncovered, and 450.00 is unawarded.
+Ann gets 300.00 for the acid, 300.00 for the gum and 150.00 for a range that only overlaps. The
+vinegar's 3 to 4 wt% is inside the claim, but `amount` is tied to `acid`, which that document lacks.
+So `amount` is uncovered, with `detached_in` `[1]`, and 150.00 is unawarded. The chart's JSON says:
+
+| Feature | 0: Kettle cleaner | 1: Vinegar gel |
+|-|-|-|
+| acid | `covered`: "The acid is citric acid.", p. 3 | `missing` |
+| amount | `overlapped`: "4 to 9 wt%" | `detached`: "3 to 4 wt%" |
+| gum | `missing` | `covered`: "Thickened with xanthan.", p. 8 |
 
 ## Routes
 
@@ -61,6 +78,7 @@ reported as uncovered, and 450.00 is unawarded.
 | `POST /contests/:c/close` | examiner | Unseals the finds. It's refused before a deadline |
 | `PUT /contests/:c/finds/:f/ruling` | examiner | Gives the positions of the `confirmed` mappings, from 0. It may add a `note`, a corrected `document` and a `family` label |
 | `GET /contests/:c/report` | participants | After closing, a draft from the rulings so far. After settling, the final report |
+| `GET /contests/:c/chart` | participants | Charts the report's first covering set, or 1 to 64 of its documents, as in `?documents=2,0` |
 | `POST /contests/:c/settle` | examiner | Fixes the report once every find has a ruling, and returns the award |
 
 A list takes `limit`, and `from`, which is the previous page's `next`. An error is
@@ -71,6 +89,11 @@ A list takes `limit`, and `from`, which is the previous page's `next`. An error 
 **Ranges.** A range has a `unit`, and `min` or `above`, `max` or `below`, or one of each. Each mapping
 is shown with its `fit`: `stated` if the feature has no range, or else `inside`, `overlapping` or
 `outside`. Only a confirmed mapping that's `stated` or `inside` covers its feature.
+
+**Ties.** A feature may be `of` an earlier one, its parent. A document covers or overlaps it only if it
+also covers the parent, in any edition that counts and by any searcher. Overlapping the parent isn't
+enough, and a parent has to meet its own tie. Otherwise the feature is detached there: it covers nothing
+and earns nothing, and the report lists the document in the feature's `detached_in`.
 
 **Editions.** Finds are editions of one document if they share an identifier (`doi`, `patent`, `isbn`,
 `arxiv` or `other`), or both title and first author, or if other finds link them in those ways. If a
@@ -103,10 +126,18 @@ the documents that cover or overlap the feature, and half among those that cover
 part is divided equally among the searchers whose confirmed mappings earned it. So a rare feature
 pays a document more, and a rare document pays its finder more. A half that nothing earns is unawarded.
 
+**The chart.** It has a row for each feature, with a cell for each of its `documents`. A cell's `status`
+is `covered`, `overlapped` or `detached`, as in the report. Otherwise it's `outside` if the document's
+finds have a confirmed mapping for the feature, and `missing` if they don't. Every cell but a `missing`
+one has a `quote`: the `passage`, `location`, `range` and `fit` of the best such mapping, with its
+`find`, its `searcher` and its edition's `citation` as ruled. `uncovered` and `covers_claim` are about
+the charted documents alone. It follows the draft until the settling, and then the final report.
+
 ## What's proved
 
 The proofs are about calls that return, and take Stet's store and libraries as given.
-src/report_rule.stet and src/reward_rule.stet say exactly what a report has to hold.
+src/report_rule.stet and src/reward_rule.stet say exactly what a report has to hold, and
+src/chart_rule.stet does that for a chart.
 
 **Rulings and the cutoff**
 - Each part of a ruling's citation is what the examiner sent with it, or else the last ruling's, or the
@@ -120,8 +151,9 @@ src/report_rule.stet and src/reward_rule.stet say exactly what a report has to h
   of the rulings as they are then, and that's the one that's shown afterward.
 - A find is in one of the report's documents exactly if it's dated before the cutoff and supports a
   feature. Every other is listed as `excluded`, and doesn't cover, earn or link anything.
-- `covered_by`, `overlapped_by`, `uncovered` and `covers_claim` are exactly what those finds support.
-  If any feature is covered, there's at least one covering set.
+- `covered_by`, `overlapped_by`, `detached_in`, `uncovered` and `covers_claim` are exactly what those
+  finds support, once ties are applied. If any feature is covered, there's at least one covering set.
+- A tied feature never covers, overlaps or earns in a document that doesn't cover its parent.
 
 **Editions**
 - Finds that count are one document exactly if they match in an identifier or a label, or have no label
@@ -137,8 +169,16 @@ src/report_rule.stet and src/reward_rule.stet say exactly what a report has to h
 - The payouts and the unawarded reward add up to the pot, to the cent.
 - Each is less than a cent from its exact share by the rule above, and the spare cents go as NOTES.md
   says.
-- A searcher with no find that counts gets nothing. The halves that nothing earns are what's
-  unawarded, to less than a cent.
+- A searcher with no find that counts, or with only detached features, gets nothing. The halves that
+  nothing earns are what's unawarded, to less than a cent.
+
+**The chart**
+- A cell is `covered`, `overlapped` or `detached` just as the report has it, `uncovered` is what the
+  report has none of the charted documents covering, and `is_final` is the report's.
+- A quote is word for word a confirmed mapping for its feature, from one of its document's finds, with
+  that find's searcher and its citation as ruled.
+- A cell has a quote if there's any such mapping, and no other has a better fit, or as good a fit and an
+  earlier date. Which is quoted in a tie on both is only tested.
 
 **Who may do what**
 - Only `POST /join` signs anyone up, and only once the join code's check has passed. That passes exactly
@@ -150,14 +190,16 @@ src/report_rule.stet and src/reward_rule.stet say exactly what a report has to h
   contest's private rows are only opened for someone who takes part.
 - Until the closing, sealing or withdrawing a find makes no difference to what anyone else is told,
   refusals included, when they get a contest, their list of contests, any one find or that contest's
-  report. That the list of finds, other contests' reports and the routes that write give nothing away
-  is only tested, and the time that a reply takes isn't checked.
+  report or chart. That the list of finds, other contests' reports and charts and the routes that write
+  give nothing away is only tested, and the time that a reply takes isn't checked.
 
 **Checked on every call:** each set covers every feature that isn't `uncovered` (the check is proved
-right, but not the search), no payout is negative, and the quotas are kept.
+right, but not the search), no payout is negative, the quotas are kept, a chart quotes no edition from
+the cutoff or later, and just its `missing` cells have no quote.
 
 **Only tested:** that handlers pass on the real caller and what was sent, and send what the proved
 functions return; that the sets are the smallest, with no document to spare (against trying every
 subset); how a payout is itemized, and each document's `reward`, `citation` and `finders`; that the
-rule gives each document its Shapley value; races, crashes and disk faults (in simulation); and the
-largest contest, through the built server. Two plain models also check the payouts to the cent.
+rule gives each document its Shapley value; which documents are charted, and that a quote's `fit` suits
+its cell's status; races, crashes and disk faults (in simulation); and the largest contest and chart,
+through the built server. Two plain models also check the payouts to the cent, and a third the chart.
