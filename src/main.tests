@@ -834,8 +834,8 @@ test "a chart is refused just as the report is, whatever it asks for" with scena
 test "with no finds, a chart has no documents and covers nothing" with scenarios {
   with_server(() => {
     expect review_of(tied_descaler(), []).chart().body
-      == `{"is_final":false,"documents":[],"rows":[`
-        + `{"feature":"acid","cells":[]},{"feature":"amount","cells":[]},{"feature":"gum","cells":[]}],`
+      == `{"is_final":false,"documents":[],"rows":[{"feature":"acid","cells":[]},`
+        + `{"feature":"amount","cells":[]},{"feature":"gum","cells":[]}],`
         + `"uncovered":["acid","amount","gum"],"covers_claim":false}`
   })
 }
