@@ -12,7 +12,8 @@ Everything is also kept in memory, for good, and two accounts can store about 75
 Once memory is three quarters full, everyone's finds and rulings get 507. So before strangers can reach
 it, set `JOIN_CODE`, and only those who send that text in a `Join-Code` header can join. Make it long
 and random, since wrong guesses aren't limited. Accounts that already exist need no code. The largest chart
-that the limits allow has 200 MB, so a request for a chart may use up to 512 MiB.
+that the limits allow has 200 MB, so a request for a chart may use up to 512 MiB. Until a chart has been
+sent, it counts toward the three quarters.
 
 Here's a whole contest, in which Eve examines and Ann searches:
 

@@ -10,8 +10,9 @@ import ./state { State, database }
 import ./terms { Terms }
 
 pub fn add_routes(edit router: http.Router<Text>) {
-  // The largest chart has 4,096 quotes, which take 200 MB as JSON.
-  router.with(http.Options { memory: 512 << 20 }, group => {
+  // The largest chart has 4,096 quotes, which take 200 MB as JSON. Without `slow`, its read could
+  // only go past the CPU limit on an idle core.
+  router.with(http.Options { memory: 512 << 20, slow: :finish }, group => {
     group.read("GET /contests/:contest/chart", show)
   })
 }
@@ -26,8 +27,11 @@ fn show(
   contest: Str,
   choice: http.Later<Choice>,
 ) -> Response {
-  // The largest chart takes too long to encode anywhere but in the read, which lets others run.
-  database.read(request, state => http.json_of(200, shown_to(state, caller.id, contest, choice)))
+  // The largest chart takes too long to encode anywhere but in the read, which lets others run. Its
+  // body is shared, or else it would be copied out of the read in one step that holds up the core.
+  database.read(request, state => {
+    http.json_of(200, shown_to(state, caller.id, contest, choice)).shared()
+  })
 }
 
 // It's drawn from the report that the member would be shown, and so it's refused whenever that is.

@@ -106,7 +106,8 @@ data Cell { status: Text }
 data Row { cells: List<Cell> }
 data Chart is Json { rows: List<Row>, covers_claim: Bool }
 
-// Charts 64 documents, each with an edition for every feature. The reply has 200 MB.
+// Charts 64 documents, each with an edition for every feature. The reply has 200 MB, and it's asked
+// for three times at once, since one that holds up its core for long gets 500.
 fn run_largest_chart(examiner: web.Client, searchers: [web.Client]) {
   contest = examiner.post_json<Saved>("/contests", terms(has_ties: true)).id
   for at in 0..searcher_count {
@@ -130,13 +131,16 @@ fn run_largest_chart(examiner: web.Client, searchers: [web.Client]) {
   })
 
   numbers = List.filled_by(64, number => "{number}").join(",")
-  reply = examiner.request("/contests/{contest}/chart?documents={numbers}", web.Request {
-    max_body: 256 << 20,
-  })
+  _ = tasks.map_index(3, _ => {
+    reply = examiner.request("/contests/{contest}/chart?documents={numbers}", web.Request {
+      max_body: 256 << 20,
+      timeout: 30s,
+    })
 
-  chart = json.decode<Chart>(reply.body)
-  covered = chart.rows.sum(row => row.cells.count(cell => cell.status == "covered"))
-  if covered != 64 * feature_count or not chart.covers_claim { panic("the chart isn't full") }
+    chart = json.decode<Chart>(reply.body)
+    covered = chart.rows.sum(row => row.cells.count(cell => cell.status == "covered"))
+    if covered != 64 * feature_count or not chart.covers_claim { panic("the chart isn't full") }
+  })
 }
 
 fn main() {
