@@ -1,7 +1,9 @@
 # Notes
 
 ## Open questions about the spec
-None.
+- The ticket on units doesn't say how `converted` is rounded. 50,000,001 ppb is just over 5 wt%, but is 5
+  to six places, which would break rule 2. So `fit` goes by the exact numbers, and such an end is shown
+  as 5.000001. The full rule is below. Is that what's wanted?
 
 ## Rules that must always hold
 1. A document published on or after the cutoff date never counts as evidence.
@@ -19,6 +21,8 @@ None.
 12. The chart never disagrees with the report.
 13. Every passage in a chart is word for word one that the examiner confirmed, from an edition
     published before the cutoff.
+14. A searcher's range is always shown with the numbers and the unit that they sent.
+15. No unit but `wt%`, `g/kg`, `ppm`, `mg/kg` and `ppb` is ever converted.
 
 ## Other rules that a user would notice
 - If `JOIN_CODE` is set, joining takes exactly that text in a `Join-Code` header. Any other attempt
@@ -33,7 +37,12 @@ None.
 - A find can't be edited: withdraw it and seal another. One that's dated on or after the cutoff is
   accepted, since the examiner may correct its date, and is shown with `is_before_cutoff: false`.
 - A date is a whole day. If only the month or the year is known, give its last day.
-- A mapping's unit has to be spelled just as its feature's is. Nothing is converted.
+- A mapping's unit has to be spelled just as its feature's is, unless both are among the five that
+  convert. Then it's also shown as `converted`, in its feature's unit, and is refused if a number would
+  convert to more than 1,000,000,000,000, or less than minus that.
+- A `fit` goes by the exact numbers, and never by the rounded `converted`. That has the nearest numbers
+  with six decimal places, and a half goes away from 0. If those would leave it empty, or make it look
+  inside the claim when it isn't, its lower end is rounded down and its upper end up.
 - A range that partly overlaps the claimed one, or encloses it, earns from half of its feature and
   never covers it.
 - The cutoff applies to each edition, so a late one adds nothing even if an early one was found. A
