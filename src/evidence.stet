@@ -34,11 +34,12 @@ pub data Find { document: Citation, mappings: Mappings }
 // A feature with no range is simply `stated`.
 pub type Fit = stated | inside | overlapping | outside
 
-// Returns none unless the mapping has a range exactly if the feature does, and in the same unit.
+// Returns none unless the mapping has a range exactly if the feature does, and one that can be put
+// in the feature's unit.
 pub fn fit(mapping: Mapping, feature: Feature) -> Fit? {
   claim match (mapping.range, feature.range) {
     (none, none) => result == :stated
-    (some(disclosed), some(claimed)) if disclosed.unit == claimed.unit => result
+    (some(disclosed), some(claimed)) if ranges.are_comparable(disclosed, claimed) => result
         is some(:inside | :overlapping | :outside)
       and (result == :inside) == ranges.lies_within(disclosed, claimed)
       and (result == :outside) == not ranges.shares_a_value(disclosed, claimed)
@@ -71,7 +72,7 @@ pub spec fn describes_wholly(mapping: Mapping, feature: Feature) -> Bool {
   mapping.feature == feature.name and match (mapping.range, feature.range) {
     (none, none) => true
     (some(disclosed), some(claimed)) =>
-      disclosed.unit == claimed.unit and ranges.lies_within(disclosed, claimed)
+      ranges.are_comparable(disclosed, claimed) and ranges.lies_within(disclosed, claimed)
     else => false
   }
 }
@@ -80,7 +81,7 @@ pub spec fn overlaps(mapping: Mapping, feature: Feature) -> Bool {
   mapping.feature == feature.name
     and mapping.range is some(disclosed)
     and feature.range is some(claimed)
-    and disclosed.unit == claimed.unit
+    and ranges.are_comparable(disclosed, claimed)
     and ranges.shares_a_value(disclosed, claimed)
 }
 

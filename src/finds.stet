@@ -86,7 +86,7 @@ fn check_mappings(terms: Terms, mappings: [Mapping]) {
     _ = error.check_field(
       "mappings[{at}].range",
       evidence.fit(mapping, feature),
-      "must be in the feature's unit, or be left out if the feature has no range",
+      "must be in the feature's unit or convert to it, or be left out if the feature has no range",
     )
   }
 }

@@ -24,6 +24,14 @@ pub fn tie(body: Str, feature: Str, parent: Str) -> Text {
 // The descaler with a pot of 600, and its amount tied to its acid.
 pub fn tied_descaler() -> Text { tie(descaler().replace("900", "600"), "amount", "acid") }
 
+// The tied descaler, with at most 50 ppm of iron in place of its gum.
+pub fn low_iron_descaler() -> Text {
+  tied_descaler().replace(
+    `"name":"gum","description":"xanthan gum"`,
+    `"name":"iron","description":"its iron","range":{"unit":"ppm","max":50}`,
+  )
+}
+
 // A contest at `path`, with Eve as its examiner and Ann and Bo as its searchers.
 pub data Cast { path: Text, eve: TestClient, ann: TestClient, bo: TestClient }
 
@@ -45,6 +53,12 @@ pub const gum = `{"feature":"gum","passage":"thickened with xanthan"}`
 pub fn amount(min: Int, max: Int) -> Text {
   range = json.object().put("unit", "wt%").put("min", min).put("max", max)
   json.object().put("feature", "amount").put("passage", "see table").object("range", range).finish()
+}
+
+// Returns a mapping for a numeric feature. `ends` is the rest of its range's JSON.
+pub fn measured(feature: Str, ends: Str, unit: Str) -> Text {
+  range = `{"unit":` + json.quote(unit) + "," + ends + "}"
+  `{"feature":` + json.quote(feature) + `,"passage":"see table","range":` + range + "}"
 }
 
 pub fn citation(title: Str, published: Str = "2019-01-01") -> Text {

@@ -11,6 +11,7 @@ import server/two_worlds
 import ./helpers {
   Cast, Review, acid, amount, citation, confirm, descaler, find_body, gum, invite, seal, sign_up,
   start_contest, known_as, paper, start_review, tie, tied_descaler, by, review_of,
+  low_iron_descaler, measured,
 }
 import ./schedule { Phase }
 
@@ -162,7 +163,7 @@ test "a mapping has to suit one of the features" with scenarios {
       (acid.replace(`"acid"`, `"salt"`), "feature"),
       (acid.replace(`"acid"`, `"amount"`), "range"),
       (amount(3, 4).replace("amount", "acid"), "range"),
-      (amount(3, 4).replace("wt%", "ppm"), "range"),
+      (amount(3, 4).replace("wt%", "vol%"), "range"),
     ] {
       reply = ann.post("{path}/finds", find_body(citation("A"), [gum, mapping]))
       expect reply.status() == 400 and reply.text_at("field") == "mappings[1].{field}"
@@ -837,6 +838,46 @@ test "with no finds, a chart has no documents and covers nothing" with scenarios
       == `{"is_final":false,"documents":[],"rows":[{"feature":"acid","cells":[]},`
         + `{"feature":"amount","cells":[]},{"feature":"gum","cells":[]}],`
         + `"uncovered":["acid","amount","gum"],"covers_claim":false}`
+  })
+}
+
+test "an amount in another unit covers, overlaps and is detached like any other" with scenarios {
+  with_server(() => {
+    review = review_of(low_iron_descaler(), [
+      by("ann", paper("One"), [acid, amount(3, 4)]),
+      by("bo", paper("Two"), [acid, measured("amount", `"min":40,"max":90`, "g/kg")]),
+      by("cy", paper("Three"), [measured("amount", `"min":30000,"max":40000`, "ppm")]),
+    ])
+
+    expect review.report().json_at("features.1")
+      == `{"name":"amount","covered_by":[0],"overlapped_by":[1],"detached_in":[2]}`
+    expect review.award() == "250.00 150.00 0.00 200.00"
+  })
+}
+
+test "a range that doesn't convert is refused, and its find isn't stored" with scenarios {
+  body = low_iron_descaler().replace(
+    "]}",
+    `,{"name":"heat","description":"its temperature","range":{"unit":"°C","min":20,"max":60}}]}`,
+  )
+
+  with_server(() => {
+    Cast { path, ann, .. } = start_contest(body)
+    for mapping in [
+      measured("amount", `"min":3,"max":4`, "vol%"),
+      measured("amount", `"min":3,"max":4`, "mg/L"),
+      measured("amount", `"min":3,"max":4`, "PPM"),
+      measured("iron", `"min":200000000`, "wt%"),
+      measured("heat", `"min":30,"max":40`, "K"),
+      measured("heat", `"min":30,"max":40`, "ppm"),
+    ] {
+      reply = ann.post("{path}/finds", find_body(paper("One"), [acid, mapping]))
+      expect reply.status() == 400 and reply.text_at("field") == "mappings[1].range"
+    }
+
+    expect ann.get("{path}/finds").int_at("finds.size") == 0
+    find = seal(ann, path, paper("One"), [measured("heat", `"min":30,"max":40`, "°C")])
+    expect ann.get(find).text_at("mappings.0.fit") == "inside"
   })
 }
 

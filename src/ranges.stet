@@ -2,6 +2,7 @@
 import json { Json }
 
 pub type Number = Decimal(6) where -1_000_000_000_000 <= it <= 1_000_000_000_000
+const largest: Number = 1_000_000_000_000
 pub type Unit = Text where it.size <= 40 and not it.is_blank(), "must have 1 to 40 bytes"
 
 // `min` and `max` include their number, and `above` and `below` leave it out. A side with neither
@@ -27,53 +28,64 @@ fn is_well_formed(min: Number?, above: Number?, max: Number?, below: Number?) ->
 
 // Ranges are compared in steps of half a millionth. An even step is a Number, and an odd one stands
 // for all the values between two neighbors, so an end that's left out is just one step further in.
-const far_step = 3_000_000_000_000_000_000
+// `scale` turns the range's unit into a finer one first, so that nothing has to be rounded.
+const far_step: i128 = 30_000_000_000_000_000_000_000_000
 
-fn first_step(min: Number?, above: Number?) -> Int {
-  if min is some(end) { return 2 * end.units }
-  if above is some(end) { return 2 * end.units + 1 }
+fn first_step(min: Number?, above: Number?, scale: Scale = 1) -> i128 {
+  if min is some(end) { return 2 * i128(end.units) * scale }
+  if above is some(end) { return 2 * i128(end.units) * scale + 1 }
   -far_step
 }
 
-fn last_step(max: Number?, below: Number?) -> Int {
-  if max is some(end) { return 2 * end.units }
-  if below is some(end) { return 2 * end.units - 1 }
+fn last_step(max: Number?, below: Number?, scale: Scale = 1) -> i128 {
+  if max is some(end) { return 2 * i128(end.units) * scale }
+  if below is some(end) { return 2 * i128(end.units) * scale - 1 }
   far_step
 }
 
-// Whether the range has the value that is `step` halves of a millionth.
-pub spec fn Range.has(self, step: Int) -> Bool {
-  (if @min is some(end) { step >= 2 * end.units } else { true })
-    and (if @above is some(end) { step > 2 * end.units } else { true })
-    and (if @max is some(end) { step <= 2 * end.units } else { true })
-    and (if @below is some(end) { step < 2 * end.units } else { true })
+type Scale = Int where 1 <= it <= 10_000_000
+
+// The only units that convert. They're all by weight.
+table ppb_in(unit: Str) -> Scale? {
+  "wt%"            => 10_000_000
+  "g/kg"           => 1_000_000
+  "ppm" or "mg/kg" => 1_000
+  "ppb"            => 1
+  else             => none
 }
 
-pub spec fn lies_within(disclosed: Range, claimed: Range) -> Bool {
-  every step: Int {
-    if disclosed.has(step) { claimed.has(step) }
+// Returns the size of each unit in one that they share, or none if they don't convert.
+fn scales(from: Str, to: Str) -> (Scale, Scale)? {
+  match (ppb_in(from), ppb_in(to)) {
+    (some(from_size), some(to_size)) => (from_size, to_size)
+    _ if from == to => (1, 1)
+    else => none
   }
-}
-
-pub spec fn shares_a_value(disclosed: Range, claimed: Range) -> Bool {
-  any step: Int { disclosed.has(step) and claimed.has(step) }
 }
 
 pub type Relation = inside | overlapping | outside
 
-// Returns none if the two are in different units, which are never converted.
+// Compares the two exactly. Returns none if the disclosed one can't be put in the claimed one's
+// unit.
 pub fn compare(disclosed: Range, claimed: Range) -> Relation? {
-  claim (result is none) == (disclosed.unit != claimed.unit)
+  claim (result is not none) == are_comparable(disclosed, claimed)
   claim if result is some(relation) {
     (relation is :inside) == lies_within(disclosed, claimed)
       and (relation is :outside) == not shares_a_value(disclosed, claimed)
   }
 
-  if disclosed.unit != claimed.unit { return none }
-  first = first_step(disclosed.min, disclosed.above)
-  last = last_step(disclosed.max, disclosed.below)
-  claimed_first = first_step(claimed.min, claimed.above)
-  claimed_last = last_step(claimed.max, claimed.below)
+  (scale, claimed_scale) = try scales(disclosed.unit, claimed.unit)
+  for end in [disclosed.min, disclosed.above, disclosed.max, disclosed.below] {
+    if end is some(number)
+        and i128(number.units).abs() * scale > i128(largest.units) * claimed_scale {
+      return none
+    }
+  }
+
+  first = first_step(disclosed.min, disclosed.above, scale)
+  last = last_step(disclosed.max, disclosed.below, scale)
+  claimed_first = first_step(claimed.min, claimed.above, claimed_scale)
+  claimed_last = last_step(claimed.max, claimed.below, claimed_scale)
 
   // These three values settle both questions.
   prove disclosed.has(first) and disclosed.has(last)
@@ -82,4 +94,51 @@ pub fn compare(disclosed: Range, claimed: Range) -> Relation? {
 
   if last < claimed_first or claimed_last < first { return :outside }
   if claimed_first <= first and last <= claimed_last { :inside } else { :overlapping }
+}
+
+// The rest is for claims, and isn't built.
+
+// How many of the unit make 1 wt%.
+spec fn per_percent(unit: Str) -> Int? {
+  match unit {
+    "wt%" => 1
+    "g/kg" => 10
+    "ppm" | "mg/kg" => 10_000
+    "ppb" => 10_000_000
+    else => none
+  }
+}
+
+// A number in halves of a millionth: of a ppb if its unit converts, or else of the unit itself.
+spec fn in_steps(number: Number, unit: Str) -> i128 {
+  2 * number.units * (if per_percent(unit) is some(count) { 10_000_000 / count } else { 1 })
+}
+
+spec fn Range.has(self, step: i128) -> Bool {
+  (if @min is some(end) { step >= in_steps(end, @unit) } else { true })
+    and (if @above is some(end) { step > in_steps(end, @unit) } else { true })
+    and (if @max is some(end) { step <= in_steps(end, @unit) } else { true })
+    and (if @below is some(end) { step < in_steps(end, @unit) } else { true })
+}
+
+// Whether they have one unit, or both convert and no number would be too large for the claimed
+// unit.
+pub spec fn are_comparable(disclosed: Range, claimed: Range) -> Bool {
+  limit = in_steps(1_000_000_000_000, claimed.unit)
+  disclosed.unit == claimed.unit
+    or (per_percent(disclosed.unit) is not none
+      and per_percent(claimed.unit) is not none
+      and every end in [disclosed.min, disclosed.above, disclosed.max, disclosed.below] {
+        if end is some(number) { -limit <= in_steps(number, disclosed.unit) <= limit }
+      })
+}
+
+pub spec fn lies_within(disclosed: Range, claimed: Range) -> Bool {
+  every step: i128 {
+    if disclosed.has(step) { claimed.has(step) }
+  }
+}
+
+pub spec fn shares_a_value(disclosed: Range, claimed: Range) -> Bool {
+  any step: i128 { disclosed.has(step) and claimed.has(step) }
 }

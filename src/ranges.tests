@@ -1,4 +1,6 @@
-fn range(ends: Str) -> Range { json.decode<Range>(`{"unit":"wt%",` + ends + "}") }
+fn range(ends: Str, unit: Str = "wt%") -> Range {
+  json.decode<Range>(`{"unit":` + json.quote(unit) + "," + ends + "}")
+}
 
 fn against_2_to_5(ends: Str) -> Relation? { compare(range(ends), range(`"min":2,"max":5`)) }
 
@@ -27,8 +29,50 @@ test "there are values between two neighboring numbers" {
   expect compare(range(`"below":1.000001`), range(`"above":1`)) == :overlapping
 }
 
-test "ranges in different units aren't compared" {
+test "ranges in different units aren't compared, unless both are among the five" {
   expect compare(Range { unit: "mM", min: 1 }, Range { unit: "MM", min: 1 }) is none
+  other = range(`"min":1`, each("vol%", "mg/L", "PPM", "ppm ", "wt %", "%", "ppt", "g/g"))
+  by_weight = range(`"min":1`, each("wt%", "g/kg", "ppm", "mg/kg", "ppb"))
+  expect compare(other, by_weight) is none and compare(by_weight, other) is none
+  expect compare(other, other) == :inside
+}
+
+fn exactly(value: Number, unit: Str) -> Range { Range { unit, min: value, max: value } }
+
+fn one_percent() -> List<Range> {
+  [
+    exactly(1, "wt%"),
+    exactly(10, "g/kg"),
+    exactly(10_000, "ppm"),
+    exactly(10_000, "mg/kg"),
+    exactly(10_000_000, "ppb"),
+  ]
+}
+
+test "1 wt% is the same in each of the five units" {
+  expect compare(each(one_percent()), each(one_percent())) == :inside
+}
+
+test "a difference that six places of the claim's unit can't show still decides the fit" {
+  (ends, relation) = each(
+    (`"min":30000000,"max":50000000.000001`, Relation.overlapping),
+    (`"min":19999999,"max":40000000`, Relation.overlapping),
+    (`"above":49999999.999999`, Relation.overlapping),
+    (`"min":50000001,"max":50000001`, Relation.outside),
+    (`"above":30000000,"below":30000001`, Relation.inside),
+  )
+
+  expect compare(range(ends, "ppb"), range(`"min":2,"max":5`)) == relation
+  expect compare(range(`"max":49999999`, "ppb"), range(`"below":5`)) == :inside
+}
+
+test "no end may convert to more than a number can be" {
+  (end, sign) = (each(`"min":`, `"above":`, `"max":`, `"below":`), each("", "-"))
+  claimed = range(`"max":50`, "ppb")
+  expect compare(range("{end}{sign}100000"), claimed) is not none
+  expect compare(range("{end}{sign}100000.000001"), claimed) is none
+  expect compare(range("{end}{sign}1000000000000"), claimed) is none
+  expect compare(claimed, range("{end}{sign}1000000000000")) is not none
 }
 
 test "a range that is empty, has no end or has two on one side is refused" {
