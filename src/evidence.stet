@@ -57,6 +57,12 @@ pub fn fit(mapping: Mapping, feature: Feature) -> Fit? {
   }
 }
 
+// Returns the mapping's range in its feature's unit, if it was sent in another. It has to have a
+// fit.
+pub fn converted(mapping: Mapping, feature: Feature) -> Range? {
+  ranges.convert(try mapping.range, try feature.range)
+}
+
 // How well a document supports one feature. Only `full` covers it.
 pub table Support | halves: Int {
   nothing         | 0

@@ -21,7 +21,14 @@ pub fn add_routes(edit router: http.Router<Text>) {
   router.write("PUT /contests/:contest/finds/:id/ruling", rule)
 }
 
-pub data MappingResponse { feature: Text, passage: Text, location: Label?, range: Range?, fit: Fit }
+pub data MappingResponse {
+  feature: Text,
+  passage: Text,
+  location: Label?,
+  range: Range?,
+  converted: Range?,
+  fit: Fit,
+}
 
 pub data RulingResponse {
   document: Citation,
@@ -64,14 +71,16 @@ fn describe(state: State, viewer: Viewer, terms: Terms, id: Str) -> FindResponse
 }
 
 fn describe_mapping(terms: Terms, mapping: Mapping) -> MappingResponse {
-  Mapping { feature, passage, location, range } = mapping
-  fit = terms.feature(feature).map(it => evidence.fit(mapping, it)) else none
+  claim result.range == mapping.range
+
+  feature = terms.feature(mapping.feature) else panic("a find is checked when it's sealed")
   MappingResponse {
-    feature,
-    passage,
-    location,
-    range,
-    fit: fit else panic("a find is checked when it's sealed"),
+    feature: mapping.feature,
+    passage: mapping.passage,
+    location: mapping.location,
+    range: mapping.range,
+    converted: evidence.converted(mapping, feature),
+    fit: evidence.fit(mapping, feature) else panic("a find is checked when it's sealed"),
   }
 }
 

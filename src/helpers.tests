@@ -1,6 +1,7 @@
 // Helpers for the tests that call the server.
 import json
 import server/scenarios { Reply, TestClient, anonymous, as_user, wait }
+import ./ranges { Range }
 
 pub fn sign_up(name: Str) -> TestClient {
   as_user(name).with_login(anonymous().post("/join", "name={name}&password={name}+password", :form))
@@ -55,10 +56,18 @@ pub fn amount(min: Int, max: Int) -> Text {
   json.object().put("feature", "amount").put("passage", "see table").object("range", range).finish()
 }
 
-// Returns a mapping for a numeric feature. `ends` is the rest of its range's JSON.
+// `ends` is the rest of the range's JSON.
+fn range_json(ends: Str, unit: Str) -> Text { `{"unit":` + json.quote(unit) + "," + ends + "}" }
+
+pub fn range_of(ends: Str, unit: Str) -> Range { json.decode<Range>(range_json(ends, unit)) }
+
+// Returns a mapping for a numeric feature.
 pub fn measured(feature: Str, ends: Str, unit: Str) -> Text {
-  range = `{"unit":` + json.quote(unit) + "," + ends + "}"
-  `{"feature":` + json.quote(feature) + `,"passage":"see table","range":` + range + "}"
+  `{"feature":`
+    + json.quote(feature)
+    + `,"passage":"see table","range":`
+    + range_json(ends, unit)
+    + "}"
 }
 
 pub fn citation(title: Str, published: Str = "2019-01-01") -> Text {

@@ -11,8 +11,9 @@ import server/two_worlds
 import ./helpers {
   Cast, Review, acid, amount, citation, confirm, descaler, find_body, gum, invite, seal, sign_up,
   start_contest, known_as, paper, start_review, tie, tied_descaler, by, review_of,
-  low_iron_descaler, measured,
+  low_iron_descaler, measured, range_of,
 }
+import ./ranges { Range }
 import ./schedule { Phase }
 
 fn with_server(scenario: fn()) { scenarios.run(main, scenario) }
@@ -838,6 +839,36 @@ test "with no finds, a chart has no documents and covers nothing" with scenarios
       == `{"is_final":false,"documents":[],"rows":[{"feature":"acid","cells":[]},`
         + `{"feature":"amount","cells":[]},{"feature":"gum","cells":[]}],`
         + `"uncovered":["acid","amount","gum"],"covers_claim":false}`
+  })
+}
+
+fn range_at(reply: Reply, path: Str) -> Range { json.decode<Range>(reply.json_at(path)) }
+
+test "a range is shown as it was sent, and in its feature's unit too" with scenarios {
+  with_server(() => {
+    Cast { path, ann, .. } = start_contest(low_iron_descaler())
+    for (feature, ends, unit, fit, converted) in [
+      ("amount", `"min":20,"max":50`, "g/kg", "inside", `"min":2,"max":5`),
+      ("amount", `"min":40,"max":90`, "g/kg", "overlapping", `"min":4,"max":9`),
+      ("amount", `"min":60000,"max":80000`, "mg/kg", "outside", `"min":6,"max":8`),
+      ("amount", `"above":50`, "g/kg", "outside", `"above":5`),
+      ("amount", `"min":30000000,"max":50000001`, "ppb", "overlapping", `"min":3,"max":5.000001`),
+      ("iron", `"min":0.001,"max":0.002`, "wt%", "inside", `"min":10,"max":20`),
+      ("iron", `"min":0.004,"max":0.006`, "wt%", "overlapping", `"min":40,"max":60`),
+      ("iron", `"below":20500`, "ppb", "inside", `"below":20.5`),
+      ("iron", `"min":10,"max":20`, "mg/kg", "inside", `"min":10,"max":20`),
+    ] {
+      find = ann.get(seal(ann, path, paper("One"), [measured(feature, ends, unit)]))
+      claimed_unit = if feature == "iron" { "ppm" } else { "wt%" }
+      expect range_at(find, "mappings.0.range") == range_of(ends, unit)
+      expect range_at(find, "mappings.0.converted") == range_of(converted, claimed_unit)
+      expect find.text_at("mappings.0.fit") == fit
+    }
+
+    own = measured("iron", `"min":10,"max":20`, "ppm")
+    expect ann.get(seal(ann, path, paper("One"), [own])).json_at("mappings.0")
+      == `{"feature":"iron","passage":"see table",`
+        + `"range":{"unit":"ppm","min":10.000000,"max":20.000000},"fit":"inside"}`
   })
 }
 

@@ -96,6 +96,41 @@ pub fn compare(disclosed: Range, claimed: Range) -> Relation? {
   if claimed_first <= first and last <= claimed_last { :inside } else { :overlapping }
 }
 
+// Returns the disclosed range in the claimed one's unit, or none if it's in that already. It's
+// rounded, so it's only for showing.
+pub fn convert(disclosed: Range, claimed: Range) -> Range? {
+  require compare(disclosed, claimed) is not none
+  claim (result is none) == (disclosed.unit == claimed.unit)
+  claim if result is some(shown) { shown.unit == claimed.unit and shown.is_close_to(disclosed) }
+
+  // Rounding never passes a range off as one that lies inside the claim.
+  claim if result is some(shown) and lies_within(shown, claimed) { lies_within(disclosed, claimed) }
+
+  if disclosed.unit == claimed.unit { return none }
+  if disclosed.in_unit(claimed.unit, lower: :half_up, upper: :half_up) is some(nearest)
+      and (compare(nearest, claimed) != :inside or compare(disclosed, claimed) == :inside) {
+    return nearest
+  }
+
+  disclosed.in_unit(claimed.unit, lower: :floor, upper: :ceiling)
+    else panic("rounding outward leaves no range empty")
+}
+
+// Returns none if rounding its lower and upper ends in these ways would leave it empty.
+fn Range.in_unit(self, unit: Unit, lower: Round, upper: Round) -> Range? {
+  (from, to) = scales(@unit, unit) else panic("the units convert")
+  min = @min.map(end => rescale(end, from, to, lower))
+  above = @above.map(end => rescale(end, from, to, lower))
+  max = @max.map(end => rescale(end, from, to, upper))
+  below = @below.map(end => rescale(end, from, to, upper))
+  if not is_well_formed(min, above, max, below) { return none }
+  Range { unit, min, above, max, below }
+}
+
+fn rescale(number: Number, from: Scale, to: Scale, rounding: Round) -> Number {
+  number.mul_div(from, to, rounding) else panic("a range that can be compared isn't too large")
+}
+
 // The rest is for claims, and isn't built.
 
 // How many of the unit make 1 wt%.
@@ -141,4 +176,23 @@ pub spec fn lies_within(disclosed: Range, claimed: Range) -> Bool {
 
 pub spec fn shares_a_value(disclosed: Range, claimed: Range) -> Bool {
   any step: i128 { disclosed.has(step) and claimed.has(step) }
+}
+
+// Whether it has the same kinds of end as the range that was sent, and each is less than a
+// millionth of its own unit from the exact value.
+pub spec fn Range.is_close_to(self, sent: Range) -> Bool {
+  is_close(@min, @unit, sent.min, sent.unit)
+    and is_close(@above, @unit, sent.above, sent.unit)
+    and is_close(@max, @unit, sent.max, sent.unit)
+    and is_close(@below, @unit, sent.below, sent.unit)
+}
+
+spec fn is_close(shown: Number?, unit: Str, sent: Number?, sent_unit: Str) -> Bool {
+  millionth = in_steps(0.000001, unit)
+  match (shown, sent) {
+    (some(rounded), some(exact)) =>
+      -millionth < in_steps(rounded, unit) - in_steps(exact, sent_unit) < millionth
+    (none, none) => true
+    else => false
+  }
 }

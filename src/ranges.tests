@@ -1,6 +1,6 @@
-fn range(ends: Str, unit: Str = "wt%") -> Range {
-  json.decode<Range>(`{"unit":` + json.quote(unit) + "," + ends + "}")
-}
+import ./helpers
+
+fn range(ends: Str, unit: Str = "wt%") -> Range { helpers.range_of(ends, unit) }
 
 fn against_2_to_5(ends: Str) -> Relation? { compare(range(ends), range(`"min":2,"max":5`)) }
 
@@ -50,7 +50,9 @@ fn one_percent() -> List<Range> {
 }
 
 test "1 wt% is the same in each of the five units" {
-  expect compare(each(one_percent()), each(one_percent())) == :inside
+  (disclosed, claimed) = (each(one_percent()), each(one_percent()))
+  expect compare(disclosed, claimed) == :inside
+  expect convert(disclosed, claimed) == if disclosed == claimed { none } else { some(claimed) }
 }
 
 test "a difference that six places of the claim's unit can't show still decides the fit" {
@@ -69,10 +71,35 @@ test "a difference that six places of the claim's unit can't show still decides 
 test "no end may convert to more than a number can be" {
   (end, sign) = (each(`"min":`, `"above":`, `"max":`, `"below":`), each("", "-"))
   claimed = range(`"max":50`, "ppb")
-  expect compare(range("{end}{sign}100000"), claimed) is not none
+  expect convert(range("{end}{sign}100000"), claimed) == range("{end}{sign}1000000000000", "ppb")
   expect compare(range("{end}{sign}100000.000001"), claimed) is none
   expect compare(range("{end}{sign}1000000000000"), claimed) is none
   expect compare(claimed, range("{end}{sign}1000000000000")) is not none
+}
+
+fn ppb_against_2_to_5(ends: Str) -> Range? { convert(range(ends, "ppb"), range(`"min":2,"max":5`)) }
+
+test "a converted range has the nearest numbers, with a half going away from 0" {
+  (sent, shown) = each(
+    (`"min":23456789,"max":34567891`, `"min":2.345679,"max":3.456789`),
+    (`"above":-5,"below":25`, `"above":-0.000001,"below":0.000003`),
+    (`"min":30000001,"max":30000001`, `"min":3,"max":3`),
+    (`"min":30000000,"max":49999999`, `"min":3,"max":5`),
+  )
+
+  expect ppb_against_2_to_5(sent) == range(shown)
+}
+
+test "a converted range is rounded outward if it would be empty, or wrongly look inside" {
+  (sent, shown) = each(
+    (`"above":1,"below":2`, `"above":0,"below":0.000001`),
+    (`"min":-2,"below":-1`, `"min":-0.000001,"below":0`),
+    (`"min":30000000,"max":50000001`, `"min":3,"max":5.000001`),
+    (`"above":19999999,"below":40000000`, `"above":1.999999,"below":4`),
+    (`"min":50000001,"max":50000001`, `"min":5,"max":5.000001`),
+  )
+
+  expect ppb_against_2_to_5(sent) == range(shown)
 }
 
 test "a range that is empty, has no end or has two on one side is refused" {
