@@ -15,6 +15,7 @@ pub data Quote {
   passage: Passage,
   location: Label?,
   range: Range?,
+  converted: Range?,
   fit: Fit,
   find: Text,
   searcher: Text,
@@ -85,6 +86,7 @@ pub fn offer(edit best: Quote?, feature: Feature, entry: Entry, find: Find) {
       passage: mapping.passage,
       location: mapping.location,
       range: mapping.range,
+      converted: evidence.converted(mapping, feature),
       fit,
       find: entry.find,
       searcher: entry.searcher,

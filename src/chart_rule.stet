@@ -43,6 +43,7 @@ pub spec fn Quote.is_from(self, feature: Feature, entry: Entry, find: Find) -> B
         and @location == mapping.location
         and @range == mapping.range
         and evidence.fit(mapping, feature) == @fit
+        and evidence.converted(mapping, feature) == @converted
     }
 }
 

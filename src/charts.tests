@@ -3,6 +3,7 @@ import server/private_rows { Private }
 import ./chart { Status }
 import ./evidence { Citation, Find, Fit, Mapping }
 import ./helpers { acid, amount, gum, paper, tied_descaler }
+import ./ranges { Range }
 import ./schedule { Contest }
 import ./state { Seat }
 
@@ -15,7 +16,18 @@ table Kind    | feature: Int | fit: Fit     | place: Int {
   gum         | 2            | :stated      | 0
 }
 
-data Passage { kind: Kind, is_confirmed: Bool = true }
+// How many of each unit make 1 wt%.
+const units: List<(Text, Int)> = [
+  ("wt%", 1),
+  ("g/kg", 10),
+  ("ppm", 10_000),
+  ("mg/kg", 10_000),
+  ("ppb", 10_000_000),
+]
+
+type UnitNumber = Int where 0 <= it < 5
+
+data Passage { kind: Kind, is_confirmed: Bool = true, unit: UnitNumber = 0 }
 type Passages = List<Passage> where 1 <= it.size <= 6
 type Few = Int where 0 <= it < 3
 
@@ -34,11 +46,23 @@ fn Sample.searcher(self) -> Str {
   if @is_anns { "ann" } else { "bo" }
 }
 
-fn Sample.find(self, id: Int) -> Find {
+// Returns the mapping with any amount in wt%.
+fn Kind.mapping(self) -> Mapping {
   texts: List<Text> = [acid, amount(3, 4), amount(4, 9), amount(6, 9), gum]
+  json.decode<Mapping>(texts[Int(self)])
+}
+
+fn Passage.range(self) -> Range? {
+  Range { min, max, .. } = try @kind.mapping().range
+  (unit, count) = units[@unit]
+  Range { unit, min: (try min) * count, max: (try max) * count }
+}
+
+fn Sample.find(self, id: Int) -> Find {
   mappings = List.filled_by(@passages.size, at => Mapping {
-    ..json.decode<Mapping>(texts[Int(@passages[at].kind)]),
+    ..@passages[at].kind.mapping(),
     passage: "passage {at} of find {id}",
+    range: @passages[at].range(),
   })
 
   // The searcher's own date is never the one that was ruled.
@@ -106,13 +130,14 @@ test "a chart matches the plain model" (samples: Samples) {
         else => :covered
       }
 
-      mapping = samples[id].find(id).mappings[at]
+      (mapping, quoted) = (samples[id].find(id).mappings[at], samples[id].passages[at])
       expect cell.status == expected and year < 2
       expect cell.quote == Quote {
         passage: "passage {at} of find {id}",
         location: mapping.location,
         range: mapping.range,
-        fit: samples[id].passages[at].kind.fit,
+        converted: if quoted.unit == 0 { none } else { quoted.kind.mapping().range },
+        fit: quoted.kind.fit,
         find: "{id}",
         searcher: samples[id].searcher(),
         citation: samples[id].citation(year),

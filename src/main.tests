@@ -886,6 +886,53 @@ test "an amount in another unit covers, overlaps and is detached like any other"
   })
 }
 
+test "an amount in ppm earns, and is quoted with its conversion after a restart" with scenarios {
+  with_server(() => {
+    in_ppm = measured("amount", `"min":30000,"max":40000`, "ppm")
+    review = review_of(low_iron_descaler(), [by("ann", paper("One"), [acid, in_ppm])])
+    find = review.eve.get(review.finds[0])
+    expect review.award() == "400.00 0.00 0.00 200.00"
+    expect review.eve.post("{review.path}/settle", "").status() == 200
+
+    kill()
+    start([])
+    chart = review.chart()
+    expect chart.text_at("rows.1.cells.0.status") == "covered"
+    for (reply, at) in [(find, "mappings.1"), (chart, "rows.1.cells.0.quote")] {
+      expect range_at(reply, "{at}.range") == Range { unit: "ppm", min: 30_000, max: 40_000 }
+      expect range_at(reply, "{at}.converted") == Range { unit: "wt%", min: 3, max: 4 }
+      expect reply.text_at("{at}.fit") == "inside"
+    }
+  })
+}
+
+test "a later edition's better amount is quoted, whatever its unit" with scenarios {
+  with_server(() => {
+    review = review_of(low_iron_descaler(), [
+      by("ann", paper("Kettle"), [acid, amount(4, 9)]),
+      by("bo", paper("Kettle", published: "2012-01-01"), [
+        measured("amount", `"min":25,"max":35`, "g/kg"),
+      ]),
+    ])
+
+    (chart, quote) = (review.chart(), "rows.1.cells.0.quote")
+    expect review.documents() == `["ann","bo"] in [[0]]`
+    expect chart.text_at("{quote}.searcher") == "bo"
+    expect range_at(chart, "{quote}.converted") == Range { unit: "wt%", min: 2.5, max: 3.5 }
+    expect review.award() == "250.00 150.00 0.00 200.00"
+  })
+}
+
+test "an amount that sticks out by one ppb never covers its feature" with scenarios {
+  with_server(() => {
+    barely_out = measured("amount", `"min":30000000,"max":50000001`, "ppb")
+    review = review_of(low_iron_descaler(), [by("ann", paper("One"), [acid, barely_out])])
+    expect statuses(review.chart())[1] == "amount: overlapped"
+    expect review.chart().json_at("rows.1.cells.0.quote.converted.max") == "5.000001"
+    expect review.award() == "300.00 0.00 0.00 300.00"
+  })
+}
+
 test "a range that doesn't convert is refused, and its find isn't stored" with scenarios {
   body = low_iron_descaler().replace(
     "]}",
