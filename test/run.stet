@@ -44,14 +44,21 @@ fn join(name: Str) -> web.Client {
   web.Client { ..guest, auth: web.bearer_from_secret(token, url) }
 }
 
-data Feature is Json { name: Text, description: Text, of: Text? }
-data Mapping is Json { feature: Text, passage: Text, location: Text? = none }
+type Number = Decimal(6)
+data Range { unit: Text, above: Number, below: Number }
+data Feature is Json { name: Text, description: Text, range: Range?, of: Text? }
+data Mapping is Json { feature: Text, passage: Text, location: Text? = none, range: Range? = none }
 
-// With ties, each feature is tied to the one before it.
+fn widest(unit: Str) -> Range {
+  Range { unit, above: -1_000_000_000_000, below: 1_000_000_000_000 }
+}
+
+// With ties, each feature is an amount in mg/kg, and is tied to the one before it.
 fn terms(has_ties: Bool = false) -> Text {
   features = List.filled_by(feature_count, at => Feature {
     name: "f{at}",
-    description: "d".repeat(600),
+    description: "d".repeat(if has_ties { 500 } else { 600 }),  // to just fit in a request
+    range: if has_ties { widest("mg/kg") } else { none },
     of: if has_ties and at > 0 { "f{at - 1}" } else { none },
   })
 
@@ -83,7 +90,8 @@ fn longest(start: Str, size: Size) -> Text { start + "\u{1}".repeat(size - start
 
 data Identifier is Json { scheme: Text, value: Text }
 
-// Returns an edition of the document that shows one feature, with every text as long as it can be.
+// Returns an edition of the document that shows one feature, with every text as long as it can be,
+// and a range that has to be converted.
 fn long_find(document: Int, feature: Int) -> Text {
   identifiers =
     List.filled_by(16, at => Identifier { scheme: "other", value: longest("{document} {at}", 200) })
@@ -97,12 +105,14 @@ fn long_find(document: Int, feature: Int) -> Text {
     feature: "f{feature}",
     passage: longest("p", 4_000),
     location: longest("l", 200),
+    range: widest("ppm"),
   }
 
   json.object().object("document", citation).put("mappings", [mapping]).finish()
 }
 
-data Cell { status: Text }
+data Quote { converted: Range? }
+data Cell { status: Text, quote: Quote? }
 data Row { cells: List<Cell> }
 data Chart is Json { rows: List<Row>, covers_claim: Bool }
 
@@ -140,6 +150,9 @@ fn run_largest_chart(examiner: web.Client, searchers: [web.Client]) {
     chart = json.decode<Chart>(reply.body)
     covered = chart.rows.sum(row => row.cells.count(cell => cell.status == "covered"))
     if covered != 64 * feature_count or not chart.covers_claim { panic("the chart isn't full") }
+    if not chart.rows.all(row => row.cells.all(cell => cell.quote?.converted == widest("mg/kg"))) {
+      panic("a range wasn't converted")
+    }
   })
 }
 
