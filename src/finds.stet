@@ -71,7 +71,11 @@ fn describe(state: State, viewer: Viewer, terms: Terms, id: Str) -> FindResponse
 }
 
 fn describe_mapping(terms: Terms, mapping: Mapping) -> MappingResponse {
+  // The range is shown as it was sent, whatever it converts to.
   claim result.range == mapping.range
+  claim terms.feature(mapping.feature) is some(claimed)
+    and result.converted == evidence.converted(mapping, claimed)
+    and evidence.fit(mapping, claimed) == result.fit
 
   feature = terms.feature(mapping.feature) else panic("a find is checked when it's sealed")
   MappingResponse {

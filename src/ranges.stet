@@ -63,6 +63,10 @@ fn scales(from: Str, to: Str) -> (Scale, Scale)? {
   }
 }
 
+fn is_too_large(number: Number, from: Scale, to: Scale) -> Bool {
+  i128(number.units).abs() * from > i128(largest.units) * to
+}
+
 pub type Relation = inside | overlapping | outside
 
 // Compares the two exactly. Returns none if the disclosed one can't be put in the claimed one's
@@ -76,10 +80,7 @@ pub fn compare(disclosed: Range, claimed: Range) -> Relation? {
 
   (scale, claimed_scale) = try scales(disclosed.unit, claimed.unit)
   for end in [disclosed.min, disclosed.above, disclosed.max, disclosed.below] {
-    if end is some(number)
-        and i128(number.units).abs() * scale > i128(largest.units) * claimed_scale {
-      return none
-    }
+    if end is some(number) and is_too_large(number, scale, claimed_scale) { return none }
   }
 
   first = first_step(disclosed.min, disclosed.above, scale)
@@ -100,6 +101,7 @@ pub fn compare(disclosed: Range, claimed: Range) -> Relation? {
 // rounded, so it's only for showing.
 pub fn convert(disclosed: Range, claimed: Range) -> Range? {
   require compare(disclosed, claimed) is not none
+  claim never panics
   claim (result is none) == (disclosed.unit == claimed.unit)
   claim if result is some(shown) { shown.unit == claimed.unit and shown.is_close_to(disclosed) }
 
@@ -128,7 +130,12 @@ fn Range.in_unit(self, unit: Unit, lower: Round, upper: Round) -> Range? {
 }
 
 fn rescale(number: Number, from: Scale, to: Scale, rounding: Round) -> Number {
-  number.mul_div(from, to, rounding) else panic("a range that can be compared isn't too large")
+  require not is_too_large(number, from, to)
+  claim never panics
+  claim if rounding is :floor { result.units * to <= number.units * from }
+  claim if rounding is :ceiling { result.units * to >= number.units * from }
+
+  number.mul_div(from, to, rounding) else panic("it isn't too large")
 }
 
 // The rest is for claims, and isn't built.
