@@ -60,6 +60,14 @@ pub fn fit(mapping: Mapping, feature: Feature) -> Fit? {
 // Returns the mapping's range in its feature's unit, if it was sent in another. It has to have a
 // fit.
 pub fn converted(mapping: Mapping, feature: Feature) -> Range? {
+  claim match (mapping.range, feature.range) {
+    (some(disclosed), some(claimed)) if disclosed.unit != claimed.unit => result is some(shown)
+      and shown.unit == claimed.unit
+      and shown.is_close_to(disclosed)
+      and (not ranges.lies_within(shown, claimed) or ranges.lies_within(disclosed, claimed))
+    else => result is none
+  }
+
   ranges.convert(try mapping.range, try feature.range)
 }
 

@@ -53,6 +53,13 @@ fn describe(state: State, viewer: Viewer, terms: Terms, id: Str) -> FindResponse
     result.is_before_cutoff == (ruling.document.published < terms.cutoff)
   }
 
+  // Each range is shown as it was sent, whatever it converts to.
+  claim if succeeds {
+    access.stored_find(state, viewer, id) is some(sent)
+      and result.mappings.size == sent.mappings.size
+      and every at, shown in result.mappings { shown.range == sent.mappings[at].range }
+  }
+
   (searcher, find) = error.found(access.read_find(state, viewer, id))
   ruling = access.ruling(state, viewer, id)
   FindResponse {
@@ -71,8 +78,6 @@ fn describe(state: State, viewer: Viewer, terms: Terms, id: Str) -> FindResponse
 }
 
 fn describe_mapping(terms: Terms, mapping: Mapping) -> MappingResponse {
-  // The range is shown as it was sent, whatever it converts to.
-  claim result.range == mapping.range
   claim terms.feature(mapping.feature) is some(claimed)
     and result.converted == evidence.converted(mapping, claimed)
     and evidence.fit(mapping, claimed) == result.fit

@@ -88,6 +88,17 @@ pub fn compare(disclosed: Range, claimed: Range) -> Relation? {
   claimed_first = first_step(claimed.min, claimed.above, claimed_scale)
   claimed_last = last_step(claimed.max, claimed.below, claimed_scale)
 
+  // Each range has just the steps from its first to its last.
+  prove every step: i128 {
+    if -far_step <= step <= far_step { disclosed.has(step) == (first <= step <= last) }
+  }
+
+  prove every step: i128 {
+    if -far_step <= step <= far_step {
+      claimed.has(step) == (claimed_first <= step <= claimed_last)
+    }
+  }
+
   // These three values settle both questions.
   prove disclosed.has(first) and disclosed.has(last)
   spec common = max(first, claimed_first)
