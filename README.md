@@ -91,6 +91,17 @@ A list takes `limit`, and `from`, which is the previous page's `next`. An error 
 is shown with its `fit`: `stated` if the feature has no range, or else `inside`, `overlapping` or
 `outside`. Only a confirmed mapping that's `stated` or `inside` covers its feature.
 
+**Units.** Five units, spelled exactly so, convert to one another:
+
+1 `wt%` = 10 `g/kg` = 10,000 `ppm` = 10,000 `mg/kg` = 10,000,000 `ppb`
+
+`ppm` and `ppb` are always taken to be by weight. If a feature's range is in one of the five, a mapping's
+may be in any of them, so send it as the document prints it. Its `range` is shown as it was sent. If its
+unit isn't the feature's, it also has `converted`, which is that range in the feature's unit, to six
+decimal places. So 30 to 40 g/kg is `inside` a claim of 2 to 5 wt%, as 3 to 4 wt%. The `fit` goes by the
+exact numbers, and NOTES.md says how `converted` is rounded. Any other pair of different units gets 400,
+and so does a number that would convert to more than 1,000,000,000,000, or less than minus that.
+
 **Ties.** A feature may be `of` an earlier one, its parent. A document covers or overlaps it only if it
 also covers the parent, in any edition that counts and by any searcher. Overlapping the parent isn't
 enough, and a parent has to meet its own tie. Otherwise the feature is detached there: it covers nothing
@@ -130,9 +141,10 @@ pays a document more, and a rare document pays its finder more. A half that noth
 **The chart.** It has a row for each feature, with a cell for each of its `documents`. A cell's `status`
 is `covered`, `overlapped` or `detached`, as in the report. Otherwise it's `outside` if the document's
 finds have a confirmed mapping for the feature, and `missing` if they don't. Every cell but a `missing`
-one has a `quote`: the `passage`, `location`, `range` and `fit` of the best such mapping, with its
-`find`, its `searcher` and its edition's `citation` as ruled. `uncovered` and `covers_claim` are about
-the charted documents alone. It follows the draft until the settling, and then the final report.
+one has a `quote`: the `passage`, `location`, `range`, any `converted` and the `fit` of the best such
+mapping, with its `find`, its `searcher` and its edition's `citation` as ruled. `uncovered` and
+`covers_claim` are about the charted documents alone. It follows the draft until the settling, and then
+the final report.
 
 ## What's proved
 
@@ -155,6 +167,17 @@ src/chart_rule.stet does that for a chart.
 - `covered_by`, `overlapped_by`, `detached_in`, `uncovered` and `covers_claim` are exactly what those
   finds support, once ties are applied. If any feature is covered, there's at least one covering set.
 - A tied feature never covers, overlaps or earns in a document that doesn't cover its parent.
+
+**Units**
+- A range has a fit exactly if it's in its feature's unit, or both are among the five and no number
+  would be too large. That fit goes by its exact values, with nothing rounded. That a find is refused
+  if a range has no fit is only tested.
+- In a find and in a quote, a mapping's `range` has the numbers and the unit that were sealed. It has
+  `converted` exactly if that unit isn't its feature's.
+- `converted` is in the feature's unit, with the same kinds of end, and each is less than a millionth
+  from its exact value. It never lies inside the claim unless the range that was sent does. Which way
+  it's otherwise rounded is only tested.
+- Converting a range that has a fit never panics.
 
 **Editions**
 - Finds that count are one document exactly if they match in an identifier or a label, or have no label
