@@ -148,46 +148,53 @@ the final report.
 
 ## What's proved
 
-The proofs are about calls that return, and take Stet's store and libraries as given.
+The proofs are about calls that return, and take Stet's store and libraries as given. They cover the
+code that decides. That each route hands it the real caller and what was sent, and replies with its
+answer, is only tested. A contest that an earlier release settled keeps that release's report.
 src/report_rule.stet and src/reward_rule.stet say exactly what a report has to hold, and
 src/chart_rule.stet does that for a chart.
 
 **Rulings and the cutoff**
-- Each part of a ruling's citation is what the examiner sent with it, or else the last ruling's, or the
-  searcher's own if there was none, and that's the date that's judged. It supports a feature only as
-  far as the find's confirmed mappings do. Saving it changes no other find's ruling, and no route
-  removes one.
-- A ruling's label is the one that was sent, none if that was `""`, or else the last ruling's.
+- A ruling's citation changes only in the parts that the examiner sends. The rest stays as in the last
+  ruling, or as the searcher gave it if there was none. The cutoff is applied to that citation's date.
+- A label stays until the examiner sends another, or `""` to remove it.
+- A find supports a feature only as far as its confirmed mappings do.
+- Ruling on one find changes no other's ruling, and no ruling is ever removed.
 - A range is `inside` exactly when all its values are in the claimed range, and `outside` exactly when
-  none is. Only a `stated` or `inside` mapping covers, and overlaps never add up to a cover.
+  none is. A side with no end has no limit, so `below` 20 ppm isn't inside 0 to 50 ppm.
+- Only a `stated` or `inside` mapping covers, and overlaps never add up to a cover.
 - A draft is worked out from all of its contest's rulings, and from no others. Settling saves a report
   of the rulings as they are then, and that's the one that's shown afterward.
-- A find is in one of the report's documents exactly if it's dated before the cutoff and supports a
-  feature. Every other is listed as `excluded`, and doesn't cover, earn or link anything.
-- `covered_by`, `overlapped_by`, `detached_in`, `uncovered` and `covers_claim` are exactly what those
-  finds support, once ties are applied. If any feature is covered, there's at least one covering set.
+- A find counts exactly if it has a ruling, is dated before the cutoff and supports a feature. Only finds
+  that count cover, earn or link anything, and each is in one of the report's documents. Every other
+  find with a ruling is listed as `excluded`. A draft doesn't list those that have no ruling yet.
+- `covered_by`, `overlapped_by`, `detached_in`, `uncovered` and `covers_claim` are exactly what the
+  finds that count support, once ties are applied. If any feature is covered, there's a covering set.
 - A tied feature never covers, overlaps or earns in a document that doesn't cover its parent.
 
 **Units**
-- A range has a fit exactly if it's in its feature's unit, or both are among the five and no number
-  would be too large. That fit goes by its exact values, with nothing rounded. That a find is refused
-  if a range has no fit is only tested.
+- A range gets a `fit` exactly if it's in its feature's unit, or both units are among the five and no
+  number would convert to one that's too large. The `fit` goes by the exact numbers, with nothing
+  rounded. That a find with any other range is refused is only tested.
 - In a find and in a quote, a mapping's `range` has the numbers and the unit that were sealed. It has
   `converted` exactly if that unit isn't its feature's.
-- `converted` is in the feature's unit, with the same kinds of end, and each is less than a millionth
-  from its exact value. It never lies inside the claim unless the range that was sent does. Which way
-  it's otherwise rounded is only tested.
-- Converting a range that has a fit never panics.
+- `converted` is in the feature's unit, and has the same kinds of end as `range`. Each end is off by less
+  than a millionth of that unit, which for `wt%` is 10 ppb. Which way it's rounded is only tested.
+- `converted` never lies inside the claim unless `range` does. It can still wrongly look overlapping or
+  outside, so go by the `fit`.
+- Converting a range that has a `fit` never crashes.
 
 **Editions**
+
+Which spellings match, and that a placeholder such as "n/a" matches nothing, is only tested. A duplicate
+that the service fails to match is paid as another document, so check the draft.
 - Finds that count are one document exactly if they match in an identifier or a label, or have no label
-  and match in title and author, or are linked in those ways through others. Which spellings match, and
-  that a placeholder doesn't, is only tested.
-- Two finds that count and share an identifier are in the same document, whatever their labels.
-- A duplicate changes nobody's payout, whatever its date and however many features it leaves out.
-  That's proved for one that comes after the same searcher's original, if the original counts and has
-  all of the duplicate's support and links. One that comes first is only tested. One with a new link
-  can raise its finder's payout, as NOTES.md allows.
+  and match in title and author, or are linked in those ways through others.
+- Two finds that count and match in an identifier are in the same document, whatever their labels.
+- A searcher's duplicate of their own find changes nobody's payout, whatever its date. That's proved if
+  the original counts and was sealed first, and the duplicate matches it and adds no support and no link.
+  A duplicate that's sealed first is only tested. One with a new link can raise its finder's payout, as
+  NOTES.md allows.
 
 **The reward**
 - The payouts and the unawarded reward add up to the pot, to the cent.
@@ -197,32 +204,30 @@ src/chart_rule.stet does that for a chart.
   nothing earns are what's unawarded, to less than a cent.
 
 **The chart**
-- A cell is `covered`, `overlapped` or `detached` just as the report has it, `uncovered` is what the
-  report has none of the charted documents covering, and `is_final` is the report's.
+- A cell is `covered`, `overlapped` or `detached` just as the report has it, and `is_final` is the
+  report's. `uncovered` has exactly the features that no charted document covers.
 - A quote is word for word a confirmed mapping for its feature, from one of its document's finds, with
   that find's searcher and its citation as ruled.
-- A cell has a quote if there's any such mapping, and no other has a better fit, or as good a fit and an
-  earlier date. Which is quoted in a tie on both is only tested.
+- If there's any such mapping, the cell quotes one with the best fit, and among those the earliest date.
+  Which is quoted in a tie on both is only tested.
 
 **Who may do what**
-- Only `POST /join` signs anyone up, and only once the join code's check has passed. That passes exactly
-  if no code is set, or it's given the same bytes. Reading the setting and the header is only tested,
-  and so is that the code is never shown or logged.
+- If a join code is set, nobody gets an account without exactly that code. Reading the setting and the
+  header is only tested, and so is that the code is never shown or logged.
 - No route changes a contest's terms or its final report, changes its finds after the deadline or the
   closing, or lets anyone but its examiner invite, rule or settle.
-- The one function that reads a find gives it only to its searcher until the contest closes, and a
-  contest's private rows are only opened for someone who takes part.
-- Until the closing, sealing or withdrawing a find makes no difference to what anyone else is told,
-  refusals included, when they get a contest, their list of contests, any one find or that contest's
-  report or chart. That the list of finds, other contests' reports and charts and the routes that write
-  give nothing away is only tested, and the time that a reply takes isn't checked.
+- Until a contest closes, only a find's own searcher can read it. Only those who take part in a contest
+  can read its terms, finds, rulings and report.
+- Until the closing, nobody else can tell that a find was sealed or withdrawn, even from a refusal.
+  That's proved for getting a contest, the list of contests, one find, and that contest's report or
+  chart. The other routes, such as the list of finds, are only tested. The time that a reply takes isn't
+  checked.
 
 **Checked on every call:** each set covers every feature that isn't `uncovered` (the check is proved
 right, but not the search), no payout is negative, the quotas are kept, a chart quotes no edition from
-the cutoff or later, and just its `missing` cells have no quote.
+the cutoff or later, and a cell has a quote unless it's `missing`, when it has none.
 
-**Only tested:** that handlers pass on the real caller and what was sent, and send what the proved
-functions return; that the sets are the smallest, with no document to spare (against trying every
+**Also only tested:** that the sets are the smallest, with no document to spare (against trying every
 subset); how a payout is itemized, and each document's `reward`, `citation` and `finders`; that the
 rule gives each document its Shapley value; which documents are charted, and that a quote's `fit` suits
 its cell's status; races, crashes and disk faults (in simulation); and the largest contest and chart,
