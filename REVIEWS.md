@@ -60,3 +60,64 @@ These follow the documents, or are within a gap that they name, but could hurt s
    "(pbk.)"; and the `arxiv` `1901.00001` and the `doi` `10.48550/arXiv.1901.00001`.
 5. **The join code.** One caller made about 9,000 wrong guesses a second, and wasn't slowed. And with
    `JOIN_CODE="citrate "` the server starts, but nobody can join.
+
+## 2027-01-09, a second review, of 32ac50d
+
+One more small bug in matching editions, which the examiner can put right with a label. The code is the
+same as in the review above, so its two bugs are still open.
+
+### What I tried
+All of it was through the built server. Apart from what's listed below, it did as its documents say.
+- Data from four earlier releases, with open, closed and settled contests, opened directly and through
+  each release between. Finds, final reports, tokens and repeated keys were unchanged, and every contest
+  could be settled and charted. Only drafts from before the mended matching rules changed.
+- Full memory, and a restart with it full. Forty unread charts of 24 MB didn't hold up anyone else.
+- A limit on file size, a flipped bit, a data folder behind a link, and one that was replaced or removed
+  while in use. No write was acknowledged that couldn't be saved, and the damaged log was refused.
+- Seven contests of 5,000 finds that were made to be slow, read and settled among 32 other readers. No
+  report or settling took over 1.5 s, and the largest report had 116 MB.
+- Covering sets for 10 to 30 features and 50 to 500 documents, against an exact search. In 65 of 66
+  contests the first set was the smallest. The other had 8 documents for 7, with `is_smallest` false.
+- About 180 pairs of spellings, every letter against its capital, and 240,000 identifiers made of scraps.
+- A request still being sent at the deadline, the closing or a logout; paging through a withdrawal and
+  the closing; the quotas on searchers and contests with 8 callers at once; odd join codes, names,
+  passages and rulings; and README.md's example.
+
+### Bugs
+**1. A Turkish name or title in capitals gets a duplicate paid.**
+- Input: the pot is 600 and the one feature is `acid`. Ann seals "Descaler" by "A. Yılmaz" and "Descaler"
+  by "A. YILMAZ", with no identifiers. Bo seals an unrelated find. All three are dated 2011-03-02, map
+  `acid`, and are confirmed.
+- Right answer: two documents, and 300.00 each. NOTES.md says that titles and authors match apart from
+  case, and patents often print their inventors in capitals. "A. Müller" and "A. MÜLLER" get that.
+- What it did: three documents. Ann got 400.00 and Bo 200.00, and the contest settled so.
+- It's the same for "A. Çelik" and "A. ÇELİK", and for the titles "Sitrik asit" and "SİTRİK ASİT".
+  (ı is U+0131, and İ is U+0130.)
+
+### For the owner to decide
+These follow the documents or the server library, or are within a named gap, but could hurt someone.
+1. **One account can store far more than README.md's 750 MB.** The replies kept for an `Idempotency-Key`
+   are outside the quotas. With `STET_MEMORY=4G`, one member closed their own large contest 32,000 times
+   with new keys, and filled 2 GB of memory and disk in 12 s. It stopped growing at half of the memory.
+   Others could still seal, but their repeat of a 3 KB find then got 409 `already_done`, where README.md
+   promises the first response. Should kept replies have a quota?
+2. **Full memory stops settling too.** README.md says only that finds and rulings get 507. With
+   `STET_MEMORY=512M`, two accounts filled it in 3 s, and a contest with every find ruled on couldn't be
+   settled. Closing, withdrawing, reading and logging in still worked. `/healthz` said 200 throughout, as
+   it did when every write got 503 because the data folder was gone. Should it show that nothing is saved?
+3. **Two slips can't be undone.** An examiner who invites "an" for "ann" gives that member the claim and,
+   after the closing, everyone's finds. And a deadline of 2072 for 2027 is accepted, so that contest can't
+   be closed for 45 years. Should an invitation be revocable, or a contest be possible to cancel?
+4. **A chart can hide a confirmed range that's outside the claim.** Ann and Bo seal editions of one
+   document. If Bo's has only 6 to 8 wt% for a claim of 2 to 5, the cell is `missing`, with no quote. If
+   his maps `acid` too, it's `outside`. NOTES.md says so, but a reader would take the document to be silent.
+5. **A mistyped query is ignored.** `chart?document=1` gets 200 and the chart of document 0, though a
+   mistyped field in a ruling gets 400. A bad `from` starts a list again from the top, and so does a good
+   one from before the closing.
+6. **Equal documents can show different rewards.** With a pot of 601, if 100 searchers each find the same
+   two documents, they show 301.00 and 300.00, where the rule gives 300.50 each. The payouts are right.
+   And a tie for a spare cent goes to "Zed" before "ann", though names are otherwise the same in any case.
+7. **More for README.md's list of what to check in a draft.** Wrongly merged: `CN 1234567 A` and
+   `CN1234567C`, and `DE 1 234 567 B` and `U`, though in those offices each pair can be unrelated; and
+   unrelated finds that both give "n/a" as an `other`. Wrongly kept apart: `JP 2005-12345 A` and
+   `JP2005012345A`; `KR 10-2005-0012345` and `KR20050012345A`; and a DOI's link with a final `/` or a query.
