@@ -7,6 +7,11 @@ pub fn sign_up(name: Str) -> TestClient {
   as_user(name).with_login(anonymous().post("/join", "name={name}&password={name}+password", :form))
 }
 
+pub fn log_in(name: Str) -> TestClient {
+  as_user(name)
+    .with_login(anonymous().post("/login", "name={name}&password={name}+password", :form))
+}
+
 // Returns the body that creates a contest with a cutoff of 2020-06-01 and a pot of 900.
 pub fn descaler() -> Text {
   `{"title":"Descaler","patent_claim":"A descaler of 2 to 5 wt% citric acid, and xanthan gum.",`
@@ -31,6 +36,13 @@ pub fn low_iron_descaler() -> Text {
     `"name":"gum","description":"xanthan gum"`,
     `"name":"iron","description":"its iron","range":{"unit":"ppm","max":50}`,
   )
+}
+
+// Returns the body that creates a contest with a pot of 600, for a salt's iron and its purity.
+pub fn pure_salt() -> Text {
+  `{"title":"Salt","patent_claim":"A pure salt.","cutoff":"2020-06-01","pot":600,"features":[`
+    + `{"name":"iron","description":"its iron","range":{"unit":"ppm","min":0,"max":50}},`
+    + `{"name":"purity","description":"its purity","range":{"unit":"wt%","min":90,"max":100}}]}`
 }
 
 // A contest at `path`, with Eve as its examiner and Ann and Bo as its searchers.

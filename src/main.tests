@@ -11,7 +11,7 @@ import server/two_worlds
 import ./helpers {
   Cast, Review, acid, amount, citation, confirm, descaler, find_body, gum, invite, seal, sign_up,
   start_contest, known_as, paper, start_review, tie, tied_descaler, by, review_of,
-  low_iron_descaler, measured, range_of,
+  low_iron_descaler, measured, range_of, log_in, pure_salt,
 }
 import ./ranges { Range }
 import ./schedule { Phase }
@@ -791,7 +791,7 @@ test "a chart quotes the best fit in the earliest edition that counts, as ruled"
     expect review.eve.post("{review.path}/settle", "").status() == 200
     kill()
     start([])
-    cy = as_user("cy").with_login(anonymous().post("/login", "name=cy&password=cy+password", :form))
+    cy = log_in("cy")
     expect cy.get("{review.path}/chart").body
       == draft.body.replace(`"is_final":false`, `"is_final":true`)
   })
@@ -956,6 +956,95 @@ test "a range that doesn't convert is refused, and its find isn't stored" with s
     expect ann.get("{path}/finds").int_at("finds.size") == 0
     find = seal(ann, path, paper("One"), [measured("heat", `"min":30,"max":40`, "°C")])
     expect ann.get(find).text_at("mappings.0.fit") == "inside"
+  })
+}
+
+// Checks a contest for the pure salt, whose one find is Ann's "below 20 ppm" and "at least 99 wt%".
+fn expect_salt(eve: TestClient, path: Str, is_covered: Bool) {
+  (fit, status, paid, unawarded) = if is_covered {
+    ("inside", "covered", "600.00", "0.00")
+  } else {
+    ("overlapping", "overlapped", "300.00", "300.00")
+  }
+
+  (finds, chart) = (eve.get("{path}/finds"), eve.get("{path}/chart?documents=0"))
+  for at, sent in [Range { unit: "ppm", below: 20 }, Range { unit: "wt%", min: 99 }] {
+    expect chart.text_at("rows.{at}.cells.0.status") == status
+    for (reply, shown) in [(finds, "finds.0.mappings.{at}"), (chart, "rows.{at}.cells.0.quote")] {
+      expect reply.text_at("{shown}.fit") == fit and range_at(reply, "{shown}.range") == sent
+    }
+  }
+
+  report = eve.get("{path}/report")
+  expect report.json_at("covers_claim") == "{is_covered}"
+  expect report.json_at("award.payouts.0.amount") == paid
+  expect report.json_at("award.unawarded") == unawarded
+}
+
+test "below 20 ppm covers 0 to 50 ppm, and at least 99 wt% covers 90 to 100 wt%" with scenarios {
+  mappings = [measured("iron", `"below":20`, "ppm"), measured("purity", `"min":99`, "wt%")]
+  with_server(() => {
+    review = review_of(pure_salt(), [by("ann", paper("One"), mappings)])
+    expect_salt(review.eve, review.path, is_covered: true)
+    expect review.eve.post("{review.path}/settle", "").status() == 200
+    kill()
+    start([])
+    expect_salt(review.eve, review.path, is_covered: true)
+  })
+}
+
+test "an amount with one end is sealed with its fit, and gains no end by converting"
+    with scenarios {
+  with_server(() => {
+    Cast { path, ann, .. } = start_contest(pure_salt())
+    in_percent = ann.get(seal(ann, path, paper("One"), [measured("iron", `"below":0.002`, "wt%")]))
+    expect in_percent.text_at("mappings.0.fit") == "inside"
+    expect range_at(in_percent, "mappings.0.converted") == Range { unit: "ppm", below: 20 }
+
+    for (feature, ends, unit, fit) in [
+      ("iron", `"below":60`, "ppm", "overlapping"),
+      ("iron", `"min":10`, "ppm", "overlapping"),
+      ("iron", `"below":0`, "ppm", "outside"),
+      ("purity", `"min":995`, "g/kg", "inside"),
+      ("purity", `"min":100`, "wt%", "inside"),
+      ("purity", `"min":85`, "wt%", "overlapping"),
+      ("purity", `"min":99,"max":101`, "wt%", "overlapping"),
+      ("purity", `"above":100`, "wt%", "outside"),
+    ] {
+      sealed = ann.post("{path}/finds", find_body(paper("One"), [measured(feature, ends, unit)]))
+      expect sealed.text_at("mappings.0.fit") == fit
+    }
+  })
+}
+
+// The log of the last release that gave an amount's missing end no limit. It has the pure salt's
+// contest three times: open with its find sealed, closed with it ruled on, and settled.
+const three_contests: [u8] = embed "three_contests.state"
+
+test "a contest that an earlier release closed keeps its fits, and one that it left open doesn't"
+    with scenarios {
+  scenarios.run(main, files: [("data/state.1", three_contests)], () => {
+    (eve, ann) = (log_in("eve"), log_in("ann"))
+    contests = eve.get("/contests")
+    for at, phase in Phase.all {
+      expect contests.text_at("contests.{at}.phase") == phase.name
+      path = "/contests/{contests.text_at("contests.{at}.id")}"
+      find = "{path}/finds/{ann.get("{path}/finds").text_at("finds.0.id")}"
+      is_covered = phase is :open
+      expect (ann.get(find).text_at("mappings.0.fit") == "inside") == is_covered
+      if phase is not :open { expect_salt(eve, path, is_covered) }
+
+      expect eve.post("{path}/close", "").status() == 200
+      if phase is not :settled {
+        expect confirm(eve, find, [0, 1]).status() == 200
+        expect_salt(eve, path, is_covered)
+        expect eve.post("{path}/settle", "").status() == 200
+      }
+
+      kill()
+      start([])
+      expect_salt(eve, path, is_covered)
+    }
   })
 }
 

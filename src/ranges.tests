@@ -25,6 +25,17 @@ test "a claim can leave out an end, or have none" {
   expect compare(range(`"min":5,"max":5`), claimed) == :outside
 }
 
+test "a missing end can still stick out of the claim" {
+  (ends, claimed, unit) = each(
+    (`"below":0.5`, `"above":0,"max":1`, "wt%"),
+    (`"min":99`, `"min":90,"below":100`, "wt%"),
+    (`"min":99`, `"min":90,"max":150`, "wt%"),
+    (`"below":20`, `"min":0,"max":50`, "°C"),
+  )
+
+  expect compare(range(ends, unit), range(claimed, unit)) == :overlapping
+}
+
 test "there are values between two neighboring numbers" {
   expect compare(range(`"below":1.000001`), range(`"above":1`)) == :overlapping
 }
