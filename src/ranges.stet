@@ -186,14 +186,37 @@ pub spec fn are_comparable(disclosed: Range, claimed: Range) -> Bool {
       })
 }
 
+// Whether it's by weight, has no number under 0 or over 100 wt%, and isn't `below` 0 or `above`
+// 100 wt%.
+spec fn Range.is_an_amount(self) -> Bool {
+  whole = in_steps(100, "wt%")
+  per_percent(@unit) is not none
+    and (if @below is some(end) { end != 0 } else { true })
+    and (if @above is some(end) { in_steps(end, @unit) != whole } else { true })
+    and every end in [@min, @above, @max, @below] {
+      if end is some(number) { 0 <= in_steps(number, @unit) <= whole }
+    }
+}
+
+// Whether the disclosed range allows this value. Where both are amounts, it allows none under 0 or
+// over 100 wt%.
+spec fn Range.allows(self, step: i128, claimed: Range) -> Bool {
+  @has(step)
+    and if @is_an_amount() and claimed.is_an_amount() {
+      0 <= step <= in_steps(100, "wt%")
+    } else {
+      true
+    }
+}
+
 pub spec fn lies_within(disclosed: Range, claimed: Range) -> Bool {
   every step: i128 {
-    if disclosed.has(step) { claimed.has(step) }
+    if disclosed.allows(step, claimed) { claimed.has(step) }
   }
 }
 
 pub spec fn shares_a_value(disclosed: Range, claimed: Range) -> Bool {
-  any step: i128 { disclosed.has(step) and claimed.has(step) }
+  any step: i128 { disclosed.allows(step, claimed) and claimed.has(step) }
 }
 
 // Whether it has the same kinds of end as the range that was sent, and each is less than a
