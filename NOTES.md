@@ -1,9 +1,7 @@
 # Notes
 
 ## Open questions about the spec
-- The ticket on units doesn't say how `converted` is rounded. 50,000,001 ppb is just over 5 wt%, but is 5
-  to six places, which would break rule 2. So `fit` goes by the exact numbers, and such an end is shown
-  as 5.000001. The full rule is below. Is that what's wanted?
+None.
 
 ## Rules that must always hold
 1. A document published on or after the cutoff date never counts as evidence.
@@ -23,6 +21,8 @@
     published before the cutoff.
 14. A searcher's range is always shown with the numbers and the unit that they sent.
 15. No unit but `wt%`, `g/kg`, `ppm`, `mg/kg` and `ppb` is ever converted.
+16. An amount is `inside` only if every value that it allows is in the claim.
+17. A find's `fit`, the report and the chart never disagree, however old the contest is.
 
 ## Other rules that a user would notice
 - If `JOIN_CODE` is set, joining takes exactly that text in a `Join-Code` header. Any other attempt
@@ -43,6 +43,8 @@
 - A `fit` goes by the exact numbers, and never by the rounded `converted`. That has the nearest numbers
   with six decimal places, and a half goes away from 0. If those would leave it empty, or make it look
   inside the claim when it isn't, its lower end is rounded down and its upper end up.
+- A contest that was closed before amounts by weight stopped at 0 and 100 wt% gives a missing end no
+  limit, for good. That goes for its fits, its later rulings, its chart and how `converted` is rounded.
 - A range that partly overlaps the claimed one, or encloses it, earns from half of its feature and
   never covers it.
 - The cutoff applies to each edition, so a late one adds nothing even if an early one was found. A

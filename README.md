@@ -99,8 +99,15 @@ is shown with its `fit`: `stated` if the feature has no range, or else `inside`,
 may be in any of them, so send it as the document prints it. Its `range` is shown as it was sent. If its
 unit isn't the feature's, it also has `converted`, which is that range in the feature's unit, to six
 decimal places. So 30 to 40 g/kg is `inside` a claim of 2 to 5 wt%, as 3 to 4 wt%. The `fit` goes by the
-exact numbers, and NOTES.md says how `converted` is rounded. Any other pair of different units gets 400,
-and so does a number that would convert to more than 1,000,000,000,000, or less than minus that.
+exact numbers, and NOTES.md says how `converted` is rounded. Within a millionth of a claim's end,
+`converted` can disagree with `fit`, and `fit` is the right one. Any other pair of different units gets
+400, and so does a number that would convert to more than 1,000,000,000,000, or less than minus that.
+
+**Amounts with one end.** In those five units, a mapping's missing lower end is judged as 0, and its
+missing upper end as 100 wt%, each included. So `below` 20 ppm is `inside` 0 to 50 ppm, and `min` 99 wt%
+is `inside` 90 to 100 wt%. Its `range` and `converted` gain no end. A missing end has no limit in any
+other unit, or if the mapping's range or its feature's has a number under 0 or over 100 wt%, or is
+`below` 0 or `above` 100 wt%. Nor has it in a contest that was closed before this rule came in.
 
 **Ties.** A feature may be `of` an earlier one, its parent. A document covers or overlaps it only if it
 also covers the parent, in any edition that counts and by any searcher. Overlapping the parent isn't
@@ -161,7 +168,10 @@ src/chart_rule.stet does that for a chart.
 - A find supports a feature only as far as its confirmed mappings do.
 - Ruling on one find changes no other's ruling, and no ruling is ever removed.
 - A range is `inside` exactly when all its values are in the claimed range, and `outside` exactly when
-  none is. A side with no end has no limit, so `below` 20 ppm isn't inside 0 to 50 ppm.
+  none is. An amount with one end has the values that are given above.
+- A find's fits, its ruling and the chart's quotes all judge a missing end in their contest's way, and no
+  route changes that way. That it's the old way for just the contests that an earlier release closed is
+  only tested.
 - Only a `stated` or `inside` mapping covers, and overlaps never add up to a cover.
 - A draft is worked out from all of its contest's rulings, and from no others. Settling saves a report
   of the rulings as they are then, and that's the one that's shown afterward.
@@ -180,8 +190,9 @@ src/chart_rule.stet does that for a chart.
   `converted` exactly if that unit isn't its feature's.
 - `converted` is in the feature's unit, and has the same kinds of end as `range`. Each end is off by less
   than a millionth of that unit, which for `wt%` is 10 ppb. Which way it's rounded is only tested.
-- `converted` never lies inside the claim unless `range` does. It can still wrongly look overlapping or
-  outside, so go by the `fit`.
+- `converted` never lies inside the claim if `range` only overlaps it. If `range` is outside, it can only
+  do so by rounding an impossible amount, such as `max` -1 ppb, to a possible one. It can also wrongly
+  look overlapping or outside, so go by the `fit`.
 - Converting a range that has a `fit` never crashes.
 
 **Editions**

@@ -3,7 +3,7 @@ part chart_rule
 
 import json { Json }
 import ./evidence { Citation, Find, Fit, Label }
-import ./ranges { Range }
+import ./ranges { Range, Reach }
 import ./report { Coverage, Entry }
 import ./terms { Feature, Passage }
 
@@ -66,9 +66,9 @@ table rank(fit: Fit) -> Int {
 
 // Replaces a feature's quote if the find has a better one. A tie leaves it, so a document's finds
 // have to be offered in the order that it lists them.
-pub fn offer(edit best: Quote?, feature: Feature, entry: Entry, find: Find) {
-  claim best == old best or (best is some(quote) and quote.is_from(feature, entry, find))
-  claim is_unbeaten(best, feature, entry, find)
+pub fn offer(edit best: Quote?, feature: Feature, reach: Reach, entry: Entry, find: Find) {
+  claim best == old best or (best is some(quote) and quote.is_from(feature, reach, entry, find))
+  claim is_unbeaten(best, feature, reach, entry, find)
   claim if old best is some(held) {
     best is some(quote) and (quote == held or held.loses_to(quote.fit, quote.citation))
   }
@@ -76,7 +76,7 @@ pub fn offer(edit best: Quote?, feature: Feature, entry: Entry, find: Find) {
   citation = entry.ruling.document
   for at, mapping in find.mappings {
     if mapping.feature != feature.name or not entry.ruling.confirmed.has(at) { continue }
-    fit = evidence.fit(mapping, feature) else panic("a find is checked when it's sealed")
+    fit = evidence.fit(mapping, feature, reach) else panic("a find is checked when it's sealed")
     if best is some(held)
         and (rank(held.fit), held.citation.published) <= (rank(fit), citation.published) {
       continue
@@ -86,7 +86,7 @@ pub fn offer(edit best: Quote?, feature: Feature, entry: Entry, find: Find) {
       passage: mapping.passage,
       location: mapping.location,
       range: mapping.range,
-      converted: evidence.converted(mapping, feature),
+      converted: evidence.converted(mapping, feature, reach),
       fit,
       find: entry.find,
       searcher: entry.searcher,

@@ -100,7 +100,7 @@ fn quotes_in(state: State, viewer: Viewer, terms: Terms, document: Document) -> 
         is_right(quotes[i], state, viewer, terms, i, document.finds[..done])
       }
 
-      chart.offer(edit quotes[at], feature, entry, find)
+      chart.offer(edit quotes[at], feature, viewer.contest.reach(), entry, find)
     }
   }
 
@@ -122,7 +122,7 @@ spec fn is_right(
     finds.has(quote.find)
       and access.stored_entry(state, viewer, quote.find) is some(entry)
       and access.stored_find(state, viewer, quote.find) is some(find)
-      and quote.is_from(feature, entry, find)
+      and quote.is_from(feature, viewer.contest.reach(), entry, find)
       and quote.citation.published < terms.cutoff
   } else {
     true
@@ -131,6 +131,6 @@ spec fn is_right(
   is_genuine and every id in finds {
     access.stored_entry(state, viewer, id) is some(entry)
       and access.stored_find(state, viewer, id) is some(find)
-      and chart.is_unbeaten(best, feature, entry, find)
+      and chart.is_unbeaten(best, feature, viewer.contest.reach(), entry, find)
   }
 }

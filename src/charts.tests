@@ -73,15 +73,20 @@ fn Sample.find(self, id: Int) -> Find {
 fn ruled(samples: [Sample]) -> State {
   terms = json.decode<Terms>(tied_descaler())
   var state = State {}
-  state.contests.put("c", Contest { examiner: "eve", phase: :closed })
+  state.contests.put("c", Contest { examiner: "eve" }.closed())
   state.terms.put("c", Private("c", terms))
   for name in ["eve", "ann", "bo"] { state.seats.put(("c", name), Private("c", Seat { name })) }
   for id, sample in samples {
     find = sample.find(id)
     positions = List.filled_by(sample.passages.size, at => Size(at)).reversed()
     confirmed = positions.filter(at => sample.passages[at].is_confirmed)
-    ruling = evidence.rule_on(terms.features, find, confirmed, sample.citation(sample.year))
-      else panic("those exist")
+    ruling = evidence.rule_on(
+      terms.features,
+      :bounded,
+      find,
+      confirmed,
+      sample.citation(sample.year),
+    ) else panic("those exist")
     state.finds.put(("c", "{id}"), Private(sample.searcher(), find))
     state.rulings.put(("c", "{id}"), Private("c", ruling))
   }
@@ -159,7 +164,7 @@ test "a final report is charted as it was settled, even if its finds would now b
     excluded: [],
   }))
 
-  state.contests.put("c", Contest { examiner: "eve", phase: :settled })
+  state.contests.put("c", Contest { ..Contest { examiner: "eve" }.closed(), phase: :settled })
 
   (_, drawn) = charted(state)
   expect drawn.is_final and drawn.documents == [0, 1]

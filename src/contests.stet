@@ -133,7 +133,7 @@ fn close(caller: SignedIn<Text>, request: Request, contest: Str) -> Response {
         fail error.conflict("the deadline hasn't passed", "before_deadline")
       }
 
-      state.contests.put(contest, Contest { ..viewer.contest, phase: :closed })
+      state.contests.put(contest, viewer.contest.closed())
     }
 
     http.json_of(200, describe(state, access.viewer_for(state, tx.user_id, contest)))

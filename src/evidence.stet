@@ -2,7 +2,7 @@
 import json { Json }
 import time
 import server/store
-import ./ranges { Range }
+import ./ranges { Range, Reach }
 import ./terms { Feature, FeatureName, Passage, Title }
 
 pub type Label = Text where it.size <= 200 and not it.is_blank(), "must have 1 to 200 bytes"
@@ -36,19 +36,19 @@ pub type Fit = stated | inside | overlapping | outside
 
 // Returns none unless the mapping has a range exactly if the feature does, and one that can be put
 // in the feature's unit.
-pub fn fit(mapping: Mapping, feature: Feature) -> Fit? {
+pub fn fit(mapping: Mapping, feature: Feature, reach: Reach) -> Fit? {
   claim match (mapping.range, feature.range) {
     (none, none) => result == :stated
     (some(disclosed), some(claimed)) if ranges.are_comparable(disclosed, claimed) => result
         is some(:inside | :overlapping | :outside)
-      and (result == :inside) == ranges.lies_within(disclosed, claimed)
-      and (result == :outside) == not ranges.shares_a_value(disclosed, claimed)
+      and (result == :inside) == ranges.lies_within(disclosed, claimed, reach)
+      and (result == :outside) == not ranges.shares_a_value(disclosed, claimed, reach)
     else => result is none
   }
 
   match (mapping.range, feature.range) {
     (none, none) => :stated
-    (some(disclosed), some(claimed)) => match try ranges.compare(disclosed, claimed) {
+    (some(disclosed), some(claimed)) => match try ranges.compare(disclosed, claimed, reach) {
       :inside => :inside
       :overlapping => :overlapping
       :outside => :outside
@@ -59,16 +59,16 @@ pub fn fit(mapping: Mapping, feature: Feature) -> Fit? {
 
 // Returns the mapping's range in its feature's unit, if it was sent in another. It has to have a
 // fit.
-pub fn converted(mapping: Mapping, feature: Feature) -> Range? {
+pub fn converted(mapping: Mapping, feature: Feature, reach: Reach) -> Range? {
   claim match (mapping.range, feature.range) {
     (some(disclosed), some(claimed)) if disclosed.unit != claimed.unit => result is some(shown)
       and shown.unit == claimed.unit
       and shown.is_close_to(disclosed)
-      and (not ranges.lies_within(shown, claimed) or ranges.lies_within(disclosed, claimed))
+      and shown.is_fair_to(disclosed, claimed, reach)
     else => result is none
   }
 
-  ranges.convert(try mapping.range, try feature.range)
+  ranges.convert(try mapping.range, try feature.range, reach)
 }
 
 // How well a document supports one feature. Only `full` covers it.
@@ -82,36 +82,36 @@ pub fn better(a: Support, b: Support) -> Support {
   if b.halves > a.halves { b } else { a }
 }
 
-pub spec fn describes_wholly(mapping: Mapping, feature: Feature) -> Bool {
+pub spec fn describes_wholly(mapping: Mapping, feature: Feature, reach: Reach) -> Bool {
   mapping.feature == feature.name and match (mapping.range, feature.range) {
     (none, none) => true
     (some(disclosed), some(claimed)) =>
-      ranges.are_comparable(disclosed, claimed) and ranges.lies_within(disclosed, claimed)
+      ranges.are_comparable(disclosed, claimed) and ranges.lies_within(disclosed, claimed, reach)
     else => false
   }
 }
 
-pub spec fn overlaps(mapping: Mapping, feature: Feature) -> Bool {
+pub spec fn overlaps(mapping: Mapping, feature: Feature, reach: Reach) -> Bool {
   mapping.feature == feature.name
     and mapping.range is some(disclosed)
     and feature.range is some(claimed)
     and ranges.are_comparable(disclosed, claimed)
-    and ranges.shares_a_value(disclosed, claimed)
+    and ranges.shares_a_value(disclosed, claimed, reach)
 }
 
 // Returns the best support that any confirmed mapping gives. Two ranges that each overlap are never
 // added up into one that covers.
-fn support_for(feature: Feature, mappings: [Mapping], confirmed: [Size]) -> Support {
+fn support_for(feature: Feature, reach: Reach, mappings: [Mapping], confirmed: [Size]) -> Support {
   require confirmed.all(at => at < mappings.size)
-  claim (result is :full) == any at in confirmed { describes_wholly(mappings[at], feature) }
+  claim (result is :full) == any at in confirmed { describes_wholly(mappings[at], feature, reach) }
   claim if result is not :full {
-    (result is :partial) == any at in confirmed { overlaps(mappings[at], feature) }
+    (result is :partial) == any at in confirmed { overlaps(mappings[at], feature, reach) }
   }
 
   var best = Support.nothing
   for at in confirmed {
     if mappings[at].feature != feature.name { continue }
-    match fit(mappings[at], feature) {
+    match fit(mappings[at], feature, reach) {
       some(:stated | :inside) => return :full
       some(:overlapping) => best = :partial
       some(:outside) | none => {}
@@ -134,14 +134,14 @@ pub Ruling is store.Row
 pub Ruling is Equal
 
 // Whether the ruling supports each feature just as far as the find's confirmed mappings do.
-pub spec fn Ruling.follows(self, features: [Feature], find: Find) -> Bool {
+pub spec fn Ruling.follows(self, features: [Feature], reach: Reach, find: Find) -> Bool {
   @support.size == features.size and every i, feature in features {
     is_full = any at in @confirmed {
-      find.mappings.get(at) is some(mapping) and describes_wholly(mapping, feature)
+      find.mappings.get(at) is some(mapping) and describes_wholly(mapping, feature, reach)
     }
 
     is_partial = any at in @confirmed {
-      find.mappings.get(at) is some(mapping) and overlaps(mapping, feature)
+      find.mappings.get(at) is some(mapping) and overlaps(mapping, feature, reach)
     }
 
     (@support[i] is :full) == is_full and (@support[i] is :partial) == (is_partial and not is_full)
@@ -151,6 +151,7 @@ pub spec fn Ruling.follows(self, features: [Feature], find: Find) -> Bool {
 // Returns none if a position isn't that of one of the mappings.
 pub fn rule_on(
   features: [Feature],
+  reach: Reach,
   find: Find,
   confirmed: [Size],
   correction: Citation? = none,
@@ -162,11 +163,11 @@ pub fn rule_on(
     ruling.document == (correction else find.document)
       and ruling.family == family
       and ruling.confirmed == confirmed
-      and ruling.follows(features, find)
+      and ruling.follows(features, reach, find)
   }
 
   if confirmed.any(at => at >= find.mappings.size) { return none }
-  support = features.map(feature => support_for(feature, find.mappings, confirmed))
+  support = features.map(feature => support_for(feature, reach, find.mappings, confirmed))
   Ruling { document: correction else find.document, confirmed, support, note, family }
 }
 

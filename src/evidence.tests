@@ -6,6 +6,7 @@ fn support(mappings: [Text], confirmed: [Size]) -> List<Support>? {
   decoded = mappings.map(mapping => json.decode<Mapping>(mapping))
   rule_on(
     features,
+    :bounded,
     Find { document: json.decode<Citation>(citation("A")), mappings: decoded },
     confirmed,
   )?.support

@@ -9,7 +9,7 @@ import ./access { Viewer }
 import ./contests
 import ./evidence { Citation, Find, Fit, Identifiers, Label, Mapping, Mappings }
 import ./paging { Paging }
-import ./ranges { Range }
+import ./ranges { Range, Reach }
 import ./state { State, database, new_id }
 import ./terms { Passage, Terms, Title }
 
@@ -60,13 +60,24 @@ fn describe(state: State, viewer: Viewer, terms: Terms, id: Str) -> FindResponse
       and every at, shown in result.mappings { shown.range == sent.mappings[at].range }
   }
 
+  // Each fit is judged as the contest's rulings and its chart are.
+  claim if succeeds and access.stored_find(state, viewer, id) is some(sent) {
+    every at, shown in result.mappings {
+      sent.mappings.get(at) is some(mapping)
+        and terms.feature(mapping.feature) is some(feature)
+        and evidence.fit(mapping, feature, viewer.contest.reach()) == shown.fit
+    }
+  }
+
   (searcher, find) = error.found(access.read_find(state, viewer, id))
   ruling = access.ruling(state, viewer, id)
   FindResponse {
     id,
     searcher: access.name_of(state, viewer, searcher),
     document: find.document,
-    mappings: find.mappings.map(mapping => describe_mapping(terms, mapping)),
+    mappings: find.mappings.map(
+      mapping => describe_mapping(terms, viewer.contest.reach(), mapping)
+    ),
     ruling: ruling.map(it => RulingResponse {
       document: it.document,
       confirmed: it.confirmed,
@@ -77,10 +88,10 @@ fn describe(state: State, viewer: Viewer, terms: Terms, id: Str) -> FindResponse
   }
 }
 
-fn describe_mapping(terms: Terms, mapping: Mapping) -> MappingResponse {
+fn describe_mapping(terms: Terms, reach: Reach, mapping: Mapping) -> MappingResponse {
   claim terms.feature(mapping.feature) is some(claimed)
-    and result.converted == evidence.converted(mapping, claimed)
-    and evidence.fit(mapping, claimed) == result.fit
+    and result.converted == evidence.converted(mapping, claimed, reach)
+    and evidence.fit(mapping, claimed, reach) == result.fit
 
   feature = terms.feature(mapping.feature) else panic("a find is checked when it's sealed")
   MappingResponse {
@@ -88,12 +99,12 @@ fn describe_mapping(terms: Terms, mapping: Mapping) -> MappingResponse {
     passage: mapping.passage,
     location: mapping.location,
     range: mapping.range,
-    converted: evidence.converted(mapping, feature),
-    fit: evidence.fit(mapping, feature) else panic("a find is checked when it's sealed"),
+    converted: evidence.converted(mapping, feature, reach),
+    fit: evidence.fit(mapping, feature, reach) else panic("a find is checked when it's sealed"),
   }
 }
 
-fn check_mappings(terms: Terms, mappings: [Mapping]) {
+fn check_mappings(terms: Terms, reach: Reach, mappings: [Mapping]) {
   for at, mapping in mappings {
     feature = error.check_field(
       "mappings[{at}].feature",
@@ -103,7 +114,7 @@ fn check_mappings(terms: Terms, mappings: [Mapping]) {
 
     _ = error.check_field(
       "mappings[{at}].range",
-      evidence.fit(mapping, feature),
+      evidence.fit(mapping, feature, reach),
       "must be in the feature's unit or convert to it, or be left out if the feature has no range",
     )
   }
@@ -117,7 +128,7 @@ fn seal(caller: SignedIn<Text>, request: Request, contest: Str, new: NewFind) ->
     viewer.require_searcher()
     contests.require_open(viewer.contest, tx.now)
     terms = access.terms(state, viewer)
-    check_mappings(terms, new.mappings)
+    check_mappings(terms, viewer.contest.reach(), new.mappings)
     id = new_id(tx.now)
     find = Find { document: new.document, mappings: new.mappings }
     state.finds.insert((contest, id), Private(tx.user_id, find))
@@ -224,7 +235,7 @@ fn save_ruling(edit state: State, viewer: Viewer, id: Str, new: NewRuling) {
       and access.stored_ruling(state, viewer, id) is some(ruling)
       and new.changes_just_what_it_sends(last?.document else find.document, ruling.document)
       and ruling.confirmed == new.confirmed
-      and ruling.follows(terms.features, find)
+      and ruling.follows(terms.features, viewer.contest.reach(), find)
   }
 
   // The label stays as it was, unless the examiner sends another or removes it.
@@ -253,7 +264,15 @@ fn save_ruling(edit state: State, viewer: Viewer, id: Str, new: NewRuling) {
 
   ruling = error.check_field(
     "confirmed",
-    evidence.rule_on(features, find, new.confirmed, corrected, new.note, family),
+    evidence.rule_on(
+      features,
+      viewer.contest.reach(),
+      find,
+      new.confirmed,
+      corrected,
+      new.note,
+      family,
+    ),
     "must be positions in the find's mappings, counting from 0",
   )
 

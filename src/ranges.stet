@@ -67,15 +67,30 @@ fn is_too_large(number: Number, from: Scale, to: Scale) -> Bool {
   i128(number.units).abs() * from > i128(largest.units) * to
 }
 
+const whole_step: i128 = 2_000_000_000_000_000  // 100 wt%, in steps of a ppb
+
+// Whether it's by weight, and each end that it has is from 0 to 100 wt%.
+fn Range.has_possible_ends(self) -> Bool {
+  claim result == @is_an_amount()
+
+  scale = ppb_in(@unit) else return false
+  (first, last) = (first_step(@min, @above, scale), last_step(@max, @below, scale))
+  (first == -far_step or 0 <= first <= whole_step) and (last == far_step or 0 <= last <= whole_step)
+}
+
+// How far a disclosed amount by weight goes on a side where it has no end. `bounded` is as far as 0
+// or 100 wt%, unless it or the claimed range has an end that's past those.
+pub type Reach = bounded | endless
+
 pub type Relation = inside | overlapping | outside
 
 // Compares the two exactly. Returns none if the disclosed one can't be put in the claimed one's
 // unit.
-pub fn compare(disclosed: Range, claimed: Range) -> Relation? {
+pub fn compare(disclosed: Range, claimed: Range, reach: Reach) -> Relation? {
   claim (result is not none) == are_comparable(disclosed, claimed)
   claim if result is some(relation) {
-    (relation is :inside) == lies_within(disclosed, claimed)
-      and (relation is :outside) == not shares_a_value(disclosed, claimed)
+    (relation is :inside) == lies_within(disclosed, claimed, reach)
+      and (relation is :outside) == not shares_a_value(disclosed, claimed, reach)
   }
 
   (scale, claimed_scale) = try scales(disclosed.unit, claimed.unit)
@@ -83,14 +98,21 @@ pub fn compare(disclosed: Range, claimed: Range) -> Relation? {
     if end is some(number) and is_too_large(number, scale, claimed_scale) { return none }
   }
 
-  first = first_step(disclosed.min, disclosed.above, scale)
-  last = last_step(disclosed.max, disclosed.below, scale)
+  var first = first_step(disclosed.min, disclosed.above, scale)
+  var last = last_step(disclosed.max, disclosed.below, scale)
+  if reach is :bounded and disclosed.has_possible_ends() and claimed.has_possible_ends() {
+    if first == -far_step { first = 0 }
+    if last == far_step { last = whole_step }
+  }
+
   claimed_first = first_step(claimed.min, claimed.above, claimed_scale)
   claimed_last = last_step(claimed.max, claimed.below, claimed_scale)
 
   // Each range has just the steps from its first to its last.
   prove every step: i128 {
-    if -far_step <= step <= far_step { disclosed.has(step) == (first <= step <= last) }
+    if -far_step <= step <= far_step {
+      disclosed.allows(step, claimed, reach) == (first <= step <= last)
+    }
   }
 
   prove every step: i128 {
@@ -100,9 +122,11 @@ pub fn compare(disclosed: Range, claimed: Range) -> Relation? {
   }
 
   // These three values settle both questions.
-  prove disclosed.has(first) and disclosed.has(last)
+  prove disclosed.allows(first, claimed, reach) and disclosed.allows(last, claimed, reach)
   spec common = max(first, claimed_first)
-  prove if common <= min(last, claimed_last) { disclosed.has(common) and claimed.has(common) }
+  prove if common <= min(last, claimed_last) {
+    disclosed.allows(common, claimed, reach) and claimed.has(common)
+  }
 
   if last < claimed_first or claimed_last < first { return :outside }
   if claimed_first <= first and last <= claimed_last { :inside } else { :overlapping }
@@ -110,18 +134,19 @@ pub fn compare(disclosed: Range, claimed: Range) -> Relation? {
 
 // Returns the disclosed range in the claimed one's unit, or none if it's in that already. It's
 // rounded, so it's only for showing.
-pub fn convert(disclosed: Range, claimed: Range) -> Range? {
-  require compare(disclosed, claimed) is not none
+pub fn convert(disclosed: Range, claimed: Range, reach: Reach) -> Range? {
+  require compare(disclosed, claimed, reach) is not none
   claim never panics
   claim (result is none) == (disclosed.unit == claimed.unit)
   claim if result is some(shown) { shown.unit == claimed.unit and shown.is_close_to(disclosed) }
 
   // Rounding never passes a range off as one that lies inside the claim.
-  claim if result is some(shown) and lies_within(shown, claimed) { lies_within(disclosed, claimed) }
+  claim if result is some(shown) { shown.is_fair_to(disclosed, claimed, reach) }
 
   if disclosed.unit == claimed.unit { return none }
   if disclosed.in_unit(claimed.unit, lower: :half_up, upper: :half_up) is some(nearest)
-      and (compare(nearest, claimed) != :inside or compare(disclosed, claimed) == :inside) {
+      and (compare(nearest, claimed, reach) != :inside
+        or compare(disclosed, claimed, reach) == :inside) {
     return nearest
   }
 
@@ -198,25 +223,30 @@ spec fn Range.is_an_amount(self) -> Bool {
     }
 }
 
-// Whether the disclosed range allows this value. Where both are amounts, it allows none under 0 or
-// over 100 wt%.
-spec fn Range.allows(self, step: i128, claimed: Range) -> Bool {
-  @has(step)
-    and if @is_an_amount() and claimed.is_an_amount() {
-      0 <= step <= in_steps(100, "wt%")
-    } else {
-      true
-    }
+// Whether the disclosed range allows this value. A bounded amount allows none under 0 or over
+// 100 wt%.
+spec fn Range.allows(self, step: i128, claimed: Range, reach: Reach) -> Bool {
+  is_bounded = reach is :bounded and @is_an_amount() and claimed.is_an_amount()
+  @has(step) and (not is_bounded or 0 <= step <= in_steps(100, "wt%"))
 }
 
-pub spec fn lies_within(disclosed: Range, claimed: Range) -> Bool {
+pub spec fn lies_within(disclosed: Range, claimed: Range, reach: Reach) -> Bool {
   every step: i128 {
-    if disclosed.allows(step, claimed) { claimed.has(step) }
+    if disclosed.allows(step, claimed, reach) { claimed.has(step) }
   }
 }
 
-pub spec fn shares_a_value(disclosed: Range, claimed: Range) -> Bool {
-  any step: i128 { disclosed.allows(step, claimed) and claimed.has(step) }
+pub spec fn shares_a_value(disclosed: Range, claimed: Range, reach: Reach) -> Bool {
+  any step: i128 { disclosed.allows(step, claimed, reach) and claimed.has(step) }
+}
+
+// Whether it lies within the claim only if the range that was sent does. The one exception is a
+// range that's outside the claim and is no amount, such as at most -1 ppb, which rounds to one.
+pub spec fn Range.is_fair_to(self, sent: Range, claimed: Range, reach: Reach) -> Bool {
+  (not lies_within(self, claimed, :endless) or lies_within(sent, claimed, :endless))
+    and (not lies_within(self, claimed, reach)
+      or lies_within(sent, claimed, reach)
+      or (not sent.is_an_amount() and not shares_a_value(sent, claimed, reach)))
 }
 
 // Whether it has the same kinds of end as the range that was sent, and each is less than a

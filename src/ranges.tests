@@ -2,7 +2,9 @@ import ./helpers
 
 fn range(ends: Str, unit: Str = "wt%") -> Range { helpers.range_of(ends, unit) }
 
-fn against_2_to_5(ends: Str) -> Relation? { compare(range(ends), range(`"min":2,"max":5`)) }
+fn against_2_to_5(ends: Str) -> Relation? {
+  compare(range(ends), range(`"min":2,"max":5`), :bounded)
+}
 
 test "a range or a value within the claim is inside, even at its ends" {
   ends = each(`"min":3,"max":4`, `"min":2,"max":5`, `"min":5,"max":5`, `"above":2,"below":5`)
@@ -20,9 +22,9 @@ test "a range with no value in common is outside" {
 
 test "a claim can leave out an end, or have none" {
   claimed = range(`"below":5`)
-  expect compare(range(`"max":4`), claimed) == :inside
-  expect compare(range(`"min":4,"max":5`), claimed) == :overlapping
-  expect compare(range(`"min":5,"max":5`), claimed) == :outside
+  expect compare(range(`"max":4`), claimed, :bounded) == :inside
+  expect compare(range(`"min":4,"max":5`), claimed, :bounded) == :overlapping
+  expect compare(range(`"min":5,"max":5`), claimed, :bounded) == :outside
 }
 
 test "a missing end can still stick out of the claim" {
@@ -33,19 +35,43 @@ test "a missing end can still stick out of the claim" {
     (`"below":20`, `"min":0,"max":50`, "°C"),
   )
 
-  expect compare(range(ends, unit), range(claimed, unit)) == :overlapping
+  expect compare(range(ends, unit), range(claimed, unit), :bounded) == :overlapping
+}
+
+test "a missing end is 0 or 100 wt% in each of the five units, unless the reach is endless" {
+  (one, all) = (each(one_percent()), each(one_percent()))
+  claimed = Range { unit: all.unit, min: 0, max: all.max.map(it => it * 100) }
+  disclosed = each(Range { ..one, min: none }, Range { ..one, max: none })
+  expect compare(disclosed, claimed, :bounded) == :inside
+  expect compare(disclosed, claimed, :endless) == :overlapping
+}
+
+test "a missing end has no limit if either range goes past 0 or 100 wt%" {
+  (ends, claimed, relation) = each(
+    (`"max":0`, `"min":0,"max":5`, Relation.inside),
+    (`"max":-0.000001`, `"min":0,"max":5`, Relation.outside),
+    (`"below":2`, `"min":-0.000001,"max":5`, Relation.overlapping),
+    (`"below":2`, `"min":0,"below":100.000001`, Relation.overlapping),
+    (`"below":2`, `"below":0`, Relation.overlapping),
+    (`"above":99`, `"above":100`, Relation.overlapping),
+    (`"above":-1`, `"max":100`, Relation.overlapping),
+    (`"above":0`, `"max":100`, Relation.inside),
+    (`"max":101`, `"min":0`, Relation.overlapping),
+  )
+
+  expect compare(range(ends), range(claimed), :bounded) == relation
 }
 
 test "there are values between two neighboring numbers" {
-  expect compare(range(`"below":1.000001`), range(`"above":1`)) == :overlapping
+  expect compare(range(`"below":1.000001`), range(`"above":1`), :bounded) == :overlapping
 }
 
 test "ranges in different units aren't compared, unless both are among the five" {
-  expect compare(Range { unit: "mM", min: 1 }, Range { unit: "MM", min: 1 }) is none
+  expect compare(Range { unit: "mM", min: 1 }, Range { unit: "MM", min: 1 }, :bounded) is none
   other = range(`"min":1`, each("vol%", "mg/L", "PPM", "ppm ", "wt %", "%", "ppt", "g/g"))
   by_weight = range(`"min":1`, each("wt%", "g/kg", "ppm", "mg/kg", "ppb"))
-  expect compare(other, by_weight) is none and compare(by_weight, other) is none
-  expect compare(other, other) == :inside
+  expect compare(other, by_weight, :bounded) is none and compare(by_weight, other, :bounded) is none
+  expect compare(other, other, :bounded) == :inside
 }
 
 fn exactly(value: Number, unit: Str) -> Range { Range { unit, min: value, max: value } }
@@ -62,8 +88,9 @@ fn one_percent() -> List<Range> {
 
 test "1 wt% is the same in each of the five units" {
   (disclosed, claimed) = (each(one_percent()), each(one_percent()))
-  expect compare(disclosed, claimed) == :inside
-  expect convert(disclosed, claimed) == if disclosed == claimed { none } else { some(claimed) }
+  expect compare(disclosed, claimed, :bounded) == :inside
+  expect convert(disclosed, claimed, :bounded)
+    == if disclosed == claimed { none } else { some(claimed) }
 }
 
 test "a difference that six places of the claim's unit can't show still decides the fit" {
@@ -75,20 +102,23 @@ test "a difference that six places of the claim's unit can't show still decides 
     (`"above":30000000,"below":30000001`, Relation.inside),
   )
 
-  expect compare(range(ends, "ppb"), range(`"min":2,"max":5`)) == relation
-  expect compare(range(`"max":49999999`, "ppb"), range(`"below":5`)) == :inside
+  expect compare(range(ends, "ppb"), range(`"min":2,"max":5`), :bounded) == relation
+  expect compare(range(`"max":49999999`, "ppb"), range(`"below":5`), :bounded) == :inside
 }
 
 test "no end may convert to more than a number can be" {
   (end, sign) = (each(`"min":`, `"above":`, `"max":`, `"below":`), each("", "-"))
   claimed = range(`"max":50`, "ppb")
-  expect convert(range("{end}{sign}100000"), claimed) == range("{end}{sign}1000000000000", "ppb")
-  expect compare(range("{end}{sign}100000.000001"), claimed) is none
-  expect compare(range("{end}{sign}1000000000000"), claimed) is none
-  expect compare(claimed, range("{end}{sign}1000000000000")) is not none
+  expect convert(range("{end}{sign}100000"), claimed, :bounded)
+    == range("{end}{sign}1000000000000", "ppb")
+  expect compare(range("{end}{sign}100000.000001"), claimed, :bounded) is none
+  expect compare(range("{end}{sign}1000000000000"), claimed, :bounded) is none
+  expect compare(claimed, range("{end}{sign}1000000000000"), :bounded) is not none
 }
 
-fn ppb_against_2_to_5(ends: Str) -> Range? { convert(range(ends, "ppb"), range(`"min":2,"max":5`)) }
+fn ppb_against_2_to_5(ends: Str) -> Range? {
+  convert(range(ends, "ppb"), range(`"min":2,"max":5`), :bounded)
+}
 
 test "a converted range has the nearest numbers, with a half going away from 0" {
   (sent, shown) = each(
@@ -111,6 +141,14 @@ test "a converted range is rounded outward if it would be empty, or wrongly look
   )
 
   expect ppb_against_2_to_5(sent) == range(shown)
+}
+
+test "an amount with one end isn't rounded into a claim that it sticks out of" {
+  (sent, claimed) = (range(`"max":50000001`, "ppb"), range(`"min":0,"max":5`))
+  expect convert(sent, claimed, :bounded) == range(`"max":5.000001`)
+  expect convert(sent, claimed, :endless) == range(`"max":5`)
+  expect convert(range(`"min":899999999`, "ppb"), range(`"min":90,"max":100`), :bounded)
+    == range(`"min":89.999999`)
 }
 
 test "a range that is empty, has no end or has two on one side is refused" {

@@ -54,6 +54,7 @@ fn Sample.entry(self, id: Int) -> Entry {
   family: Label? = @label.map(label => "Descalers, part {label}")
   ruling = evidence.rule_on(
     announced.features,
+    :bounded,
     Find { document, mappings },
     confirmed,
     family: family,

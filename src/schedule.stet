@@ -1,11 +1,27 @@
 // The course of a contest, and when each thing may be done.
+import ./ranges { Reach }
 
 // Finds are sealed while it's open, and pooled and ruled on once it's closed, and paid for once
 // it's settled.
 pub type Phase = open | closed | settled
 
 // What the rules need to know about a contest. Its text is in its Terms.
-pub data Contest { examiner: Text, deadline: Moment? = none, phase: Phase = :open }
+pub data Contest {
+  examiner: Text,
+  deadline: Moment? = none,
+  phase: Phase = :open,
+  reach_at_closing: Reach = :endless,  // The default is for contests that earlier releases closed.
+}
+
+// Returns how the contest judges an amount with one end. Closing fixes that, since each ruling
+// keeps the support that its mappings gave.
+pub fn Contest.reach(self) -> Reach {
+  if @phase is :open { :bounded } else { @reach_at_closing }
+}
+
+pub fn Contest.closed(self) -> Contest {
+  Contest { ..self, phase: :closed, reach_at_closing: @reach() }
+}
 
 pub fn Contest.takes_finds(self, now: Moment) -> Bool {
   claim if @phase is not :open { not result }
@@ -29,7 +45,10 @@ pub fn Contest.can_close(self, now: Moment) -> Bool {
 
 // Returns whether the contest may go from this state to `next`.
 pub fn Contest.can_become(self, next: Contest, now: Moment) -> Bool {
+  // No step changes a find's fit, so none can set it at odds with its ruling.
+  claim if result { next.reach() == @reach() }
+
   next == self
-    or (next == Contest { ..self, phase: :closed } and @can_close(now))
+    or (next == @closed() and @can_close(now))
     or (next == Contest { ..self, phase: :settled } and @phase is :closed)
 }

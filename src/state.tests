@@ -2,6 +2,7 @@
 // would notice if a rule were weakened or removed.
 import json
 import ./evidence { Citation, Mapping }
+import ./ranges { Reach }
 import ./schedule { Phase }
 import ./helpers { acid, citation, descaler }
 
@@ -94,7 +95,7 @@ test "a searcher has at most 50 finds in a contest, and 10,000 in all" {
 }
 
 fn set_phase(edit state: State, phase: Phase) {
-  _ = state.contests.update("c", it => it.phase = phase)
+  _ = state.contests.update("c", it => it = Contest { ..it.closed(), phase })
 }
 
 fn set_deadline(edit state: State, from_now: Duration) {
@@ -112,6 +113,15 @@ test "a contest only moves forward, and never closes before its deadline" {
   expect not allows(before, "eve", state => set_phase(edit state, :open))
 }
 
+test "no change to a contest changes how it judges an amount with one end" {
+  var before = with_contest()
+  was = Contest { examiner: "eve", phase: each(Phase.open, :closed), reach_at_closing: :endless }
+  before.contests.put("c", was)
+  next = Contest { ..was, phase: :closed, reach_at_closing: each(Reach.all) }
+  expect allows(before, "eve", state => state.contests.put("c", next))
+    == ((next.reach_at_closing is :bounded) == (was.phase is :open))
+}
+
 test "finds don't change after the deadline or the closing" {
   var before = with_contest()
   if each(true, false) { set_deadline(edit before, 0s) } else { set_phase(edit before, :closed) }
@@ -120,7 +130,7 @@ test "finds don't change after the deadline or the closing" {
 }
 
 fn add_ruling(edit state: State, find_id: Str) {
-  ruling = evidence.rule_on([], titled("A"), [])
+  ruling = evidence.rule_on([], :bounded, titled("A"), [])
   state.rulings.put(("c", find_id), Private("c", ruling else panic("nothing is confirmed")))
 }
 
