@@ -508,6 +508,20 @@ fn Review.documents(self) -> Text {
   "{finders.join(" ")} in {report.json_at("covering_sets")}"
 }
 
+test "a sign in square brackets tells compounds apart, and matches one in round ones"
+    with scenarios {
+  (title, documents) = each(
+    ("[±]-Huperzine A", `["ann"] ["bo"] in [[0,1]]`),
+    ("Huperzine A", `["ann"] ["bo"] in [[0,1]]`),
+    ("(-)-Huperzine A", `["ann","bo"] in [[0]]`),
+  )
+
+  with_server(() => {
+    review = start_review([("ann", paper("[−]-Huperzine A"), acid), ("bo", paper(title), gum)])
+    expect review.documents() == documents
+  })
+}
+
 test "a label parts two inventions with one title, but not finds that share a number"
     with scenarios {
   with_server(() => {
