@@ -319,12 +319,25 @@ const signs: List<List<Text>> = [
   ["(R)-", "R-"],
 ]
 
-test "two titles match exactly if they name the same form of a compound" {
+fn in_square_brackets(text: Str) -> Text {
+  text.replace("(", "[").replace(")", "]").replace("（", "［").replace("）", "］")
+}
+
+test "two titles match exactly if they name the same form of a compound, in either brackets" {
   (i, j) = (each(0..signs.size), each(0..signs.size))
-  (first, second) = (each(signs[i]), each(signs[j]))
-  (before, after) = each(("", "Carvone"), ("Diels−Alder routes (part 2) to ", "carvone (review)"))
-  numbers = merge([cite(before + first + after), cite(before.replace("−", "-") + second + after)])
-  expect (numbers == [0, 0]) == (i == j)
+  (before, after) = each(
+    ("", "Carvone"),
+    ("Diels−Alder routes (part 2) to ", "carvone (review)"),
+    ("[4+2] routes to [", "carvone]"),
+    ("Spearmint (", "carvone)"),
+  )
+
+  for first in signs[i] + signs[i].map(in_square_brackets) {
+    for second in signs[j] + signs[j].map(in_square_brackets) {
+      titles = [before + first + after, before.replace("−", "-") + second + after]
+      expect (titles, merge(titles.map(it => cite(it))) == [0, 0]) == (titles, i == j)
+    }
+  }
 }
 
 // These come from Unicode's own lists, and not from the functions that the code calls.
