@@ -81,8 +81,8 @@ None.
 - "U.S. Pat. No." and "U.S. Patent No." are "US". After its year, a US application's serial has six
   digits or seven. A WO number's year has two digits, from 78 to 03, or four, and its serial five or six.
 - Titles and authors match apart from case, punctuation, symbols other than + and the order of an
-  author's names. So "anti-scale" is "anti scale", but not "antiscale". A sign in brackets counts, so
-  (+)-carvone, (−)-carvone, (±)-carvone and carvone all differ, and (+/-) is (±).
+  author's names. So "anti-scale" is "anti scale", but not "antiscale". A sign in round or square
+  brackets counts, so (+)-carvone, (−)-carvone, (±)-carvone and carvone all differ, and [+/-] is (±).
 - Invisible characters, including control characters, are ignored in every part of a citation.
 - Sealing first earns nothing. A spare cent goes to whoever lost the most by rounding, and in a tie to
   the name that sorts first, with the unawarded reward last.

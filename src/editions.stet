@@ -204,9 +204,11 @@ fn words(text: Str) -> List<Text> {
   parts.filter(part => not part.is_empty()).map(part => copy part)
 }
 
-// (+)-Carvone, (−)-carvone and (±)-carvone are different substances.
+// (+)-Carvone, (−)-carvone and (±)-carvone are different substances. Square brackets are read as
+// round ones.
 fn with_signs_as_words(text: Str) -> Text {
-  pieces = text.split('(').map(piece => match piece.cut(')') {
+  round = text.replace("[", "(").replace("]", ")")
+  pieces = round.split('(').map(piece => match piece.cut(')') {
     (inside, some(rest)) if sign_word(inside) is some(word) => "{word}){rest}"
     else => copy piece
   })
