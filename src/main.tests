@@ -11,7 +11,7 @@ import server/two_worlds
 import ./helpers {
   Cast, Review, acid, amount, citation, confirm, descaler, find_body, gum, invite, seal, sign_up,
   start_contest, known_as, paper, start_review, tie, tied_descaler, by, review_of,
-  low_iron_descaler, measured, range_of, log_in, pure_salt,
+  low_iron_descaler, measured, range_of, log_in, pure_salt, acid_and_gum,
 }
 import ./ranges { Range }
 import ./schedule { Phase }
@@ -480,6 +480,49 @@ test "a patent is paid once, in whichever of its usual forms it's cited" with sc
     ])
     expect review.payouts().join(" ") == payouts
   })
+}
+
+// Returns the number of documents and the payouts, if Ann seals these two and Bo an unrelated one.
+fn outcome_of_pair(first: Str, second: Str) -> Text {
+  only_acid = acid_and_gum().replace(`,{"name":"gum","description":"xanthan gum"}`, "")
+  review = review_of(only_acid, [
+    by("ann", first, [acid]),
+    by("ann", second, [acid]),
+    by("bo", paper("Unrelated"), [acid]),
+  ])
+
+  "{review.report().int_at("documents.size")}: {review.payouts().join(" ")}"
+}
+
+const paid_once = "2: 300.00 300.00 0.00"
+const paid_twice = "3: 400.00 200.00 0.00"
+
+test "a trade mark, an accent that's used as a symbol or a Turkish i doesn't get a title paid twice"
+    with scenarios {
+  (first, second) = each(
+    ("Teflon™ coatings", "Teflon coatings"),
+    ("Teflon℠ coatings", "Teflon coatings"),
+    ("Young´s modulus", "Young's modulus"),
+    ("Curing at 25˚C", "Curing at 25°C"),
+    ("Sitrik asit", "SİTRİK ASİT"),
+    ("H₂O₂ bleach", "H2O2 bleach"),
+  )
+
+  with_server(() => {
+    expect outcome_of_pair(paper(first), paper(second)) == paid_once
+  })
+}
+
+test "an author is matched in the same way, and other accents still count" with scenarios {
+  (first, second, outcome) = each(
+    ("O´Brien", "O'Brien", paid_once),
+    ("A. Yılmaz", "A. YILMAZ", paid_once),
+    ("A. Çelik", "A. ÇELİK", paid_once),
+    ("A. Müller", "A. Muller", paid_twice),
+  )
+
+  papers = [first, second].map(author => paper("One").replace("M. Curie", author))
+  with_server(() => { expect outcome_of_pair(papers[0], papers[1]) == outcome })
 }
 
 test "a placeholder for a DOI is shown and merges nothing, unlike an `other`" with scenarios {
