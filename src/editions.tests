@@ -341,19 +341,20 @@ test "two titles match exactly if they name the same form of a compound, in eith
 }
 
 // These come from Unicode's own lists, and not from the functions that the code calls.
-fn invisible_chars() -> List<Char> {
+fn chars_in(lists: [Str]) -> List<Char> {
   var chars = List<Char>()
-  for ends in [
-    unicode.property_ranges("Default_Ignorable_Code_Point"),
-    unicode.category_ranges("Cc"),
-    unicode.category_ranges("Cf"),
-  ] {
+  for name in lists {
+    ends = unicode.category_ranges(name) else unicode.property_ranges(name)
     for range in (ends else panic("Unicode has that list")).chunks(2) {
       for code in range[0]..=range[1] { chars.push(Char(u32(code))) }
     }
   }
 
-  chars.filter(c => not c.is_space())
+  chars
+}
+
+fn invisible_chars() -> List<Char> {
+  chars_in(["Default_Ignorable_Code_Point", "Cc", "Cf"]).filter(c => not c.is_space())
 }
 
 fn with_char(text: Str, place: Int, c: Char) -> Text {
@@ -375,5 +376,46 @@ test "no invisible character, anywhere in an identifier, makes a new document" {
   for place, c in invisible_chars() {
     value = values[place % values.size]
     expect are_merged(scheme, value, with_char(value, place / values.size, c))
+  }
+}
+
+// Whether they match as titles, which has to be just when they do as authors.
+fn are_alike(first: Str, second: Str) -> Bool {
+  as_titles = merge([cite(first), cite(second)]) == [0, 0]
+  expect (merge([cite("A", first), cite("A", second)]) == [0, 0]) == as_titles
+  as_titles
+}
+
+test "every symbol is just a gap, unless it's a plus, voices a kana or is short for some letters" {
+  for c in chars_in(["P", "S"]) {
+    spelled = unicode.nfkc("{c}")
+    is_short = spelled.chars.any(it => it == '+' or unicode.category(it).label[0] is 'L' | 'N')
+    is_trade_mark = c is '™' | '℠' | '🅪' | '🅫' | '🅬'
+    if c is '゛' | '゜' {
+      expect not are_alike("ハ{c}ス", "ハ ス")
+    } else {
+      plain = if is_short and not is_trade_mark { spelled } else { " " }
+      expect (c, are_alike("Teflon{c}coat", "Teflon{plain}coat")) == (c, true)
+    }
+  }
+}
+
+test "every letter matches its capital and its small form" {
+  for c in chars_in(["Lu", "Ll", "Lt"]) {
+    word = "a{c}z"
+    for other in [unicode.upper(word), unicode.lower(word)] {
+      expect (c, are_alike(word, other)) == (c, true)
+    }
+  }
+}
+
+test "i, ı, I and İ are one letter, and any other accent counts on any letter" {
+  letters = ["i", "ı", "I", "İ", "I\u{307}", "i\u{307}"]
+  (first, second) = (each(letters), each(letters))
+  expect are_alike("as{first}t", "as{second}t") and not are_alike("as{first}t", "aszt")
+  expect not are_alike("as{first}ż", "as{second}z")
+  for accent in ["\u{300}", "\u{301}", "\u{302}", "\u{308}", "\u{323}", "\u{328}"] {
+    expect are_alike("as{first}{accent}t", "as{second}{accent}t")
+    expect not are_alike("as{first}{accent}t", "as{second}t")
   }
 }
