@@ -83,6 +83,9 @@ None.
 - Titles and authors match apart from case, punctuation, symbols other than + and the order of an
   author's names. So "anti-scale" is "anti scale", but not "antiscale". A sign in round or square
   brackets counts, so (+)-carvone, (−)-carvone, (±)-carvone and carvone all differ, and [+/-] is (±).
+- A trade mark sign such as ™, and an accent that stands alone such as ´ or ˚, are symbols like any other.
+  One that's short for letters or digits matches them, so ℃ is °C and H₂O is H2O. i, ı, I and İ are one
+  letter. Any other accent on a letter counts, so Müller isn't Muller.
 - Invisible characters, including control characters, are ignored in every part of a citation.
 - Sealing first earns nothing. A spare cent goes to whoever lost the most by rounding, and in a tie to
   the name that sorts first, with the unawarded reward last.

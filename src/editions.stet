@@ -195,14 +195,49 @@ fn visible(text: Str) -> Text {
 
 // Drops case, what can't be seen, punctuation and symbols, except for + and a compound's sign.
 fn words(text: Str) -> List<Text> {
-  folded = unicode.fold_full(unicode.nfkc(visible(text)))
-  spelled = with_signs_as_words(folded)
+  spelled = with_signs_as_words(folded(without_decorations(visible(text))))
   parts = unicode.split_where(spelled, c => {
     c != '+' and (c.is_space() or unicode.is_punctuation_or_symbol(c))
   })
 
   parts.filter(part => not part.is_empty()).map(part => copy part)
 }
+
+// Leaves a space for each symbol that normalizing would hide: ™ would become letters, and ´ an
+// accent. One that's short for letters, such as ℃, stays, and so do the marks that voice a kana.
+fn without_decorations(text: Str) -> Text {
+  var kept = ""
+  for c in text.chars {
+    is_decoration = match c {
+      '™' | '℠' | '🅪' | '🅫' | '🅬' => true
+      '\u{0}'..='\u{7f}' | '゛' | '゜' => false
+      else => unicode.is_punctuation_or_symbol(c) and unicode.nfkc("{c}").chars.any(is_accent)
+    }
+
+    kept.push_char(if is_decoration { ' ' } else { c })
+  }
+
+  kept
+}
+
+// Normalizes the text and drops its case. Turkish pairs ı with I and i with İ, so all four are i.
+fn folded(text: Str) -> Text {
+  var kept = "", letter: Char = ' '
+  for c in unicode.fold_full(unicode.nfkd(text)).chars {
+    if not is_accent(c) {
+      letter = if c == 'ı' { 'i' } else { c }
+      kept.push_char(letter)
+    } else if letter != 'i' or c != dot_above {
+      kept.push_char(c)
+    }
+  }
+
+  unicode.nfc(kept)
+}
+
+const dot_above: Char = '\u{307}'
+
+fn is_accent(c: Char) -> Bool { unicode.category(c) is :nonspacing_mark | :spacing_mark }
 
 // (+)-Carvone, (−)-carvone and (±)-carvone are different substances. Square brackets are read as
 // round ones.
