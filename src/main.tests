@@ -525,6 +525,23 @@ test "an author is matched in the same way, and other accents still count" with 
   with_server(() => { expect outcome_of_pair(papers[0], papers[1]) == outcome })
 }
 
+test "text around an arXiv id doesn't get it paid twice" with scenarios {
+  (scheme, value, outcome) = each(
+    ("arxiv", "https://doi.org/10.48550/arXiv.1901.00001", paid_once),
+    ("arxiv", "<https://arxiv.org/abs/1901.00001>", paid_once),
+    ("arxiv", `"arXiv:1901.00001"`, paid_once),
+    ("arxiv", `eprint={1901.00001}`, paid_once),
+    ("arxiv", "arXiv:\u{a0}1901.00001\u{a0}[cs.LG]", paid_once),
+    ("arxiv", "https://doi.org/10.48550/arXiv.1901.00002", paid_twice),
+    ("doi", "https://doi.org/10.48550/arXiv.1901.00001", paid_twice),
+  )
+
+  first = paper("One", known_as("arxiv", "1901.00001"))
+  with_server(() => {
+    expect outcome_of_pair(first, paper("Two", known_as(scheme, value))) == outcome
+  })
+}
+
 test "a placeholder for a DOI is shown and merges nothing, unlike an `other`" with scenarios {
   (scheme, value, count, sets) = each(("doi", "n/a", 2, "[[0,1]]"), ("other", "kettle", 1, "[[0]]"))
   with_server(() => {
