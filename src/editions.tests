@@ -233,6 +233,68 @@ test "printed identifiers match exactly if they have the same serial" (a: Serial
   }
 }
 
+// No two of these are the same paper.
+const arxiv_ids: List<Text> = [
+  "1901.00001",
+  "1901.00002",
+  "1412.0001",
+  "hep-th/9901001",
+  "hep-ph/9901001",
+  "math.GT/9901001",
+  "math-ph/9901001",
+  "physics.chem-ph/9901001",
+  "chem-ph/9901001",
+  "cs/9901001",
+]
+
+fn arxiv_matches(value: Str) -> List<Text> { arxiv_ids.filter(id => are_merged(:arxiv, id, value)) }
+
+test "an arXiv id matches just itself, with any punctuation, symbol or space around it" {
+  id = each("1901.00001", "math.GT/9901001")
+  for c in chars_in(["P", "S", "White_Space"]) {
+    for value in ["{c}{id}{c}", "arXiv{c}{id}v2{c}2019"] {
+      expect (value, are_merged(:arxiv, id, value)) == (value, true)
+    }
+  }
+}
+
+// None of these is an arXiv id, though some look like one.
+const beside_arxiv_ids: List<Text> = [
+  "",
+  "arXiv",
+  "eprint",
+  "préprint",
+  "https://doi.org/10.48550/arXiv",
+  "2019",
+  "2019.01",
+  "2019.01.03",
+  "2019.12345",
+  "doi:10.3389/fchem.2012.00123 arXiv",
+  "zenodo.org/record/9901001",
+  "economics/9901001",
+]
+
+test "an arXiv id matches just itself, whatever words are around it" {
+  (id, gap) = (each(arxiv_ids), each(" ", "\u{a0}", ".", "/", "-", "_", ":", "="))
+  for before in beside_arxiv_ids {
+    for after in beside_arxiv_ids {
+      value = [before, id, after].join(gap)
+      expect (value, arxiv_matches(value)) == (value, [id])
+    }
+  }
+}
+
+test "an arXiv id that's given twice is one id, and of two in a list the first counts" {
+  expect arxiv_matches("<1901.00001>, <arxiv.org/abs/1901.00001v2>") == ["1901.00001"]
+  expect arxiv_matches("1901.00002, 1901.00001") == ["1901.00002"]
+  expect arxiv_matches("<1901.00002> <1901.00001>").is_empty()
+}
+
+test "part of a longer number, or of another publisher's DOI, isn't an arXiv id" {
+  expect arxiv_matches(each("<11901.00001>", "<1901.000011>", "<cs/99010011>")).is_empty()
+  expect not are_merged(:arxiv, "10.3389/fchem.2012.00123", "10.3389/fphys.2012.00123")
+}
+
 type PatentSerial = Int where 1 <= it <= 9_999_999
 
 // Returns the ways to write each patent or application that has this serial, in any year.
