@@ -78,6 +78,10 @@ None.
   subject class and the text around it. An `other` has to match exactly, and so does a value that
   isn't in its scheme's form. One with no digit in any script, such as "n/a", matches nothing unless
   it's an `other`, but is still accepted and shown.
+- A value with just one arXiv id matches by it. An id is a year and month, a full stop and four or five
+  digits, or else one of the archives from before April 2007, a slash and seven digits. The end of another
+  publisher's DOI isn't one. A value with several ids, or none, matches by the first word or address that
+  has the shape of one, between spaces or any of `:,;()[]?#`. An `arxiv` never matches a `doi`.
 - "U.S. Pat. No." and "U.S. Patent No." are "US". After its year, a US application's serial has six
   digits or seven. A WO number's year has two digits, from 78 to 03, or four, and its serial five or six.
 - Titles and authors match apart from case, punctuation, symbols other than + and the order of an
