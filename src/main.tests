@@ -4,7 +4,7 @@ import tasks
 import server/access_test { Customer }
 import server/request_search
 import server/scenarios {
-  Reply, TestClient, anonymous, as_user, checkpoint, count_writes_containing, day, kill,
+  Reply, TestClient, anonymous, as_user, checkpoint, count_writes_containing, day, kill, move_clock,
   run_command, send_sigterm, start, wait,
 }
 import server/two_worlds
@@ -266,6 +266,53 @@ test "closing pools the finds and fixes them" with scenarios {
     expect bo.post("{path}/finds", find_body(citation("A"), [acid])).status() == 409
     expect sign_up("sid").get(find).status() == 404
     expect invite(eve, path, "sid").status() == 409
+  })
+}
+
+// Returns the titles of the finds that the member is shown, from all the pages.
+fn listed_titles(member: TestClient, path: Str, limit: Int = 200) -> List<Text> {
+  var titles = List<Text>(), from = ""
+  loop {
+    page = member.get("{path}/finds?limit={limit}&from={from}")
+    for at in 0..page.int_at("finds.size") {
+      titles.push(page.text_at("finds.{at}.document.title"))
+    }
+
+    if page.json_at("next") == "null" { return titles }
+    from = page.text_at("next")
+  }
+}
+
+// A request takes a little time, so this sets the server's clock back by as long as `step` took.
+fn in_no_time<R>(step: fn() -> R) -> R {
+  began = Clock.now()
+  result = step()
+  move_clock(began - Clock.now())
+  result
+}
+
+test "finds that are sealed in one millisecond are listed and numbered in that order"
+    with scenarios {
+  titles = List.filled_by(50, at => "Part {at}")
+  with_server(() => {
+    Cast { path, eve, ann, .. } = start_contest()
+    finds = titles.map(title => in_no_time(() => seal(ann, path, paper(title), [acid])))
+    for step in ["restart", "close", "rule"] {
+      for limit in [50, 7] { expect listed_titles(ann, path, limit) == titles }
+      match step {
+        "restart" => {
+          kill()
+          start([])
+        }
+        "close" => expect eve.post("{path}/close", "").status() == 200
+        else => for find in finds { expect confirm(eve, find, [0]).status() == 200 }
+      }
+    }
+
+    report = ann.get("{path}/report")
+    for at, title in titles {
+      expect report.text_at("documents.{at}.citation.title") == title
+    }
   })
 }
 
