@@ -228,6 +228,17 @@ test "Ann's sealed find doesn't show in the pages or the quota of Bo's own" with
   })
 }
 
+test "Bo's id has the time that he sealed it, even if Ann's has a later one" with scenarios {
+  with_server(() => {
+    Cast { path, ann, bo, .. } = start_contest()
+    first = seal(bo, path, citation("A"), [acid])
+    wait(10m)
+    hers = seal(ann, path, citation("Secret"), [acid])
+    move_clock(-5m)
+    expect first < seal(bo, path, citation("B"), [acid]) < hers
+  })
+}
+
 test "someone outside a contest can't tell how it's going" with scenarios {
   set_time_limit(5m)
   settles = each(false, true)
@@ -313,6 +324,57 @@ test "finds that are sealed in one millisecond are listed and numbered in that o
     for at, title in titles {
       expect report.text_at("documents.{at}.citation.title") == title
     }
+  })
+}
+
+type Step = nothing | ann_withdraws | next_millisecond | clock_set_back | restart
+type Steps = List<Step> where it.size <= 12
+
+// Ann and Bo both seal a find at once, before each step and after the last.
+test "each searcher's finds stay in the order that they were sealed, whatever comes between" (
+  steps: Steps,
+) with scenarios {
+  with_server(() => {
+    Cast { path, eve, ann, bo } = start_contest()
+    searchers = [ann, bo]
+    var sealed: List<List<Text>> = [[], []]
+    for at, step in steps + [Step.nothing] {
+      in_no_time(() => {
+        titles = searchers.map(it => "{it.name} {at}")
+        finds = tasks.map_index(2, i => seal(searchers[i], path, paper(titles[i]), [acid]))
+        for i, title in titles { sealed[i].push(title) }
+        match step {
+          :nothing => {}
+          :ann_withdraws => {
+            expect ann.delete(finds[0]).status() == 204
+            _ = sealed[0].pop()
+          }
+          :next_millisecond => move_clock(1ms)
+          :clock_set_back => move_clock(-1s)
+          :restart => {
+            kill()
+            start([])
+          }
+        }
+      })
+    }
+
+    for i, it in searchers { expect listed_titles(it, path) == sealed[i] }
+
+    expect eve.post("{path}/close", "").status() == 200
+    pooled = listed_titles(eve, path, 7)
+    for i, it in searchers {
+      expect pooled.filter(title => title.starts_with(it.name)) == sealed[i]
+    }
+  })
+}
+
+test "an examiner's contests are listed newest first, even from one millisecond" with scenarios {
+  with_server(() => {
+    eve = sign_up("eve")
+    ids = List.filled_by(10, _ => in_no_time(() => eve.post("/contests", descaler()).text_at("id")))
+    listed = eve.get("/contests")
+    for at, id in ids.reversed() { expect listed.text_at("contests.{at}.id") == id }
   })
 }
 
