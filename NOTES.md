@@ -23,6 +23,8 @@ None.
 15. No unit but `wt%`, `g/kg`, `ppm`, `mg/kg` and `ppb` is ever converted.
 16. An amount is `inside` only if every value that it allows is in the claim.
 17. A find's `fit`, the report and the chart never disagree, however old the contest is.
+18. Until the closing, nothing about my finds, even their ids or order, tells me that anyone else has
+    sealed one.
 
 ## Other rules that a user would notice
 - If `JOIN_CODE` is set, joining takes exactly that text in a `Join-Code` header. Any other attempt
@@ -36,6 +38,9 @@ None.
   examiner can close at any time. A contest waits for its examiner, however long that takes.
 - A find can't be edited: withdraw it and seal another. One that's dated on or after the cutoff is
   accepted, since the examiner may correct its date, and is shown with `is_before_cutoff: false`.
+- Finds are listed oldest first, and each searcher's in the order that they sealed them, even if the clock
+  is set back. Different searchers' from one millisecond come in any order. The documents' numbers follow
+  that list. Contests are listed newest first, and each examiner's keep their order in the same way.
 - A date is a whole day. If only the month or the year is known, give its last day.
 - A mapping's unit has to be spelled just as its feature's is, unless both are among the five that
   convert. Then it's also shown as `converted`, in its feature's unit, and is refused if a number would

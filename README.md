@@ -233,6 +233,8 @@ that the service fails to match is paid as another document, so check the draft.
   That's proved for getting a contest, the list of contests, one find, and that contest's report or
   chart. The other routes, such as the list of finds, are only tested. The time that a reply takes isn't
   checked.
+- The id that a new find is made to follow is that of its searcher's own last find in the contest, and
+  never anyone else's. Making the new id, and so the order of the list, is only tested.
 
 **Checked on every call:** each set covers every feature that isn't `uncovered` (the check is proved
 right, but not the search), no payout is negative, the quotas are kept, a chart quotes no edition from

@@ -100,6 +100,23 @@ pub fn page_of_finds(state: State, viewer: Viewer, paging: Paging) -> store.Page
   own.page<Text>(paging.from, paging.limit, ((_, id), _) => id)
 }
 
+// Returns the id of the last of the viewer's own finds in the contest.
+pub fn last_own_find(state: State, viewer: Viewer) -> Text? {
+  // Nobody else's finds have any bearing on it.
+  claim if result is some(last) {
+    state.finds.row((viewer.reader.owner, last))?.owner == viewer.id
+  }
+
+  claim every id: Text {
+    if state.finds.row((viewer.reader.owner, id))?.owner == viewer.id {
+      result is some(last) and id <= last
+    }
+  }
+
+  own = state.finds.all_with_key(it => it.searcher, (viewer.id, viewer.contest_id()))
+  own.keys().map(((_, id)) => copy id).max()
+}
+
 // There are no rulings until the finds are pooled, so everyone who takes part may see them.
 pub fn ruling(state: State, viewer: Viewer, find_id: Str) -> Ruling? {
   stored = try state.rulings.get((viewer.contest_id(), find_id))

@@ -54,7 +54,8 @@ fn create(caller: SignedIn<Text>, request: Request, new: NewContest) -> Response
     examiner = error.found(tx.members.get(tx.user_id))
     contest = Contest { examiner: tx.user_id, deadline }
     error.check(contest.takes_finds(tx.now), "the deadline has already passed")
-    id = new_id(tx.now)
+    own = state.contests.all_with_key(it => it.examiner, tx.user_id)
+    id = new_id(tx.now, own.reversed().limit(1).keys().first())
     state.contests.insert(id, contest)
     state.terms.insert(id, Private(id, Terms { title, patent_claim, features, cutoff, pot }))
     state.seats.insert((id, tx.user_id), Private(id, Seat { name: examiner.name }))

@@ -129,7 +129,7 @@ fn seal(caller: SignedIn<Text>, request: Request, contest: Str, new: NewFind) ->
     contests.require_open(viewer.contest, tx.now)
     terms = access.terms(state, viewer)
     check_mappings(terms, viewer.contest.reach(), new.mappings)
-    id = new_id(tx.now)
+    id = new_id(tx.now, access.last_own_find(state, viewer))
     find = Find { document: new.document, mappings: new.mappings }
     state.finds.insert((contest, id), Private(tx.user_id, find))
     Created(describe(state, viewer, terms, id)).respond()

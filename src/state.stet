@@ -54,9 +54,14 @@ pub State is store.Tables
 
 pub const database = saved_state.Database<State>.new()
 
-// Returns an id that sorts by time. One from `tx.new_id()` starts with a counter, whose gaps would
-// show how much others have saved.
-pub fn new_id(now: Moment) -> Text { "{uuid.v7(now, Random.bytes(16))}" }
+// Returns an id that sorts by time, and after `last` whatever the time. That has to be the caller's
+// own, or the id would show what others have saved, as the counter in `tx.new_id()` does.
+pub fn new_id(now: Moment, last: Text?) -> Text {
+  previous = last.map(id => uuid.parse(id) else panic("every id is a UUID"))
+  var random = Random.bytes(16)
+  random[6] &= 0x07  // This leaves room to count on, without running into the next millisecond.
+  "{uuid.v7_after(previous, now, random)}"
+}
 
 pub State is saved_state.Stored {
   keeps_members = true

@@ -173,3 +173,15 @@ test "settling takes a ruling on every find and a report, and is final" {
   expect not allows(before, "eve", state => state.reports.remove("c"))
   expect not allows(before, "eve", state => set_phase(edit state, :closed))
 }
+
+test "a searcher's 50 ids from one millisecond sort after earlier ids, and before later ones" {
+  for round in 1..=500 {
+    now = Moment.from_ms(round)
+    var last = new_id(now - 1ms, none)
+    for _ in 0..50 {
+      id = new_id(now, last)
+      expect last < id and uuid.parse(id)?.time() == now
+      last = id
+    }
+  }
+}
