@@ -9,11 +9,13 @@ what each document adds to the evidence. It works out the payouts, and doesn't m
 
 It listens on `HOST` (127.0.0.1) and `PORT` (8080), and keeps its data in the folder `DATA` (data).
 Everything is also kept in memory, for good, and two accounts can store about 750 MB within the quotas.
-Once memory is three quarters full, everyone's finds and rulings get 507. So before strangers can reach
-it, set `JOIN_CODE`, and only those who send that text in a `Join-Code` header can join. Make it long
-and random, since wrong guesses aren't limited. Accounts that already exist need no code. The largest chart
-that the limits allow has 200 MB, so a request for a chart may use up to 512 MiB. Until a chart has been
-sent, it counts toward the three quarters.
+The replies that are kept for an `Idempotency-Key` are outside the quotas, so one account can fill half
+of the memory with them. Once memory is three quarters full, everyone's finds and rulings get 507, and no
+contest can be settled. So before strangers can reach it, set `JOIN_CODE`, and only those who send that
+text in a `Join-Code` header can join. Make it long and random, since wrong guesses aren't limited.
+Accounts that already exist need no code. The largest chart that the limits allow has 200 MB, so a
+request for a chart may use up to 512 MiB. Until a chart has been sent, it counts toward the three
+quarters.
 
 Here's a whole contest, in which Eve examines and Ann searches:
 
@@ -84,6 +86,7 @@ So `amount` is uncovered, with `detached_in` `[1]`, and 150.00 is unawarded. The
 
 A list takes `limit`, and `from`, which is the previous page's `next`. An error is
 `{"error": code, "message": …}`. A write that repeats its `Idempotency-Key` gets the first response.
+If there was no room to keep that, it gets 409 `already_done`, and still isn't done twice.
 
 ## How finds are judged
 
@@ -121,10 +124,24 @@ or support nothing are listed as `excluded`, and link nothing.
 
 **Check the draft's `documents` before you settle.** The service knows few of the patent offices' rules,
 and can't tell that a citation is false. So it makes mistakes such as these:
-- Wrongly merged: one inventor's different patents with the same title; JP H05-12345 A, B2 and U;
-  JP H1-12345 and H11-2345; and titles that differ only in a symbol, as "C=C" and "C≡C" do.
-- Wrongly kept apart: a translation or a family member with nothing in common; a number in a form
-  that NOTES.md doesn't list; and a look-alike letter, such as a Cyrillic а.
+- Wrongly merged:
+  - one inventor's different patents with the same title
+  - patents that differ only in their kind code, but can be unrelated: `JP H05-12345 A`, `B2` and `U`;
+    `CN 1234567 A` and `CN1234567C`; and `DE 1 234 567 B` and `U`
+  - `JP H1-12345` and `JP H11-2345`
+  - the application `US 10/123,456` and the patent `US 10,123,456 B2`
+  - two chapters that give their book's ISBN
+  - unrelated finds that both give "n/a" as an `other`
+  - titles that differ only in a symbol, as "C=C" and "C≡C" do
+- Wrongly kept apart:
+  - a translation or a family member with nothing in common
+  - a patent's number in a form that NOTES.md doesn't list: `EP-A-0 123 456` and `EP 0 123 456 A1`;
+    `U.S. Patent 5,123,456` and `US 5,123,456`; `JP 2005-12345 A` and `JP2005012345A`; and
+    `KR 10-2005-0012345` and `KR20050012345A`
+  - an ISBN with and without "(pbk.)"
+  - a DOI, and its link with a final `/` or a query
+  - the `arxiv` `1901.00001` and the `doi` `10.48550/arXiv.1901.00001`
+  - a look-alike letter, such as a Cyrillic а
 
 To put one right, rule on the finds again:
 - To join finds, give each the same `family`. Label every edition, since a find with a label no longer
