@@ -206,11 +206,12 @@ fn words(text: Str) -> List<Text> {
 // Leaves a space for each symbol that normalizing would hide: ™ would become letters, and ´ an
 // accent. One that's short for letters, such as ℃, stays, and so do the marks that voice a kana.
 fn without_decorations(text: Str) -> Text {
+  if text.is_ascii() { return text }
   var kept = ""
   for c in text.chars {
     is_decoration = match c {
       '™' | '℠' | '🅪' | '🅫' | '🅬' => true
-      '\u{0}'..='\u{7f}' | '゛' | '゜' => false
+      '゛' | '゜' => false
       else => unicode.is_punctuation_or_symbol(c) and unicode.nfkc("{c}").chars.any(is_accent)
     }
 
@@ -222,8 +223,12 @@ fn without_decorations(text: Str) -> Text {
 
 // Normalizes the text and drops its case. Turkish pairs ı with I and i with İ, so all four are i.
 fn folded(text: Str) -> Text {
+  lower = unicode.fold_full(unicode.nfkc(text))
+
+  // Most text is done by now. İ has become i and a loose dot, which may be among other accents.
+  if not lower.chars.any(c => c is 'ı' | '\u{300}'..='\u{36f}') { return lower }
   var kept = "", letter: Char = ' '
-  for c in unicode.fold_full(unicode.nfkd(text)).chars {
+  for c in unicode.nfd(lower).chars {
     if not is_accent(c) {
       letter = if c == 'ı' { 'i' } else { c }
       kept.push_char(letter)
