@@ -2,8 +2,9 @@ import json
 import server/private_rows { Private }
 import ./chart { Status }
 import ./evidence { Citation, Find, Fit, Mapping }
-import ./helpers { acid, amount, gum, paper, tied_descaler }
+import ./helpers { acid, amount, gum, paper }
 import ./ranges { Range }
+import ./samples { tied_descaler }
 import ./schedule { Contest }
 import ./state { Seat }
 
@@ -71,7 +72,7 @@ fn Sample.find(self, id: Int) -> Find {
 
 // Eve has closed the contest "c", and ruled on each find. A find's id is its position.
 fn ruled(samples: [Sample]) -> State {
-  terms = json.decode<Terms>(tied_descaler())
+  terms = tied_descaler.terms()
   var state = State {}
   state.contests.put("c", Contest { examiner: "eve" }.closed())
   state.terms.put("c", Private("c", terms))

@@ -1,8 +1,8 @@
-import ./helpers { acid, amount, citation, descaler, gum }
-import ./terms { Terms }
+import ./helpers { acid, amount, citation, gum }
+import ./samples { descaler }
 
 fn support(mappings: [Text], confirmed: [Size]) -> List<Support>? {
-  features = json.decode<Terms>(descaler()).features
+  features = descaler.terms().features
   decoded = mappings.map(mapping => json.decode<Mapping>(mapping))
   rule_on(
     features,

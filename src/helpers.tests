@@ -1,7 +1,7 @@
 // Helpers for the tests that call the server.
 import json
 import server/scenarios { Reply, TestClient, anonymous, as_user, wait }
-import ./ranges { Range }
+import ./samples { ContestBody, acid_and_gum, descaler, range_json }
 
 pub fn sign_up(name: Str) -> TestClient {
   as_user(name).with_login(anonymous().post("/join", "name={name}&password={name}+password", :form))
@@ -12,45 +12,16 @@ pub fn log_in(name: Str) -> TestClient {
     .with_login(anonymous().post("/login", "name={name}&password={name}+password", :form))
 }
 
-// Returns the body that creates a contest with a cutoff of 2020-06-01 and a pot of 900.
-pub fn descaler() -> Text {
-  `{"title":"Descaler","patent_claim":"A descaler of 2 to 5 wt% citric acid, and xanthan gum.",`
-    + `"cutoff":"2020-06-01","pot":900,"features":[`
-    + `{"name":"acid","description":"citric acid"},`
-    + `{"name":"amount","description":"the amount of acid","range":{"unit":"wt%","min":2,"max":5}},`
-    + `{"name":"gum","description":"xanthan gum"}]}`
-}
-
-// Adds an `of` to one of the features in a contest's body.
-pub fn tie(body: Str, feature: Str, parent: Str) -> Text {
-  name = `"name":` + json.quote(feature)
-  body.replace(name, name + `,"of":` + json.quote(parent))
-}
-
-// The descaler with a pot of 600, and its amount tied to its acid.
-pub fn tied_descaler() -> Text { tie(descaler().replace("900", "600"), "amount", "acid") }
-
-// The tied descaler, with at most 50 ppm of iron in place of its gum.
-pub fn low_iron_descaler() -> Text {
-  tied_descaler().replace(
-    `"name":"gum","description":"xanthan gum"`,
-    `"name":"iron","description":"its iron","range":{"unit":"ppm","max":50}`,
-  )
-}
-
-// Returns the body that creates a contest with a pot of 600, for a salt's iron and its purity.
-pub fn pure_salt() -> Text {
-  `{"title":"Salt","patent_claim":"A pure salt.","cutoff":"2020-06-01","pot":600,"features":[`
-    + `{"name":"iron","description":"its iron","range":{"unit":"ppm","min":0,"max":50}},`
-    + `{"name":"purity","description":"its purity","range":{"unit":"wt%","min":90,"max":100}}]}`
-}
-
 // A contest at `path`, with Eve as its examiner and Ann and Bo as its searchers.
 pub data Cast { path: Text, eve: TestClient, ann: TestClient, bo: TestClient }
 
-pub fn start_contest(body: Str = descaler()) -> Cast {
+pub fn create(examiner: TestClient, body: ContestBody) -> Reply {
+  examiner.post("/contests", body.json())
+}
+
+pub fn start_contest(body: ContestBody = descaler) -> Cast {
   (eve, ann, bo) = (sign_up("eve"), sign_up("ann"), sign_up("bo"))
-  path = "/contests/{eve.post("/contests", body).text_at("id")}"
+  path = "/contests/{create(eve, body).text_at("id")}"
   for name in ["bo", "ann"] { expect invite(eve, path, name).status() == 200 }
   Cast { path, eve, ann, bo }
 }
@@ -67,11 +38,6 @@ pub fn amount(min: Int, max: Int) -> Text {
   range = json.object().put("unit", "wt%").put("min", min).put("max", max)
   json.object().put("feature", "amount").put("passage", "see table").object("range", range).finish()
 }
-
-// `ends` is the rest of the range's JSON.
-fn range_json(ends: Str, unit: Str) -> Text { `{"unit":` + json.quote(unit) + "," + ends + "}" }
-
-pub fn range_of(ends: Str, unit: Str) -> Range { json.decode<Range>(range_json(ends, unit)) }
 
 // Returns a mapping for a numeric feature.
 pub fn measured(feature: Str, ends: Str, unit: Str) -> Text {
@@ -101,13 +67,6 @@ pub fn confirm(examiner: TestClient, find: Str, positions: [Int]) -> Reply {
   examiner.put("{find}/ruling", `{"confirmed":` + "{positions}" + "}")
 }
 
-// Returns the body that creates a contest with a pot of 600, whose features are just acid and gum.
-pub fn acid_and_gum() -> Text {
-  `{"title":"Descaler","patent_claim":"A descaler of citric acid and xanthan gum.",`
-    + `"cutoff":"2020-06-01","pot":600,"features":[`
-    + `{"name":"acid","description":"citric acid"},{"name":"gum","description":"xanthan gum"}]}`
-}
-
 // Returns a citation by M. Curie. It has no list of identifiers unless it's given one.
 pub fn paper(title: Str, identifiers: Str? = none, published: Str = "2011-03-02") -> Text {
   fields = json.object().put("title", title).put("author", "M. Curie").put("published", published)
@@ -125,10 +84,7 @@ pub data Review { path: Text, eve: TestClient, finds: List<Text> }
 
 // Each find is a searcher's name, a citation and one mapping for acid or gum, which Eve confirms.
 pub fn start_review(sealed: [(Str, Text, Str)]) -> Review {
-  review_of(
-    acid_and_gum(),
-    sealed.map(((name, document, mapping)) => by(name, document, [mapping])),
-  )
+  review_of(acid_and_gum, sealed.map(((name, document, mapping)) => by(name, document, [mapping])))
 }
 
 pub data Sealed { searcher: Text, document: Text, mappings: List<Text> }
@@ -138,7 +94,7 @@ pub fn by(searcher: Str, document: Str, mappings: [Text]) -> Sealed {
 }
 
 // Ann, Bo and Cy are invited to the contest that `body` creates, and Eve confirms every mapping.
-pub fn review_of(body: Str, sealed: [Sealed]) -> Review {
+pub fn review_of(body: ContestBody, sealed: [Sealed]) -> Review {
   Cast { path, eve, ann, bo } = start_contest(body)
   cy = sign_up("cy")
   expect invite(eve, path, "cy").status() == 200

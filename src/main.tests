@@ -9,11 +9,14 @@ import server/scenarios {
 }
 import server/two_worlds
 import ./helpers {
-  Cast, Review, acid, amount, citation, confirm, descaler, find_body, gum, invite, seal, sign_up,
-  start_contest, known_as, paper, start_review, tie, tied_descaler, by, review_of,
-  low_iron_descaler, measured, range_of, log_in, pure_salt, acid_and_gum,
+  Cast, Review, acid, amount, citation, confirm, create, find_body, gum, invite, seal, sign_up,
+  start_contest, known_as, paper, start_review, by, review_of, measured, log_in,
 }
 import ./ranges { Range }
+import ./samples {
+  ContestBody, descaler, feature, low_iron_descaler, pure_salt, range_json, range_of, tied_amount,
+  tied_descaler, two_to_five,
+}
 import ./schedule { Phase }
 
 fn with_server(scenario: fn()) { scenarios.run(main, scenario) }
@@ -83,43 +86,48 @@ test "the server doesn't start with a blank join code" with scenarios {
 
 test "a member creates a contest, and a guest can't" with scenarios {
   with_server(() => {
-    created = sign_up("eve").post("/contests", descaler())
+    created = create(sign_up("eve"), descaler)
     expect created.status() == 201
     expect created.text_at("terms.features.2.name") == "gum"
     expect created.json_at("terms.pot") == "900.00"
-    expect anonymous().post("/contests", descaler()).status() == 401
+    expect create(anonymous(), descaler).status() == 401
   })
 }
 
 test "terms that make no sense are refused" with scenarios {
   with_server(() => {
     eve = sign_up("eve")
-    for (good, bad) in [
-      ("900", "-1"),
-      ("900", "0.001"),
-      ("900", "1000000000.01"),
-      ("2020-06-01", "2021-02-29"),
-      (`"max":5`, `"max":1`),
-      (`"gum"`, `"acid"`),
-      (`"Descaler"`, `" "`),
+    for bad in [
+      ContestBody { ..descaler, pot: "-1" },
+      ContestBody { ..descaler, pot: "0.001" },
+      ContestBody { ..descaler, pot: "1000000000.01" },
+      ContestBody { ..descaler, cutoff: "2021-02-29" },
+      ContestBody { features: [feature("amount", range_json(`"min":2,"max":1`))] },
+      ContestBody { features: [feature("acid"), feature("amount", two_to_five), feature("acid")] },
+      ContestBody { ..descaler, title: " " },
     ] {
-      expect eve.post("/contests", descaler().replace(good, bad)).status() == 400
+      expect create(eve, bad).status() == 400
     }
   })
 }
 
 test "a feature can be tied only to an earlier one, and the terms show it" with scenarios {
   with_server(() => {
-    Cast { path, eve, ann, .. } = start_contest(tied_descaler())
+    Cast { path, eve, ann, .. } = start_contest(tied_descaler)
     for parent in ["salt", "amount", "gum", "Acid", ""] {
-      expect eve.post("/contests", tie(descaler(), "amount", parent)).status() == 400
+      features: List<Text> = [
+        feature("acid"),
+        feature("amount", two_to_five, of: parent),
+        feature("gum"),
+      ]
+      expect create(eve, ContestBody { features }).status() == 400
     }
 
     kill()
     start([])
     shown = ann.get(path)
     expect shown.text_at("terms.features.1.of") == "acid"
-    expect shown.json_at("terms.features.2") == `{"name":"gum","description":"xanthan gum"}`
+    expect shown.json_at("terms.features.2") == `{"name":"gum","description":"its gum"}`
   })
 }
 
@@ -372,20 +380,18 @@ test "each searcher's finds stay in the order that they were sealed, whatever co
 test "an examiner's contests are listed newest first, even from one millisecond" with scenarios {
   with_server(() => {
     eve = sign_up("eve")
-    ids = List.filled_by(10, _ => in_no_time(() => eve.post("/contests", descaler()).text_at("id")))
+    ids = List.filled_by(10, _ => in_no_time(() => create(eve, descaler).text_at("id")))
     listed = eve.get("/contests")
     for at, id in ids.reversed() { expect listed.text_at("contests.{at}.id") == id }
   })
 }
 
-fn due(deadline: Str) -> Text {
-  descaler().replace(`"pot"`, `"deadline":"` + deadline + `","pot"`)
-}
+fn due(deadline: Str) -> ContestBody { ContestBody { ..descaler, deadline } }
 
 test "a deadline ends the search, and the examiner can't close before it" with scenarios {
   with_server(() => {
     Cast { path, eve, ann, .. } = start_contest(due("2027-03-02T00:00:00Z"))
-    expect eve.post("/contests", due("2027-02-28T00:00:00Z")).status() == 400
+    expect create(eve, due("2027-02-28T00:00:00Z")).status() == 400
     find = seal(ann, path, citation("A"), [acid])
     expect eve.post("{path}/close", "").text_at("error") == "before_deadline"
 
@@ -593,8 +599,7 @@ test "a patent is paid once, in whichever of its usual forms it's cited" with sc
 
 // Returns the number of documents and the payouts, if Ann seals these two and Bo an unrelated one.
 fn outcome_of_pair(first: Str, second: Str) -> Text {
-  only_acid = acid_and_gum().replace(`,{"name":"gum","description":"xanthan gum"}`, "")
-  review = review_of(only_acid, [
+  review = review_of(ContestBody { features: [feature("acid")] }, [
     by("ann", first, [acid]),
     by("ann", second, [acid]),
     by("bo", paper("Unrelated"), [acid]),
@@ -775,7 +780,7 @@ fn Review.award(self) -> Text {
   "{@payouts().join(" ")} {@report().json_at("award.unawarded")}"
 }
 
-fn vinegar_and_lemonade(body: Str = tied_descaler()) -> Review {
+fn vinegar_and_lemonade(body: ContestBody = tied_descaler) -> Review {
   review_of(body, [
     by("ann", paper("Vinegar"), [amount(3, 4), gum]),
     by("bo", paper("Lemonade"), [acid]),
@@ -803,7 +808,7 @@ test "one document's amount isn't joined to another's ingredient" with scenarios
 
 test "without a tie, an amount counts in any document" with scenarios {
   with_server(() => {
-    review = vinegar_and_lemonade(descaler().replace("900", "600"))
+    review = vinegar_and_lemonade(ContestBody { ..descaler, pot: "600" })
     expect review.report().json_at("covers_claim") == "true"
     expect not review.report().contains("detached_in")
     expect review.award() == "400.00 200.00 0.00 0.00"
@@ -811,7 +816,7 @@ test "without a tie, an amount counts in any document" with scenarios {
 }
 
 fn two_kettles_and_vinegar() -> Review {
-  review_of(tied_descaler(), [
+  review_of(tied_descaler, [
     by("ann", paper("Kettle"), [amount(3, 4)]),
     by("bo", paper("Kettle", published: "2012-01-01"), [acid]),
     by("cy", paper("Vinegar"), [amount(3, 4), gum]),
@@ -849,7 +854,7 @@ test "a label that parts an amount from its ingredient detaches it" with scenari
 }
 
 fn amounts_that_miss() -> Review {
-  review_of(tied_descaler(), [
+  review_of(tied_descaler, [
     by("ann", paper("One"), [acid, amount(4, 9)]),
     by("bo", paper("Two"), [acid, amount(6, 8)]),
     by("cy", paper("Three"), [amount(4, 9)]),
@@ -866,11 +871,8 @@ test "a detached overlap earns nothing and dilutes nobody's share" with scenario
 }
 
 test "a parent has to be covered, and to meet its own tie" with scenarios {
-  body = tied_descaler().replace(
-    `"name":"gum","description":"xanthan gum"`,
-    `"name":"ph","description":"its pH","range":{"unit":"pH","min":1,"max":3},"of":"amount"`,
-  )
-
+  tied_ph = feature("ph", range_json(`"min":1,"max":3`, "pH"), of: "amount")
+  body = ContestBody { features: [feature("acid"), tied_amount, tied_ph] }
   ph = `{"feature":"ph","passage":"at pH 2","range":{"unit":"pH","min":2,"max":2}}`
   with_server(() => {
     review = review_of(body, [
@@ -947,7 +949,7 @@ test "a chart covers only what its own documents do, and they have to be the rep
 test "a chart quotes the best fit in the earliest edition that counts, as ruled" with scenarios {
   pages = [1, 2, 3].map(page => acid.replace("p. 3", "p. {page}"))
   with_server(() => {
-    review = review_of(tied_descaler(), [
+    review = review_of(tied_descaler, [
       by("ann", paper("Kettle"), pages + [amount(4, 9)]),
       by("bo", paper("Kettle", published: "2012-01-01"), [acid, amount(3, 4)]),
       by("cy", paper("Kettle", published: "2020-06-01"), [acid, gum]),
@@ -1000,7 +1002,7 @@ test "a chart that races a ruling and the settling is all from one moment" with 
 
 test "a chart is refused just as the report is, whatever it asks for" with scenarios {
   with_server(() => {
-    Cast { path, eve, ann, .. } = start_contest(tied_descaler())
+    Cast { path, eve, ann, .. } = start_contest(tied_descaler)
     sid = sign_up("sid")
     for (client, status) in [(eve, 409), (ann, 409), (sid, 404), (anonymous(), 401)] {
       for query in ["", "?documents=0", "?documents=", "?documents=x", "?documents=0&documents=1"] {
@@ -1018,7 +1020,7 @@ test "a chart is refused just as the report is, whatever it asks for" with scena
 
 test "with no finds, a chart has no documents and covers nothing" with scenarios {
   with_server(() => {
-    expect review_of(tied_descaler(), []).chart().body
+    expect review_of(tied_descaler, []).chart().body
       == `{"is_final":false,"documents":[],"rows":[{"feature":"acid","cells":[]},`
         + `{"feature":"amount","cells":[]},{"feature":"gum","cells":[]}],`
         + `"uncovered":["acid","amount","gum"],"covers_claim":false}`
@@ -1029,8 +1031,8 @@ fn range_at(reply: Reply, path: Str) -> Range { json.decode<Range>(reply.json_at
 
 test "a range is shown as it was sent, and in its feature's unit too" with scenarios {
   with_server(() => {
-    Cast { path, ann, .. } = start_contest(low_iron_descaler())
-    for (feature, ends, unit, fit, converted) in [
+    Cast { path, ann, .. } = start_contest(low_iron_descaler)
+    for (name, ends, unit, fit, converted) in [
       ("amount", `"min":20,"max":50`, "g/kg", "inside", `"min":2,"max":5`),
       ("amount", `"min":40,"max":90`, "g/kg", "overlapping", `"min":4,"max":9`),
       ("amount", `"min":60000,"max":80000`, "mg/kg", "outside", `"min":6,"max":8`),
@@ -1041,8 +1043,8 @@ test "a range is shown as it was sent, and in its feature's unit too" with scena
       ("iron", `"below":20500`, "ppb", "inside", `"below":20.5`),
       ("iron", `"min":10,"max":20`, "mg/kg", "inside", `"min":10,"max":20`),
     ] {
-      find = ann.get(seal(ann, path, paper("One"), [measured(feature, ends, unit)]))
-      claimed_unit = if feature == "iron" { "ppm" } else { "wt%" }
+      find = ann.get(seal(ann, path, paper("One"), [measured(name, ends, unit)]))
+      claimed_unit = if name == "iron" { "ppm" } else { "wt%" }
       expect range_at(find, "mappings.0.range") == range_of(ends, unit)
       expect range_at(find, "mappings.0.converted") == range_of(converted, claimed_unit)
       expect find.text_at("mappings.0.fit") == fit
@@ -1057,7 +1059,7 @@ test "a range is shown as it was sent, and in its feature's unit too" with scena
 
 test "an amount in another unit covers, overlaps and is detached like any other" with scenarios {
   with_server(() => {
-    review = review_of(low_iron_descaler(), [
+    review = review_of(low_iron_descaler, [
       by("ann", paper("One"), [acid, amount(3, 4)]),
       by("bo", paper("Two"), [acid, measured("amount", `"min":40,"max":90`, "g/kg")]),
       by("cy", paper("Three"), [measured("amount", `"min":30000,"max":40000`, "ppm")]),
@@ -1072,7 +1074,7 @@ test "an amount in another unit covers, overlaps and is detached like any other"
 test "an amount in ppm earns, and is quoted with its conversion after a restart" with scenarios {
   with_server(() => {
     in_ppm = measured("amount", `"min":30000,"max":40000`, "ppm")
-    review = review_of(low_iron_descaler(), [by("ann", paper("One"), [acid, in_ppm])])
+    review = review_of(low_iron_descaler, [by("ann", paper("One"), [acid, in_ppm])])
     find = review.eve.get(review.finds[0])
     expect review.award() == "400.00 0.00 0.00 200.00"
     expect review.eve.post("{review.path}/settle", "").status() == 200
@@ -1091,7 +1093,7 @@ test "an amount in ppm earns, and is quoted with its conversion after a restart"
 
 test "a later edition's better amount is quoted, whatever its unit" with scenarios {
   with_server(() => {
-    review = review_of(low_iron_descaler(), [
+    review = review_of(low_iron_descaler, [
       by("ann", paper("Kettle"), [acid, amount(4, 9)]),
       by("bo", paper("Kettle", published: "2012-01-01"), [
         measured("amount", `"min":25,"max":35`, "g/kg"),
@@ -1109,7 +1111,7 @@ test "a later edition's better amount is quoted, whatever its unit" with scenari
 test "an amount that sticks out by one ppb never covers its feature" with scenarios {
   with_server(() => {
     barely_out = measured("amount", `"min":30000000,"max":50000001`, "ppb")
-    review = review_of(low_iron_descaler(), [by("ann", paper("One"), [acid, barely_out])])
+    review = review_of(low_iron_descaler, [by("ann", paper("One"), [acid, barely_out])])
     expect statuses(review.chart())[1] == "amount: overlapped"
     expect review.chart().json_at("rows.1.cells.0.quote.converted.max") == "5.000001"
     expect review.award() == "300.00 0.00 0.00 300.00"
@@ -1117,11 +1119,8 @@ test "an amount that sticks out by one ppb never covers its feature" with scenar
 }
 
 test "a range that doesn't convert is refused, and its find isn't stored" with scenarios {
-  body = low_iron_descaler().replace(
-    "]}",
-    `,{"name":"heat","description":"its temperature","range":{"unit":"°C","min":20,"max":60}}]}`,
-  )
-
+  heat = feature("heat", range_json(`"min":20,"max":60`, "°C"))
+  body = ContestBody { features: low_iron_descaler.features + [heat] }
   with_server(() => {
     Cast { path, ann, .. } = start_contest(body)
     for mapping in [
@@ -1167,7 +1166,7 @@ fn expect_salt(eve: TestClient, path: Str, is_covered: Bool) {
 test "below 20 ppm covers 0 to 50 ppm, and at least 99 wt% covers 90 to 100 wt%" with scenarios {
   mappings = [measured("iron", `"below":20`, "ppm"), measured("purity", `"min":99`, "wt%")]
   with_server(() => {
-    review = review_of(pure_salt(), [by("ann", paper("One"), mappings)])
+    review = review_of(pure_salt, [by("ann", paper("One"), mappings)])
     expect_salt(review.eve, review.path, is_covered: true)
     expect review.eve.post("{review.path}/settle", "").status() == 200
     kill()
@@ -1179,12 +1178,12 @@ test "below 20 ppm covers 0 to 50 ppm, and at least 99 wt% covers 90 to 100 wt%"
 test "an amount with one end is sealed with its fit, and gains no end by converting"
     with scenarios {
   with_server(() => {
-    Cast { path, ann, .. } = start_contest(pure_salt())
+    Cast { path, ann, .. } = start_contest(pure_salt)
     in_percent = ann.get(seal(ann, path, paper("One"), [measured("iron", `"below":0.002`, "wt%")]))
     expect in_percent.text_at("mappings.0.fit") == "inside"
     expect range_at(in_percent, "mappings.0.converted") == Range { unit: "ppm", below: 20 }
 
-    for (feature, ends, unit, fit) in [
+    for (name, ends, unit, fit) in [
       ("iron", `"below":60`, "ppm", "overlapping"),
       ("iron", `"min":10`, "ppm", "overlapping"),
       ("iron", `"below":0`, "ppm", "outside"),
@@ -1194,7 +1193,7 @@ test "an amount with one end is sealed with its fit, and gains no end by convert
       ("purity", `"min":99,"max":101`, "wt%", "overlapping"),
       ("purity", `"above":100`, "wt%", "outside"),
     ] {
-      sealed = ann.post("{path}/finds", find_body(paper("One"), [measured(feature, ends, unit)]))
+      sealed = ann.post("{path}/finds", find_body(paper("One"), [measured(name, ends, unit)]))
       expect sealed.text_at("mappings.0.fit") == fit
     }
   })
@@ -1234,7 +1233,7 @@ test "a contest that an earlier release closed keeps its fits, and one that it l
 test "one contest's finds and rulings don't count in another" with scenarios {
   with_server(() => {
     Cast { path, eve, ann, bo } = start_contest()
-    other = "/contests/{eve.post("/contests", descaler()).text_at("id")}"
+    other = "/contests/{create(eve, descaler).text_at("id")}"
     expect invite(eve, other, "bo").status() == 200
     (ours, theirs) =
       (seal(ann, path, citation("A"), [acid]), seal(bo, other, citation("A"), [acid, gum]))
@@ -1346,8 +1345,8 @@ test "whatever fails, an acknowledged settlement is kept and a retry gets the sa
 fn set_up_customer(name: Str) -> Customer {
   (examiner, searcher) = (sign_up(name), sign_up("{name}-searcher"))
   for phase in Phase.all.reversed() {
-    body = tied_descaler().replace("Descaler", name)
-    path = "/contests/{examiner.post("/contests", body).text_at("id")}"
+    body = ContestBody { ..tied_descaler, title: name }
+    path = "/contests/{create(examiner, body).text_at("id")}"
     expect invite(examiner, path, "{name}-searcher").status() == 200
     find = seal(searcher, path, citation(name), [acid, amount(3, 9)])
     if phase is :open {

@@ -1,9 +1,7 @@
-import ./helpers
-
-fn range(ends: Str, unit: Str = "wt%") -> Range { helpers.range_of(ends, unit) }
+import ./samples { range_of }
 
 fn against_2_to_5(ends: Str) -> Relation? {
-  compare(range(ends), range(`"min":2,"max":5`), :bounded)
+  compare(range_of(ends), range_of(`"min":2,"max":5`), :bounded)
 }
 
 test "a range or a value within the claim is inside, even at its ends" {
@@ -21,10 +19,10 @@ test "a range with no value in common is outside" {
 }
 
 test "a claim can leave out an end, or have none" {
-  claimed = range(`"below":5`)
-  expect compare(range(`"max":4`), claimed, :bounded) == :inside
-  expect compare(range(`"min":4,"max":5`), claimed, :bounded) == :overlapping
-  expect compare(range(`"min":5,"max":5`), claimed, :bounded) == :outside
+  claimed = range_of(`"below":5`)
+  expect compare(range_of(`"max":4`), claimed, :bounded) == :inside
+  expect compare(range_of(`"min":4,"max":5`), claimed, :bounded) == :overlapping
+  expect compare(range_of(`"min":5,"max":5`), claimed, :bounded) == :outside
 }
 
 test "a missing end can still stick out of the claim" {
@@ -35,7 +33,7 @@ test "a missing end can still stick out of the claim" {
     (`"below":20`, `"min":0,"max":50`, "°C"),
   )
 
-  expect compare(range(ends, unit), range(claimed, unit), :bounded) == :overlapping
+  expect compare(range_of(ends, unit), range_of(claimed, unit), :bounded) == :overlapping
 }
 
 test "a missing end is 0 or 100 wt% in each of the five units, unless the reach is endless" {
@@ -59,17 +57,17 @@ test "a missing end has no limit if either range goes past 0 or 100 wt%" {
     (`"max":101`, `"min":0`, Relation.overlapping),
   )
 
-  expect compare(range(ends), range(claimed), :bounded) == relation
+  expect compare(range_of(ends), range_of(claimed), :bounded) == relation
 }
 
 test "there are values between two neighboring numbers" {
-  expect compare(range(`"below":1.000001`), range(`"above":1`), :bounded) == :overlapping
+  expect compare(range_of(`"below":1.000001`), range_of(`"above":1`), :bounded) == :overlapping
 }
 
 test "ranges in different units aren't compared, unless both are among the five" {
   expect compare(Range { unit: "mM", min: 1 }, Range { unit: "MM", min: 1 }, :bounded) is none
-  other = range(`"min":1`, each("vol%", "mg/L", "PPM", "ppm ", "wt %", "%", "ppt", "g/g"))
-  by_weight = range(`"min":1`, each("wt%", "g/kg", "ppm", "mg/kg", "ppb"))
+  other = range_of(`"min":1`, each("vol%", "mg/L", "PPM", "ppm ", "wt %", "%", "ppt", "g/g"))
+  by_weight = range_of(`"min":1`, each("wt%", "g/kg", "ppm", "mg/kg", "ppb"))
   expect compare(other, by_weight, :bounded) is none and compare(by_weight, other, :bounded) is none
   expect compare(other, other, :bounded) == :inside
 }
@@ -102,22 +100,22 @@ test "a difference that six places of the claim's unit can't show still decides 
     (`"above":30000000,"below":30000001`, Relation.inside),
   )
 
-  expect compare(range(ends, "ppb"), range(`"min":2,"max":5`), :bounded) == relation
-  expect compare(range(`"max":49999999`, "ppb"), range(`"below":5`), :bounded) == :inside
+  expect compare(range_of(ends, "ppb"), range_of(`"min":2,"max":5`), :bounded) == relation
+  expect compare(range_of(`"max":49999999`, "ppb"), range_of(`"below":5`), :bounded) == :inside
 }
 
 test "no end may convert to more than a number can be" {
   (end, sign) = (each(`"min":`, `"above":`, `"max":`, `"below":`), each("", "-"))
-  claimed = range(`"max":50`, "ppb")
-  expect convert(range("{end}{sign}100000"), claimed, :bounded)
-    == range("{end}{sign}1000000000000", "ppb")
-  expect compare(range("{end}{sign}100000.000001"), claimed, :bounded) is none
-  expect compare(range("{end}{sign}1000000000000"), claimed, :bounded) is none
-  expect compare(claimed, range("{end}{sign}1000000000000"), :bounded) is not none
+  claimed = range_of(`"max":50`, "ppb")
+  expect convert(range_of("{end}{sign}100000"), claimed, :bounded)
+    == range_of("{end}{sign}1000000000000", "ppb")
+  expect compare(range_of("{end}{sign}100000.000001"), claimed, :bounded) is none
+  expect compare(range_of("{end}{sign}1000000000000"), claimed, :bounded) is none
+  expect compare(claimed, range_of("{end}{sign}1000000000000"), :bounded) is not none
 }
 
 fn ppb_against_2_to_5(ends: Str) -> Range? {
-  convert(range(ends, "ppb"), range(`"min":2,"max":5`), :bounded)
+  convert(range_of(ends, "ppb"), range_of(`"min":2,"max":5`), :bounded)
 }
 
 test "a converted range has the nearest numbers, with a half going away from 0" {
@@ -128,7 +126,7 @@ test "a converted range has the nearest numbers, with a half going away from 0" 
     (`"min":30000000,"max":49999999`, `"min":3,"max":5`),
   )
 
-  expect ppb_against_2_to_5(sent) == range(shown)
+  expect ppb_against_2_to_5(sent) == range_of(shown)
 }
 
 test "a converted range is rounded outward if it would be empty, or wrongly look inside" {
@@ -140,15 +138,15 @@ test "a converted range is rounded outward if it would be empty, or wrongly look
     (`"min":50000001,"max":50000001`, `"min":5,"max":5.000001`),
   )
 
-  expect ppb_against_2_to_5(sent) == range(shown)
+  expect ppb_against_2_to_5(sent) == range_of(shown)
 }
 
 test "an amount with one end isn't rounded into a claim that it sticks out of" {
-  (sent, claimed) = (range(`"max":50000001`, "ppb"), range(`"min":0,"max":5`))
-  expect convert(sent, claimed, :bounded) == range(`"max":5.000001`)
-  expect convert(sent, claimed, :endless) == range(`"max":5`)
-  expect convert(range(`"min":899999999`, "ppb"), range(`"min":90,"max":100`), :bounded)
-    == range(`"min":89.999999`)
+  (sent, claimed) = (range_of(`"max":50000001`, "ppb"), range_of(`"min":0,"max":5`))
+  expect convert(sent, claimed, :bounded) == range_of(`"max":5.000001`)
+  expect convert(sent, claimed, :endless) == range_of(`"max":5`)
+  expect convert(range_of(`"min":899999999`, "ppb"), range_of(`"min":90,"max":100`), :bounded)
+    == range_of(`"min":89.999999`)
 }
 
 test "a range that is empty, has no end or has two on one side is refused" {
@@ -160,5 +158,5 @@ test "a range that is empty, has no end or has two on one side is refused" {
     `"max":1,"below":2`,
   )
 
-  expect range(ends) fails json.Error { .. }
+  expect range_of(ends) fails json.Error { .. }
 }

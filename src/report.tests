@@ -1,5 +1,6 @@
 import ./evidence { Find, Identifier, Label, Mapping }
-import ./helpers { acid, amount, descaler, gum }
+import ./helpers { acid, amount, gum }
+import ./samples { descaler }
 import ./terms { Pot }
 
 type Searcher = ann | bo | cy
@@ -23,7 +24,7 @@ data Sample {
   has_gum: Bool = false,
 }
 
-const announced: Terms = json.decode<Terms>(descaler()) catch _ { panic("those terms are valid") }
+const announced = descaler.terms()
 
 fn Sample.patents(self) -> List<Int> {
   if @cites_patents { [@patent, @family else @patent] } else { [] }

@@ -3,8 +3,9 @@
 import json
 import ./evidence { Citation, Mapping }
 import ./ranges { Reach }
+import ./helpers { acid, citation }
+import ./samples { descaler }
 import ./schedule { Phase }
-import ./helpers { acid, citation, descaler }
 
 // Returns whether the rules let `user_id` make this edit.
 fn allows(before: State, user_id: Str, make_edit: fn(edit State)) -> Bool {
@@ -16,7 +17,7 @@ fn allows(before: State, user_id: Str, make_edit: fn(edit State)) -> Bool {
 
 fn add_contest(edit state: State, id: Str) {
   state.contests.put(id, Contest { examiner: "eve" })
-  state.terms.put(id, Private(id, json.decode<Terms>(descaler())))
+  state.terms.put(id, Private(id, descaler.terms()))
 }
 
 fn add_seat(edit state: State, member: Str) {
@@ -40,7 +41,7 @@ fn with_contest() -> State {
 
 test "a contest's terms never change" {
   before = with_contest()
-  poorer = Terms { ..json.decode<Terms>(descaler()), pot: 1 }
+  poorer = Terms { ..descaler.terms(), pot: 1 }
   expect allows(before, "eve", state => add_contest(edit state, "d"))
   expect not allows(before, "eve", state => state.terms.put("c", Private("c", poorer)))
   expect not allows(before, "eve", state => state.terms.remove("c"))
@@ -150,7 +151,7 @@ test "a ruling is never removed" {
 }
 
 fn add_report(edit state: State, searcher: Str = "ann") {
-  state.reports.put("c", Private("c", report.build(json.decode<Terms>(descaler()), [searcher], [])))
+  state.reports.put("c", Private("c", report.build(descaler.terms(), [searcher], [])))
 }
 
 fn settle(edit state: State) {
