@@ -2,9 +2,10 @@ import json
 import server/private_rows { Private }
 import ./chart { Status }
 import ./evidence { Citation, Find, Fit, Mapping }
-import ./helpers { acid, amount, gum, paper }
 import ./ranges { Range }
-import ./samples { tied_descaler }
+import ./samples {
+  acid, amount_inside, amount_outside, amount_overlapping, gum, paper, tied_descaler,
+}
 import ./schedule { Contest }
 import ./state { Seat }
 
@@ -49,7 +50,7 @@ fn Sample.searcher(self) -> Str {
 
 // Returns the mapping with any amount in wt%.
 fn Kind.mapping(self) -> Mapping {
-  texts: List<Text> = [acid, amount(3, 4), amount(4, 9), amount(6, 9), gum]
+  texts: List<Text> = [acid, amount_inside, amount_overlapping, amount_outside, gum]
   json.decode<Mapping>(texts[Int(self)])
 }
 

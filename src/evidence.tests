@@ -1,5 +1,4 @@
-import ./helpers { acid, amount, citation, gum }
-import ./samples { descaler }
+import ./samples { acid, amount_inside, descaler, gum, measured, paper }
 
 fn support(mappings: [Text], confirmed: [Size]) -> List<Support>? {
   features = descaler.terms().features
@@ -7,19 +6,20 @@ fn support(mappings: [Text], confirmed: [Size]) -> List<Support>? {
   rule_on(
     features,
     :bounded,
-    Find { document: json.decode<Citation>(citation("A")), mappings: decoded },
+    Find { document: json.decode<Citation>(paper("A")), mappings: decoded },
     confirmed,
   )?.support
 }
 
 test "only confirmed mappings give support" {
-  expect support([acid, amount(3, 4), gum], [2, 1]) == some([:nothing, :full, :full])
+  expect support([acid, amount_inside, gum], [2, 1]) == some([:nothing, :full, :full])
   expect support([acid], []) == some([:nothing, :nothing, :nothing])
   expect support([acid], [1]) is none
 }
 
 test "a feature gets the best support of its ranges" {
-  mappings = [amount(1, 4), amount(3, 9), amount(3, 3), amount(7, 8)]
+  ends = [`"min":1,"max":4`, `"min":3,"max":9`, `"min":3,"max":3`, `"min":7,"max":8`]
+  mappings = ends.map(it => measured("amount", it))
   expect support(mappings, [0, 1, 3]) == some([:nothing, :partial, :nothing])
   expect support(mappings, [0, 2, 1]) == some([:nothing, :full, :nothing])
   expect support(mappings, [3]) == some([:nothing, :nothing, :nothing])

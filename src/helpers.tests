@@ -1,7 +1,7 @@
 // Helpers for the tests that call the server.
 import json
 import server/scenarios { Reply, TestClient, anonymous, as_user, wait }
-import ./samples { ContestBody, acid_and_gum, descaler, range_json }
+import ./samples { ContestBody, acid_and_gum, descaler, find_body }
 
 pub fn sign_up(name: Str) -> TestClient {
   as_user(name).with_login(anonymous().post("/join", "name={name}&password={name}+password", :form))
@@ -30,32 +30,6 @@ pub fn invite(examiner: TestClient, path: Str, name: Str) -> Reply {
   examiner.post("{path}/searchers", json.object().put("name", name).finish())
 }
 
-// Mappings for the descaler's features.
-pub const acid = `{"feature":"acid","passage":"contains citric acid","location":"p. 3"}`
-pub const gum = `{"feature":"gum","passage":"thickened with xanthan"}`
-
-pub fn amount(min: Int, max: Int) -> Text {
-  range = json.object().put("unit", "wt%").put("min", min).put("max", max)
-  json.object().put("feature", "amount").put("passage", "see table").object("range", range).finish()
-}
-
-// Returns a mapping for a numeric feature.
-pub fn measured(feature: Str, ends: Str, unit: Str) -> Text {
-  `{"feature":`
-    + json.quote(feature)
-    + `,"passage":"see table","range":`
-    + range_json(ends, unit)
-    + "}"
-}
-
-pub fn citation(title: Str, published: Str = "2019-01-01") -> Text {
-  json.object().put("title", title).put("author", "Curie").put("published", published).finish()
-}
-
-pub fn find_body(document: Str, mappings: [Text]) -> Text {
-  `{"document":` + document + `,"mappings":[` + mappings.join(",") + "]}"
-}
-
 // Returns the new find's path.
 pub fn seal(searcher: TestClient, path: Str, document: Str, mappings: [Text]) -> Text {
   reply = searcher.post("{path}/finds", find_body(document, mappings))
@@ -65,18 +39,6 @@ pub fn seal(searcher: TestClient, path: Str, document: Str, mappings: [Text]) ->
 
 pub fn confirm(examiner: TestClient, find: Str, positions: [Int]) -> Reply {
   examiner.put("{find}/ruling", `{"confirmed":` + "{positions}" + "}")
-}
-
-// Returns a citation by M. Curie. It has no list of identifiers unless it's given one.
-pub fn paper(title: Str, identifiers: Str? = none, published: Str = "2011-03-02") -> Text {
-  fields = json.object().put("title", title).put("author", "M. Curie").put("published", published)
-  list = identifiers else return fields.finish()
-  fields.finish().trim_suffix("}") + `,"identifiers":` + list + "}"
-}
-
-// Returns a list of one identifier.
-pub fn known_as(scheme: Str, value: Str) -> Text {
-  "[{json.object().put("scheme", scheme).put("value", value).finish()}]"
 }
 
 // A closed contest. `finds` has their paths, in the order that they were sealed.

@@ -9,13 +9,14 @@ import server/scenarios {
 }
 import server/two_worlds
 import ./helpers {
-  Cast, Review, acid, amount, citation, confirm, create, find_body, gum, invite, seal, sign_up,
-  start_contest, known_as, paper, start_review, by, review_of, measured, log_in,
+  Cast, Review, confirm, create, invite, seal, sign_up, start_contest, start_review, by, review_of,
+  log_in,
 }
 import ./ranges { Range }
 import ./samples {
-  ContestBody, descaler, feature, low_iron_descaler, pure_salt, range_json, range_of, tied_amount,
-  tied_descaler, two_to_five,
+  ContestBody, acid, amount_inside, amount_outside, amount_overlapping, find_body, gum, identifier,
+  measured, paper, stated, descaler, feature, low_iron_descaler, pure_salt, range_json, range_of,
+  tied_amount, tied_descaler, two_to_five,
 }
 import ./schedule { Phase }
 
@@ -158,7 +159,12 @@ test "only the examiner invites, and only other members" with scenarios {
 test "a sealed find shows how each mapping fits" with scenarios {
   with_server(() => {
     Cast { path, ann, .. } = start_contest()
-    find = ann.get(seal(ann, path, citation("A"), [acid, amount(3, 4), amount(4, 9), amount(6, 9)]))
+    find = ann.get(seal(ann, path, paper("A"), [
+      acid,
+      amount_inside,
+      amount_overlapping,
+      amount_outside,
+    ]))
     for at, fit in ["stated", "inside", "overlapping", "outside"] {
       expect find.text_at("mappings.{at}.fit") == fit
     }
@@ -169,12 +175,12 @@ test "a mapping has to suit one of the features" with scenarios {
   with_server(() => {
     Cast { path, ann, .. } = start_contest()
     for (mapping, field) in [
-      (acid.replace(`"acid"`, `"salt"`), "feature"),
-      (acid.replace(`"acid"`, `"amount"`), "range"),
-      (amount(3, 4).replace("amount", "acid"), "range"),
-      (amount(3, 4).replace("wt%", "vol%"), "range"),
+      (stated("salt"), "feature"),
+      (stated("amount"), "range"),
+      (measured("acid", `"min":3,"max":4`), "range"),
+      (measured("amount", `"min":3,"max":4`, "vol%"), "range"),
     ] {
-      reply = ann.post("{path}/finds", find_body(citation("A"), [gum, mapping]))
+      reply = ann.post("{path}/finds", find_body(paper("A"), [gum, mapping]))
       expect reply.status() == 400 and reply.text_at("field") == "mappings[1].{field}"
     }
   })
@@ -183,8 +189,8 @@ test "a mapping has to suit one of the features" with scenarios {
 test "only its searcher sees or withdraws a sealed find" with scenarios {
   with_server(() => {
     Cast { path, eve, ann, bo } = start_contest()
-    expect eve.post("{path}/finds", find_body(citation("A"), [acid])).status() == 403
-    find = seal(ann, path, citation("A"), [acid])
+    expect eve.post("{path}/finds", find_body(paper("A"), [acid])).status() == 403
+    find = seal(ann, path, paper("A"), [acid])
     for other in [eve, bo] {
       expect other.get(find).status() == 404
       expect other.get("{path}/finds").int_at("finds.size") == 0
@@ -205,7 +211,7 @@ test "nobody else can tell that Ann has sealed a find" with scenarios {
     sealed = worlds.secretly(
       owner: ann,
       outsiders: [eve, bo, anonymous()],
-      () => ann.post("{path}/finds", find_body(citation("Secret"), [acid])),
+      () => ann.post("{path}/finds", find_body(paper("Secret"), [acid])),
     )
 
     find = "{path}/finds/{sealed.text_at("id")}"
@@ -219,15 +225,15 @@ test "Ann's sealed find doesn't show in the pages or the quota of Bo's own" with
   set_time_limit(5m)
   two_worlds.run(with_server, worlds => {
     Cast { path, ann, bo, .. } = start_contest()
-    body = find_body(citation("Same"), [acid])
-    first = seal(bo, path, citation("Same"), [acid])
+    body = find_body(paper("Same"), [acid])
+    first = seal(bo, path, paper("Same"), [acid])
     wait(1s)
     sealed = worlds.secretly(owner: ann, outsiders: [bo], () => ann.post("{path}/finds", body))
     wait(1s)
     _ = bo.get("{path}/finds?limit=1")
 
     // His 50th find is his last.
-    others = List.filled_by(49, _ => seal(bo, path, citation("Same"), [acid]))
+    others = List.filled_by(49, _ => seal(bo, path, paper("Same"), [acid]))
     expect bo.post("{path}/finds", body).status() == 409
     _ = bo.get("{path}/finds?limit=1&from={bo.get("{path}/finds?limit=1").text_at("next")}")
     for find in others { expect bo.delete(find).status() == 204 }
@@ -239,11 +245,11 @@ test "Ann's sealed find doesn't show in the pages or the quota of Bo's own" with
 test "Bo's id has the time that he sealed it, even if Ann's has a later one" with scenarios {
   with_server(() => {
     Cast { path, ann, bo, .. } = start_contest()
-    first = seal(bo, path, citation("A"), [acid])
+    first = seal(bo, path, paper("A"), [acid])
     wait(10m)
-    hers = seal(ann, path, citation("Secret"), [acid])
+    hers = seal(ann, path, paper("Secret"), [acid])
     move_clock(-5m)
-    expect first < seal(bo, path, citation("B"), [acid]) < hers
+    expect first < seal(bo, path, paper("B"), [acid]) < hers
   })
 }
 
@@ -252,7 +258,7 @@ test "someone outside a contest can't tell how it's going" with scenarios {
   settles = each(false, true)
   two_worlds.run(with_server, worlds => {
     Cast { path, eve, ann, .. } = start_contest()
-    find = seal(ann, path, citation("A"), [acid])
+    find = seal(ann, path, paper("A"), [acid])
     sid = sign_up("sid")
     _ = worlds.secretly(owner: eve, outsiders: [sid], () => {
       expect eve.post("{path}/close", "").status() == 200
@@ -267,9 +273,9 @@ test "someone outside a contest can't tell how it's going" with scenarios {
 test "closing pools the finds and fixes them" with scenarios {
   with_server(() => {
     Cast { path, eve, ann, bo } = start_contest()
-    find = seal(ann, path, citation("A"), [acid])
+    find = seal(ann, path, paper("A"), [acid])
     wait(1s)
-    _ = seal(bo, path, citation("B"), [gum])
+    _ = seal(bo, path, paper("B"), [gum])
     expect ann.post("{path}/close", "").status() == 403
     for _ in 0..2 {
       expect eve.post("{path}/close", "").text_at("phase") == "closed"
@@ -282,7 +288,7 @@ test "closing pools the finds and fixes them" with scenarios {
     first = bo.get("{path}/finds?limit=1")
     second = bo.get("{path}/finds?limit=1&from={first.text_at("next")}")
     expect first.text_at("finds.0.searcher") == "ann" and second.text_at("finds.0.searcher") == "bo"
-    expect bo.post("{path}/finds", find_body(citation("A"), [acid])).status() == 409
+    expect bo.post("{path}/finds", find_body(paper("A"), [acid])).status() == 409
     expect sign_up("sid").get(find).status() == 404
     expect invite(eve, path, "sid").status() == 409
   })
@@ -392,11 +398,11 @@ test "a deadline ends the search, and the examiner can't close before it" with s
   with_server(() => {
     Cast { path, eve, ann, .. } = start_contest(due("2027-03-02T00:00:00Z"))
     expect create(eve, due("2027-02-28T00:00:00Z")).status() == 400
-    find = seal(ann, path, citation("A"), [acid])
+    find = seal(ann, path, paper("A"), [acid])
     expect eve.post("{path}/close", "").text_at("error") == "before_deadline"
 
     wait(day)
-    expect ann.post("{path}/finds", find_body(citation("B"), [gum])).status() == 409
+    expect ann.post("{path}/finds", find_body(paper("B"), [gum])).status() == 409
     expect ann.delete(find).status() == 409 and eve.get(find).status() == 404
     expect eve.post("{path}/close", "").status() == 200 and eve.get(find).status() == 200
   })
@@ -405,7 +411,7 @@ test "a deadline ends the search, and the examiner can't close before it" with s
 test "a find that races the closing is pooled exactly if it was accepted" with scenarios {
   with_server(() => {
     Cast { path, eve, ann, bo } = start_contest()
-    body = find_body(citation("A"), [acid])
+    body = find_body(paper("A"), [acid])
     calls = [(ann, "finds", body), (eve, "close", Text()), (bo, "finds", body)]
     statuses = simulate(only: [], () => tasks.map_index(3, i => {
       (client, route, sent) = calls[i]
@@ -421,7 +427,7 @@ test "a find that races the closing is pooled exactly if it was accepted" with s
 test "only the examiner confirms mappings, and only after closing" with scenarios {
   with_server(() => {
     Cast { path, eve, ann, bo } = start_contest()
-    find = seal(ann, path, citation("A"), [acid, gum])
+    find = seal(ann, path, paper("A"), [acid, gum])
     expect confirm(eve, find, [0]).status() == 409
     expect eve.post("{path}/close", "").status() == 200
     expect confirm(ann, find, [0]).status() == 403
@@ -435,10 +441,11 @@ test "only the examiner confirms mappings, and only after closing" with scenario
 test "the examiner can correct a date, and the searcher's is kept beside it" with scenarios {
   with_server(() => {
     Cast { path, eve, ann, .. } = start_contest()
-    find = seal(ann, path, citation("A", "2020-05-31"), [acid])
+    find = seal(ann, path, paper("A", published: "2020-05-31"), [acid])
     expect ann.get(find).json_at("is_before_cutoff") == "true"
     expect eve.post("{path}/close", "").status() == 200
-    body = `{"confirmed":[0],"note":"Misdated.","document":` + citation("A", "2020-06-01") + "}"
+    body =
+      `{"confirmed":[0],"note":"Misdated.","document":` + paper("A", published: "2020-06-01") + "}"
     ruled = eve.put("{find}/ruling", body)
     expect ruled.json_at("is_before_cutoff") == "false"
     expect ruled.text_at("document.published") == "2020-05-31"
@@ -455,12 +462,12 @@ test "the date that counts is the latest correction, or else the searcher's" wit
   own = each(early, late)
   with_server(() => {
     Cast { path, eve, ann, .. } = start_contest()
-    find = seal(ann, path, citation("A", own), [acid, amount(3, 4), gum])
+    find = seal(ann, path, paper("A", published: own), [acid, amount_inside, gum])
     expect eve.post("{path}/close", "").status() == 200
     var latest = own
     for correction in [none, some(early), none, some(late), none] {
       ruled = match correction {
-        some(date) => correct(eve, find, [0, 1, 2], citation("A", date))
+        some(date) => correct(eve, find, [0, 1, 2], paper("A", published: date))
         none => confirm(eve, find, [0, 1, 2])
       }
 
@@ -479,7 +486,13 @@ test "a claim isn't covered while a range only overlaps, or a mapping is unconfi
     with scenarios {
   with_server(() => {
     Cast { path, eve, ann, .. } = start_contest()
-    find = seal(ann, path, citation("A"), [acid, gum, amount(1, 4), amount(3, 9), amount(3, 4)])
+    find = seal(ann, path, paper("A"), [
+      acid,
+      gum,
+      measured("amount", `"min":1,"max":4`),
+      measured("amount", `"min":3,"max":9`),
+      amount_inside,
+    ])
     expect eve.post("{path}/close", "").status() == 200
     cases: List<(List<Int>, Str)> = [
       ([0, 1, 2, 3], `["amount"]`),
@@ -498,42 +511,36 @@ test "a claim isn't covered while a range only overlaps, or a mapping is unconfi
 test "a duplicate under another title earns nothing once the examiner corrects it" with scenarios {
   with_server(() => {
     Cast { path, eve, ann, bo } = start_contest()
-    disguised = seal(ann, path, citation("Kettles", "2019-06-01"), [acid])
-    finds = [
-      disguised,
-      seal(ann, path, citation("A"), [acid]),
-      seal(bo, path, citation("B"), [acid]),
-    ]
+    disguised = seal(ann, path, paper("Kettles", published: "2019-06-01"), [acid])
+    finds = [disguised, seal(ann, path, paper("A"), [acid]), seal(bo, path, paper("B"), [acid])]
     expect eve.post("{path}/close", "").status() == 200
     for find in finds { expect confirm(eve, find, [0]).status() == 200 }
     expect eve.get("{path}/report").json_at("award.payouts.0.amount") == "200.00"
 
-    expect correct(eve, disguised, [0], citation("A", "2019-06-01")).status() == 200
+    expect correct(eve, disguised, [0], paper("A", published: "2019-06-01")).status() == 200
     award = eve.post("{path}/settle", "")
     expect award.json_at("payouts.0.amount") == "150.00"
       and award.json_at("payouts.1.amount") == "150.00"
   })
 }
 
-fn with_patent(document: Str, number: Str) -> Text {
-  document.replace("}", `,"identifiers":[{"scheme":"patent","value":"` + number + `"}]}`)
-}
-
 test "correcting an edition's date doesn't make it a new document" with scenarios {
   with_server(() => {
     Cast { path, eve, ann, bo } = start_contest()
-    german = seal(ann, path, with_patent(citation("Entkalker"), "EP1B1"), [acid])
-    english = seal(ann, path, with_patent(citation("Descaler"), "EP1A1"), [acid])
-    rival = seal(bo, path, citation("B"), [acid])
+    german = seal(ann, path, paper("Entkalker", [identifier("patent", "EP1B1")]), [acid])
+    english = seal(ann, path, paper("Descaler", [identifier("patent", "EP1A1")]), [acid])
+    rival = seal(bo, path, paper("B"), [acid])
     expect eve.post("{path}/close", "").status() == 200
     for find in [english, rival] { expect confirm(eve, find, [0]).status() == 200 }
 
-    redated = citation("Entkalker", "2019-02-02")
+    redated = paper("Entkalker", published: "2019-02-02")
     expect correct(eve, german, [0], redated).status() == 200
     expect eve.get("{path}/report").json_at("award.payouts.0.amount") == "150.00"
 
     // The examiner can still part them, by saying so.
-    for parted in [with_patent(redated, "EP2"), redated.replace("}", `,"identifiers":[]}`)] {
+    lists: List<List<Text>> = [[identifier("patent", "EP2")], []]
+    for identifiers in lists {
+      parted = paper("Entkalker", identifiers, published: "2019-02-02")
       expect correct(eve, german, [0], parted).status() == 200
       expect eve.get("{path}/report").json_at("award.payouts.0.amount") == "200.00"
     }
@@ -565,14 +572,14 @@ test "identifiers that the examiner added outlast a correction of the date" with
     ])
     expect review.payouts() == ["200.00", "100.00", "0.00"]
 
-    review.correct(0, paper("One", known_as("doi", "10.1021/ja01")))
-    review.correct(1, paper("Two", known_as("doi", "10.1021/ja01")))
+    review.correct(0, paper("One", [identifier("doi", "10.1021/ja01")]))
+    review.correct(1, paper("Two", [identifier("doi", "10.1021/ja01")]))
     expect review.payouts() == ["150.00", "150.00", "0.00"]
 
     review.correct(1, paper("Two", published: "2012-01-01"))
     expect review.payouts() == ["150.00", "150.00", "0.00"]
 
-    review.correct(1, paper("Two", "[]", "2012-01-01"))
+    review.correct(1, paper("Two", [], published: "2012-01-01"))
     expect review.payouts() == ["200.00", "100.00", "0.00"]
   })
 }
@@ -589,8 +596,8 @@ test "a patent is paid once, in whichever of its usual forms it's cited" with sc
 
   with_server(() => {
     review = start_review([
-      ("ann", paper("One", known_as("patent", first)), acid),
-      ("ann", paper("Two", known_as("patent", second)), acid),
+      ("ann", paper("One", [identifier("patent", first)]), acid),
+      ("ann", paper("Two", [identifier("patent", second)]), acid),
       ("bo", paper("Three"), acid),
     ])
     expect review.payouts().join(" ") == payouts
@@ -635,7 +642,7 @@ test "an author is matched in the same way, and other accents still count" with 
     ("A. Müller", "A. Muller", paid_twice),
   )
 
-  papers = [first, second].map(author => paper("One").replace("M. Curie", author))
+  papers = [first, second].map(author => paper("One", author: author))
   with_server(() => { expect outcome_of_pair(papers[0], papers[1]) == outcome })
 }
 
@@ -650,9 +657,9 @@ test "text around an arXiv id doesn't get it paid twice" with scenarios {
     ("doi", "https://doi.org/10.48550/arXiv.1901.00001", paid_twice),
   )
 
-  first = paper("One", known_as("arxiv", "1901.00001"))
+  first = paper("One", [identifier("arxiv", "1901.00001")])
   with_server(() => {
-    expect outcome_of_pair(first, paper("Two", known_as(scheme, value))) == outcome
+    expect outcome_of_pair(first, paper("Two", [identifier(scheme, value)])) == outcome
   })
 }
 
@@ -660,8 +667,8 @@ test "a placeholder for a DOI is shown and merges nothing, unlike an `other`" wi
   (scheme, value, count, sets) = each(("doi", "n/a", 2, "[[0,1]]"), ("other", "kettle", 1, "[[0]]"))
   with_server(() => {
     review = start_review([
-      ("ann", paper("One", known_as(scheme, value)), acid),
-      ("bo", paper("Two", known_as(scheme, value)), gum),
+      ("ann", paper("One", [identifier(scheme, value)]), acid),
+      ("bo", paper("Two", [identifier(scheme, value)]), gum),
     ])
 
     report = review.report()
@@ -701,9 +708,9 @@ test "a label parts two inventions with one title, but not finds that share a nu
   with_server(() => {
     title = "Detergent composition"
     review = start_review([
-      ("ann", paper(title, known_as("patent", "EP 0 111 111 A1")), acid),
-      ("bo", paper(title, known_as("patent", "EP 0 222 222 A1")), gum),
-      ("cy", paper(title, known_as("patent", "EP111111B1")), acid),
+      ("ann", paper(title, [identifier("patent", "EP 0 111 111 A1")]), acid),
+      ("bo", paper(title, [identifier("patent", "EP 0 222 222 A1")]), gum),
+      ("cy", paper(title, [identifier("patent", "EP111111B1")]), acid),
     ])
 
     (merged, parted) = (`["ann","bo","cy"] in [[0]]`, `["ann","cy"] ["bo"] in [[0,1]]`)
@@ -726,12 +733,12 @@ test "a label parts two inventions with one title, but not finds that share a nu
 
 test "a label joins finds without changing a citation, unless they're excluded" with scenarios {
   with_server(() => {
-    doi = known_as("doi", "10.1021/ja01")
+    doi = identifier("doi", "10.1021/ja01")
     review = start_review([
-      ("ann", paper("Kettle cleaner", "[]"), acid),
-      ("ann", paper("Wasserkocherreiniger", "[]"), acid),
-      ("bo", paper("Descaler", doi), acid),
-      ("cy", paper("Late", doi, "2020-06-01"), acid),
+      ("ann", paper("Kettle cleaner", []), acid),
+      ("ann", paper("Wasserkocherreiniger", []), acid),
+      ("bo", paper("Descaler", [doi]), acid),
+      ("cy", paper("Late", [doi], published: "2020-06-01"), acid),
     ])
 
     for at in [0, 1, 3] {
@@ -743,7 +750,7 @@ test "a label joins finds without changing a citation, unless they're excluded" 
     report = review.report()
     expect review.payouts() == ["150.00", "150.00", "0.00"]
     expect report.int_at("documents.size") == 2
-    expect report.json_at("documents.0.citation") == paper("Kettle cleaner", "[]")
+    expect report.json_at("documents.0.citation") == paper("Kettle cleaner", [])
     expect report.text_at("excluded.0.reason") == "not_before_cutoff"
   })
 }
@@ -782,7 +789,7 @@ fn Review.award(self) -> Text {
 
 fn vinegar_and_lemonade(body: ContestBody = tied_descaler) -> Review {
   review_of(body, [
-    by("ann", paper("Vinegar"), [amount(3, 4), gum]),
+    by("ann", paper("Vinegar"), [amount_inside, gum]),
     by("bo", paper("Lemonade"), [acid]),
   ])
 }
@@ -817,9 +824,9 @@ test "without a tie, an amount counts in any document" with scenarios {
 
 fn two_kettles_and_vinegar() -> Review {
   review_of(tied_descaler, [
-    by("ann", paper("Kettle"), [amount(3, 4)]),
+    by("ann", paper("Kettle"), [amount_inside]),
     by("bo", paper("Kettle", published: "2012-01-01"), [acid]),
-    by("cy", paper("Vinegar"), [amount(3, 4), gum]),
+    by("cy", paper("Vinegar"), [amount_inside, gum]),
   ])
 }
 
@@ -855,9 +862,9 @@ test "a label that parts an amount from its ingredient detaches it" with scenari
 
 fn amounts_that_miss() -> Review {
   review_of(tied_descaler, [
-    by("ann", paper("One"), [acid, amount(4, 9)]),
-    by("bo", paper("Two"), [acid, amount(6, 8)]),
-    by("cy", paper("Three"), [amount(4, 9)]),
+    by("ann", paper("One"), [acid, amount_overlapping]),
+    by("bo", paper("Two"), [acid, measured("amount", `"min":6,"max":8`)]),
+    by("cy", paper("Three"), [amount_overlapping]),
   ])
 }
 
@@ -873,12 +880,12 @@ test "a detached overlap earns nothing and dilutes nobody's share" with scenario
 test "a parent has to be covered, and to meet its own tie" with scenarios {
   tied_ph = feature("ph", range_json(`"min":1,"max":3`, "pH"), of: "amount")
   body = ContestBody { features: [feature("acid"), tied_amount, tied_ph] }
-  ph = `{"feature":"ph","passage":"at pH 2","range":{"unit":"pH","min":2,"max":2}}`
+  ph = measured("ph", `"min":2,"max":2`, "pH")
   with_server(() => {
     review = review_of(body, [
-      by("ann", paper("One"), [acid, amount(4, 9), ph]),
-      by("bo", paper("Two"), [amount(3, 4), ph]),
-      by("cy", paper("Three"), [acid, amount(3, 4), ph]),
+      by("ann", paper("One"), [acid, amount_overlapping, ph]),
+      by("bo", paper("Two"), [amount_inside, ph]),
+      by("cy", paper("Three"), [acid, amount_inside, ph]),
     ])
 
     report = review.report()
@@ -918,7 +925,7 @@ test "the chart is of the first covering set, and shows what's detached" with sc
         + `,"fit":"inside","find":`
         + find.json_at("id")
         + `,"searcher":"ann","citation":`
-        + paper("Vinegar", "[]")
+        + paper("Vinegar", [])
         + "}"
   })
 }
@@ -947,11 +954,11 @@ test "a chart covers only what its own documents do, and they have to be the rep
 }
 
 test "a chart quotes the best fit in the earliest edition that counts, as ruled" with scenarios {
-  pages = [1, 2, 3].map(page => acid.replace("p. 3", "p. {page}"))
+  pages = [1, 2, 3].map(page => stated("acid", "p. {page}"))
   with_server(() => {
     review = review_of(tied_descaler, [
-      by("ann", paper("Kettle"), pages + [amount(4, 9)]),
-      by("bo", paper("Kettle", published: "2012-01-01"), [acid, amount(3, 4)]),
+      by("ann", paper("Kettle"), pages + [amount_overlapping]),
+      by("bo", paper("Kettle", published: "2012-01-01"), [acid, amount_inside]),
       by("cy", paper("Kettle", published: "2020-06-01"), [acid, gum]),
     ])
 
@@ -1060,7 +1067,7 @@ test "a range is shown as it was sent, and in its feature's unit too" with scena
 test "an amount in another unit covers, overlaps and is detached like any other" with scenarios {
   with_server(() => {
     review = review_of(low_iron_descaler, [
-      by("ann", paper("One"), [acid, amount(3, 4)]),
+      by("ann", paper("One"), [acid, amount_inside]),
       by("bo", paper("Two"), [acid, measured("amount", `"min":40,"max":90`, "g/kg")]),
       by("cy", paper("Three"), [measured("amount", `"min":30000,"max":40000`, "ppm")]),
     ])
@@ -1094,7 +1101,7 @@ test "an amount in ppm earns, and is quoted with its conversion after a restart"
 test "a later edition's better amount is quoted, whatever its unit" with scenarios {
   with_server(() => {
     review = review_of(low_iron_descaler, [
-      by("ann", paper("Kettle"), [acid, amount(4, 9)]),
+      by("ann", paper("Kettle"), [acid, amount_overlapping]),
       by("bo", paper("Kettle", published: "2012-01-01"), [
         measured("amount", `"min":25,"max":35`, "g/kg"),
       ]),
@@ -1235,8 +1242,7 @@ test "one contest's finds and rulings don't count in another" with scenarios {
     Cast { path, eve, ann, bo } = start_contest()
     other = "/contests/{create(eve, descaler).text_at("id")}"
     expect invite(eve, other, "bo").status() == 200
-    (ours, theirs) =
-      (seal(ann, path, citation("A"), [acid]), seal(bo, other, citation("A"), [acid, gum]))
+    (ours, theirs) = (seal(ann, path, paper("A"), [acid]), seal(bo, other, paper("A"), [acid, gum]))
     for contest in [path, other] { expect eve.post("{contest}/close", "").status() == 200 }
     expect confirm(eve, theirs.replace(other, path), [0]).status() == 404
     expect confirm(eve, ours, [0]).status() == 200 and confirm(eve, theirs, [0, 1]).status() == 200
@@ -1250,10 +1256,10 @@ test "one contest's finds and rulings don't count in another" with scenarios {
 test "a contest runs from sealing to a final report, which outlasts a crash" with scenarios {
   with_server(() => {
     Cast { path, eve, ann, bo } = start_contest()
-    first = seal(ann, path, citation("Acids"), [acid, amount(4, 9)])
+    first = seal(ann, path, paper("Acids"), [acid, amount_overlapping])
     wait(1s)
-    edition = seal(bo, path, citation("ACIDS", "2018-01-01"), [acid, gum])
-    late = seal(bo, path, citation("Gums", "2020-06-01"), [gum, amount(3, 4)])
+    edition = seal(bo, path, paper("ACIDS", published: "2010-01-01"), [acid, gum])
+    late = seal(bo, path, paper("Gums", published: "2020-06-01"), [gum, amount_inside])
     expect eve.get("{path}/report").status() == 409
       and eve.post("{path}/settle", "").status() == 409
     expect eve.post("{path}/close", "").status() == 200
@@ -1289,7 +1295,7 @@ test "a contest runs from sealing to a final report, which outlasts a crash" wit
 test "a ruling that races the settling is paid for exactly if it was accepted" with scenarios {
   with_server(() => {
     Cast { path, eve, ann, .. } = start_contest()
-    find = seal(ann, path, citation("A"), [acid, gum])
+    find = seal(ann, path, paper("A"), [acid, gum])
     expect eve.post("{path}/close", "").status() == 200 and confirm(eve, find, [0]).status() == 200
     statuses = simulate(only: [], () => tasks.map_index(3, i => {
       if i == 1 {
@@ -1314,7 +1320,7 @@ test "whatever fails, an acknowledged find is kept and a retry doesn't seal it t
     with scenarios {
   with_server(() => {
     Cast { path, ann, bo, .. } = start_contest()
-    (searchers, body) = ([ann, bo], find_body(citation("A"), [acid]))
+    (searchers, body) = ([ann, bo], find_body(paper("A"), [acid]))
     replies = simulate(() => tasks.map_index(2, i => post_once(searchers[i], "{path}/finds", body)))
     for i, reply in replies {
       if reply.end is :status(201) {
@@ -1330,7 +1336,7 @@ test "whatever fails, an acknowledged find is kept and a retry doesn't seal it t
 test "whatever fails, an acknowledged settlement is kept and a retry gets the same" with scenarios {
   with_server(() => {
     Cast { path, eve, ann, .. } = start_contest()
-    find = seal(ann, path, citation("A"), [acid])
+    find = seal(ann, path, paper("A"), [acid])
     expect eve.post("{path}/close", "").status() == 200 and confirm(eve, find, [0]).status() == 200
     reply = simulate(() => post_once(eve, "{path}/settle", ""))
     if reply.end is :status(200) { expect ann.get(path).text_at("phase") == "settled" }
@@ -1348,9 +1354,9 @@ fn set_up_customer(name: Str) -> Customer {
     body = ContestBody { ..tied_descaler, title: name }
     path = "/contests/{create(examiner, body).text_at("id")}"
     expect invite(examiner, path, "{name}-searcher").status() == 200
-    find = seal(searcher, path, citation(name), [acid, amount(3, 9)])
+    find = seal(searcher, path, paper(name), [acid, measured("amount", `"min":3,"max":9`)])
     if phase is :open {
-      expect searcher.delete(seal(searcher, path, citation(name), [gum])).status() == 204
+      expect searcher.delete(seal(searcher, path, paper(name), [gum])).status() == 204
       continue
     }
 

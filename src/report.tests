@@ -1,6 +1,5 @@
 import ./evidence { Find, Identifier, Label, Mapping }
-import ./helpers { acid, amount, gum }
-import ./samples { descaler }
+import ./samples { acid, amount_inside, amount_outside, amount_overlapping, descaler, gum }
 import ./terms { Pot }
 
 type Searcher = ann | bo | cy
@@ -31,7 +30,7 @@ fn Sample.patents(self) -> List<Int> {
 }
 
 fn Sample.entry(self, id: Int) -> Entry {
-  texts: List<Text> = [acid, amount(6, 9), amount(4, 9), amount(3, 4), gum]
+  texts: List<Text> = [acid, amount_outside, amount_overlapping, amount_inside, gum]
   is_confirmed = [
     @has_acid,
     @amount is :outside,

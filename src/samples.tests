@@ -1,7 +1,9 @@
-// Sample contests for the tests, as a client would send them.
+// Sample contests and finds for the tests, as a client would send them.
 import json
 import ./ranges { Range }
 import ./terms { Terms }
+
+// Ranges
 
 // `ends` is the rest of the range's JSON.
 pub fn range_json(ends: Str, unit: Str = "wt%") -> Text {
@@ -11,6 +13,8 @@ pub fn range_json(ends: Str, unit: Str = "wt%") -> Text {
 pub fn range_of(ends: Str, unit: Str = "wt%") -> Range {
   json.decode<Range>(range_json(ends, unit))
 }
+
+// Contests
 
 // `range` is JSON.
 pub fn feature(name: Str, range: Str? = none, of: Str? = none) -> Text {
@@ -67,4 +71,51 @@ pub const pure_salt = ContestBody {
     feature("iron", range_json(`"min":0,"max":50`, "ppm")),
     feature("purity", range_json(`"min":90,"max":100`)),
   ],
+}
+
+// Citations
+
+pub fn identifier(scheme: Str, value: Str) -> Text {
+  json.object().put("scheme", scheme).put("value", value).finish()
+}
+
+// It has no list of identifiers unless it's given one, even an empty one.
+pub fn paper(
+  title: Str,
+  identifiers: List<Text>? = none,
+  author: Str = "M. Curie",
+  published: Str = "2011-03-02",
+) -> Text {
+  var fields = json.object().put("title", title).put("author", author).put("published", published)
+  if identifiers is some(list) { fields = fields.raw_list("identifiers", list) }
+  fields.finish()
+}
+
+// Mappings and finds
+
+// Returns a mapping with no range.
+pub fn stated(name: Str, location: Str? = none, passage: Str? = none) -> Text {
+  var fields = json.object().put("feature", name).put("passage", passage else "contains {name}")
+  if location is some(place) { fields = fields.put("location", place) }
+  fields.finish()
+}
+
+// Returns a mapping with a range.
+pub fn measured(name: Str, ends: Str, unit: Str = "wt%") -> Text {
+  json.object()
+    .put("feature", name)
+    .put("passage", "see table")
+    .raw("range", range_json(ends, unit))
+    .finish()
+}
+
+// These are for the descaler's features.
+pub const acid = stated("acid", "p. 3")
+pub const gum = stated("gum")
+pub const amount_inside = measured("amount", `"min":3,"max":4`)
+pub const amount_overlapping = measured("amount", `"min":4,"max":9`)
+pub const amount_outside = measured("amount", `"min":6,"max":9`)
+
+pub fn find_body(document: Str, mappings: [Text]) -> Text {
+  json.object().raw("document", document).raw_list("mappings", mappings).finish()
 }

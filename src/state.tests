@@ -3,8 +3,7 @@
 import json
 import ./evidence { Citation, Mapping }
 import ./ranges { Reach }
-import ./helpers { acid, citation }
-import ./samples { descaler }
+import ./samples { acid, descaler, paper }
 import ./schedule { Phase }
 
 // Returns whether the rules let `user_id` make this edit.
@@ -25,7 +24,7 @@ fn add_seat(edit state: State, member: Str) {
 }
 
 fn titled(title: Str) -> Find {
-  Find { document: json.decode<Citation>(citation(title)), mappings: [json.decode<Mapping>(acid)] }
+  Find { document: json.decode<Citation>(paper(title)), mappings: [json.decode<Mapping>(acid)] }
 }
 
 fn find_by(searcher: Str, title: Str = "A") -> Private<Find> { Private(searcher, titled(title)) }
