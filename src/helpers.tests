@@ -1,29 +1,34 @@
-// Helpers for the tests that call the server.
+// The steps that the scenes share. `seal`, `close` and `settle` expect to succeed, so a test of a
+// refusal calls their route itself.
 import json
-import server/scenarios { Reply, TestClient, anonymous, as_user, wait }
-import ./samples { ContestBody, acid_and_gum, descaler, find_body }
+import server/scenarios { Reply, TestClient, anonymous, as_user, kill, start, wait }
+import ./ranges { Range }
+import ./samples { ContestBody, descaler, find_body }
+
+// The server
+
+// This is a crash, so only what was saved outlasts it.
+pub fn restart(settings: [Text] = []) {
+  kill()
+  start(settings)
+}
+
+// Accounts
+
+pub fn credentials(name: Str) -> Text { "name={name}&password={name}+password" }
 
 pub fn sign_up(name: Str) -> TestClient {
-  as_user(name).with_login(anonymous().post("/join", "name={name}&password={name}+password", :form))
+  as_user(name).with_login(anonymous().post("/join", credentials(name), :form))
 }
 
 pub fn log_in(name: Str) -> TestClient {
-  as_user(name)
-    .with_login(anonymous().post("/login", "name={name}&password={name}+password", :form))
+  as_user(name).with_login(anonymous().post("/login", credentials(name), :form))
 }
 
-// A contest at `path`, with Eve as its examiner and Ann and Bo as its searchers.
-pub data Cast { path: Text, eve: TestClient, ann: TestClient, bo: TestClient }
+// The steps of a contest. `path` is a contest's, and `find` is a find's.
 
 pub fn create(examiner: TestClient, body: ContestBody) -> Reply {
   examiner.post("/contests", body.json())
-}
-
-pub fn start_contest(body: ContestBody = descaler) -> Cast {
-  (eve, ann, bo) = (sign_up("eve"), sign_up("ann"), sign_up("bo"))
-  path = "/contests/{create(eve, body).text_at("id")}"
-  for name in ["bo", "ann"] { expect invite(eve, path, name).status() == 200 }
-  Cast { path, eve, ann, bo }
 }
 
 pub fn invite(examiner: TestClient, path: Str, name: Str) -> Reply {
@@ -37,16 +42,47 @@ pub fn seal(searcher: TestClient, path: Str, document: Str, mappings: [Text]) ->
   "{path}/finds/{reply.text_at("id")}"
 }
 
-pub fn confirm(examiner: TestClient, find: Str, positions: [Int]) -> Reply {
-  examiner.put("{find}/ruling", `{"confirmed":` + "{positions}" + "}")
+pub fn close(examiner: TestClient, path: Str) {
+  expect examiner.post("{path}/close", "").status() == 200
 }
 
-// A closed contest. `finds` has their paths, in the order that they were sealed.
-pub data Review { path: Text, eve: TestClient, finds: List<Text> }
+pub fn rule(
+  examiner: TestClient,
+  find: Str,
+  confirmed: [Int],
+  document: Str? = none,
+  family: Str? = none,
+  note: Str? = none,
+) -> Reply {
+  var fields = json.object().ints("confirmed", confirmed)
+  if document is some(citation) { fields = fields.raw("document", citation) }
+  if family is some(label) { fields = fields.put("family", label) }
+  if note is some(text) { fields = fields.put("note", text) }
+  examiner.put("{find}/ruling", fields.finish())
+}
 
-// Each find is a searcher's name, a citation and one mapping for acid or gum, which Eve confirms.
-pub fn start_review(sealed: [(Str, Text, Str)]) -> Review {
-  review_of(acid_and_gum, sealed.map(((name, document, mapping)) => by(name, document, [mapping])))
+pub fn settle(examiner: TestClient, path: Str) {
+  expect examiner.post("{path}/settle", "").status() == 200
+}
+
+// Contests that are under way
+
+// A contest at `path`, which Eve examines and Ann and Bo search in. `finds` has the paths of the
+// finds that it was started with, in the order that they were sealed.
+pub data Cast {
+  path: Text,
+  eve: TestClient,
+  ann: TestClient,
+  bo: TestClient,
+  finds: List<Text> = [],
+}
+
+// Returns an open contest with no finds.
+pub fn start_contest(body: ContestBody = descaler) -> Cast {
+  (eve, ann, bo) = (sign_up("eve"), sign_up("ann"), sign_up("bo"))
+  path = "/contests/{create(eve, body).text_at("id")}"
+  for name in ["bo", "ann"] { expect invite(eve, path, name).status() == 200 }
+  Cast { path, eve, ann, bo }
 }
 
 pub data Sealed { searcher: Text, document: Text, mappings: List<Text> }
@@ -55,9 +91,10 @@ pub fn by(searcher: Str, document: Str, mappings: [Text]) -> Sealed {
   Sealed { searcher, document, mappings }
 }
 
-// Ann, Bo and Cy are invited to the contest that `body` creates, and Eve confirms every mapping.
-pub fn review_of(body: ContestBody, sealed: [Sealed]) -> Review {
-  Cast { path, eve, ann, bo } = start_contest(body)
+// Returns a closed contest in which Cy searches too. The finds are sealed a second apart, and Eve
+// confirms every mapping.
+pub fn start_review(body: ContestBody, sealed: [Sealed]) -> Cast {
+  Cast { path, eve, ann, bo, .. } = start_contest(body)
   cy = sign_up("cy")
   expect invite(eve, path, "cy").status() == 200
   finds = sealed.map(find => {
@@ -67,27 +104,45 @@ pub fn review_of(body: ContestBody, sealed: [Sealed]) -> Review {
     seal(searcher, path, find.document, find.mappings)
   })
 
-  expect eve.post("{path}/close", "").status() == 200
+  close(eve, path)
   for at, find in finds {
-    expect confirm(eve, find, List.filled_by(sealed[at].mappings.size, i => i)).status() == 200
+    expect rule(eve, find, List.filled_by(sealed[at].mappings.size, i => i)).status() == 200
   }
 
-  Review { path, eve, finds }
+  Cast { path, eve, ann, bo, finds }
 }
 
-// Confirms a find's mapping again. `fields` is the rest of the ruling's JSON.
-pub fn Review.rule(self, at: Size, fields: Str) -> Reply {
-  @eve.put("{@finds[at]}/ruling", `{"confirmed":[0],` + fields + "}")
-}
+// What a contest shows
 
-pub fn Review.correct(self, at: Size, document: Str) {
-  expect @rule(at, `"document":` + document).status() == 200
-}
+pub fn Cast.report(self) -> Reply { @eve.get("{@path}/report") }
 
-pub fn Review.report(self) -> Reply { @eve.get("{@path}/report") }
+pub fn Cast.chart(self, query: Str = "") -> Reply { @eve.get("{@path}/chart{query}") }
 
-// Returns what Ann, Bo and Cy would get.
-pub fn Review.payouts(self) -> List<Text> {
+// Returns what each searcher would get, in the order of their names, and then what's unawarded.
+pub fn Cast.award(self) -> Text {
   report = @report()
-  List.filled_by(3, at => report.json_at("award.payouts.{at}.amount"))
+  count = report.int_at("award.payouts.size")
+  payouts = List.filled_by(count, at => report.json_at("award.payouts.{at}.amount"))
+  "{payouts.join(" ")} {report.json_at("award.unawarded")}"
 }
+
+// Returns the finders of each document, and the covering sets.
+pub fn Cast.documents(self) -> Text {
+  report = @report()
+  finders =
+    List.filled_by(report.int_at("documents.size"), at => report.json_at("documents.{at}.finders"))
+  "{finders.join(" ")} in {report.json_at("covering_sets")}"
+}
+
+// Returns a line for each of a chart's rows, with its feature and its cells' statuses.
+pub fn cell_statuses(chart: Reply) -> List<Text> {
+  List.filled_by(chart.int_at("rows.size"), row => {
+    cells = List.filled_by(chart.int_at("rows.{row}.cells.size"), column => {
+      chart.text_at("rows.{row}.cells.{column}.status")
+    })
+
+    "{chart.text_at("rows.{row}.feature")}: {cells.join(" ")}"
+  })
+}
+
+pub fn range_at(reply: Reply, path: Str) -> Range { json.decode<Range>(reply.json_at(path)) }

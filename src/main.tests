@@ -1,5 +1,4 @@
 // These tests run the real server on a simulated network, disk and clock.
-import json
 import tasks
 import server/access_test { Customer }
 import server/request_search
@@ -9,20 +8,20 @@ import server/scenarios {
 }
 import server/two_worlds
 import ./helpers {
-  Cast, Review, confirm, create, invite, seal, sign_up, start_contest, start_review, by, review_of,
-  log_in,
+  Cast, by, close, create, credentials, invite, log_in, range_at, restart, rule, seal, settle,
+  sign_up, start_contest, start_review, cell_statuses,
 }
 import ./ranges { Range }
 import ./samples {
-  ContestBody, acid, amount_inside, amount_outside, amount_overlapping, find_body, gum, identifier,
-  measured, paper, stated, descaler, feature, low_iron_descaler, pure_salt, range_json, range_of,
-  tied_amount, tied_descaler, two_to_five,
+  ContestBody, acid, acid_and_gum, amount_inside, amount_outside, amount_overlapping, find_body,
+  gum, identifier, measured, paper, stated, descaler, feature, low_iron_descaler, pure_salt,
+  range_json, range_of, tied_amount, tied_descaler, two_to_five,
 }
 import ./schedule { Phase }
 
 fn with_server(scenario: fn()) { scenarios.run(main, scenario) }
 
-const ann_login = "name=ann&password=ann+password"
+const ann_login = credentials("ann")
 
 fn join_with(code: Str) -> Reply {
   anonymous().with_header("Join-Code", code).post("/join", ann_login, :form)
@@ -44,8 +43,7 @@ test "with a join code set, only those who send it can join, and anyone can log 
     taken = anonymous().post("/join", ann_login, :form)
     expect taken.status() == 403 and taken.body == refusal.body
 
-    kill()
-    start(["JOIN_CODE=tartrate"])
+    restart(["JOIN_CODE=tartrate"])
     expect anonymous().post("/login", ann_login, :form).status() == 200
     expect join_with("citrate").status() == 403
   })
@@ -124,8 +122,7 @@ test "a feature can be tied only to an earlier one, and the terms show it" with 
       expect create(eve, ContestBody { features }).status() == 400
     }
 
-    kill()
-    start([])
+    restart()
     shown = ann.get(path)
     expect shown.text_at("terms.features.1.of") == "acid"
     expect shown.json_at("terms.features.2") == `{"name":"gum","description":"its gum"}`
@@ -188,7 +185,7 @@ test "a mapping has to suit one of the features" with scenarios {
 
 test "only its searcher sees or withdraws a sealed find" with scenarios {
   with_server(() => {
-    Cast { path, eve, ann, bo } = start_contest()
+    Cast { path, eve, ann, bo, .. } = start_contest()
     expect eve.post("{path}/finds", find_body(paper("A"), [acid])).status() == 403
     find = seal(ann, path, paper("A"), [acid])
     for other in [eve, bo] {
@@ -207,7 +204,7 @@ test "only its searcher sees or withdraws a sealed find" with scenarios {
 test "nobody else can tell that Ann has sealed a find" with scenarios {
   set_time_limit(5m)
   two_worlds.run(with_server, worlds => {
-    Cast { path, eve, ann, bo } = start_contest()
+    Cast { path, eve, ann, bo, .. } = start_contest()
     sealed = worlds.secretly(
       owner: ann,
       outsiders: [eve, bo, anonymous()],
@@ -216,7 +213,7 @@ test "nobody else can tell that Ann has sealed a find" with scenarios {
 
     find = "{path}/finds/{sealed.text_at("id")}"
     for outsider in [eve, bo] {
-      _ = (outsider.delete(find), confirm(outsider, find, [0]), outsider.post("{path}/settle", ""))
+      _ = (outsider.delete(find), rule(outsider, find, [0]), outsider.post("{path}/settle", ""))
     }
   })
 }
@@ -238,7 +235,7 @@ test "Ann's sealed find doesn't show in the pages or the quota of Bo's own" with
     _ = bo.get("{path}/finds?limit=1&from={bo.get("{path}/finds?limit=1").text_at("next")}")
     for find in others { expect bo.delete(find).status() == 204 }
     expect bo.get(first).status() == 200
-    _ = confirm(bo, "{path}/finds/{sealed.text_at("id")}", [0])
+    _ = rule(bo, "{path}/finds/{sealed.text_at("id")}", [0])
   })
 }
 
@@ -261,18 +258,18 @@ test "someone outside a contest can't tell how it's going" with scenarios {
     find = seal(ann, path, paper("A"), [acid])
     sid = sign_up("sid")
     _ = worlds.secretly(owner: eve, outsiders: [sid], () => {
-      expect eve.post("{path}/close", "").status() == 200
-      ruled = confirm(eve, find, [0])
+      close(eve, path)
+      ruled = rule(eve, find, [0])
       if settles { eve.post("{path}/settle", "") } else { ruled }
     })
 
-    _ = (sid.delete(find), confirm(sid, find, [0]))
+    _ = (sid.delete(find), rule(sid, find, [0]))
   })
 }
 
 test "closing pools the finds and fixes them" with scenarios {
   with_server(() => {
-    Cast { path, eve, ann, bo } = start_contest()
+    Cast { path, eve, ann, bo, .. } = start_contest()
     find = seal(ann, path, paper("A"), [acid])
     wait(1s)
     _ = seal(bo, path, paper("B"), [gum])
@@ -325,12 +322,9 @@ test "finds that are sealed in one millisecond are listed and numbered in that o
     for step in ["restart", "close", "rule"] {
       for limit in [50, 7] { expect listed_titles(ann, path, limit) == titles }
       match step {
-        "restart" => {
-          kill()
-          start([])
-        }
-        "close" => expect eve.post("{path}/close", "").status() == 200
-        else => for find in finds { expect confirm(eve, find, [0]).status() == 200 }
+        "restart" => restart()
+        "close" => close(eve, path)
+        else => for find in finds { expect rule(eve, find, [0]).status() == 200 }
       }
     }
 
@@ -349,7 +343,7 @@ test "each searcher's finds stay in the order that they were sealed, whatever co
   steps: Steps,
 ) with scenarios {
   with_server(() => {
-    Cast { path, eve, ann, bo } = start_contest()
+    Cast { path, eve, ann, bo, .. } = start_contest()
     searchers = [ann, bo]
     var sealed: List<List<Text>> = [[], []]
     for at, step in steps + [Step.nothing] {
@@ -365,17 +359,14 @@ test "each searcher's finds stay in the order that they were sealed, whatever co
           }
           :next_millisecond => move_clock(1ms)
           :clock_set_back => move_clock(-1s)
-          :restart => {
-            kill()
-            start([])
-          }
+          :restart => restart()
         }
       })
     }
 
     for i, it in searchers { expect listed_titles(it, path) == sealed[i] }
 
-    expect eve.post("{path}/close", "").status() == 200
+    close(eve, path)
     pooled = listed_titles(eve, path, 7)
     for i, it in searchers {
       expect pooled.filter(title => title.starts_with(it.name)) == sealed[i]
@@ -404,13 +395,14 @@ test "a deadline ends the search, and the examiner can't close before it" with s
     wait(day)
     expect ann.post("{path}/finds", find_body(paper("B"), [gum])).status() == 409
     expect ann.delete(find).status() == 409 and eve.get(find).status() == 404
-    expect eve.post("{path}/close", "").status() == 200 and eve.get(find).status() == 200
+    close(eve, path)
+    expect eve.get(find).status() == 200
   })
 }
 
 test "a find that races the closing is pooled exactly if it was accepted" with scenarios {
   with_server(() => {
-    Cast { path, eve, ann, bo } = start_contest()
+    Cast { path, eve, ann, bo, .. } = start_contest()
     body = find_body(paper("A"), [acid])
     calls = [(ann, "finds", body), (eve, "close", Text()), (bo, "finds", body)]
     statuses = simulate(only: [], () => tasks.map_index(3, i => {
@@ -426,14 +418,14 @@ test "a find that races the closing is pooled exactly if it was accepted" with s
 
 test "only the examiner confirms mappings, and only after closing" with scenarios {
   with_server(() => {
-    Cast { path, eve, ann, bo } = start_contest()
+    Cast { path, eve, ann, bo, .. } = start_contest()
     find = seal(ann, path, paper("A"), [acid, gum])
-    expect confirm(eve, find, [0]).status() == 409
-    expect eve.post("{path}/close", "").status() == 200
-    expect confirm(ann, find, [0]).status() == 403
-    expect confirm(eve, "{path}/finds/none", [0]).status() == 404
-    for wrong in [-1, 2] { expect confirm(eve, find, [wrong]).status() == 400 }
-    for positions in [0, 1] { expect confirm(eve, find, [positions]).status() == 200 }
+    expect rule(eve, find, [0]).status() == 409
+    close(eve, path)
+    expect rule(ann, find, [0]).status() == 403
+    expect rule(eve, "{path}/finds/none", [0]).status() == 404
+    for wrong in [-1, 2] { expect rule(eve, find, [wrong]).status() == 400 }
+    for positions in [0, 1] { expect rule(eve, find, [positions]).status() == 200 }
     expect bo.get(find).json_at("ruling.confirmed") == "[1]"
   })
 }
@@ -443,18 +435,12 @@ test "the examiner can correct a date, and the searcher's is kept beside it" wit
     Cast { path, eve, ann, .. } = start_contest()
     find = seal(ann, path, paper("A", published: "2020-05-31"), [acid])
     expect ann.get(find).json_at("is_before_cutoff") == "true"
-    expect eve.post("{path}/close", "").status() == 200
-    body =
-      `{"confirmed":[0],"note":"Misdated.","document":` + paper("A", published: "2020-06-01") + "}"
-    ruled = eve.put("{find}/ruling", body)
+    close(eve, path)
+    ruled = rule(eve, find, [0], document: paper("A", published: "2020-06-01"), note: "Misdated.")
     expect ruled.json_at("is_before_cutoff") == "false"
     expect ruled.text_at("document.published") == "2020-05-31"
     expect ruled.text_at("ruling.note") == "Misdated."
   })
-}
-
-fn correct(examiner: TestClient, find: Str, positions: [Int], document: Str) -> Reply {
-  examiner.put("{find}/ruling", `{"confirmed":` + "{positions}" + `,"document":` + document + "}")
 }
 
 test "the date that counts is the latest correction, or else the searcher's" with scenarios {
@@ -463,14 +449,11 @@ test "the date that counts is the latest correction, or else the searcher's" wit
   with_server(() => {
     Cast { path, eve, ann, .. } = start_contest()
     find = seal(ann, path, paper("A", published: own), [acid, amount_inside, gum])
-    expect eve.post("{path}/close", "").status() == 200
+    close(eve, path)
     var latest = own
     for correction in [none, some(early), none, some(late), none] {
-      ruled = match correction {
-        some(date) => correct(eve, find, [0, 1, 2], paper("A", published: date))
-        none => confirm(eve, find, [0, 1, 2])
-      }
-
+      document = correction.map(date => paper("A", published: date))
+      ruled = rule(eve, find, [0, 1, 2], document)
       latest = correction else latest
       counts = latest == early
       report = ann.get("{path}/report")
@@ -493,14 +476,14 @@ test "a claim isn't covered while a range only overlaps, or a mapping is unconfi
       measured("amount", `"min":3,"max":9`),
       amount_inside,
     ])
-    expect eve.post("{path}/close", "").status() == 200
+    close(eve, path)
     cases: List<(List<Int>, Str)> = [
       ([0, 1, 2, 3], `["amount"]`),
       ([0, 4], `["gum"]`),
       ([0, 1, 4], "[]"),
     ]
     for (confirmed, uncovered) in cases {
-      expect confirm(eve, find, confirmed).status() == 200
+      expect rule(eve, find, confirmed).status() == 200
       report = ann.get("{path}/report")
       expect report.json_at("uncovered") == uncovered
       expect report.json_at("covers_claim") == "{uncovered == "[]"}"
@@ -510,14 +493,14 @@ test "a claim isn't covered while a range only overlaps, or a mapping is unconfi
 
 test "a duplicate under another title earns nothing once the examiner corrects it" with scenarios {
   with_server(() => {
-    Cast { path, eve, ann, bo } = start_contest()
+    Cast { path, eve, ann, bo, .. } = start_contest()
     disguised = seal(ann, path, paper("Kettles", published: "2019-06-01"), [acid])
     finds = [disguised, seal(ann, path, paper("A"), [acid]), seal(bo, path, paper("B"), [acid])]
-    expect eve.post("{path}/close", "").status() == 200
-    for find in finds { expect confirm(eve, find, [0]).status() == 200 }
+    close(eve, path)
+    for find in finds { expect rule(eve, find, [0]).status() == 200 }
     expect eve.get("{path}/report").json_at("award.payouts.0.amount") == "200.00"
 
-    expect correct(eve, disguised, [0], paper("A", published: "2019-06-01")).status() == 200
+    expect rule(eve, disguised, [0], document: paper("A", published: "2019-06-01")).status() == 200
     award = eve.post("{path}/settle", "")
     expect award.json_at("payouts.0.amount") == "150.00"
       and award.json_at("payouts.1.amount") == "150.00"
@@ -526,22 +509,22 @@ test "a duplicate under another title earns nothing once the examiner corrects i
 
 test "correcting an edition's date doesn't make it a new document" with scenarios {
   with_server(() => {
-    Cast { path, eve, ann, bo } = start_contest()
+    Cast { path, eve, ann, bo, .. } = start_contest()
     german = seal(ann, path, paper("Entkalker", [identifier("patent", "EP1B1")]), [acid])
     english = seal(ann, path, paper("Descaler", [identifier("patent", "EP1A1")]), [acid])
     rival = seal(bo, path, paper("B"), [acid])
-    expect eve.post("{path}/close", "").status() == 200
-    for find in [english, rival] { expect confirm(eve, find, [0]).status() == 200 }
+    close(eve, path)
+    for find in [english, rival] { expect rule(eve, find, [0]).status() == 200 }
 
     redated = paper("Entkalker", published: "2019-02-02")
-    expect correct(eve, german, [0], redated).status() == 200
+    expect rule(eve, german, [0], document: redated).status() == 200
     expect eve.get("{path}/report").json_at("award.payouts.0.amount") == "150.00"
 
     // The examiner can still part them, by saying so.
     lists: List<List<Text>> = [[identifier("patent", "EP2")], []]
     for identifiers in lists {
       parted = paper("Entkalker", identifiers, published: "2019-02-02")
-      expect correct(eve, german, [0], parted).status() == 200
+      expect rule(eve, german, [0], document: parted).status() == 200
       expect eve.get("{path}/report").json_at("award.payouts.0.amount") == "200.00"
     }
   })
@@ -549,74 +532,86 @@ test "correcting an edition's date doesn't make it a new document" with scenario
 
 test "a find that was corrected to a late date stays late when a note is added" with scenarios {
   with_server(() => {
-    review = start_review([("ann", paper("One"), acid)])
-    review.correct(0, paper("One", published: "2021-03-02"))
-    kill()
-    start([])
-    ruled = review.rule(0, `"note":"See the imprint."`)
+    review = start_review(acid_and_gum, [by("ann", paper("One"), [acid])])
+    expect rule(review.eve, review.finds[0], [0], document: paper("One", published: "2021-03-02"))
+        .status()
+      == 200
+    restart()
+    ruled = rule(review.eve, review.finds[0], [0], note: "See the imprint.")
     expect ruled.text_at("ruling.document.published") == "2021-03-02"
     expect review.report().text_at("excluded.0.reason") == "not_before_cutoff"
     expect review.report().json_at("award.unawarded") == "600.00"
 
-    review.correct(0, paper("One"))
-    expect review.payouts() == ["300.00", "0.00", "0.00"]
+    expect rule(review.eve, review.finds[0], [0], document: paper("One")).status() == 200
+    expect review.award() == "300.00 0.00 0.00 300.00"
   })
 }
 
 test "identifiers that the examiner added outlast a correction of the date" with scenarios {
   with_server(() => {
-    review = start_review([
-      ("ann", paper("One"), acid),
-      ("ann", paper("Two"), acid),
-      ("bo", paper("Three"), acid),
+    review = start_review(acid_and_gum, [
+      by("ann", paper("One"), [acid]),
+      by("ann", paper("Two"), [acid]),
+      by("bo", paper("Three"), [acid]),
     ])
-    expect review.payouts() == ["200.00", "100.00", "0.00"]
+    expect review.award() == "200.00 100.00 0.00 300.00"
 
-    review.correct(0, paper("One", [identifier("doi", "10.1021/ja01")]))
-    review.correct(1, paper("Two", [identifier("doi", "10.1021/ja01")]))
-    expect review.payouts() == ["150.00", "150.00", "0.00"]
+    expect rule(review.eve, review.finds[0], [0], document: paper("One", [
+      identifier("doi", "10.1021/ja01"),
+    ])).status() == 200
+    expect rule(review.eve, review.finds[1], [0], document: paper("Two", [
+      identifier("doi", "10.1021/ja01"),
+    ])).status() == 200
+    expect review.award() == "150.00 150.00 0.00 300.00"
 
-    review.correct(1, paper("Two", published: "2012-01-01"))
-    expect review.payouts() == ["150.00", "150.00", "0.00"]
+    expect rule(review.eve, review.finds[1], [0], document: paper("Two", published: "2012-01-01"))
+        .status()
+      == 200
+    expect review.award() == "150.00 150.00 0.00 300.00"
 
-    review.correct(1, paper("Two", [], published: "2012-01-01"))
-    expect review.payouts() == ["200.00", "100.00", "0.00"]
+    expect rule(
+      review.eve,
+      review.finds[1],
+      [0],
+      document: paper("Two", [], published: "2012-01-01"),
+    ).status() == 200
+    expect review.award() == "200.00 100.00 0.00 300.00"
   })
 }
 
 test "a patent is paid once, in whichever of its usual forms it's cited" with scenarios {
-  (first, second, payouts) = each(
-    ("US 2005/0123456 A1", "US2005123456A1", "150.00 150.00 0.00"),
-    ("U.S. Pat. No. 5,123,456", "US5123456A", "150.00 150.00 0.00"),
-    ("U.S. Patent No. 5,123,456", "US5123456A", "150.00 150.00 0.00"),
-    ("WO 98/12345", "WO1998012345A1", "150.00 150.00 0.00"),
-    ("WO 03/012345", "WO2003012345A1", "150.00 150.00 0.00"),
-    ("US 2005/0123456 A1", "US 2006/0123456 A1", "200.00 100.00 0.00"),
+  (first, second, award) = each(
+    ("US 2005/0123456 A1", "US2005123456A1", "150.00 150.00 0.00 300.00"),
+    ("U.S. Pat. No. 5,123,456", "US5123456A", "150.00 150.00 0.00 300.00"),
+    ("U.S. Patent No. 5,123,456", "US5123456A", "150.00 150.00 0.00 300.00"),
+    ("WO 98/12345", "WO1998012345A1", "150.00 150.00 0.00 300.00"),
+    ("WO 03/012345", "WO2003012345A1", "150.00 150.00 0.00 300.00"),
+    ("US 2005/0123456 A1", "US 2006/0123456 A1", "200.00 100.00 0.00 300.00"),
   )
 
   with_server(() => {
-    review = start_review([
-      ("ann", paper("One", [identifier("patent", first)]), acid),
-      ("ann", paper("Two", [identifier("patent", second)]), acid),
-      ("bo", paper("Three"), acid),
+    review = start_review(acid_and_gum, [
+      by("ann", paper("One", [identifier("patent", first)]), [acid]),
+      by("ann", paper("Two", [identifier("patent", second)]), [acid]),
+      by("bo", paper("Three"), [acid]),
     ])
-    expect review.payouts().join(" ") == payouts
+    expect review.award() == award
   })
 }
 
-// Returns the number of documents and the payouts, if Ann seals these two and Bo an unrelated one.
+// Returns the number of documents and the award, if Ann seals these two and Bo an unrelated one.
 fn outcome_of_pair(first: Str, second: Str) -> Text {
-  review = review_of(ContestBody { features: [feature("acid")] }, [
+  review = start_review(ContestBody { features: [feature("acid")] }, [
     by("ann", first, [acid]),
     by("ann", second, [acid]),
     by("bo", paper("Unrelated"), [acid]),
   ])
 
-  "{review.report().int_at("documents.size")}: {review.payouts().join(" ")}"
+  "{review.report().int_at("documents.size")}: {review.award()}"
 }
 
-const paid_once = "2: 300.00 300.00 0.00"
-const paid_twice = "3: 400.00 200.00 0.00"
+const paid_once = "2: 300.00 300.00 0.00 0.00"
+const paid_twice = "3: 400.00 200.00 0.00 0.00"
 
 test "a trade mark, an accent that's used as a symbol or a Turkish i doesn't get a title paid twice"
     with scenarios {
@@ -666,27 +661,15 @@ test "text around an arXiv id doesn't get it paid twice" with scenarios {
 test "a placeholder for a DOI is shown and merges nothing, unlike an `other`" with scenarios {
   (scheme, value, count, sets) = each(("doi", "n/a", 2, "[[0,1]]"), ("other", "kettle", 1, "[[0]]"))
   with_server(() => {
-    review = start_review([
-      ("ann", paper("One", [identifier(scheme, value)]), acid),
-      ("bo", paper("Two", [identifier(scheme, value)]), gum),
+    review = start_review(acid_and_gum, [
+      by("ann", paper("One", [identifier(scheme, value)]), [acid]),
+      by("bo", paper("Two", [identifier(scheme, value)]), [gum]),
     ])
 
     report = review.report()
     expect report.int_at("documents.size") == count and report.json_at("covering_sets") == sets
     expect report.text_at("documents.0.citation.identifiers.0.value") == value
   })
-}
-
-fn Review.label(self, at: Size, family: Str) -> Reply {
-  @rule(at, `"family":` + json.quote(family))
-}
-
-// Returns the finders of each document, and the covering sets.
-fn Review.documents(self) -> Text {
-  report = @report()
-  finders =
-    List.filled_by(report.int_at("documents.size"), at => report.json_at("documents.{at}.finders"))
-  "{finders.join(" ")} in {report.json_at("covering_sets")}"
 }
 
 test "a sign in square brackets tells compounds apart, and matches one in round ones"
@@ -698,7 +681,10 @@ test "a sign in square brackets tells compounds apart, and matches one in round 
   )
 
   with_server(() => {
-    review = start_review([("ann", paper("[−]-Huperzine A"), acid), ("bo", paper(title), gum)])
+    review = start_review(acid_and_gum, [
+      by("ann", paper("[−]-Huperzine A"), [acid]),
+      by("bo", paper(title), [gum]),
+    ])
     expect review.documents() == documents
   })
 }
@@ -707,48 +693,51 @@ test "a label parts two inventions with one title, but not finds that share a nu
     with scenarios {
   with_server(() => {
     title = "Detergent composition"
-    review = start_review([
-      ("ann", paper(title, [identifier("patent", "EP 0 111 111 A1")]), acid),
-      ("bo", paper(title, [identifier("patent", "EP 0 222 222 A1")]), gum),
-      ("cy", paper(title, [identifier("patent", "EP111111B1")]), acid),
+    review = start_review(acid_and_gum, [
+      by("ann", paper(title, [identifier("patent", "EP 0 111 111 A1")]), [acid]),
+      by("bo", paper(title, [identifier("patent", "EP 0 222 222 A1")]), [gum]),
+      by("cy", paper(title, [identifier("patent", "EP111111B1")]), [acid]),
     ])
 
     (merged, parted) = (`["ann","bo","cy"] in [[0]]`, `["ann","cy"] ["bo"] in [[0,1]]`)
-    payouts: List<Text> = ["150.00", "300.00", "150.00"]
-    expect review.documents() == merged and review.payouts() == payouts
+    award = "150.00 300.00 150.00 0.00"
+    expect review.documents() == merged and review.award() == award
     for (at, family) in [(1, "two"), (0, "one"), (2, "three")] {
-      expect review.label(at, family).text_at("ruling.family") == family
-      expect review.documents() == parted and review.payouts() == payouts
+      expect rule(review.eve, review.finds[at], [0], family: family).text_at("ruling.family")
+        == family
+      expect review.documents() == parted and review.award() == award
     }
 
-    kill()
-    start([])
-    expect confirm(review.eve, review.finds[1], [0]).text_at("ruling.family") == "two"
-    expect review.documents() == parted and review.payouts() == payouts
+    restart()
+    expect rule(review.eve, review.finds[1], [0]).text_at("ruling.family") == "two"
+    expect review.documents() == parted and review.award() == award
 
-    for at in 0..3 { expect not review.label(at, "").contains("family") }
-    expect review.documents() == merged and review.payouts() == payouts
+    for at in 0..3 {
+      expect not rule(review.eve, review.finds[at], [0], family: "").contains("family")
+    }
+
+    expect review.documents() == merged and review.award() == award
   })
 }
 
 test "a label joins finds without changing a citation, unless they're excluded" with scenarios {
   with_server(() => {
     doi = identifier("doi", "10.1021/ja01")
-    review = start_review([
-      ("ann", paper("Kettle cleaner", []), acid),
-      ("ann", paper("Wasserkocherreiniger", []), acid),
-      ("bo", paper("Descaler", [doi]), acid),
-      ("cy", paper("Late", [doi], published: "2020-06-01"), acid),
+    review = start_review(acid_and_gum, [
+      by("ann", paper("Kettle cleaner", []), [acid]),
+      by("ann", paper("Wasserkocherreiniger", []), [acid]),
+      by("bo", paper("Descaler", [doi]), [acid]),
+      by("cy", paper("Late", [doi], published: "2020-06-01"), [acid]),
     ])
 
     for at in [0, 1, 3] {
       sealed = review.eve.get(review.finds[at]).json_at("document")
-      ruled = review.label(at, "kettle")
+      ruled = rule(review.eve, review.finds[at], [0], family: "kettle")
       expect ruled.json_at("document") == sealed and ruled.json_at("ruling.document") == sealed
     }
 
     report = review.report()
-    expect review.payouts() == ["150.00", "150.00", "0.00"]
+    expect review.award() == "150.00 150.00 0.00 300.00"
     expect report.int_at("documents.size") == 2
     expect report.json_at("documents.0.citation") == paper("Kettle cleaner", [])
     expect report.text_at("excluded.0.reason") == "not_before_cutoff"
@@ -757,10 +746,10 @@ test "a label joins finds without changing a citation, unless they're excluded" 
 
 test "a label that's too long or only spaces is refused, and the ruling stays" with scenarios {
   with_server(() => {
-    review = start_review([("ann", paper("One"), acid)])
-    ruling = review.label(0, "k".repeat(200)).json_at("ruling")
+    review = start_review(acid_and_gum, [by("ann", paper("One"), [acid])])
+    ruling = rule(review.eve, review.finds[0], [0], family: "k".repeat(200)).json_at("ruling")
     for family in ["k".repeat(201), "é".repeat(101), " ", "\t\u{3000}"] {
-      refusal = review.label(0, family)
+      refusal = rule(review.eve, review.finds[0], [0], family: family)
       expect refusal.status() == 400 and refusal.text_at("field") == "family"
       expect review.eve.get(review.finds[0]).json_at("ruling") == ruling
     }
@@ -770,25 +759,25 @@ test "a label that's too long or only spaces is refused, and the ruling stays" w
 test "a correction, a label and a note that race each other lose neither of the first two"
     with scenarios {
   with_server(() => {
-    review = start_review([("ann", paper("One"), acid)])
-    sent: List<Text> = [`"document":` + paper("Two"), `"family":"kettle"`, `"note":"Checked."`]
-    statuses = simulate(only: [], () => tasks.map_index(3, i => review.rule(0, sent[i]).status()))
-    expect statuses == [200, 200, 200]
+    review = start_review(acid_and_gum, [by("ann", paper("One"), [acid])])
+    (eve, find) = (review.eve, review.finds[0])
+    replies = simulate(only: [], () => tasks.map_index(3, i => match i {
+      0 => rule(eve, find, [0], document: paper("Two"))
+      1 => rule(eve, find, [0], family: "kettle")
+      else => rule(eve, find, [0], note: "Checked.")
+    }))
 
-    find = review.eve.get(review.finds[0])
-    expect find.text_at("ruling.document.title") == "Two"
-      and find.text_at("ruling.family") == "kettle"
-    expect not confirm(review.eve, review.finds[0], [0]).contains("Checked.")
+    expect replies.map(reply => reply.status()) == [200, 200, 200]
+
+    shown = eve.get(find)
+    expect shown.text_at("ruling.document.title") == "Two"
+    expect shown.text_at("ruling.family") == "kettle"
+    expect not rule(eve, find, [0]).contains("Checked.")
   })
 }
 
-// Returns what Ann, Bo and Cy would get, and then what's unawarded.
-fn Review.award(self) -> Text {
-  "{@payouts().join(" ")} {@report().json_at("award.unawarded")}"
-}
-
-fn vinegar_and_lemonade(body: ContestBody = tied_descaler) -> Review {
-  review_of(body, [
+fn vinegar_and_lemonade(body: ContestBody = tied_descaler) -> Cast {
+  start_review(body, [
     by("ann", paper("Vinegar"), [amount_inside, gum]),
     by("bo", paper("Lemonade"), [acid]),
   ])
@@ -806,9 +795,8 @@ test "one document's amount isn't joined to another's ingredient" with scenarios
     expect report.json_at("covering_sets") == "[[0,1]]"
     expect review.award() == "200.00 200.00 0.00 200.00"
 
-    expect review.eve.post("{review.path}/settle", "").status() == 200
-    kill()
-    start([])
+    settle(review.eve, review.path)
+    restart()
     expect review.report().body == report.body.replace(`"is_final":false`, `"is_final":true`)
   })
 }
@@ -822,8 +810,8 @@ test "without a tie, an amount counts in any document" with scenarios {
   })
 }
 
-fn two_kettles_and_vinegar() -> Review {
-  review_of(tied_descaler, [
+fn two_kettles_and_vinegar() -> Cast {
+  start_review(tied_descaler, [
     by("ann", paper("Kettle"), [amount_inside]),
     by("bo", paper("Kettle", published: "2012-01-01"), [acid]),
     by("cy", paper("Vinegar"), [amount_inside, gum]),
@@ -838,7 +826,12 @@ test "another searcher's edition meets a tie, for as long as it counts" with sce
     expect met.json_at("features.1.detached_in") == "[1]"
     expect review.award() == "200.00 200.00 200.00 0.00"
 
-    review.correct(1, paper("Kettle", published: "2020-06-01"))
+    expect rule(
+      review.eve,
+      review.finds[1],
+      [0],
+      document: paper("Kettle", published: "2020-06-01"),
+    ).status() == 200
     unmet = review.report()
     expect unmet.int_at("excluded.size") == 1
     expect review.finds[1].ends_with(unmet.text_at("excluded.0.find"))
@@ -853,15 +846,15 @@ test "another searcher's edition meets a tie, for as long as it counts" with sce
 test "a label that parts an amount from its ingredient detaches it" with scenarios {
   with_server(() => {
     review = two_kettles_and_vinegar()
-    expect review.label(1, "other").status() == 200
+    expect rule(review.eve, review.finds[1], [0], family: "other").status() == 200
     expect review.documents() == `["ann"] ["bo"] ["cy"] in [[1,2]]`
     expect review.report().json_at("features.1.detached_in") == "[0,2]"
     expect review.award() == "0.00 200.00 200.00 200.00"
   })
 }
 
-fn amounts_that_miss() -> Review {
-  review_of(tied_descaler, [
+fn amounts_that_miss() -> Cast {
+  start_review(tied_descaler, [
     by("ann", paper("One"), [acid, amount_overlapping]),
     by("bo", paper("Two"), [acid, measured("amount", `"min":6,"max":8`)]),
     by("cy", paper("Three"), [amount_overlapping]),
@@ -882,7 +875,7 @@ test "a parent has to be covered, and to meet its own tie" with scenarios {
   body = ContestBody { features: [feature("acid"), tied_amount, tied_ph] }
   ph = measured("ph", `"min":2,"max":2`, "pH")
   with_server(() => {
-    review = review_of(body, [
+    review = start_review(body, [
       by("ann", paper("One"), [acid, amount_overlapping, ph]),
       by("bo", paper("Two"), [amount_inside, ph]),
       by("cy", paper("Three"), [acid, amount_inside, ph]),
@@ -896,25 +889,12 @@ test "a parent has to be covered, and to meet its own tie" with scenarios {
   })
 }
 
-fn Review.chart(self, query: Str = "") -> Reply { @eve.get("{@path}/chart{query}") }
-
-// Returns a line for each of a chart's rows, with its feature and its cells' statuses.
-fn statuses(chart: Reply) -> List<Text> {
-  List.filled_by(chart.int_at("rows.size"), row => {
-    cells = List.filled_by(chart.int_at("rows.{row}.cells.size"), column => {
-      chart.text_at("rows.{row}.cells.{column}.status")
-    })
-
-    "{chart.text_at("rows.{row}.feature")}: {cells.join(" ")}"
-  })
-}
-
 test "the chart is of the first covering set, and shows what's detached" with scenarios {
   with_server(() => {
     review = vinegar_and_lemonade()
     chart = review.chart()
     expect chart.json_at("documents") == "[0,1]" and chart.json_at("is_final") == "false"
-    expect statuses(chart)
+    expect cell_statuses(chart)
       == ["acid: missing covered", "amount: detached missing", "gum: covered missing"]
     expect chart.json_at("uncovered") == `["amount"]` and chart.json_at("covers_claim") == "false"
 
@@ -934,7 +914,7 @@ test "a chart has the documents that were asked for, in that order" with scenari
   with_server(() => {
     chart = amounts_that_miss().chart("?documents=2,0,1")
     expect chart.json_at("documents") == "[2,0,1]"
-    expect statuses(chart)[1] == "amount: detached overlapped outside"
+    expect cell_statuses(chart)[1] == "amount: detached overlapped outside"
     for column, fit in ["overlapping", "overlapping", "outside"] {
       expect chart.text_at("rows.1.cells.{column}.quote.fit") == fit
     }
@@ -956,16 +936,16 @@ test "a chart covers only what its own documents do, and they have to be the rep
 test "a chart quotes the best fit in the earliest edition that counts, as ruled" with scenarios {
   pages = [1, 2, 3].map(page => stated("acid", "p. {page}"))
   with_server(() => {
-    review = review_of(tied_descaler, [
+    review = start_review(tied_descaler, [
       by("ann", paper("Kettle"), pages + [amount_overlapping]),
       by("bo", paper("Kettle", published: "2012-01-01"), [acid, amount_inside]),
       by("cy", paper("Kettle", published: "2020-06-01"), [acid, gum]),
     ])
 
-    expect confirm(review.eve, review.finds[0], [3, 2, 1]).status() == 200
+    expect rule(review.eve, review.finds[0], [3, 2, 1]).status() == 200
     (of_acid, of_amount) = ("rows.0.cells.0.quote", "rows.1.cells.0.quote")
     first = review.chart()
-    expect statuses(first) == ["acid: covered", "amount: covered", "gum: missing"]
+    expect cell_statuses(first) == ["acid: covered", "amount: covered", "gum: missing"]
     expect first.text_at("{of_acid}.searcher") == "ann"
       and first.text_at("{of_acid}.location") == "p. 2"
     expect first.text_at("{of_amount}.searcher") == "bo"
@@ -973,16 +953,15 @@ test "a chart quotes the best fit in the earliest edition that counts, as ruled"
     expect first.json_at("rows.2.cells.0") == `{"status":"missing"}`
 
     redated = paper("Kettle", published: "2010-01-01")
-    expect correct(review.eve, review.finds[1], [0, 1], redated).status() == 200
+    expect rule(review.eve, review.finds[1], [0, 1], document: redated).status() == 200
     draft = review.chart()
     for quote in [of_acid, of_amount] {
       expect review.finds[1].ends_with(draft.text_at("{quote}.find"))
       expect draft.text_at("{quote}.citation.published") == "2010-01-01"
     }
 
-    expect review.eve.post("{review.path}/settle", "").status() == 200
-    kill()
-    start([])
+    settle(review.eve, review.path)
+    restart()
     cy = log_in("cy")
     expect cy.get("{review.path}/chart").body
       == draft.body.replace(`"is_final":false`, `"is_final":true`)
@@ -994,7 +973,12 @@ test "a chart that races a ruling and the settling is all from one moment" with 
     review = two_kettles_and_vinegar()
     before = review.chart().body
     replies = simulate(only: [], () => tasks.map_index(3, i => match i {
-      0 => review.rule(1, `"document":` + paper("Kettle", published: "2020-06-01"))
+      0 => rule(
+        review.eve,
+        review.finds[1],
+        [0],
+        document: paper("Kettle", published: "2020-06-01"),
+      )
       1 => review.chart()
       else => review.eve.post("{review.path}/settle", "")
     }))
@@ -1027,14 +1011,12 @@ test "a chart is refused just as the report is, whatever it asks for" with scena
 
 test "with no finds, a chart has no documents and covers nothing" with scenarios {
   with_server(() => {
-    expect review_of(tied_descaler, []).chart().body
+    expect start_review(tied_descaler, []).chart().body
       == `{"is_final":false,"documents":[],"rows":[{"feature":"acid","cells":[]},`
         + `{"feature":"amount","cells":[]},{"feature":"gum","cells":[]}],`
         + `"uncovered":["acid","amount","gum"],"covers_claim":false}`
   })
 }
-
-fn range_at(reply: Reply, path: Str) -> Range { json.decode<Range>(reply.json_at(path)) }
 
 test "a range is shown as it was sent, and in its feature's unit too" with scenarios {
   with_server(() => {
@@ -1066,7 +1048,7 @@ test "a range is shown as it was sent, and in its feature's unit too" with scena
 
 test "an amount in another unit covers, overlaps and is detached like any other" with scenarios {
   with_server(() => {
-    review = review_of(low_iron_descaler, [
+    review = start_review(low_iron_descaler, [
       by("ann", paper("One"), [acid, amount_inside]),
       by("bo", paper("Two"), [acid, measured("amount", `"min":40,"max":90`, "g/kg")]),
       by("cy", paper("Three"), [measured("amount", `"min":30000,"max":40000`, "ppm")]),
@@ -1081,13 +1063,12 @@ test "an amount in another unit covers, overlaps and is detached like any other"
 test "an amount in ppm earns, and is quoted with its conversion after a restart" with scenarios {
   with_server(() => {
     in_ppm = measured("amount", `"min":30000,"max":40000`, "ppm")
-    review = review_of(low_iron_descaler, [by("ann", paper("One"), [acid, in_ppm])])
+    review = start_review(low_iron_descaler, [by("ann", paper("One"), [acid, in_ppm])])
     find = review.eve.get(review.finds[0])
     expect review.award() == "400.00 0.00 0.00 200.00"
-    expect review.eve.post("{review.path}/settle", "").status() == 200
+    settle(review.eve, review.path)
 
-    kill()
-    start([])
+    restart()
     chart = review.chart()
     expect chart.text_at("rows.1.cells.0.status") == "covered"
     for (reply, at) in [(find, "mappings.1"), (chart, "rows.1.cells.0.quote")] {
@@ -1100,7 +1081,7 @@ test "an amount in ppm earns, and is quoted with its conversion after a restart"
 
 test "a later edition's better amount is quoted, whatever its unit" with scenarios {
   with_server(() => {
-    review = review_of(low_iron_descaler, [
+    review = start_review(low_iron_descaler, [
       by("ann", paper("Kettle"), [acid, amount_overlapping]),
       by("bo", paper("Kettle", published: "2012-01-01"), [
         measured("amount", `"min":25,"max":35`, "g/kg"),
@@ -1118,8 +1099,8 @@ test "a later edition's better amount is quoted, whatever its unit" with scenari
 test "an amount that sticks out by one ppb never covers its feature" with scenarios {
   with_server(() => {
     barely_out = measured("amount", `"min":30000000,"max":50000001`, "ppb")
-    review = review_of(low_iron_descaler, [by("ann", paper("One"), [acid, barely_out])])
-    expect statuses(review.chart())[1] == "amount: overlapped"
+    review = start_review(low_iron_descaler, [by("ann", paper("One"), [acid, barely_out])])
+    expect cell_statuses(review.chart())[1] == "amount: overlapped"
     expect review.chart().json_at("rows.1.cells.0.quote.converted.max") == "5.000001"
     expect review.award() == "300.00 0.00 0.00 300.00"
   })
@@ -1173,11 +1154,10 @@ fn expect_salt(eve: TestClient, path: Str, is_covered: Bool) {
 test "below 20 ppm covers 0 to 50 ppm, and at least 99 wt% covers 90 to 100 wt%" with scenarios {
   mappings = [measured("iron", `"below":20`, "ppm"), measured("purity", `"min":99`, "wt%")]
   with_server(() => {
-    review = review_of(pure_salt, [by("ann", paper("One"), mappings)])
+    review = start_review(pure_salt, [by("ann", paper("One"), mappings)])
     expect_salt(review.eve, review.path, is_covered: true)
-    expect review.eve.post("{review.path}/settle", "").status() == 200
-    kill()
-    start([])
+    settle(review.eve, review.path)
+    restart()
     expect_salt(review.eve, review.path, is_covered: true)
   })
 }
@@ -1223,15 +1203,14 @@ test "a contest that an earlier release closed keeps its fits, and one that it l
       expect (ann.get(find).text_at("mappings.0.fit") == "inside") == is_covered
       if phase is not :open { expect_salt(eve, path, is_covered) }
 
-      expect eve.post("{path}/close", "").status() == 200
+      close(eve, path)
       if phase is not :settled {
-        expect confirm(eve, find, [0, 1]).status() == 200
+        expect rule(eve, find, [0, 1]).status() == 200
         expect_salt(eve, path, is_covered)
-        expect eve.post("{path}/settle", "").status() == 200
+        settle(eve, path)
       }
 
-      kill()
-      start([])
+      restart()
       expect_salt(eve, path, is_covered)
     }
   })
@@ -1239,13 +1218,13 @@ test "a contest that an earlier release closed keeps its fits, and one that it l
 
 test "one contest's finds and rulings don't count in another" with scenarios {
   with_server(() => {
-    Cast { path, eve, ann, bo } = start_contest()
+    Cast { path, eve, ann, bo, .. } = start_contest()
     other = "/contests/{create(eve, descaler).text_at("id")}"
     expect invite(eve, other, "bo").status() == 200
     (ours, theirs) = (seal(ann, path, paper("A"), [acid]), seal(bo, other, paper("A"), [acid, gum]))
-    for contest in [path, other] { expect eve.post("{contest}/close", "").status() == 200 }
-    expect confirm(eve, theirs.replace(other, path), [0]).status() == 404
-    expect confirm(eve, ours, [0]).status() == 200 and confirm(eve, theirs, [0, 1]).status() == 200
+    for contest in [path, other] { close(eve, contest) }
+    expect rule(eve, theirs.replace(other, path), [0]).status() == 404
+    expect rule(eve, ours, [0]).status() == 200 and rule(eve, theirs, [0, 1]).status() == 200
     award = eve.post("{path}/settle", "")
     expect award.json_at("payouts.0.amount") == "300.00"
       and award.json_at("payouts.1.amount") == "0.00"
@@ -1255,30 +1234,28 @@ test "one contest's finds and rulings don't count in another" with scenarios {
 
 test "a contest runs from sealing to a final report, which outlasts a crash" with scenarios {
   with_server(() => {
-    Cast { path, eve, ann, bo } = start_contest()
+    Cast { path, eve, ann, bo, .. } = start_contest()
     first = seal(ann, path, paper("Acids"), [acid, amount_overlapping])
     wait(1s)
     edition = seal(bo, path, paper("ACIDS", published: "2010-01-01"), [acid, gum])
     late = seal(bo, path, paper("Gums", published: "2020-06-01"), [gum, amount_inside])
     expect eve.get("{path}/report").status() == 409
       and eve.post("{path}/settle", "").status() == 409
-    expect eve.post("{path}/close", "").status() == 200
-    expect confirm(eve, first, [0, 1]).status() == 200
-      and confirm(eve, edition, [0]).status() == 200
+    close(eve, path)
+    expect rule(eve, first, [0, 1]).status() == 200 and rule(eve, edition, [0]).status() == 200
 
     draft = bo.get("{path}/report")
     expect draft.json_at("is_final") == "false" and draft.int_at("unruled") == 1
     expect eve.post("{path}/settle", "").text_at("error") == "unruled_finds"
-    expect confirm(eve, late, [0, 1]).status() == 200
+    expect rule(eve, late, [0, 1]).status() == 200
     expect ann.post("{path}/settle", "").status() == 403
     award = eve.post("{path}/settle", "")
     expect award.json_at("payouts.0.amount") == "300.00"
       and award.json_at("payouts.1.amount") == "150.00"
     expect award.json_at("unawarded") == "450.00"
 
-    kill()
-    start([])
-    expect confirm(eve, edition, [0, 1]).text_at("error") == "settled"
+    restart()
+    expect rule(eve, edition, [0, 1]).text_at("error") == "settled"
     expect eve.post("{path}/settle", "").text_at("error") == "settled"
     expect eve.post("{path}/close", "").text_at("phase") == "settled"
     final = ann.get("{path}/report")
@@ -1296,13 +1273,10 @@ test "a ruling that races the settling is paid for exactly if it was accepted" w
   with_server(() => {
     Cast { path, eve, ann, .. } = start_contest()
     find = seal(ann, path, paper("A"), [acid, gum])
-    expect eve.post("{path}/close", "").status() == 200 and confirm(eve, find, [0]).status() == 200
+    close(eve, path)
+    expect rule(eve, find, [0]).status() == 200
     statuses = simulate(only: [], () => tasks.map_index(3, i => {
-      if i == 1 {
-        confirm(eve, find, [0, 1]).status()
-      } else {
-        eve.post("{path}/settle", "").status()
-      }
+      if i == 1 { rule(eve, find, [0, 1]).status() } else { eve.post("{path}/settle", "").status() }
     }))
 
     expect [statuses[0], statuses[2]].sorted() == [200, 409]
@@ -1337,7 +1311,8 @@ test "whatever fails, an acknowledged settlement is kept and a retry gets the sa
   with_server(() => {
     Cast { path, eve, ann, .. } = start_contest()
     find = seal(ann, path, paper("A"), [acid])
-    expect eve.post("{path}/close", "").status() == 200 and confirm(eve, find, [0]).status() == 200
+    close(eve, path)
+    expect rule(eve, find, [0]).status() == 200
     reply = simulate(() => post_once(eve, "{path}/settle", ""))
     if reply.end is :status(200) { expect ann.get(path).text_at("phase") == "settled" }
 
@@ -1360,10 +1335,10 @@ fn set_up_customer(name: Str) -> Customer {
       continue
     }
 
-    expect examiner.post("{path}/close", "").status() == 200
-    expect confirm(examiner, find, [0, 1]).status() == 200
+    close(examiner, path)
+    expect rule(examiner, find, [0, 1]).status() == 200
     expect searcher.get("{path}/chart?documents=0").status() == 200
-    if phase is :settled { expect examiner.post("{path}/settle", "").status() == 200 }
+    if phase is :settled { settle(examiner, path) }
   }
 
   Customer { people: [examiner, searcher] }
