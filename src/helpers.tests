@@ -61,8 +61,11 @@ pub fn rule(
   examiner.put("{find}/ruling", fields.finish())
 }
 
-pub fn settle(examiner: TestClient, path: Str) {
-  expect examiner.post("{path}/settle", "").status() == 200
+// Returns the award.
+pub fn settle(examiner: TestClient, path: Str) -> Reply {
+  reply = examiner.post("{path}/settle", "")
+  expect reply.status() == 200
+  reply
 }
 
 // Contests that are under way

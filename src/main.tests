@@ -383,12 +383,11 @@ test "an examiner's contests are listed newest first, even from one millisecond"
   })
 }
 
-fn due(deadline: Str) -> ContestBody { ContestBody { ..descaler, deadline } }
-
 test "a deadline ends the search, and the examiner can't close before it" with scenarios {
   with_server(() => {
-    Cast { path, eve, ann, .. } = start_contest(due("2027-03-02T00:00:00Z"))
-    expect create(eve, due("2027-02-28T00:00:00Z")).status() == 400
+    body = ContestBody { ..descaler, deadline: "2027-03-02T00:00:00Z" }
+    Cast { path, eve, ann, .. } = start_contest(body)
+    expect create(eve, ContestBody { ..body, deadline: "2027-02-28T00:00:00Z" }).status() == 400
     find = seal(ann, path, paper("A"), [acid])
     expect eve.post("{path}/close", "").text_at("error") == "before_deadline"
 
@@ -501,7 +500,7 @@ test "a duplicate under another title earns nothing once the examiner corrects i
     expect eve.get("{path}/report").json_at("award.payouts.0.amount") == "200.00"
 
     expect rule(eve, disguised, [0], document: paper("A", published: "2019-06-01")).status() == 200
-    award = eve.post("{path}/settle", "")
+    award = settle(eve, path)
     expect award.json_at("payouts.0.amount") == "150.00"
       and award.json_at("payouts.1.amount") == "150.00"
   })
@@ -533,16 +532,15 @@ test "correcting an edition's date doesn't make it a new document" with scenario
 test "a find that was corrected to a late date stays late when a note is added" with scenarios {
   with_server(() => {
     review = start_review(acid_and_gum, [by("ann", paper("One"), [acid])])
-    expect rule(review.eve, review.finds[0], [0], document: paper("One", published: "2021-03-02"))
-        .status()
-      == 200
+    Cast { eve, finds, .. } = review
+    expect rule(eve, finds[0], [0], document: paper("One", published: "2021-03-02")).status() == 200
     restart()
-    ruled = rule(review.eve, review.finds[0], [0], note: "See the imprint.")
+    ruled = rule(eve, finds[0], [0], note: "See the imprint.")
     expect ruled.text_at("ruling.document.published") == "2021-03-02"
     expect review.report().text_at("excluded.0.reason") == "not_before_cutoff"
     expect review.report().json_at("award.unawarded") == "600.00"
 
-    expect rule(review.eve, review.finds[0], [0], document: paper("One")).status() == 200
+    expect rule(eve, finds[0], [0], document: paper("One")).status() == 200
     expect review.award() == "300.00 0.00 0.00 300.00"
   })
 }
@@ -556,25 +554,17 @@ test "identifiers that the examiner added outlast a correction of the date" with
     ])
     expect review.award() == "200.00 100.00 0.00 300.00"
 
-    expect rule(review.eve, review.finds[0], [0], document: paper("One", [
-      identifier("doi", "10.1021/ja01"),
-    ])).status() == 200
-    expect rule(review.eve, review.finds[1], [0], document: paper("Two", [
-      identifier("doi", "10.1021/ja01"),
-    ])).status() == 200
+    Cast { eve, finds, .. } = review
+    doi = identifier("doi", "10.1021/ja01")
+    expect rule(eve, finds[0], [0], document: paper("One", [doi])).status() == 200
+    expect rule(eve, finds[1], [0], document: paper("Two", [doi])).status() == 200
     expect review.award() == "150.00 150.00 0.00 300.00"
 
-    expect rule(review.eve, review.finds[1], [0], document: paper("Two", published: "2012-01-01"))
-        .status()
-      == 200
+    expect rule(eve, finds[1], [0], document: paper("Two", published: "2012-01-01")).status() == 200
     expect review.award() == "150.00 150.00 0.00 300.00"
 
-    expect rule(
-      review.eve,
-      review.finds[1],
-      [0],
-      document: paper("Two", [], published: "2012-01-01"),
-    ).status() == 200
+    struck = paper("Two", [], published: "2012-01-01")
+    expect rule(eve, finds[1], [0], document: struck).status() == 200
     expect review.award() == "200.00 100.00 0.00 300.00"
   })
 }
@@ -703,8 +693,8 @@ test "a label parts two inventions with one title, but not finds that share a nu
     award = "150.00 300.00 150.00 0.00"
     expect review.documents() == merged and review.award() == award
     for (at, family) in [(1, "two"), (0, "one"), (2, "three")] {
-      expect rule(review.eve, review.finds[at], [0], family: family).text_at("ruling.family")
-        == family
+      ruled = rule(review.eve, review.finds[at], [0], family: family)
+      expect ruled.text_at("ruling.family") == family
       expect review.documents() == parted and review.award() == award
     }
 
@@ -795,7 +785,7 @@ test "one document's amount isn't joined to another's ingredient" with scenarios
     expect report.json_at("covering_sets") == "[[0,1]]"
     expect review.award() == "200.00 200.00 0.00 200.00"
 
-    settle(review.eve, review.path)
+    _ = settle(review.eve, review.path)
     restart()
     expect review.report().body == report.body.replace(`"is_final":false`, `"is_final":true`)
   })
@@ -826,12 +816,8 @@ test "another searcher's edition meets a tie, for as long as it counts" with sce
     expect met.json_at("features.1.detached_in") == "[1]"
     expect review.award() == "200.00 200.00 200.00 0.00"
 
-    expect rule(
-      review.eve,
-      review.finds[1],
-      [0],
-      document: paper("Kettle", published: "2020-06-01"),
-    ).status() == 200
+    late = paper("Kettle", published: "2020-06-01")
+    expect rule(review.eve, review.finds[1], [0], document: late).status() == 200
     unmet = review.report()
     expect unmet.int_at("excluded.size") == 1
     expect review.finds[1].ends_with(unmet.text_at("excluded.0.find"))
@@ -960,7 +946,7 @@ test "a chart quotes the best fit in the earliest edition that counts, as ruled"
       expect draft.text_at("{quote}.citation.published") == "2010-01-01"
     }
 
-    settle(review.eve, review.path)
+    _ = settle(review.eve, review.path)
     restart()
     cy = log_in("cy")
     expect cy.get("{review.path}/chart").body
@@ -1066,7 +1052,7 @@ test "an amount in ppm earns, and is quoted with its conversion after a restart"
     review = start_review(low_iron_descaler, [by("ann", paper("One"), [acid, in_ppm])])
     find = review.eve.get(review.finds[0])
     expect review.award() == "400.00 0.00 0.00 200.00"
-    settle(review.eve, review.path)
+    _ = settle(review.eve, review.path)
 
     restart()
     chart = review.chart()
@@ -1156,7 +1142,7 @@ test "below 20 ppm covers 0 to 50 ppm, and at least 99 wt% covers 90 to 100 wt%"
   with_server(() => {
     review = start_review(pure_salt, [by("ann", paper("One"), mappings)])
     expect_salt(review.eve, review.path, is_covered: true)
-    settle(review.eve, review.path)
+    _ = settle(review.eve, review.path)
     restart()
     expect_salt(review.eve, review.path, is_covered: true)
   })
@@ -1207,7 +1193,7 @@ test "a contest that an earlier release closed keeps its fits, and one that it l
       if phase is not :settled {
         expect rule(eve, find, [0, 1]).status() == 200
         expect_salt(eve, path, is_covered)
-        settle(eve, path)
+        _ = settle(eve, path)
       }
 
       restart()
@@ -1225,10 +1211,10 @@ test "one contest's finds and rulings don't count in another" with scenarios {
     for contest in [path, other] { close(eve, contest) }
     expect rule(eve, theirs.replace(other, path), [0]).status() == 404
     expect rule(eve, ours, [0]).status() == 200 and rule(eve, theirs, [0, 1]).status() == 200
-    award = eve.post("{path}/settle", "")
+    award = settle(eve, path)
     expect award.json_at("payouts.0.amount") == "300.00"
       and award.json_at("payouts.1.amount") == "0.00"
-    expect eve.post("{other}/settle", "").json_at("payouts.0.amount") == "600.00"
+    expect settle(eve, other).json_at("payouts.0.amount") == "600.00"
   })
 }
 
@@ -1249,7 +1235,7 @@ test "a contest runs from sealing to a final report, which outlasts a crash" wit
     expect eve.post("{path}/settle", "").text_at("error") == "unruled_finds"
     expect rule(eve, late, [0, 1]).status() == 200
     expect ann.post("{path}/settle", "").status() == 403
-    award = eve.post("{path}/settle", "")
+    award = settle(eve, path)
     expect award.json_at("payouts.0.amount") == "300.00"
       and award.json_at("payouts.1.amount") == "150.00"
     expect award.json_at("unawarded") == "450.00"
@@ -1338,7 +1324,7 @@ fn set_up_customer(name: Str) -> Customer {
     close(examiner, path)
     expect rule(examiner, find, [0, 1]).status() == 200
     expect searcher.get("{path}/chart?documents=0").status() == 200
-    if phase is :settled { settle(examiner, path) }
+    if phase is :settled { _ = settle(examiner, path) }
   }
 
   Customer { people: [examiner, searcher] }
