@@ -7,7 +7,7 @@ import server/scenarios {
   run_command, send_sigterm, start, wait,
 }
 import server/two_worlds
-import ./helpers {
+import ./scenes/steps {
   Cast, by, close, create, credentials, invite, log_in, range_at, restart, rule, seal, settle,
   sign_up, start_contest, start_review, cell_statuses,
 }
@@ -19,184 +19,13 @@ import ./samples {
 }
 import ./schedule { Phase }
 
-fn with_server(scenario: fn()) { scenarios.run(main, scenario) }
-
-const ann_login = credentials("ann")
-
-fn join_with(code: Str) -> Reply {
-  anonymous().with_header("Join-Code", code).post("/join", ann_login, :form)
-}
-
-test "with a join code set, only those who send it can join, and anyone can log in" with scenarios {
-  scenarios.run(main, settings: ["JOIN_CODE=citrate"], () => {
-    refusal = anonymous().post("/join", ann_login, :form)
-    expect refusal.status() == 403 and anonymous().post("/join", "\{").status() == 403
-    for wrong in ["Citrate", "citrat", "citrates", "citrate, citrate", ""] {
-      expect join_with(wrong).status() == 403
-    }
-
-    twice = anonymous().with_header("Join-Code", "tartrate\r\nJoin-Code: citrate")
-    expect twice.post("/join", ann_login, :form).status() == 403
-    expect anonymous().post("/login", ann_login, :form).status() == 401
-
-    expect join_with("citrate").status() == 200 and join_with("citrate").status() == 409
-    taken = anonymous().post("/join", ann_login, :form)
-    expect taken.status() == 403 and taken.body == refusal.body
-
-    restart(["JOIN_CODE=tartrate"])
-    expect anonymous().post("/login", ann_login, :form).status() == 200
-    expect join_with("citrate").status() == 403
-  })
-}
-
-test "with no join code set, the header is ignored" with scenarios {
-  with_server(() => { expect join_with("anything").status() == 200 })
-}
-
-test "of those who race for a name, only the one with the code gets it" with scenarios {
-  scenarios.run(main, settings: ["JOIN_CODE=citrate"], () => {
-    codes = ["tartrate", "citrate", ""]
-    statuses = simulate(only: [], () => tasks.map_index(3, i => join_with(codes[i]).status()))
-    expect statuses == [403, 200, 403]
-  })
-}
-
-test "the join code is never shown, logged or saved" with scenarios {
-  code = "Zitronensäure 7"
-  scenarios.run(main, autostart: false, () => {
-    since = checkpoint()
-    start(["JOIN_CODE={code}"])
-    replies = [join_with("{code}0"), join_with(code), join_with(code)]
-    expect replies.map(reply => reply.status()) == [403, 200, 409]
-    send_sigterm()
-    expect not replies.any(reply => reply.contains("Zitronen"))
-    expect since.was_logged("POST /join") and since.places_reached("Zitronen").is_empty()
-    expect not since.output().contains("Zitronen") and count_writes_containing("Zitronen") == 0
-  })
-}
-
-test "the server doesn't start with a blank join code" with scenarios {
-  blank = each("", " ", "\t\u{a0}")
-  scenarios.run(main, autostart: false, () => {
-    ended = run_command("JOIN_CODE='{blank}'")
-    expect ended.exit_code == 2 and ended.stderr.contains("JOIN_CODE: can't be blank")
-  })
-}
-
-test "a member creates a contest, and a guest can't" with scenarios {
-  with_server(() => {
-    created = create(sign_up("eve"), descaler)
-    expect created.status() == 201
-    expect created.text_at("terms.features.2.name") == "gum"
-    expect created.json_at("terms.pot") == "900.00"
-    expect create(anonymous(), descaler).status() == 401
-  })
-}
-
-test "terms that make no sense are refused" with scenarios {
-  with_server(() => {
-    eve = sign_up("eve")
-    for bad in [
-      ContestBody { ..descaler, pot: "-1" },
-      ContestBody { ..descaler, pot: "0.001" },
-      ContestBody { ..descaler, pot: "1000000000.01" },
-      ContestBody { ..descaler, cutoff: "2021-02-29" },
-      ContestBody { features: [feature("amount", range_json(`"min":2,"max":1`))] },
-      ContestBody { features: [feature("acid"), feature("amount", two_to_five), feature("acid")] },
-      ContestBody { ..descaler, title: " " },
-    ] {
-      expect create(eve, bad).status() == 400
-    }
-  })
-}
-
-test "a feature can be tied only to an earlier one, and the terms show it" with scenarios {
-  with_server(() => {
-    Cast { path, eve, ann, .. } = start_contest(tied_descaler)
-    for parent in ["salt", "amount", "gum", "Acid", ""] {
-      features: List<Text> = [
-        feature("acid"),
-        feature("amount", two_to_five, of: parent),
-        feature("gum"),
-      ]
-      expect create(eve, ContestBody { features }).status() == 400
-    }
-
-    restart()
-    shown = ann.get(path)
-    expect shown.text_at("terms.features.1.of") == "acid"
-    expect shown.json_at("terms.features.2") == `{"name":"gum","description":"its gum"}`
-  })
-}
-
-test "only those who take part see a contest" with scenarios {
-  with_server(() => {
-    Cast { path, ann, .. } = start_contest()
-    shown = ann.get(path)
-    expect shown.text_at("examiner") == "eve" and shown.json_at("searchers") == `["ann","bo"]`
-    expect ann.get("/contests").text_at("contests.0.title") == "Descaler"
-
-    stranger = sign_up("sid")
-    expect stranger.get(path).status() == 404
-    expect stranger.get("/contests").int_at("contests.size") == 0
-  })
-}
-
-test "only the examiner invites, and only other members" with scenarios {
-  with_server(() => {
-    Cast { path, eve, ann, .. } = start_contest()
-    expect invite(sign_up("sid"), path, "sid").status() == 404
-    expect invite(ann, path, "sid").status() == 403
-    expect invite(eve, path, "nobody").status() == 400
-    expect invite(eve, path, "eve").status() == 400
-    expect invite(eve, path, "ann").json_at("searchers") == `["ann","bo"]`
-  })
-}
-
-test "a sealed find shows how each mapping fits" with scenarios {
-  with_server(() => {
-    Cast { path, ann, .. } = start_contest()
-    find = ann.get(seal(ann, path, paper("A"), [
-      acid,
-      amount_inside,
-      amount_overlapping,
-      amount_outside,
-    ]))
-    for at, fit in ["stated", "inside", "overlapping", "outside"] {
-      expect find.text_at("mappings.{at}.fit") == fit
-    }
-  })
-}
-
-test "a mapping has to suit one of the features" with scenarios {
-  with_server(() => {
-    Cast { path, ann, .. } = start_contest()
-    for (mapping, field) in [
-      (stated("salt"), "feature"),
-      (stated("amount"), "range"),
-      (measured("acid", `"min":3,"max":4`), "range"),
-      (measured("amount", `"min":3,"max":4`, "vol%"), "range"),
-    ] {
-      reply = ann.post("{path}/finds", find_body(paper("A"), [gum, mapping]))
-      expect reply.status() == 400 and reply.text_at("field") == "mappings[1].{field}"
-    }
-  })
-}
-
-test "only its searcher sees or withdraws a sealed find" with scenarios {
-  with_server(() => {
-    Cast { path, eve, ann, bo, .. } = start_contest()
-    expect eve.post("{path}/finds", find_body(paper("A"), [acid])).status() == 403
-    find = seal(ann, path, paper("A"), [acid])
-    for other in [eve, bo] {
-      expect other.get(find).status() == 404
-      expect other.get("{path}/finds").int_at("finds.size") == 0
-    }
-
-    expect eve.delete(find).status() == 403 and bo.delete(find).status() == 404
-    expect ann.get("{path}/finds").text_at("finds.0.document.title") == "A"
-    expect ann.delete(find).status() == 204 and ann.get(find).status() == 404
-  })
+pub fn with_server(
+  autostart: Bool = true,
+  settings: [Str] = [],
+  files: [(Str, [u8])] = [],
+  scene: fn(),
+) {
+  scenarios.run(main, autostart, settings, files, scene: scene)
 }
 
 // This runs in two worlds, and Ann seals a find in only one. Then the others try every route, and
@@ -264,30 +93,6 @@ test "someone outside a contest can't tell how it's going" with scenarios {
     })
 
     _ = (sid.delete(find), rule(sid, find, [0]))
-  })
-}
-
-test "closing pools the finds and fixes them" with scenarios {
-  with_server(() => {
-    Cast { path, eve, ann, bo, .. } = start_contest()
-    find = seal(ann, path, paper("A"), [acid])
-    wait(1s)
-    _ = seal(bo, path, paper("B"), [gum])
-    expect ann.post("{path}/close", "").status() == 403
-    for _ in 0..2 {
-      expect eve.post("{path}/close", "").text_at("phase") == "closed"
-    }
-
-    for member in [eve, ann, bo] { expect member.get(find).text_at("searcher") == "ann" }
-    for searcher in [ann, bo] { expect searcher.delete(find).status() == 409 }
-    expect eve.delete(find).status() == 403
-
-    first = bo.get("{path}/finds?limit=1")
-    second = bo.get("{path}/finds?limit=1&from={first.text_at("next")}")
-    expect first.text_at("finds.0.searcher") == "ann" and second.text_at("finds.0.searcher") == "bo"
-    expect bo.post("{path}/finds", find_body(paper("A"), [acid])).status() == 409
-    expect sign_up("sid").get(find).status() == 404
-    expect invite(eve, path, "sid").status() == 409
   })
 }
 
@@ -380,38 +185,6 @@ test "an examiner's contests are listed newest first, even from one millisecond"
     ids = List.filled_by(10, _ => in_no_time(() => create(eve, descaler).text_at("id")))
     listed = eve.get("/contests")
     for at, id in ids.reversed() { expect listed.text_at("contests.{at}.id") == id }
-  })
-}
-
-test "a deadline ends the search, and the examiner can't close before it" with scenarios {
-  with_server(() => {
-    body = ContestBody { ..descaler, deadline: "2027-03-02T00:00:00Z" }
-    Cast { path, eve, ann, .. } = start_contest(body)
-    expect create(eve, ContestBody { ..body, deadline: "2027-02-28T00:00:00Z" }).status() == 400
-    find = seal(ann, path, paper("A"), [acid])
-    expect eve.post("{path}/close", "").text_at("error") == "before_deadline"
-
-    wait(day)
-    expect ann.post("{path}/finds", find_body(paper("B"), [gum])).status() == 409
-    expect ann.delete(find).status() == 409 and eve.get(find).status() == 404
-    close(eve, path)
-    expect eve.get(find).status() == 200
-  })
-}
-
-test "a find that races the closing is pooled exactly if it was accepted" with scenarios {
-  with_server(() => {
-    Cast { path, eve, ann, bo, .. } = start_contest()
-    body = find_body(paper("A"), [acid])
-    calls = [(ann, "finds", body), (eve, "close", Text()), (bo, "finds", body)]
-    statuses = simulate(only: [], () => tasks.map_index(3, i => {
-      (client, route, sent) = calls[i]
-      client.post("{path}/{route}", sent).status()
-    }))
-
-    accepted = statuses.count(status => status == 201)
-    expect statuses[1] == 200 and statuses.count(status => status == 409) == 2 - accepted
-    expect eve.get("{path}/finds").int_at("finds.size") == accepted
   })
 }
 
@@ -1178,7 +951,7 @@ const three_contests: [u8] = embed "three_contests.state"
 
 test "a contest that an earlier release closed keeps its fits, and one that it left open doesn't"
     with scenarios {
-  scenarios.run(main, files: [("data/state.1", three_contests)], () => {
+  with_server(files: [("data/state.1", three_contests)], () => {
     (eve, ann) = (log_in("eve"), log_in("ann"))
     contests = eve.get("/contests")
     for at, phase in Phase.all {

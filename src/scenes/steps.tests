@@ -2,8 +2,8 @@
 // refusal calls their route itself.
 import json
 import server/scenarios { Reply, TestClient, anonymous, as_user, kill, start, wait }
-import ./ranges { Range }
-import ./samples { ContestBody, descaler, find_body }
+import ../ranges { Range }
+import ../samples { ContestBody, descaler, find_body }
 
 // The server
 
