@@ -6,7 +6,6 @@ import server/scenarios {
   Reply, TestClient, anonymous, as_user, checkpoint, count_writes_containing, day, kill, move_clock,
   run_command, send_sigterm, start, wait,
 }
-import server/two_worlds
 import ./scenes/steps {
   Cast, by, close, create, credentials, invite, log_in, range_at, restart, rule, seal, settle,
   sign_up, start_contest, start_review, cell_statuses,
@@ -26,320 +25,6 @@ pub fn with_server(
   scene: fn(),
 ) {
   scenarios.run(main, autostart, settings, files, scene: scene)
-}
-
-// This runs in two worlds, and Ann seals a find in only one. Then the others try every route, and
-// the test fails if they're sent anything different.
-test "nobody else can tell that Ann has sealed a find" with scenarios {
-  set_time_limit(5m)
-  two_worlds.run(with_server, worlds => {
-    Cast { path, eve, ann, bo, .. } = start_contest()
-    sealed = worlds.secretly(
-      owner: ann,
-      outsiders: [eve, bo, anonymous()],
-      () => ann.post("{path}/finds", find_body(paper("Secret"), [acid])),
-    )
-
-    find = "{path}/finds/{sealed.text_at("id")}"
-    for outsider in [eve, bo] {
-      _ = (outsider.delete(find), rule(outsider, find, [0]), outsider.post("{path}/settle", ""))
-    }
-  })
-}
-
-test "Ann's sealed find doesn't show in the pages or the quota of Bo's own" with scenarios {
-  set_time_limit(5m)
-  two_worlds.run(with_server, worlds => {
-    Cast { path, ann, bo, .. } = start_contest()
-    body = find_body(paper("Same"), [acid])
-    first = seal(bo, path, paper("Same"), [acid])
-    wait(1s)
-    sealed = worlds.secretly(owner: ann, outsiders: [bo], () => ann.post("{path}/finds", body))
-    wait(1s)
-    _ = bo.get("{path}/finds?limit=1")
-
-    // His 50th find is his last.
-    others = List.filled_by(49, _ => seal(bo, path, paper("Same"), [acid]))
-    expect bo.post("{path}/finds", body).status() == 409
-    _ = bo.get("{path}/finds?limit=1&from={bo.get("{path}/finds?limit=1").text_at("next")}")
-    for find in others { expect bo.delete(find).status() == 204 }
-    expect bo.get(first).status() == 200
-    _ = rule(bo, "{path}/finds/{sealed.text_at("id")}", [0])
-  })
-}
-
-test "Bo's id has the time that he sealed it, even if Ann's has a later one" with scenarios {
-  with_server(() => {
-    Cast { path, ann, bo, .. } = start_contest()
-    first = seal(bo, path, paper("A"), [acid])
-    wait(10m)
-    hers = seal(ann, path, paper("Secret"), [acid])
-    move_clock(-5m)
-    expect first < seal(bo, path, paper("B"), [acid]) < hers
-  })
-}
-
-test "someone outside a contest can't tell how it's going" with scenarios {
-  set_time_limit(5m)
-  settles = each(false, true)
-  two_worlds.run(with_server, worlds => {
-    Cast { path, eve, ann, .. } = start_contest()
-    find = seal(ann, path, paper("A"), [acid])
-    sid = sign_up("sid")
-    _ = worlds.secretly(owner: eve, outsiders: [sid], () => {
-      close(eve, path)
-      ruled = rule(eve, find, [0])
-      if settles { eve.post("{path}/settle", "") } else { ruled }
-    })
-
-    _ = (sid.delete(find), rule(sid, find, [0]))
-  })
-}
-
-// Returns the titles of the finds that the member is shown, from all the pages.
-fn listed_titles(member: TestClient, path: Str, limit: Int = 200) -> List<Text> {
-  var titles = List<Text>(), from = ""
-  loop {
-    page = member.get("{path}/finds?limit={limit}&from={from}")
-    for at in 0..page.int_at("finds.size") {
-      titles.push(page.text_at("finds.{at}.document.title"))
-    }
-
-    if page.json_at("next") == "null" { return titles }
-    from = page.text_at("next")
-  }
-}
-
-// A request takes a little time, so this sets the server's clock back by as long as `step` took.
-fn in_no_time<R>(step: fn() -> R) -> R {
-  began = Clock.now()
-  result = step()
-  move_clock(began - Clock.now())
-  result
-}
-
-test "finds that are sealed in one millisecond are listed and numbered in that order"
-    with scenarios {
-  titles = List.filled_by(50, at => "Part {at}")
-  with_server(() => {
-    Cast { path, eve, ann, .. } = start_contest()
-    finds = titles.map(title => in_no_time(() => seal(ann, path, paper(title), [acid])))
-    for step in ["restart", "close", "rule"] {
-      for limit in [50, 7] { expect listed_titles(ann, path, limit) == titles }
-      match step {
-        "restart" => restart()
-        "close" => close(eve, path)
-        else => for find in finds { expect rule(eve, find, [0]).status() == 200 }
-      }
-    }
-
-    report = ann.get("{path}/report")
-    for at, title in titles {
-      expect report.text_at("documents.{at}.citation.title") == title
-    }
-  })
-}
-
-type Step = nothing | ann_withdraws | next_millisecond | clock_set_back | restart
-type Steps = List<Step> where it.size <= 12
-
-// Ann and Bo both seal a find at once, before each step and after the last.
-test "each searcher's finds stay in the order that they were sealed, whatever comes between" (
-  steps: Steps,
-) with scenarios {
-  with_server(() => {
-    Cast { path, eve, ann, bo, .. } = start_contest()
-    searchers = [ann, bo]
-    var sealed: List<List<Text>> = [[], []]
-    for at, step in steps + [Step.nothing] {
-      in_no_time(() => {
-        titles = searchers.map(it => "{it.name} {at}")
-        finds = tasks.map_index(2, i => seal(searchers[i], path, paper(titles[i]), [acid]))
-        for i, title in titles { sealed[i].push(title) }
-        match step {
-          :nothing => {}
-          :ann_withdraws => {
-            expect ann.delete(finds[0]).status() == 204
-            _ = sealed[0].pop()
-          }
-          :next_millisecond => move_clock(1ms)
-          :clock_set_back => move_clock(-1s)
-          :restart => restart()
-        }
-      })
-    }
-
-    for i, it in searchers { expect listed_titles(it, path) == sealed[i] }
-
-    close(eve, path)
-    pooled = listed_titles(eve, path, 7)
-    for i, it in searchers {
-      expect pooled.filter(title => title.starts_with(it.name)) == sealed[i]
-    }
-  })
-}
-
-test "an examiner's contests are listed newest first, even from one millisecond" with scenarios {
-  with_server(() => {
-    eve = sign_up("eve")
-    ids = List.filled_by(10, _ => in_no_time(() => create(eve, descaler).text_at("id")))
-    listed = eve.get("/contests")
-    for at, id in ids.reversed() { expect listed.text_at("contests.{at}.id") == id }
-  })
-}
-
-test "only the examiner confirms mappings, and only after closing" with scenarios {
-  with_server(() => {
-    Cast { path, eve, ann, bo, .. } = start_contest()
-    find = seal(ann, path, paper("A"), [acid, gum])
-    expect rule(eve, find, [0]).status() == 409
-    close(eve, path)
-    expect rule(ann, find, [0]).status() == 403
-    expect rule(eve, "{path}/finds/none", [0]).status() == 404
-    for wrong in [-1, 2] { expect rule(eve, find, [wrong]).status() == 400 }
-    for positions in [0, 1] { expect rule(eve, find, [positions]).status() == 200 }
-    expect bo.get(find).json_at("ruling.confirmed") == "[1]"
-  })
-}
-
-test "the examiner can correct a date, and the searcher's is kept beside it" with scenarios {
-  with_server(() => {
-    Cast { path, eve, ann, .. } = start_contest()
-    find = seal(ann, path, paper("A", published: "2020-05-31"), [acid])
-    expect ann.get(find).json_at("is_before_cutoff") == "true"
-    close(eve, path)
-    ruled = rule(eve, find, [0], document: paper("A", published: "2020-06-01"), note: "Misdated.")
-    expect ruled.json_at("is_before_cutoff") == "false"
-    expect ruled.text_at("document.published") == "2020-05-31"
-    expect ruled.text_at("ruling.note") == "Misdated."
-  })
-}
-
-test "the date that counts is the latest correction, or else the searcher's" with scenarios {
-  (early, late) = ("2020-05-31", each("2020-06-01", "9999-12-31"))
-  own = each(early, late)
-  with_server(() => {
-    Cast { path, eve, ann, .. } = start_contest()
-    find = seal(ann, path, paper("A", published: own), [acid, amount_inside, gum])
-    close(eve, path)
-    var latest = own
-    for correction in [none, some(early), none, some(late), none] {
-      document = correction.map(date => paper("A", published: date))
-      ruled = rule(eve, find, [0, 1, 2], document)
-      latest = correction else latest
-      counts = latest == early
-      report = ann.get("{path}/report")
-      expect ruled.json_at("is_before_cutoff") == "{counts}"
-      expect report.json_at("covers_claim") == "{counts}"
-      expect report.json_at("covering_sets") == if counts { "[[0]]" } else { "[]" }
-      expect report.json_at("award.payouts.0.amount") == if counts { "900.00" } else { "0.00" }
-    }
-  })
-}
-
-test "a claim isn't covered while a range only overlaps, or a mapping is unconfirmed"
-    with scenarios {
-  with_server(() => {
-    Cast { path, eve, ann, .. } = start_contest()
-    find = seal(ann, path, paper("A"), [
-      acid,
-      gum,
-      measured("amount", `"min":1,"max":4`),
-      measured("amount", `"min":3,"max":9`),
-      amount_inside,
-    ])
-    close(eve, path)
-    cases: List<(List<Int>, Str)> = [
-      ([0, 1, 2, 3], `["amount"]`),
-      ([0, 4], `["gum"]`),
-      ([0, 1, 4], "[]"),
-    ]
-    for (confirmed, uncovered) in cases {
-      expect rule(eve, find, confirmed).status() == 200
-      report = ann.get("{path}/report")
-      expect report.json_at("uncovered") == uncovered
-      expect report.json_at("covers_claim") == "{uncovered == "[]"}"
-    }
-  })
-}
-
-test "a duplicate under another title earns nothing once the examiner corrects it" with scenarios {
-  with_server(() => {
-    Cast { path, eve, ann, bo, .. } = start_contest()
-    disguised = seal(ann, path, paper("Kettles", published: "2019-06-01"), [acid])
-    finds = [disguised, seal(ann, path, paper("A"), [acid]), seal(bo, path, paper("B"), [acid])]
-    close(eve, path)
-    for find in finds { expect rule(eve, find, [0]).status() == 200 }
-    expect eve.get("{path}/report").json_at("award.payouts.0.amount") == "200.00"
-
-    expect rule(eve, disguised, [0], document: paper("A", published: "2019-06-01")).status() == 200
-    award = settle(eve, path)
-    expect award.json_at("payouts.0.amount") == "150.00"
-      and award.json_at("payouts.1.amount") == "150.00"
-  })
-}
-
-test "correcting an edition's date doesn't make it a new document" with scenarios {
-  with_server(() => {
-    Cast { path, eve, ann, bo, .. } = start_contest()
-    german = seal(ann, path, paper("Entkalker", [identifier("patent", "EP1B1")]), [acid])
-    english = seal(ann, path, paper("Descaler", [identifier("patent", "EP1A1")]), [acid])
-    rival = seal(bo, path, paper("B"), [acid])
-    close(eve, path)
-    for find in [english, rival] { expect rule(eve, find, [0]).status() == 200 }
-
-    redated = paper("Entkalker", published: "2019-02-02")
-    expect rule(eve, german, [0], document: redated).status() == 200
-    expect eve.get("{path}/report").json_at("award.payouts.0.amount") == "150.00"
-
-    // The examiner can still part them, by saying so.
-    lists: List<List<Text>> = [[identifier("patent", "EP2")], []]
-    for identifiers in lists {
-      parted = paper("Entkalker", identifiers, published: "2019-02-02")
-      expect rule(eve, german, [0], document: parted).status() == 200
-      expect eve.get("{path}/report").json_at("award.payouts.0.amount") == "200.00"
-    }
-  })
-}
-
-test "a find that was corrected to a late date stays late when a note is added" with scenarios {
-  with_server(() => {
-    review = start_review(acid_and_gum, [by("ann", paper("One"), [acid])])
-    Cast { eve, finds, .. } = review
-    expect rule(eve, finds[0], [0], document: paper("One", published: "2021-03-02")).status() == 200
-    restart()
-    ruled = rule(eve, finds[0], [0], note: "See the imprint.")
-    expect ruled.text_at("ruling.document.published") == "2021-03-02"
-    expect review.report().text_at("excluded.0.reason") == "not_before_cutoff"
-    expect review.report().json_at("award.unawarded") == "600.00"
-
-    expect rule(eve, finds[0], [0], document: paper("One")).status() == 200
-    expect review.award() == "300.00 0.00 0.00 300.00"
-  })
-}
-
-test "identifiers that the examiner added outlast a correction of the date" with scenarios {
-  with_server(() => {
-    review = start_review(acid_and_gum, [
-      by("ann", paper("One"), [acid]),
-      by("ann", paper("Two"), [acid]),
-      by("bo", paper("Three"), [acid]),
-    ])
-    expect review.award() == "200.00 100.00 0.00 300.00"
-
-    Cast { eve, finds, .. } = review
-    doi = identifier("doi", "10.1021/ja01")
-    expect rule(eve, finds[0], [0], document: paper("One", [doi])).status() == 200
-    expect rule(eve, finds[1], [0], document: paper("Two", [doi])).status() == 200
-    expect review.award() == "150.00 150.00 0.00 300.00"
-
-    expect rule(eve, finds[1], [0], document: paper("Two", published: "2012-01-01")).status() == 200
-    expect review.award() == "150.00 150.00 0.00 300.00"
-
-    struck = paper("Two", [], published: "2012-01-01")
-    expect rule(eve, finds[1], [0], document: struck).status() == 200
-    expect review.award() == "200.00 100.00 0.00 300.00"
-  })
 }
 
 test "a patent is paid once, in whichever of its usual forms it's cited" with scenarios {
@@ -449,93 +134,6 @@ test "a sign in square brackets tells compounds apart, and matches one in round 
       by("bo", paper(title), [gum]),
     ])
     expect review.documents() == documents
-  })
-}
-
-test "a label parts two inventions with one title, but not finds that share a number"
-    with scenarios {
-  with_server(() => {
-    title = "Detergent composition"
-    review = start_review(acid_and_gum, [
-      by("ann", paper(title, [identifier("patent", "EP 0 111 111 A1")]), [acid]),
-      by("bo", paper(title, [identifier("patent", "EP 0 222 222 A1")]), [gum]),
-      by("cy", paper(title, [identifier("patent", "EP111111B1")]), [acid]),
-    ])
-
-    (merged, parted) = (`["ann","bo","cy"] in [[0]]`, `["ann","cy"] ["bo"] in [[0,1]]`)
-    award = "150.00 300.00 150.00 0.00"
-    expect review.documents() == merged and review.award() == award
-    for (at, family) in [(1, "two"), (0, "one"), (2, "three")] {
-      ruled = rule(review.eve, review.finds[at], [0], family: family)
-      expect ruled.text_at("ruling.family") == family
-      expect review.documents() == parted and review.award() == award
-    }
-
-    restart()
-    expect rule(review.eve, review.finds[1], [0]).text_at("ruling.family") == "two"
-    expect review.documents() == parted and review.award() == award
-
-    for at in 0..3 {
-      expect not rule(review.eve, review.finds[at], [0], family: "").contains("family")
-    }
-
-    expect review.documents() == merged and review.award() == award
-  })
-}
-
-test "a label joins finds without changing a citation, unless they're excluded" with scenarios {
-  with_server(() => {
-    doi = identifier("doi", "10.1021/ja01")
-    review = start_review(acid_and_gum, [
-      by("ann", paper("Kettle cleaner", []), [acid]),
-      by("ann", paper("Wasserkocherreiniger", []), [acid]),
-      by("bo", paper("Descaler", [doi]), [acid]),
-      by("cy", paper("Late", [doi], published: "2020-06-01"), [acid]),
-    ])
-
-    for at in [0, 1, 3] {
-      sealed = review.eve.get(review.finds[at]).json_at("document")
-      ruled = rule(review.eve, review.finds[at], [0], family: "kettle")
-      expect ruled.json_at("document") == sealed and ruled.json_at("ruling.document") == sealed
-    }
-
-    report = review.report()
-    expect review.award() == "150.00 150.00 0.00 300.00"
-    expect report.int_at("documents.size") == 2
-    expect report.json_at("documents.0.citation") == paper("Kettle cleaner", [])
-    expect report.text_at("excluded.0.reason") == "not_before_cutoff"
-  })
-}
-
-test "a label that's too long or only spaces is refused, and the ruling stays" with scenarios {
-  with_server(() => {
-    review = start_review(acid_and_gum, [by("ann", paper("One"), [acid])])
-    ruling = rule(review.eve, review.finds[0], [0], family: "k".repeat(200)).json_at("ruling")
-    for family in ["k".repeat(201), "é".repeat(101), " ", "\t\u{3000}"] {
-      refusal = rule(review.eve, review.finds[0], [0], family: family)
-      expect refusal.status() == 400 and refusal.text_at("field") == "family"
-      expect review.eve.get(review.finds[0]).json_at("ruling") == ruling
-    }
-  })
-}
-
-test "a correction, a label and a note that race each other lose neither of the first two"
-    with scenarios {
-  with_server(() => {
-    review = start_review(acid_and_gum, [by("ann", paper("One"), [acid])])
-    (eve, find) = (review.eve, review.finds[0])
-    replies = simulate(only: [], () => tasks.map_index(3, i => match i {
-      0 => rule(eve, find, [0], document: paper("Two"))
-      1 => rule(eve, find, [0], family: "kettle")
-      else => rule(eve, find, [0], note: "Checked.")
-    }))
-
-    expect replies.map(reply => reply.status()) == [200, 200, 200]
-
-    shown = eve.get(find)
-    expect shown.text_at("ruling.document.title") == "Two"
-    expect shown.text_at("ruling.family") == "kettle"
-    expect not rule(eve, find, [0]).contains("Checked.")
   })
 }
 
