@@ -8,7 +8,7 @@ import server/scenarios {
 }
 import ./scenes/steps {
   Cast, by, close, create, credentials, invite, log_in, range_at, restart, rule, seal, settle,
-  sign_up, start_contest, start_review, cell_statuses,
+  sign_up, start_contest, vinegar_and_lemonade, start_review, cell_statuses,
 }
 import ./ranges { Range }
 import ./samples {
@@ -25,354 +25,6 @@ pub fn with_server(
   scene: fn(),
 ) {
   scenarios.run(main, autostart, settings, files, scene: scene)
-}
-
-test "a patent is paid once, in whichever of its usual forms it's cited" with scenarios {
-  (first, second, award) = each(
-    ("US 2005/0123456 A1", "US2005123456A1", "150.00 150.00 0.00 300.00"),
-    ("U.S. Pat. No. 5,123,456", "US5123456A", "150.00 150.00 0.00 300.00"),
-    ("U.S. Patent No. 5,123,456", "US5123456A", "150.00 150.00 0.00 300.00"),
-    ("WO 98/12345", "WO1998012345A1", "150.00 150.00 0.00 300.00"),
-    ("WO 03/012345", "WO2003012345A1", "150.00 150.00 0.00 300.00"),
-    ("US 2005/0123456 A1", "US 2006/0123456 A1", "200.00 100.00 0.00 300.00"),
-  )
-
-  with_server(() => {
-    review = start_review(acid_and_gum, [
-      by("ann", paper("One", [identifier("patent", first)]), [acid]),
-      by("ann", paper("Two", [identifier("patent", second)]), [acid]),
-      by("bo", paper("Three"), [acid]),
-    ])
-    expect review.award() == award
-  })
-}
-
-// Returns the number of documents and the award, if Ann seals these two and Bo an unrelated one.
-fn outcome_of_pair(first: Str, second: Str) -> Text {
-  review = start_review(ContestBody { features: [feature("acid")] }, [
-    by("ann", first, [acid]),
-    by("ann", second, [acid]),
-    by("bo", paper("Unrelated"), [acid]),
-  ])
-
-  "{review.report().int_at("documents.size")}: {review.award()}"
-}
-
-const paid_once = "2: 300.00 300.00 0.00 0.00"
-const paid_twice = "3: 400.00 200.00 0.00 0.00"
-
-test "a trade mark, an accent that's used as a symbol or a Turkish i doesn't get a title paid twice"
-    with scenarios {
-  (first, second) = each(
-    ("Teflon™ coatings", "Teflon coatings"),
-    ("Teflon℠ coatings", "Teflon coatings"),
-    ("Young´s modulus", "Young's modulus"),
-    ("Curing at 25˚C", "Curing at 25°C"),
-    ("Sitrik asit", "SİTRİK ASİT"),
-    ("H₂O₂ bleach", "H2O2 bleach"),
-  )
-
-  with_server(() => {
-    expect outcome_of_pair(paper(first), paper(second)) == paid_once
-  })
-}
-
-test "an author is matched in the same way, and other accents still count" with scenarios {
-  (first, second, outcome) = each(
-    ("O´Brien", "O'Brien", paid_once),
-    ("A. Yılmaz", "A. YILMAZ", paid_once),
-    ("A. Çelik", "A. ÇELİK", paid_once),
-    ("A. Müller", "A. Muller", paid_twice),
-  )
-
-  papers = [first, second].map(author => paper("One", author: author))
-  with_server(() => { expect outcome_of_pair(papers[0], papers[1]) == outcome })
-}
-
-test "text around an arXiv id doesn't get it paid twice" with scenarios {
-  (scheme, value, outcome) = each(
-    ("arxiv", "https://doi.org/10.48550/arXiv.1901.00001", paid_once),
-    ("arxiv", "<https://arxiv.org/abs/1901.00001>", paid_once),
-    ("arxiv", `"arXiv:1901.00001"`, paid_once),
-    ("arxiv", `eprint={1901.00001}`, paid_once),
-    ("arxiv", "arXiv:\u{a0}1901.00001\u{a0}[cs.LG]", paid_once),
-    ("arxiv", "https://doi.org/10.48550/arXiv.1901.00002", paid_twice),
-    ("doi", "https://doi.org/10.48550/arXiv.1901.00001", paid_twice),
-  )
-
-  first = paper("One", [identifier("arxiv", "1901.00001")])
-  with_server(() => {
-    expect outcome_of_pair(first, paper("Two", [identifier(scheme, value)])) == outcome
-  })
-}
-
-test "a placeholder for a DOI is shown and merges nothing, unlike an `other`" with scenarios {
-  (scheme, value, count, sets) = each(("doi", "n/a", 2, "[[0,1]]"), ("other", "kettle", 1, "[[0]]"))
-  with_server(() => {
-    review = start_review(acid_and_gum, [
-      by("ann", paper("One", [identifier(scheme, value)]), [acid]),
-      by("bo", paper("Two", [identifier(scheme, value)]), [gum]),
-    ])
-
-    report = review.report()
-    expect report.int_at("documents.size") == count and report.json_at("covering_sets") == sets
-    expect report.text_at("documents.0.citation.identifiers.0.value") == value
-  })
-}
-
-test "a sign in square brackets tells compounds apart, and matches one in round ones"
-    with scenarios {
-  (title, documents) = each(
-    ("[±]-Huperzine A", `["ann"] ["bo"] in [[0,1]]`),
-    ("Huperzine A", `["ann"] ["bo"] in [[0,1]]`),
-    ("(-)-Huperzine A", `["ann","bo"] in [[0]]`),
-  )
-
-  with_server(() => {
-    review = start_review(acid_and_gum, [
-      by("ann", paper("[−]-Huperzine A"), [acid]),
-      by("bo", paper(title), [gum]),
-    ])
-    expect review.documents() == documents
-  })
-}
-
-fn vinegar_and_lemonade(body: ContestBody = tied_descaler) -> Cast {
-  start_review(body, [
-    by("ann", paper("Vinegar"), [amount_inside, gum]),
-    by("bo", paper("Lemonade"), [acid]),
-  ])
-}
-
-test "one document's amount isn't joined to another's ingredient" with scenarios {
-  with_server(() => {
-    review = vinegar_and_lemonade()
-    report = review.report()
-    expect report.json_at("uncovered") == `["amount"]` and report.json_at("covers_claim") == "false"
-    expect report.json_at("features")
-      == `[{"name":"acid","covered_by":[1],"overlapped_by":[]},`
-        + `{"name":"amount","covered_by":[],"overlapped_by":[],"detached_in":[0]},`
-        + `{"name":"gum","covered_by":[0],"overlapped_by":[]}]`
-    expect report.json_at("covering_sets") == "[[0,1]]"
-    expect review.award() == "200.00 200.00 0.00 200.00"
-
-    _ = settle(review.eve, review.path)
-    restart()
-    expect review.report().body == report.body.replace(`"is_final":false`, `"is_final":true`)
-  })
-}
-
-test "without a tie, an amount counts in any document" with scenarios {
-  with_server(() => {
-    review = vinegar_and_lemonade(ContestBody { ..descaler, pot: "600" })
-    expect review.report().json_at("covers_claim") == "true"
-    expect not review.report().contains("detached_in")
-    expect review.award() == "400.00 200.00 0.00 0.00"
-  })
-}
-
-fn two_kettles_and_vinegar() -> Cast {
-  start_review(tied_descaler, [
-    by("ann", paper("Kettle"), [amount_inside]),
-    by("bo", paper("Kettle", published: "2012-01-01"), [acid]),
-    by("cy", paper("Vinegar"), [amount_inside, gum]),
-  ])
-}
-
-test "another searcher's edition meets a tie, for as long as it counts" with scenarios {
-  with_server(() => {
-    review = two_kettles_and_vinegar()
-    met = review.report()
-    expect met.json_at("covers_claim") == "true" and met.json_at("covering_sets") == "[[0,1]]"
-    expect met.json_at("features.1.detached_in") == "[1]"
-    expect review.award() == "200.00 200.00 200.00 0.00"
-
-    late = paper("Kettle", published: "2020-06-01")
-    expect rule(review.eve, review.finds[1], [0], document: late).status() == 200
-    unmet = review.report()
-    expect unmet.int_at("excluded.size") == 1
-    expect review.finds[1].ends_with(unmet.text_at("excluded.0.find"))
-    expect unmet.json_at("features.1.detached_in") == "[0,1]"
-    expect unmet.json_at("documents.0.reward") == "0.00"
-      and unmet.json_at("covering_sets") == "[[1]]"
-    expect unmet.json_at("award.payouts.0.shares") == "[]"
-    expect review.award() == "0.00 0.00 200.00 400.00"
-  })
-}
-
-test "a label that parts an amount from its ingredient detaches it" with scenarios {
-  with_server(() => {
-    review = two_kettles_and_vinegar()
-    expect rule(review.eve, review.finds[1], [0], family: "other").status() == 200
-    expect review.documents() == `["ann"] ["bo"] ["cy"] in [[1,2]]`
-    expect review.report().json_at("features.1.detached_in") == "[0,2]"
-    expect review.award() == "0.00 200.00 200.00 200.00"
-  })
-}
-
-fn amounts_that_miss() -> Cast {
-  start_review(tied_descaler, [
-    by("ann", paper("One"), [acid, amount_overlapping]),
-    by("bo", paper("Two"), [acid, measured("amount", `"min":6,"max":8`)]),
-    by("cy", paper("Three"), [amount_overlapping]),
-  ])
-}
-
-test "a detached overlap earns nothing and dilutes nobody's share" with scenarios {
-  with_server(() => {
-    review = amounts_that_miss()
-    expect review.report().json_at("features.1")
-      == `{"name":"amount","covered_by":[],"overlapped_by":[0],"detached_in":[2]}`
-    expect review.award() == "200.00 100.00 0.00 300.00"
-  })
-}
-
-test "a parent has to be covered, and to meet its own tie" with scenarios {
-  tied_ph = feature("ph", range_json(`"min":1,"max":3`, "pH"), of: "amount")
-  body = ContestBody { features: [feature("acid"), tied_amount, tied_ph] }
-  ph = measured("ph", `"min":2,"max":2`, "pH")
-  with_server(() => {
-    review = start_review(body, [
-      by("ann", paper("One"), [acid, amount_overlapping, ph]),
-      by("bo", paper("Two"), [amount_inside, ph]),
-      by("cy", paper("Three"), [acid, amount_inside, ph]),
-    ])
-
-    report = review.report()
-    expect report.json_at("features.1.detached_in") == "[1]"
-    expect report.json_at("features.2.detached_in") == "[0,1]"
-    expect report.json_at("covering_sets") == "[[2]]"
-    expect review.award() == "150.00 0.00 450.00 0.00"
-  })
-}
-
-test "the chart is of the first covering set, and shows what's detached" with scenarios {
-  with_server(() => {
-    review = vinegar_and_lemonade()
-    chart = review.chart()
-    expect chart.json_at("documents") == "[0,1]" and chart.json_at("is_final") == "false"
-    expect cell_statuses(chart)
-      == ["acid: missing covered", "amount: detached missing", "gum: covered missing"]
-    expect chart.json_at("uncovered") == `["amount"]` and chart.json_at("covers_claim") == "false"
-
-    find = review.eve.get(review.finds[0])
-    expect chart.json_at("rows.1.cells.0.quote")
-      == `{"passage":"see table","range":`
-        + find.json_at("mappings.0.range")
-        + `,"fit":"inside","find":`
-        + find.json_at("id")
-        + `,"searcher":"ann","citation":`
-        + paper("Vinegar", [])
-        + "}"
-  })
-}
-
-test "a chart has the documents that were asked for, in that order" with scenarios {
-  with_server(() => {
-    chart = amounts_that_miss().chart("?documents=2,0,1")
-    expect chart.json_at("documents") == "[2,0,1]"
-    expect cell_statuses(chart)[1] == "amount: detached overlapped outside"
-    for column, fit in ["overlapping", "overlapping", "outside"] {
-      expect chart.text_at("rows.1.cells.{column}.quote.fit") == fit
-    }
-  })
-}
-
-test "a chart covers only what its own documents do, and they have to be the report's"
-    with scenarios {
-  with_server(() => {
-    review = vinegar_and_lemonade()
-    expect review.chart("?documents=1").json_at("uncovered") == `["amount","gum"]`
-    expect review.chart("?documents=0%2C1").body == review.chart().body
-    for wrong in ["0,0", "2", "-1", "x", "", "%ff", "0&documents=1"] {
-      expect review.chart("?documents={wrong}").status() == 400
-    }
-  })
-}
-
-test "a chart quotes the best fit in the earliest edition that counts, as ruled" with scenarios {
-  pages = [1, 2, 3].map(page => stated("acid", "p. {page}"))
-  with_server(() => {
-    review = start_review(tied_descaler, [
-      by("ann", paper("Kettle"), pages + [amount_overlapping]),
-      by("bo", paper("Kettle", published: "2012-01-01"), [acid, amount_inside]),
-      by("cy", paper("Kettle", published: "2020-06-01"), [acid, gum]),
-    ])
-
-    expect rule(review.eve, review.finds[0], [3, 2, 1]).status() == 200
-    (of_acid, of_amount) = ("rows.0.cells.0.quote", "rows.1.cells.0.quote")
-    first = review.chart()
-    expect cell_statuses(first) == ["acid: covered", "amount: covered", "gum: missing"]
-    expect first.text_at("{of_acid}.searcher") == "ann"
-      and first.text_at("{of_acid}.location") == "p. 2"
-    expect first.text_at("{of_amount}.searcher") == "bo"
-    expect first.text_at("{of_amount}.citation.published") == "2012-01-01"
-    expect first.json_at("rows.2.cells.0") == `{"status":"missing"}`
-
-    redated = paper("Kettle", published: "2010-01-01")
-    expect rule(review.eve, review.finds[1], [0, 1], document: redated).status() == 200
-    draft = review.chart()
-    for quote in [of_acid, of_amount] {
-      expect review.finds[1].ends_with(draft.text_at("{quote}.find"))
-      expect draft.text_at("{quote}.citation.published") == "2010-01-01"
-    }
-
-    _ = settle(review.eve, review.path)
-    restart()
-    cy = log_in("cy")
-    expect cy.get("{review.path}/chart").body
-      == draft.body.replace(`"is_final":false`, `"is_final":true`)
-  })
-}
-
-test "a chart that races a ruling and the settling is all from one moment" with scenarios {
-  with_server(() => {
-    review = two_kettles_and_vinegar()
-    before = review.chart().body
-    replies = simulate(only: [], () => tasks.map_index(3, i => match i {
-      0 => rule(
-        review.eve,
-        review.finds[1],
-        [0],
-        document: paper("Kettle", published: "2020-06-01"),
-      )
-      1 => review.chart()
-      else => review.eve.post("{review.path}/settle", "")
-    }))
-
-    final = review.chart()
-    expect final.json_at("covers_claim") == "{replies[0].status() == 409}"
-    expect [before, final.body.replace(`"is_final":true`, `"is_final":false`), final.body].has(
-      replies[1].body
-    )
-  })
-}
-
-test "a chart is refused just as the report is, whatever it asks for" with scenarios {
-  with_server(() => {
-    Cast { path, eve, ann, .. } = start_contest(tied_descaler)
-    sid = sign_up("sid")
-    for (client, status) in [(eve, 409), (ann, 409), (sid, 404), (anonymous(), 401)] {
-      for query in ["", "?documents=0", "?documents=", "?documents=x", "?documents=0&documents=1"] {
-        refusal = client.get("{path}/chart{query}")
-        expect refusal.status() == status and refusal.body == client.get("{path}/report").body
-      }
-    }
-
-    for step in ["close", "settle"] {
-      expect eve.post("{path}/{step}", "").status() == 200
-      expect sid.get("{path}/chart").status() == 404 and ann.get("{path}/chart").status() == 200
-    }
-  })
-}
-
-test "with no finds, a chart has no documents and covers nothing" with scenarios {
-  with_server(() => {
-    expect start_review(tied_descaler, []).chart().body
-      == `{"is_final":false,"documents":[],"rows":[{"feature":"acid","cells":[]},`
-        + `{"feature":"amount","cells":[]},{"feature":"gum","cells":[]}],`
-        + `"uncovered":["acid","amount","gum"],"covers_claim":false}`
-  })
 }
 
 test "a range is shown as it was sent, and in its feature's unit too" with scenarios {

@@ -3,7 +3,10 @@
 import json
 import server/scenarios { Reply, TestClient, anonymous, as_user, kill, start, wait }
 import ../ranges { Range }
-import ../samples { ContestBody, descaler, find_body }
+import ../samples {
+  ContestBody, acid, amount_inside, amount_overlapping, descaler, find_body, gum, measured, paper,
+  tied_descaler,
+}
 
 // The server
 
@@ -113,6 +116,31 @@ pub fn start_review(body: ContestBody, sealed: [Sealed]) -> Cast {
   }
 
   Cast { path, eve, ann, bo, finds }
+}
+
+// Reviews of the tied descaler, for the scenes on ties and charts
+
+pub fn vinegar_and_lemonade(body: ContestBody = tied_descaler) -> Cast {
+  start_review(body, [
+    by("ann", paper("Vinegar"), [amount_inside, gum]),
+    by("bo", paper("Lemonade"), [acid]),
+  ])
+}
+
+pub fn two_kettles_and_vinegar() -> Cast {
+  start_review(tied_descaler, [
+    by("ann", paper("Kettle"), [amount_inside]),
+    by("bo", paper("Kettle", published: "2012-01-01"), [acid]),
+    by("cy", paper("Vinegar"), [amount_inside, gum]),
+  ])
+}
+
+pub fn amounts_that_miss() -> Cast {
+  start_review(tied_descaler, [
+    by("ann", paper("One"), [acid, amount_overlapping]),
+    by("bo", paper("Two"), [acid, measured("amount", `"min":6,"max":8`)]),
+    by("cy", paper("Three"), [amount_overlapping]),
+  ])
 }
 
 // What a contest shows
