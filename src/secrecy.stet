@@ -1,8 +1,8 @@
 // Proves that a reply gives nothing away about another's sealed find. Nothing calls this code.
 //
 // Add a function here for each new GET. The list of finds has none, since a proof can't follow a
-// page of a table that has changed. The tests in main.tests that use two worlds cover that, and the
-// routes that write.
+// page of a table that has changed. The tests in scenes/secrecy.tests cover that, and the routes
+// that write.
 import error
 import server/http
 import server/private_rows { Private }
