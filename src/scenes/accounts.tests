@@ -4,7 +4,7 @@ import server/scenarios {
   Reply, anonymous, checkpoint, count_writes_containing, run_command, send_sigterm, start,
 }
 import ../main { with_server }
-import ./steps { credentials, restart }
+import ./steps { credentials, log_in, restart, sign_up }
 
 with scenarios
 
@@ -67,5 +67,14 @@ test "the server doesn't start with a blank join code" {
   with_server(autostart: false, () => {
     ended = run_command("JOIN_CODE='{blank}'")
     expect ended.exit_code == 2 and ended.stderr.contains("JOIN_CODE: can't be blank")
+  })
+}
+
+test "logging out ends just that token, and the health check needs none" {
+  with_server(() => {
+    (first, second) = (sign_up("ann"), log_in("ann"))
+    expect second.post("/logout", "").status() == 204
+    expect second.get("/contests").status() == 401 and first.get("/contests").status() == 200
+    expect anonymous().get("/healthz").status() == 200
   })
 }

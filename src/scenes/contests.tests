@@ -39,6 +39,16 @@ test "terms that make no sense are refused" {
   })
 }
 
+test "a claim has at most 64 features" {
+  features = List.filled_by(65, at => feature("f{at}"))
+  with_server(() => {
+    eve = sign_up("eve")
+    expect create(eve, ContestBody { features: features[..64] }).status() == 201
+    refusal = create(eve, ContestBody { features })
+    expect refusal.status() == 400 and refusal.text_at("field") == "features"
+  })
+}
+
 test "a feature can be tied only to an earlier one, and the terms show it" {
   with_server(() => {
     Cast { path, eve, ann, .. } = start_contest(tied_descaler)

@@ -21,6 +21,23 @@ fn outcome_of_pair(first: Str, second: Str) -> Text {
 const paid_once = "2: 300.00 300.00 0.00 0.00"
 const paid_twice = "3: 400.00 200.00 0.00 0.00"
 
+// Returns the number of documents, if Ann seals the first for acid and Bo the second for gum.
+fn document_count(first: Str, second: Str) -> Int {
+  sealed = [by("ann", first, [acid]), by("bo", second, [gum])]
+  start_review(acid_and_gum, sealed, invites_cy: false).report().int_at("documents.size")
+}
+
+test "of editions with one date, the first that was sealed is cited and quoted" {
+  doi = identifier("doi", "10.1021/ja01")
+  sealed = [by("bo", paper("Zinc", [doi]), [acid]), by("ann", paper("Alum", [doi]), [acid])]
+  with_server(() => {
+    review = start_review(acid_and_gum, sealed, invites_cy: false)
+    expect review.documents() == `["ann","bo"] in [[0]]`
+    expect review.report().text_at("documents.0.citation.title") == "Zinc"
+    expect review.finds[0].ends_with(review.chart().text_at("rows.0.cells.0.quote.find"))
+  })
+}
+
 // Titles and authors
 
 test "a trade mark, an accent that's used as a symbol or a Turkish i doesn't get a title paid twice" {
@@ -35,6 +52,13 @@ test "a trade mark, an accent that's used as a symbol or a Turkish i doesn't get
 
   with_server(() => {
     expect outcome_of_pair(paper(first), paper(second)) == paid_once
+  })
+}
+
+test "a hyphen in a title is a gap between words" {
+  (title, count) = each(("anti scale agent", 1), ("antiscale agent", 2))
+  with_server(() => {
+    expect document_count(paper("anti-scale agent"), paper(title)) == count
   })
 }
 
@@ -103,6 +127,19 @@ test "text around an arXiv id doesn't get it paid twice" {
   with_server(() => {
     expect outcome_of_pair(first, paper("Two", [identifier(scheme, value)])) == outcome
   })
+}
+
+test "a word that only has the shape of an arXiv id matches too, but the end of a DOI doesn't" {
+  (first, second, count) = each(
+    ("arXiv:1913.00001", "1913.00001v2", 1),
+    ("arXiv:1901.001", "1901.001v2", 1),
+    ("foo/9901001", "arXiv:foo.GT/9901001v2", 1),
+    ("10.3389/fchem.2012.00123", "2012.00123", 2),
+  )
+
+  one = paper("One", [identifier("arxiv", first)])
+  two = paper("Two", [identifier("arxiv", second)])
+  with_server(() => { expect document_count(one, two) == count })
 }
 
 test "a placeholder for a DOI is shown and merges nothing, unlike an `other`" {

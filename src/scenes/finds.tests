@@ -2,7 +2,8 @@
 import server/scenarios
 import ../main { with_server }
 import ../samples {
-  acid, amount_inside, amount_outside, amount_overlapping, find_body, gum, measured, paper, stated,
+  acid, acid_and_gum, amount_inside, amount_outside, amount_overlapping, find_body, gum, identifier,
+  measured, paper, stated,
 }
 import ./steps { Cast, seal, start_contest }
 
@@ -35,6 +36,26 @@ test "a mapping has to suit one of the features" {
       reply = ann.post("{path}/finds", find_body(paper("A"), [gum, mapping]))
       expect reply.status() == 400 and reply.text_at("field") == "mappings[1].{field}"
     }
+  })
+}
+
+test "a find has 1 to 128 mappings and up to 16 identifiers, within a request's 64 KiB" {
+  identifiers = List.filled_by(17, at => identifier("other", "{at}"))
+  with_server(() => {
+    Cast { path, ann, .. } = start_contest(acid_and_gum)
+    _ = seal(ann, path, paper("A"), List.filled(128, acid))
+    _ = seal(ann, path, paper("A", identifiers[..16]), [acid])
+    for (body, field) in [
+      (find_body(paper("A"), []), "mappings"),
+      (find_body(paper("A"), List.filled(129, acid)), "mappings"),
+      (find_body(paper("A", identifiers), [acid]), "document.identifiers"),
+    ] {
+      refusal = ann.post("{path}/finds", body)
+      expect refusal.status() == 400 and refusal.text_at("field") == field
+    }
+
+    longest = stated("acid", passage: "p".repeat(4_000))
+    expect ann.post("{path}/finds", find_body(paper("A"), List.filled(17, longest))).status() == 413
   })
 }
 

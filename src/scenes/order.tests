@@ -2,8 +2,8 @@
 import tasks
 import server/scenarios { TestClient, move_clock }
 import ../main { with_server }
-import ../samples { acid, descaler, paper }
-import ./steps { Cast, close, create, restart, rule, seal, sign_up, start_contest }
+import ../samples { ContestBody, acid, acid_and_gum, descaler, paper }
+import ./steps { Cast, close, create, invite, restart, rule, seal, sign_up, start_contest }
 
 with scenarios
 
@@ -95,5 +95,26 @@ test "an examiner's contests are listed newest first, even from one millisecond"
     ids = List.filled_by(10, _ => in_no_time(() => create(eve, descaler).text_at("id")))
     listed = eve.get("/contests")
     for at, id in ids.reversed() { expect listed.text_at("contests.{at}.id") == id }
+  })
+}
+
+test "a searcher's contests come in pages of 1 to 200, newest first" {
+  with_server(() => {
+    (eve, ann) = (sign_up("eve"), sign_up("ann"))
+    for title in ["A", "B", "C"] {
+      id = create(eve, ContestBody { ..acid_and_gum, title }).text_at("id")
+      expect invite(eve, "/contests/{id}", "ann").status() == 200
+    }
+
+    first = ann.get("/contests?limit=2")
+    expect first.int_at("contests.size") == 2
+    expect [0, 1].map(at => first.text_at("contests.{at}.title")) == ["C", "B"]
+
+    last = ann.get("/contests?limit=2&from={first.text_at("next")}")
+    expect last.int_at("contests.size") == 1 and last.text_at("contests.0.title") == "A"
+    expect last.json_at("next") == "null"
+
+    expect [200, 0, 201].map(limit => ann.get("/contests?limit={limit}").status())
+      == [200, 400, 400]
   })
 }

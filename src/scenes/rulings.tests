@@ -48,6 +48,15 @@ test "a claim isn't covered while a range only overlaps, or a mapping is unconfi
   })
 }
 
+test "a mapping that's confirmed twice is shown so, and earns once" {
+  with_server(() => {
+    review = start_review(acid_and_gum, [by("ann", paper("One"), [acid, gum])], invites_cy: false)
+    ruled = rule(review.eve, review.finds[0], [1, 1])
+    expect ruled.status() == 200 and ruled.json_at("ruling.confirmed") == "[1,1]"
+    expect review.award() == "300.00 0.00 300.00"
+  })
+}
+
 // Corrections
 
 test "the examiner can correct a date, and the searcher's is kept beside it" {

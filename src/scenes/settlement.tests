@@ -2,8 +2,10 @@
 import tasks
 import server/scenarios { wait }
 import ../main { with_server }
-import ../samples { acid, amount_inside, amount_overlapping, descaler, gum, paper }
-import ./steps { Cast, close, create, invite, restart, rule, seal, settle, start_contest }
+import ../samples { acid, acid_and_gum, amount_inside, amount_overlapping, descaler, gum, paper }
+import ./steps {
+  Cast, by, close, create, invite, restart, rule, seal, settle, start_contest, start_review,
+}
 
 with scenarios
 
@@ -41,6 +43,44 @@ test "a contest runs from sealing to a final report, which outlasts a crash" {
     expect final.json_at("documents.0.finders") == `["ann","bo"]`
       and final.int_at("documents.size") == 1
     expect final.text_at("excluded.0.reason") == "not_before_cutoff"
+  })
+}
+
+test "a payout is itemized by document, and each document shows what it earned" {
+  sealed = [
+    by("ann", paper("One"), [acid]),
+    by("ann", paper("Two"), [acid, gum]),
+    by("bo", paper("Two"), [gum]),
+  ]
+
+  with_server(() => {
+    review = start_review(acid_and_gum, sealed, invites_cy: false)
+    expect review.award() == "450.00 150.00 0.00"
+
+    report = review.report()
+    expect report.json_at("award.payouts.0.shares")
+      == `[{"document":0,"amount":150.00},{"document":1,"amount":300.00}]`
+    expect report.json_at("award.payouts.1.shares") == `[{"document":1,"amount":150.00}]`
+    expect [0, 1].map(at => report.json_at("documents.{at}.reward")) == ["150.00", "450.00"]
+  })
+}
+
+test "a late find is excluded as late even with nothing confirmed, and the contest still settles" {
+  sealed = [
+    by("ann", paper("One", published: "2020-06-01"), [acid]),
+    by("bo", paper("Two"), [acid]),
+  ]
+  with_server(() => {
+    review = start_review(acid_and_gum, sealed, invites_cy: false)
+    for find in review.finds { expect rule(review.eve, find, []).status() == 200 }
+
+    report = review.report()
+    for at, reason in ["not_before_cutoff", "no_support"] {
+      expect review.finds[at].ends_with(report.text_at("excluded.{at}.find"))
+      expect report.text_at("excluded.{at}.reason") == reason
+    }
+
+    expect settle(review.eve, review.path).json_at("unawarded") == "600.00"
   })
 }
 

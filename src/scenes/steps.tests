@@ -97,12 +97,12 @@ pub fn by(searcher: Str, document: Str, mappings: [Text]) -> Sealed {
   Sealed { searcher, document, mappings }
 }
 
-// Returns a closed contest in which Cy searches too. The finds are sealed a second apart, and Eve
-// confirms every mapping.
-pub fn start_review(body: ContestBody, sealed: [Sealed]) -> Cast {
+// Returns a closed contest, in which Cy usually searches too. The finds are sealed a second apart,
+// and Eve confirms every mapping.
+pub fn start_review(body: ContestBody, sealed: [Sealed], invites_cy: Bool = true) -> Cast {
   Cast { path, eve, ann, bo, .. } = start_contest(body)
   cy = sign_up("cy")
-  expect invite(eve, path, "cy").status() == 200
+  if invites_cy { expect invite(eve, path, "cy").status() == 200 }
   finds = sealed.map(find => {
     wait(1s)
     searcher =
