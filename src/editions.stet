@@ -1,10 +1,11 @@
-// Decides which citations are editions of one document.
+// Decides which citations are editions of one document. The claims here take it as given which
+// spellings match, which is up to spelling.stet and identifiers.stet.
 part proofs/editions
 
 import graph
-import unicode
 import ./evidence { Citation, Identifier, Label, Scheme }
-import ./spelling { author_of, title_of, visible }
+import ./identifiers
+import ./spelling { author_of, title_of }
 
 // All that a find is matched by. `family` is the examiner's label for it.
 pub data Edition { citation: Citation, family: Label? = none }
@@ -172,202 +173,6 @@ fn keys_of(edition: Edition) -> List<Key> {
   citation.identifiers.filter_map(key_of) + [name]
 }
 
-// Text such as "n/a" identifies nothing. Only an `other` can do without a digit.
 fn key_of(identifier: Identifier) -> Key? {
-  has_digit = identifier.value.chars.any(c => unicode.is_digit(c))
-  if not has_digit and identifier.scheme is not :other { return none }
-  :identifier(identifier.scheme, normal_value(identifier))
-}
-
-// A value that doesn't have its scheme's form only matches the same spelling.
-fn normal_value(identifier: Identifier) -> Text {
-  shown = visible(identifier.value)
-  value = unicode.trim(shown)
-  normal = match identifier.scheme {
-    :doi => normal_doi(value)
-    :patent => normal_patent(value)
-    :isbn => normal_isbn(value)
-    :arxiv => normal_arxiv(value)
-    :other => none
-  }
-
-  normal else value
-}
-
-// A DOI is like 10.1021/ja01. This drops whatever comes before it, such as a resolver's address,
-// and an address's escapes, and a citation's full stop.
-fn normal_doi(value: Str) -> Text? {
-  unescaped = visible(value.percent_decode() else value)
-  var rest = unescaped.trim_suffix(".")
-  while rest.cut('/') is (before, some(name)) {
-    (_, numbers) = unicode.split_suffix_where(before, c => c.is_digit() or c == '.')
-    prefix = numbers.trim_prefix(".")
-    if prefix.starts_with("10.") and prefix.split('.').all(part => is_number(part)) {
-      return if name.is_empty() { none } else { "{prefix}/{name.lower_ascii()}" }
-    }
-
-    rest = name
-  }
-
-  none
-}
-
-// Keeps the office and the number, and drops the kind code, so EP 0 123 456 A1 is EP123456B1.
-fn normal_patent(value: Str) -> Text? {
-  plain = letters_and_digits(value)
-  start = try plain.bytes.find_where(byte => byte.is_digit())
-  end = plain.bytes.skip(start, digits)
-  kind_code = plain[end..]
-  if kind_code.size > 2 { return plain }
-  office = plain[..start].replace("USPATENTNO", "US").replace("USPATNO", "US")
-  number = plain[plain.bytes.skip(start, "0")..end]
-  match office[..] {
-    // A published application has a year, and then a serial of six digits or seven.
-    "US" if number.size == 10 => "US{number[..4]}0{number[4..]}"
-
-    // The years 00 to 03 start with zeros, which may be dropped or added to like any others.
-    "WO" => wo_number(plain[start..end])
-      else wo_number(number.pad_start(7, '0'))
-      else wo_number(number.pad_start(8, '0'))
-      else "WO{number}"
-    else => "{office}{number}"
-  }
-}
-
-// Writes WO 98/12345 as WO1998012345. A year has two digits or four, and a serial five or six, so
-// the size says where the year ends. Returns none if there's no such year.
-fn wo_number(number: Str) -> Text? {
-  (year, serial) = match number.size {
-    7 | 8 if number[..2] >= "78" => ("19{number[..2]}", number[2..])
-    7 | 8 if number[..2] <= "03" => ("20{number[..2]}", number[2..])
-    9 | 10 if number[0] != '0' => (copy number[..4], number[4..])
-    else => return none
-  }
-
-  "WO{year}{serial.pad_start(6, '0')}"
-}
-
-// Returns the ISBN-13 without its check digit.
-fn normal_isbn(value: Str) -> Text? {
-  plain = letters_and_digits(value)
-  if not plain.is_ascii() { return none }
-
-  // Only the size tells the 10 or 13 of "ISBN-13" from the start of the number.
-  number = match plain.size {
-    16 => plain.trim_prefix("ISBN10")
-    19 => plain.trim_prefix("ISBN13")
-    else => plain.trim_prefix("ISBN")
-  }
-
-  match number.size {
-    10 if is_number(number[..9]) and number[9] is '0'..='9' | 'X' => "978{number[..9]}"
-    13 if is_number(number) => copy number[..12]
-    else => none
-  }
-}
-
-const around_arxiv_id = ascii_set(" \t\r\n:,;()[]?#")
-
-// Picks the id out of a citation or an address. If it has several, or none that arXiv could have
-// given, this takes the first word that has the shape of one.
-fn normal_arxiv(value: Str) -> Text? {
-  lower = value.lower_ascii()
-  if arxiv_ids_in(lower) is [id] { return id }
-  for word in lower.split_in(around_arxiv_id) {
-    if arxiv_id(word.trim_suffix(".").trim_suffix("/").trim_suffix(".pdf")) is some(id) {
-      return id
-    }
-  }
-
-  none
-}
-
-// Returns the id that the path ends with, less its version. An id is like 1901.00001, or before
-// April 2007 like math.GT/0309136, whose subject class is dropped too.
-fn arxiv_id(path: Str) -> Text? {
-  parts = path.split('/').list()
-  (number, version) = (try parts.last()).cut('v')
-  if version is some(it) and not is_number(it) { return none }
-  match number.cut('.') {
-    (month, some(serial)) if month.size == 4 and is_number(month) and is_number(serial) => number
-    (_, none) if number.size == 7 and is_number(number) => {
-      (archive, _) = (try parts.get(parts.size - 2)).cut('.')
-      "{archive}/{number}"
-    }
-    else => none
-  }
-}
-
-// Returns the different ids in the text. Anything can touch an id, so this goes by its month or its
-// archive to tell it from a date or some other number.
-fn arxiv_ids_in(text: Str) -> List<Text> {
-  var ids = List<Text>(), end = 0
-  while text[end..].find_in(digits) is some(offset) {
-    start = end + offset
-    end = text.bytes.skip(start, digits)
-    number = text[start..end]
-    if number.size == 7 and archive_before(text[..start]) is some(archive) {
-      ids.push_unique("{archive}/{number}")
-    } else if number.size == 4 and "01" <= number[2..] <= "12" and text.get(end) == '.' {
-      serial_end = text.bytes.skip(end + 1, digits)
-      if serial_end - (end + 1) is not 4 | 5 { continue }
-      end = serial_end
-      if not ends_in_other_doi(text[..end]) { ids.push_unique(text[start..end]) }
-    }
-  }
-
-  ids
-}
-
-// All that had ids before April 2007.
-const archives: List<Text> = [
-  "acc-phys", "adap-org", "alg-geom", "ao-sci", "astro-ph", "atom-ph", "bayes-an", "chao-dyn",
-  "chem-ph", "cmp-lg", "comp-gas", "cond-mat", "cs", "dg-ga", "funct-an", "gr-qc", "hep-ex",
-  "hep-lat", "hep-ph", "hep-th", "math", "math-ph", "mtrl-th", "nlin", "nucl-ex", "nucl-th",
-  "patt-sol", "physics", "plasm-ph", "q-alg", "q-bio", "quant-ph", "solv-int", "supr-con",
-]
-
-// Returns the archive of a text that ends like "math/" or, with a subject class, like "math.gt/".
-fn archive_before(text: Str) -> Text? {
-  path = try text.strip_suffix("/")
-  (rest, _) = unicode.split_suffix_where(path, c => c is 'a'..='z' | '-')
-  for name in [rest.strip_suffix(".") else "", path] {
-    for archive in archives {
-      if name.strip_suffix(archive) is some(start) and start.bytes.last() is not some('a'..='z') {
-        return archive
-      }
-    }
-  }
-
-  none
-}
-
-// A journal's DOI, such as 10.3389/fchem.2012.00123, can end just as arXiv's own do.
-fn ends_in_other_doi(text: Str) -> Bool {
-  (_, word) = unicode.split_suffix_where(text, c => c is 'a'..='z' | '0'..='9' | '.' | '-' | '/')
-  word.split('/').any(part => {
-    part.strip_prefix("10.") is some(publisher) and is_number(publisher) and publisher != "48550"
-  })
-}
-
-fn is_number(text: Str) -> Bool {
-  not text.is_empty() and text.bytes.all(byte => byte.is_digit())
-}
-
-const digits = ascii_set("0123456789")
-
-// Keeps those of every script, since 特開平5-1 and 特開昭5-1 are different patents.
-fn letters_and_digits(value: Str) -> Text {
-  var kept = ""
-  for c in value.chars {
-    if unicode.is_digit(c) or unicode.is_letter(c) { kept.push_char(narrow(c)) }
-  }
-
-  kept.upper_ascii()
-}
-
-// Turns ５ into 5. NFKC would too, but it can make a text eleven times as long, and a contest may
-// have 16 MB of identifiers.
-fn narrow(c: Char) -> Char {
-  if c is '！'..='～' { Char(u32(c) - 0xfee0) } else { c }
+  :identifier(identifier.scheme, try identifiers.normal_value(identifier))
 }
