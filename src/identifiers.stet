@@ -1,4 +1,6 @@
 // Reduces an identifier to what it's matched by, so that all its printed forms come out the same.
+part arxiv
+
 import unicode
 import ./evidence { Identifier }
 import ./spelling { visible }
@@ -92,90 +94,6 @@ fn normal_isbn(value: Str) -> Text? {
     13 if is_number(number) => copy number[..12]
     else => none
   }
-}
-
-const around_arxiv_id = ascii_set(" \t\r\n:,;()[]?#")
-
-// Picks the id out of a citation or an address. If it has several, or none that arXiv could have
-// given, this takes the first word that has the shape of one.
-fn normal_arxiv(value: Str) -> Text? {
-  lower = value.lower_ascii()
-  if arxiv_ids_in(lower) is [id] { return id }
-  for word in lower.split_in(around_arxiv_id) {
-    if arxiv_id(word.trim_suffix(".").trim_suffix("/").trim_suffix(".pdf")) is some(id) {
-      return id
-    }
-  }
-
-  none
-}
-
-// Returns the id that the path ends with, less its version. An id is like 1901.00001, or before
-// April 2007 like math.GT/0309136, whose subject class is dropped too.
-fn arxiv_id(path: Str) -> Text? {
-  parts = path.split('/').list()
-  (number, version) = (try parts.last()).cut('v')
-  if version is some(it) and not is_number(it) { return none }
-  match number.cut('.') {
-    (month, some(serial)) if month.size == 4 and is_number(month) and is_number(serial) => number
-    (_, none) if number.size == 7 and is_number(number) => {
-      (archive, _) = (try parts.get(parts.size - 2)).cut('.')
-      "{archive}/{number}"
-    }
-    else => none
-  }
-}
-
-// Returns the different ids in the text. Anything can touch an id, so this goes by its month or its
-// archive to tell it from a date or some other number.
-fn arxiv_ids_in(text: Str) -> List<Text> {
-  var ids = List<Text>(), end = 0
-  while text[end..].find_in(digits) is some(offset) {
-    start = end + offset
-    end = text.bytes.skip(start, digits)
-    number = text[start..end]
-    if number.size == 7 and archive_before(text[..start]) is some(archive) {
-      ids.push_unique("{archive}/{number}")
-    } else if number.size == 4 and "01" <= number[2..] <= "12" and text.get(end) == '.' {
-      serial_end = text.bytes.skip(end + 1, digits)
-      if serial_end - (end + 1) is not 4 | 5 { continue }
-      end = serial_end
-      if not ends_in_other_doi(text[..end]) { ids.push_unique(text[start..end]) }
-    }
-  }
-
-  ids
-}
-
-// All that had ids before April 2007.
-const archives: List<Text> = [
-  "acc-phys", "adap-org", "alg-geom", "ao-sci", "astro-ph", "atom-ph", "bayes-an", "chao-dyn",
-  "chem-ph", "cmp-lg", "comp-gas", "cond-mat", "cs", "dg-ga", "funct-an", "gr-qc", "hep-ex",
-  "hep-lat", "hep-ph", "hep-th", "math", "math-ph", "mtrl-th", "nlin", "nucl-ex", "nucl-th",
-  "patt-sol", "physics", "plasm-ph", "q-alg", "q-bio", "quant-ph", "solv-int", "supr-con",
-]
-
-// Returns the archive of a text that ends like "math/" or, with a subject class, like "math.gt/".
-fn archive_before(text: Str) -> Text? {
-  path = try text.strip_suffix("/")
-  (rest, _) = unicode.split_suffix_where(path, c => c is 'a'..='z' | '-')
-  for name in [rest.strip_suffix(".") else "", path] {
-    for archive in archives {
-      if name.strip_suffix(archive) is some(start) and start.bytes.last() is not some('a'..='z') {
-        return archive
-      }
-    }
-  }
-
-  none
-}
-
-// A journal's DOI, such as 10.3389/fchem.2012.00123, can end just as arXiv's own do.
-fn ends_in_other_doi(text: Str) -> Bool {
-  (_, word) = unicode.split_suffix_where(text, c => c is 'a'..='z' | '0'..='9' | '.' | '-' | '/')
-  word.split('/').any(part => {
-    part.strip_prefix("10.") is some(publisher) and is_number(publisher) and publisher != "48550"
-  })
 }
 
 fn is_number(text: Str) -> Bool {

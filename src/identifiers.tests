@@ -322,3 +322,22 @@ test "part of a longer number, or of another publisher's DOI, isn't an arXiv id"
   expect arxiv_matches(each("<11901.00001>", "<1901.000011>", "<cs/99010011>")).is_empty()
   expect not are_merged(:arxiv, "10.3389/fchem.2012.00123", "10.3389/fphys.2012.00123")
 }
+
+test "without one id that arXiv could have issued, the first word with the shape of one counts" {
+  (value, id) = each(
+    ("2019.01.03 arxiv.org/pdf/1913.001v2.pdf 1914.001", "1913.001"),
+    ("see (Économie.GT/9901001v2).", "Économie/9901001"),
+    ("<1901.00002> 1913.00001 1901.00001", "1913.00001"),
+  )
+
+  expect are_merged(:arxiv, value, id)
+  expect not are_merged(
+    :arxiv,
+    each("<1913.001>", "1913.001v", "1913.001/a", "a.1913.001"),
+    "1913.001",
+  )
+}
+
+test "the serial of one arXiv id isn't the start of another" {
+  expect arxiv_matches("1412.0001.00002") == ["1412.0001"]
+}
