@@ -2,8 +2,8 @@
 part chart_rule
 
 import json { Json }
-import ./evidence { Citation, Find, Fit, Label }
-import ./ranges { Range, Reach }
+import ./evidence { Citation, Find, Label }
+import ./ranges { Fit, Range, Reach }
 import ./report { Coverage, Entry }
 import ./terms { Feature, Passage }
 

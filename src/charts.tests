@@ -1,8 +1,8 @@
 import json
 import server/private_rows { Private }
 import ./chart { Status }
-import ./evidence { Citation, Find, Fit, Mapping }
-import ./ranges { Range }
+import ./evidence { Citation, Find, Mapping }
+import ./ranges { Fit, Range }
 import ./samples {
   acid, amount_inside, amount_outside, amount_overlapping, gum, paper, tied_descaler,
 }

@@ -2,7 +2,7 @@
 import json { Json }
 import time
 import server/store
-import ./ranges { Range, Reach }
+import ./ranges { Fit, Range, Reach }
 import ./terms { Feature, FeatureName, Passage, Title }
 
 pub type Label = Text where it.size <= 200 and not it.is_blank(), "must have 1 to 200 bytes"
@@ -31,9 +31,6 @@ pub type Mappings = List<Mapping> where 1 <= it.size <= 128, "must be 1 to 128"
 
 pub data Find { document: Citation, mappings: Mappings }
 
-// A feature with no range is simply `stated`.
-pub type Fit = stated | inside | overlapping | outside
-
 // Returns none unless the mapping has a range exactly if the feature does, and one that can be put
 // in the feature's unit.
 pub fn fit(mapping: Mapping, feature: Feature, reach: Reach) -> Fit? {
@@ -48,11 +45,7 @@ pub fn fit(mapping: Mapping, feature: Feature, reach: Reach) -> Fit? {
 
   match (mapping.range, feature.range) {
     (none, none) => :stated
-    (some(disclosed), some(claimed)) => match try ranges.compare(disclosed, claimed, reach) {
-      :inside => :inside
-      :overlapping => :overlapping
-      :outside => :outside
-    }
+    (some(disclosed), some(claimed)) => ranges.compare(disclosed, claimed, reach)
     else => none
   }
 }

@@ -7,9 +7,9 @@ import server/private_rows { Private }
 import server/verbs { Verbs }
 import ./access { Viewer }
 import ./contests
-import ./evidence { Citation, Find, Fit, Identifiers, Label, Mapping, Mappings }
+import ./evidence { Citation, Find, Identifiers, Label, Mapping, Mappings }
 import ./paging { Paging }
-import ./ranges { Range, Reach }
+import ./ranges { Fit, Range, Reach }
 import ./state { State, database, new_id }
 import ./terms { Passage, Terms, Title }
 

@@ -82,15 +82,18 @@ fn Range.has_possible_ends(self) -> Bool {
 // or 100 wt%, unless it or the claimed range has an end that's past those.
 pub type Reach = bounded | endless
 
-pub type Relation = inside | overlapping | outside
+// How what a document discloses compares with the claim. A feature with no range is simply
+// `stated`.
+pub type Fit = stated | inside | overlapping | outside
 
 // Compares the two exactly. Returns none if the disclosed one can't be put in the claimed one's
 // unit.
-pub fn compare(disclosed: Range, claimed: Range, reach: Reach) -> Relation? {
+pub fn compare(disclosed: Range, claimed: Range, reach: Reach) -> Fit? {
   claim (result is not none) == are_comparable(disclosed, claimed)
-  claim if result is some(relation) {
-    (relation is :inside) == lies_within(disclosed, claimed, reach)
-      and (relation is :outside) == not shares_a_value(disclosed, claimed, reach)
+  claim if result is some(fit) {
+    fit is not :stated
+      and (fit is :inside) == lies_within(disclosed, claimed, reach)
+      and (fit is :outside) == not shares_a_value(disclosed, claimed, reach)
   }
 
   (scale, claimed_scale) = try scales(disclosed.unit, claimed.unit)

@@ -1,6 +1,6 @@
 import ./samples { range_of }
 
-fn against_2_to_5(ends: Str) -> Relation? {
+fn against_2_to_5(ends: Str) -> Fit? {
   compare(range_of(ends), range_of(`"min":2,"max":5`), :bounded)
 }
 
@@ -45,19 +45,19 @@ test "a missing end is 0 or 100 wt% in each of the five units, unless the reach 
 }
 
 test "a missing end has no limit if either range goes past 0 or 100 wt%" {
-  (ends, claimed, relation) = each(
-    (`"max":0`, `"min":0,"max":5`, Relation.inside),
-    (`"max":-0.000001`, `"min":0,"max":5`, Relation.outside),
-    (`"below":2`, `"min":-0.000001,"max":5`, Relation.overlapping),
-    (`"below":2`, `"min":0,"below":100.000001`, Relation.overlapping),
-    (`"below":2`, `"below":0`, Relation.overlapping),
-    (`"above":99`, `"above":100`, Relation.overlapping),
-    (`"above":-1`, `"max":100`, Relation.overlapping),
-    (`"above":0`, `"max":100`, Relation.inside),
-    (`"max":101`, `"min":0`, Relation.overlapping),
+  (ends, claimed, fit) = each(
+    (`"max":0`, `"min":0,"max":5`, Fit.inside),
+    (`"max":-0.000001`, `"min":0,"max":5`, Fit.outside),
+    (`"below":2`, `"min":-0.000001,"max":5`, Fit.overlapping),
+    (`"below":2`, `"min":0,"below":100.000001`, Fit.overlapping),
+    (`"below":2`, `"below":0`, Fit.overlapping),
+    (`"above":99`, `"above":100`, Fit.overlapping),
+    (`"above":-1`, `"max":100`, Fit.overlapping),
+    (`"above":0`, `"max":100`, Fit.inside),
+    (`"max":101`, `"min":0`, Fit.overlapping),
   )
 
-  expect compare(range_of(ends), range_of(claimed), :bounded) == relation
+  expect compare(range_of(ends), range_of(claimed), :bounded) == fit
 }
 
 test "there are values between two neighboring numbers" {
@@ -92,15 +92,15 @@ test "1 wt% is the same in each of the five units" {
 }
 
 test "a difference that six places of the claim's unit can't show still decides the fit" {
-  (ends, relation) = each(
-    (`"min":30000000,"max":50000000.000001`, Relation.overlapping),
-    (`"min":19999999,"max":40000000`, Relation.overlapping),
-    (`"above":49999999.999999`, Relation.overlapping),
-    (`"min":50000001,"max":50000001`, Relation.outside),
-    (`"above":30000000,"below":30000001`, Relation.inside),
+  (ends, fit) = each(
+    (`"min":30000000,"max":50000000.000001`, Fit.overlapping),
+    (`"min":19999999,"max":40000000`, Fit.overlapping),
+    (`"above":49999999.999999`, Fit.overlapping),
+    (`"min":50000001,"max":50000001`, Fit.outside),
+    (`"above":30000000,"below":30000001`, Fit.inside),
   )
 
-  expect compare(range_of(ends, "ppb"), range_of(`"min":2,"max":5`), :bounded) == relation
+  expect compare(range_of(ends, "ppb"), range_of(`"min":2,"max":5`), :bounded) == fit
   expect compare(range_of(`"max":49999999`, "ppb"), range_of(`"below":5`), :bounded) == :inside
 }
 
