@@ -2,8 +2,8 @@
 part chart_rule
 
 import json { Json }
-import ./evidence { Citation, Find, Label }
-import ./ranges { Fit, Range, Reach }
+import ./evidence { Citation, Criterion, Find, Label }
+import ./ranges { Fit, Range }
 import ./report { Coverage, Entry }
 import ./terms { Feature, Passage }
 
@@ -66,17 +66,17 @@ table rank(fit: Fit) -> Int {
 
 // Replaces a feature's quote if the find has a better one. A tie leaves it, so a document's finds
 // have to be offered in the order that it lists them.
-pub fn offer(edit best: Quote?, feature: Feature, reach: Reach, entry: Entry, find: Find) {
-  claim best == old best or (best is some(quote) and quote.is_from(feature, reach, entry, find))
-  claim is_unbeaten(best, feature, reach, entry, find)
+pub fn offer(edit best: Quote?, criterion: Criterion, entry: Entry, find: Find) {
+  claim best == old best or (best is some(quote) and quote.is_from(criterion, entry, find))
+  claim is_unbeaten(best, criterion, entry, find)
   claim if old best is some(held) {
     best is some(quote) and (quote == held or held.loses_to(quote.fit, quote.citation))
   }
 
   citation = entry.ruling.document
   for at, mapping in find.mappings {
-    if mapping.feature != feature.name or not entry.ruling.confirmed.has(at) { continue }
-    fit = evidence.fit(mapping, feature, reach) else panic("a find is checked when it's sealed")
+    if mapping.feature != criterion.feature.name or not entry.ruling.confirmed.has(at) { continue }
+    fit = evidence.fit(mapping, criterion) else panic("a find is checked when it's sealed")
     if best is some(held)
         and (rank(held.fit), held.citation.published) <= (rank(fit), citation.published) {
       continue
@@ -86,7 +86,7 @@ pub fn offer(edit best: Quote?, feature: Feature, reach: Reach, entry: Entry, fi
       passage: mapping.passage,
       location: mapping.location,
       range: mapping.range,
-      converted: evidence.converted(mapping, feature, reach),
+      converted: evidence.converted(mapping, criterion),
       fit,
       find: entry.find,
       searcher: entry.searcher,

@@ -33,17 +33,17 @@ spec fn is_confirmed(at: Size, feature: Feature, entry: Entry, find: Find) -> Bo
 }
 
 // Whether it's word for word one of the find's confirmed mappings for the feature.
-pub spec fn Quote.is_from(self, feature: Feature, reach: Reach, entry: Entry, find: Find) -> Bool {
+pub spec fn Quote.is_from(self, criterion: Criterion, entry: Entry, find: Find) -> Bool {
   @find == entry.find
     and @searcher == entry.searcher
     and @citation == entry.ruling.document
     and any at, mapping in find.mappings {
-      is_confirmed(at, feature, entry, find)
+      is_confirmed(at, criterion.feature, entry, find)
         and @passage == mapping.passage
         and @location == mapping.location
         and @range == mapping.range
-        and evidence.fit(mapping, feature, reach) == @fit
-        and evidence.converted(mapping, feature, reach) == @converted
+        and evidence.fit(mapping, criterion) == @fit
+        and evidence.converted(mapping, criterion) == @converted
     }
 }
 
@@ -59,17 +59,11 @@ pub spec fn Quote.loses_to(self, fit: Fit, citation: Citation) -> Bool {
 }
 
 // Whether there's a quote if the find has a confirmed mapping for the feature, and none beats it.
-pub spec fn is_unbeaten(
-  best: Quote?,
-  feature: Feature,
-  reach: Reach,
-  entry: Entry,
-  find: Find,
-) -> Bool {
+pub spec fn is_unbeaten(best: Quote?, criterion: Criterion, entry: Entry, find: Find) -> Bool {
   every at, mapping in find.mappings {
-    if is_confirmed(at, feature, entry, find) {
+    if is_confirmed(at, criterion.feature, entry, find) {
       best is some(quote)
-        and evidence.fit(mapping, feature, reach) is some(fit)
+        and evidence.fit(mapping, criterion) is some(fit)
         and not quote.loses_to(fit, entry.ruling.document)
     }
   }

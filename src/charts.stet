@@ -100,7 +100,7 @@ fn quotes_in(state: State, viewer: Viewer, terms: Terms, document: Document) -> 
         is_right(quotes[i], state, viewer, terms, i, document.finds[..done])
       }
 
-      chart.offer(edit quotes[at], feature, viewer.contest.reach(), entry, find)
+      chart.offer(edit quotes[at], viewer.contest.criterion(feature), entry, find)
     }
   }
 
@@ -118,11 +118,12 @@ spec fn is_right(
   finds: [Text],
 ) -> Bool {
   feature = terms.features.get(at) else return false
+  criterion = viewer.contest.criterion(feature)
   is_genuine = if best is some(quote) {
     finds.has(quote.find)
       and access.stored_entry(state, viewer, quote.find) is some(entry)
       and access.stored_find(state, viewer, quote.find) is some(find)
-      and quote.is_from(feature, viewer.contest.reach(), entry, find)
+      and quote.is_from(criterion, entry, find)
       and quote.citation.published < terms.cutoff
   } else {
     true
@@ -131,6 +132,6 @@ spec fn is_right(
   is_genuine and every id in finds {
     access.stored_entry(state, viewer, id) is some(entry)
       and access.stored_find(state, viewer, id) is some(find)
-      and chart.is_unbeaten(best, feature, viewer.contest.reach(), entry, find)
+      and chart.is_unbeaten(best, criterion, entry, find)
   }
 }

@@ -4,7 +4,7 @@ import ./chart { Status }
 import ./evidence { Citation, Find, Mapping }
 import ./ranges { Fit, Range }
 import ./samples {
-  acid, amount_inside, amount_outside, amount_overlapping, gum, paper, tied_descaler,
+  acid, amount_inside, amount_outside, amount_overlapping, criteria, gum, paper, tied_descaler,
 }
 import ./schedule { Contest }
 import ./state { Seat }
@@ -82,13 +82,8 @@ fn ruled(samples: [Sample]) -> State {
     find = sample.find(id)
     positions = List.filled_by(sample.passages.size, at => Size(at)).reversed()
     confirmed = positions.filter(at => sample.passages[at].is_confirmed)
-    ruling = evidence.rule_on(
-      terms.features,
-      :bounded,
-      find,
-      confirmed,
-      sample.citation(sample.year),
-    ) else panic("those exist")
+    ruling = evidence.rule_on(criteria(terms), find, confirmed, sample.citation(sample.year))
+      else panic("those exist")
     state.finds.put(("c", "{id}"), Private(sample.searcher(), find))
     state.rulings.put(("c", "{id}"), Private("c", ruling))
   }

@@ -31,37 +31,40 @@ pub type Mappings = List<Mapping> where 1 <= it.size <= 128, "must be 1 to 128"
 
 pub data Find { document: Citation, mappings: Mappings }
 
+// A feature as its contest judges it, from `Contest.criterion`.
+pub data Criterion { feature: read Feature, reach: Reach = :bounded }
+
 // Returns none unless the mapping has a range exactly if the feature does, and one that can be put
-// in the feature's unit.
-pub fn fit(mapping: Mapping, feature: Feature, reach: Reach) -> Fit? {
-  claim match (mapping.range, feature.range) {
+// in the feature's unit. That's the same in every contest.
+pub fn fit(mapping: Mapping, criterion: Criterion) -> Fit? {
+  claim match (mapping.range, criterion.feature.range) {
     (none, none) => result == :stated
     (some(disclosed), some(claimed)) if ranges.are_comparable(disclosed, claimed) => result
         is some(:inside | :overlapping | :outside)
-      and (result == :inside) == ranges.lies_within(disclosed, claimed, reach)
-      and (result == :outside) == not ranges.shares_a_value(disclosed, claimed, reach)
+      and (result == :inside) == ranges.lies_within(disclosed, claimed, criterion.reach)
+      and (result == :outside) == not ranges.shares_a_value(disclosed, claimed, criterion.reach)
     else => result is none
   }
 
-  match (mapping.range, feature.range) {
+  match (mapping.range, criterion.feature.range) {
     (none, none) => :stated
-    (some(disclosed), some(claimed)) => ranges.compare(disclosed, claimed, reach)
+    (some(disclosed), some(claimed)) => ranges.compare(disclosed, claimed, criterion.reach)
     else => none
   }
 }
 
 // Returns the mapping's range in its feature's unit, if it was sent in another. It has to have a
 // fit.
-pub fn converted(mapping: Mapping, feature: Feature, reach: Reach) -> Range? {
-  claim match (mapping.range, feature.range) {
+pub fn converted(mapping: Mapping, criterion: Criterion) -> Range? {
+  claim match (mapping.range, criterion.feature.range) {
     (some(disclosed), some(claimed)) if disclosed.unit != claimed.unit => result is some(shown)
       and shown.unit == claimed.unit
       and shown.is_close_to(disclosed)
-      and shown.is_fair_to(disclosed, claimed, reach)
+      and shown.is_fair_to(disclosed, claimed, criterion.reach)
     else => result is none
   }
 
-  ranges.convert(try mapping.range, try feature.range, reach)
+  ranges.convert(try mapping.range, try criterion.feature.range, criterion.reach)
 }
 
 // How well a document supports one feature. Only `full` covers it.
@@ -75,36 +78,36 @@ pub fn better(a: Support, b: Support) -> Support {
   if b.halves > a.halves { b } else { a }
 }
 
-pub spec fn describes_wholly(mapping: Mapping, feature: Feature, reach: Reach) -> Bool {
-  mapping.feature == feature.name and match (mapping.range, feature.range) {
+pub spec fn describes_wholly(mapping: Mapping, criterion: Criterion) -> Bool {
+  mapping.feature == criterion.feature.name and match (mapping.range, criterion.feature.range) {
     (none, none) => true
-    (some(disclosed), some(claimed)) =>
-      ranges.are_comparable(disclosed, claimed) and ranges.lies_within(disclosed, claimed, reach)
+    (some(disclosed), some(claimed)) => ranges.are_comparable(disclosed, claimed)
+      and ranges.lies_within(disclosed, claimed, criterion.reach)
     else => false
   }
 }
 
-pub spec fn overlaps(mapping: Mapping, feature: Feature, reach: Reach) -> Bool {
-  mapping.feature == feature.name
+pub spec fn overlaps(mapping: Mapping, criterion: Criterion) -> Bool {
+  mapping.feature == criterion.feature.name
     and mapping.range is some(disclosed)
-    and feature.range is some(claimed)
+    and criterion.feature.range is some(claimed)
     and ranges.are_comparable(disclosed, claimed)
-    and ranges.shares_a_value(disclosed, claimed, reach)
+    and ranges.shares_a_value(disclosed, claimed, criterion.reach)
 }
 
 // Returns the best support that any confirmed mapping gives. Two ranges that each overlap are never
 // added up into one that covers.
-fn support_for(feature: Feature, reach: Reach, mappings: [Mapping], confirmed: [Size]) -> Support {
+fn support_for(criterion: Criterion, mappings: [Mapping], confirmed: [Size]) -> Support {
   require confirmed.all(at => at < mappings.size)
-  claim (result is :full) == any at in confirmed { describes_wholly(mappings[at], feature, reach) }
+  claim (result is :full) == any at in confirmed { describes_wholly(mappings[at], criterion) }
   claim if result is not :full {
-    (result is :partial) == any at in confirmed { overlaps(mappings[at], feature, reach) }
+    (result is :partial) == any at in confirmed { overlaps(mappings[at], criterion) }
   }
 
   var best = Support.nothing
   for at in confirmed {
-    if mappings[at].feature != feature.name { continue }
-    match fit(mappings[at], feature, reach) {
+    if mappings[at].feature != criterion.feature.name { continue }
+    match fit(mappings[at], criterion) {
       some(:stated | :inside) => return :full
       some(:overlapping) => best = :partial
       some(:outside) | none => {}
@@ -127,14 +130,14 @@ pub Ruling is store.Row
 pub Ruling is Equal
 
 // Whether the ruling supports each feature just as far as the find's confirmed mappings do.
-pub spec fn Ruling.follows(self, features: [Feature], reach: Reach, find: Find) -> Bool {
-  @support.size == features.size and every i, feature in features {
+pub spec fn Ruling.follows(self, criteria: [Criterion], find: Find) -> Bool {
+  @support.size == criteria.size and every i, criterion in criteria {
     is_full = any at in @confirmed {
-      find.mappings.get(at) is some(mapping) and describes_wholly(mapping, feature, reach)
+      find.mappings.get(at) is some(mapping) and describes_wholly(mapping, criterion)
     }
 
     is_partial = any at in @confirmed {
-      find.mappings.get(at) is some(mapping) and overlaps(mapping, feature, reach)
+      find.mappings.get(at) is some(mapping) and overlaps(mapping, criterion)
     }
 
     (@support[i] is :full) == is_full and (@support[i] is :partial) == (is_partial and not is_full)
@@ -143,8 +146,7 @@ pub spec fn Ruling.follows(self, features: [Feature], reach: Reach, find: Find) 
 
 // Returns none if a position isn't that of one of the mappings.
 pub fn rule_on(
-  features: [Feature],
-  reach: Reach,
+  criteria: [Criterion],
   find: Find,
   confirmed: [Size],
   correction: Citation? = none,
@@ -156,11 +158,11 @@ pub fn rule_on(
     ruling.document == (correction else find.document)
       and ruling.family == family
       and ruling.confirmed == confirmed
-      and ruling.follows(features, reach, find)
+      and ruling.follows(criteria, find)
   }
 
   if confirmed.any(at => at >= find.mappings.size) { return none }
-  support = features.map(feature => support_for(feature, reach, find.mappings, confirmed))
+  support = criteria.map(criterion => support_for(criterion, find.mappings, confirmed))
   Ruling { document: correction else find.document, confirmed, support, note, family }
 }
 

@@ -1,11 +1,10 @@
-import ./samples { acid, amount_inside, descaler, gum, measured, paper }
+import ./samples { acid, amount_inside, criteria, descaler, gum, measured, paper }
 
 fn support(mappings: [Text], confirmed: [Size]) -> List<Support>? {
-  features = descaler.terms().features
+  terms = descaler.terms()
   decoded = mappings.map(mapping => json.decode<Mapping>(mapping))
   rule_on(
-    features,
-    :bounded,
+    criteria(terms),
     Find { document: json.decode<Citation>(paper("A")), mappings: decoded },
     confirmed,
   )?.support

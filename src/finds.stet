@@ -7,9 +7,10 @@ import server/private_rows { Private }
 import server/verbs { Verbs }
 import ./access { Viewer }
 import ./contests
-import ./evidence { Citation, Find, Identifiers, Label, Mapping, Mappings }
+import ./evidence { Citation, Criterion, Find, Identifiers, Label, Mapping, Mappings }
 import ./paging { Paging }
-import ./ranges { Fit, Range, Reach }
+import ./ranges { Fit, Range }
+import ./schedule { Contest }
 import ./state { State, database, new_id }
 import ./terms { Passage, Terms, Title }
 
@@ -65,7 +66,7 @@ fn describe(state: State, viewer: Viewer, terms: Terms, id: Str) -> FindResponse
     every at, shown in result.mappings {
       sent.mappings.get(at) is some(mapping)
         and terms.feature(mapping.feature) is some(feature)
-        and evidence.fit(mapping, feature, viewer.contest.reach()) == shown.fit
+        and evidence.fit(mapping, viewer.contest.criterion(feature)) == shown.fit
     }
   }
 
@@ -75,9 +76,7 @@ fn describe(state: State, viewer: Viewer, terms: Terms, id: Str) -> FindResponse
     id,
     searcher: access.name_of(state, viewer, searcher),
     document: find.document,
-    mappings: find.mappings.map(
-      mapping => describe_mapping(terms, viewer.contest.reach(), mapping)
-    ),
+    mappings: find.mappings.map(mapping => describe_mapping(viewer.contest, terms, mapping)),
     ruling: ruling.map(it => RulingResponse {
       document: it.document,
       confirmed: it.confirmed,
@@ -88,23 +87,24 @@ fn describe(state: State, viewer: Viewer, terms: Terms, id: Str) -> FindResponse
   }
 }
 
-fn describe_mapping(terms: Terms, reach: Reach, mapping: Mapping) -> MappingResponse {
+fn describe_mapping(contest: Contest, terms: Terms, mapping: Mapping) -> MappingResponse {
   claim terms.feature(mapping.feature) is some(claimed)
-    and result.converted == evidence.converted(mapping, claimed, reach)
-    and evidence.fit(mapping, claimed, reach) == result.fit
+    and result.converted == evidence.converted(mapping, contest.criterion(claimed))
+    and evidence.fit(mapping, contest.criterion(claimed)) == result.fit
 
   feature = terms.feature(mapping.feature) else panic("a find is checked when it's sealed")
+  criterion = contest.criterion(feature)
   MappingResponse {
     feature: mapping.feature,
     passage: mapping.passage,
     location: mapping.location,
     range: mapping.range,
-    converted: evidence.converted(mapping, feature, reach),
-    fit: evidence.fit(mapping, feature, reach) else panic("a find is checked when it's sealed"),
+    converted: evidence.converted(mapping, criterion),
+    fit: evidence.fit(mapping, criterion) else panic("a find is checked when it's sealed"),
   }
 }
 
-fn check_mappings(terms: Terms, reach: Reach, mappings: [Mapping]) {
+fn check_mappings(terms: Terms, mappings: [Mapping]) {
   for at, mapping in mappings {
     feature = error.check_field(
       "mappings[{at}].feature",
@@ -114,7 +114,7 @@ fn check_mappings(terms: Terms, reach: Reach, mappings: [Mapping]) {
 
     _ = error.check_field(
       "mappings[{at}].range",
-      evidence.fit(mapping, feature, reach),
+      evidence.fit(mapping, Criterion { feature }),
       "must be in the feature's unit or convert to it, or be left out if the feature has no range",
     )
   }
@@ -128,7 +128,7 @@ fn seal(caller: SignedIn<Text>, request: Request, contest: Str, new: NewFind) ->
     viewer.require_searcher()
     contests.require_open(viewer.contest, tx.now)
     terms = access.terms(state, viewer)
-    check_mappings(terms, viewer.contest.reach(), new.mappings)
+    check_mappings(terms, new.mappings)
     id = new_id(tx.now, access.last_own_find(state, viewer))
     find = Find { document: new.document, mappings: new.mappings }
     state.finds.insert((contest, id), Private(tx.user_id, find))
@@ -235,7 +235,7 @@ fn save_ruling(edit state: State, viewer: Viewer, id: Str, new: NewRuling) {
       and access.stored_ruling(state, viewer, id) is some(ruling)
       and new.changes_just_what_it_sends(last?.document else find.document, ruling.document)
       and ruling.confirmed == new.confirmed
-      and ruling.follows(terms.features, viewer.contest.reach(), find)
+      and ruling.follows(terms.features.map(it => viewer.contest.criterion(it)), find)
   }
 
   // The label stays as it was, unless the examiner sends another or removes it.
@@ -265,8 +265,7 @@ fn save_ruling(edit state: State, viewer: Viewer, id: Str, new: NewRuling) {
   ruling = error.check_field(
     "confirmed",
     evidence.rule_on(
-      features,
-      viewer.contest.reach(),
+      features.map(it => viewer.contest.criterion(it)),
       find,
       new.confirmed,
       corrected,

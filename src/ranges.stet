@@ -78,8 +78,12 @@ fn Range.has_possible_ends(self) -> Bool {
   (first == -far_step or 0 <= first <= whole_step) and (last == far_step or 0 <= last <= whole_step)
 }
 
-// How far a disclosed amount by weight goes on a side where it has no end. `bounded` is as far as 0
-// or 100 wt%, unless it or the claimed range has an end that's past those.
+// How far a disclosed amount by weight goes on a side where it has no end.
+//
+// `bounded` is the rule: as far as 0 or 100 wt%, unless it or the claimed range has an end that's
+// past those. `endless` gives it no limit, and is only for contests that were closed before that
+// rule came in. Their rulings have saved the support that it gave, so their fits and charts have to
+// go on being judged that way, or they would disagree with their reports.
 pub type Reach = bounded | endless
 
 // How what a document discloses compares with the claim. A feature with no range is simply
@@ -88,7 +92,7 @@ pub type Fit = stated | inside | overlapping | outside
 
 // Compares the two exactly. Returns none if the disclosed one can't be put in the claimed one's
 // unit.
-pub fn compare(disclosed: Range, claimed: Range, reach: Reach) -> Fit? {
+pub fn compare(disclosed: Range, claimed: Range, reach: Reach = :bounded) -> Fit? {
   claim (result is not none) == are_comparable(disclosed, claimed)
   claim if result is some(fit) {
     fit is not :stated
@@ -137,7 +141,7 @@ pub fn compare(disclosed: Range, claimed: Range, reach: Reach) -> Fit? {
 
 // Returns the disclosed range in the claimed one's unit, or none if it's in that already. It's
 // rounded, so it's only for showing.
-pub fn convert(disclosed: Range, claimed: Range, reach: Reach) -> Range? {
+pub fn convert(disclosed: Range, claimed: Range, reach: Reach = :bounded) -> Range? {
   require compare(disclosed, claimed, reach) is not none
   claim never panics
   claim (result is none) == (disclosed.unit == claimed.unit)

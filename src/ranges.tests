@@ -1,8 +1,6 @@
 import ./samples { range_of }
 
-fn against_2_to_5(ends: Str) -> Fit? {
-  compare(range_of(ends), range_of(`"min":2,"max":5`), :bounded)
-}
+fn against_2_to_5(ends: Str) -> Fit? { compare(range_of(ends), range_of(`"min":2,"max":5`)) }
 
 test "a range or a value within the claim is inside, even at its ends" {
   ends = each(`"min":3,"max":4`, `"min":2,"max":5`, `"min":5,"max":5`, `"above":2,"below":5`)
@@ -20,9 +18,9 @@ test "a range with no value in common is outside" {
 
 test "a claim can leave out an end, or have none" {
   claimed = range_of(`"below":5`)
-  expect compare(range_of(`"max":4`), claimed, :bounded) == :inside
-  expect compare(range_of(`"min":4,"max":5`), claimed, :bounded) == :overlapping
-  expect compare(range_of(`"min":5,"max":5`), claimed, :bounded) == :outside
+  expect compare(range_of(`"max":4`), claimed) == :inside
+  expect compare(range_of(`"min":4,"max":5`), claimed) == :overlapping
+  expect compare(range_of(`"min":5,"max":5`), claimed) == :outside
 }
 
 test "a missing end can still stick out of the claim" {
@@ -33,14 +31,14 @@ test "a missing end can still stick out of the claim" {
     (`"below":20`, `"min":0,"max":50`, "°C"),
   )
 
-  expect compare(range_of(ends, unit), range_of(claimed, unit), :bounded) == :overlapping
+  expect compare(range_of(ends, unit), range_of(claimed, unit)) == :overlapping
 }
 
 test "a missing end is 0 or 100 wt% in each of the five units, unless the reach is endless" {
   (one, all) = (each(one_percent()), each(one_percent()))
   claimed = Range { unit: all.unit, min: 0, max: all.max.map(it => it * 100) }
   disclosed = each(Range { ..one, min: none }, Range { ..one, max: none })
-  expect compare(disclosed, claimed, :bounded) == :inside
+  expect compare(disclosed, claimed) == :inside
   expect compare(disclosed, claimed, :endless) == :overlapping
 }
 
@@ -57,19 +55,19 @@ test "a missing end has no limit if either range goes past 0 or 100 wt%" {
     (`"max":101`, `"min":0`, Fit.overlapping),
   )
 
-  expect compare(range_of(ends), range_of(claimed), :bounded) == fit
+  expect compare(range_of(ends), range_of(claimed)) == fit
 }
 
 test "there are values between two neighboring numbers" {
-  expect compare(range_of(`"below":1.000001`), range_of(`"above":1`), :bounded) == :overlapping
+  expect compare(range_of(`"below":1.000001`), range_of(`"above":1`)) == :overlapping
 }
 
 test "ranges in different units aren't compared, unless both are among the five" {
-  expect compare(Range { unit: "mM", min: 1 }, Range { unit: "MM", min: 1 }, :bounded) is none
+  expect compare(Range { unit: "mM", min: 1 }, Range { unit: "MM", min: 1 }) is none
   other = range_of(`"min":1`, each("vol%", "mg/L", "PPM", "ppm ", "wt %", "%", "ppt", "g/g"))
   by_weight = range_of(`"min":1`, each("wt%", "g/kg", "ppm", "mg/kg", "ppb"))
-  expect compare(other, by_weight, :bounded) is none and compare(by_weight, other, :bounded) is none
-  expect compare(other, other, :bounded) == :inside
+  expect compare(other, by_weight) is none and compare(by_weight, other) is none
+  expect compare(other, other) == :inside
 }
 
 fn exactly(value: Number, unit: Str) -> Range { Range { unit, min: value, max: value } }
@@ -86,9 +84,8 @@ fn one_percent() -> List<Range> {
 
 test "1 wt% is the same in each of the five units" {
   (disclosed, claimed) = (each(one_percent()), each(one_percent()))
-  expect compare(disclosed, claimed, :bounded) == :inside
-  expect convert(disclosed, claimed, :bounded)
-    == if disclosed == claimed { none } else { some(claimed) }
+  expect compare(disclosed, claimed) == :inside
+  expect convert(disclosed, claimed) == if disclosed == claimed { none } else { some(claimed) }
 }
 
 test "a difference that six places of the claim's unit can't show still decides the fit" {
@@ -100,22 +97,22 @@ test "a difference that six places of the claim's unit can't show still decides 
     (`"above":30000000,"below":30000001`, Fit.inside),
   )
 
-  expect compare(range_of(ends, "ppb"), range_of(`"min":2,"max":5`), :bounded) == fit
-  expect compare(range_of(`"max":49999999`, "ppb"), range_of(`"below":5`), :bounded) == :inside
+  expect compare(range_of(ends, "ppb"), range_of(`"min":2,"max":5`)) == fit
+  expect compare(range_of(`"max":49999999`, "ppb"), range_of(`"below":5`)) == :inside
 }
 
 test "no end may convert to more than a number can be" {
   (end, sign) = (each(`"min":`, `"above":`, `"max":`, `"below":`), each("", "-"))
   claimed = range_of(`"max":50`, "ppb")
-  expect convert(range_of("{end}{sign}100000"), claimed, :bounded)
+  expect convert(range_of("{end}{sign}100000"), claimed)
     == range_of("{end}{sign}1000000000000", "ppb")
-  expect compare(range_of("{end}{sign}100000.000001"), claimed, :bounded) is none
-  expect compare(range_of("{end}{sign}1000000000000"), claimed, :bounded) is none
-  expect compare(claimed, range_of("{end}{sign}1000000000000"), :bounded) is not none
+  expect compare(range_of("{end}{sign}100000.000001"), claimed) is none
+  expect compare(range_of("{end}{sign}1000000000000"), claimed) is none
+  expect compare(claimed, range_of("{end}{sign}1000000000000")) is not none
 }
 
 fn ppb_against_2_to_5(ends: Str) -> Range? {
-  convert(range_of(ends, "ppb"), range_of(`"min":2,"max":5`), :bounded)
+  convert(range_of(ends, "ppb"), range_of(`"min":2,"max":5`))
 }
 
 test "a converted range has the nearest numbers, with a half going away from 0" {
@@ -143,9 +140,9 @@ test "a converted range is rounded outward if it would be empty, or wrongly look
 
 test "an amount with one end isn't rounded into a claim that it sticks out of" {
   (sent, claimed) = (range_of(`"max":50000001`, "ppb"), range_of(`"min":0,"max":5`))
-  expect convert(sent, claimed, :bounded) == range_of(`"max":5.000001`)
+  expect convert(sent, claimed) == range_of(`"max":5.000001`)
   expect convert(sent, claimed, :endless) == range_of(`"max":5`)
-  expect convert(range_of(`"min":899999999`, "ppb"), range_of(`"min":90,"max":100`), :bounded)
+  expect convert(range_of(`"min":899999999`, "ppb"), range_of(`"min":90,"max":100`))
     == range_of(`"min":89.999999`)
 }
 

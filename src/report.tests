@@ -1,5 +1,7 @@
 import ./evidence { Find, Identifier, Label, Mapping }
-import ./samples { acid, amount_inside, amount_outside, amount_overlapping, descaler, gum }
+import ./samples {
+  acid, amount_inside, amount_outside, amount_overlapping, criteria, descaler, gum,
+}
 import ./terms { Pot }
 
 type Searcher = ann | bo | cy
@@ -53,8 +55,7 @@ fn Sample.entry(self, id: Int) -> Entry {
   confirmed = List.filled_by(5, at => Size(at)).filter(at => is_confirmed[at])
   family: Label? = @label.map(label => "Descalers, part {label}")
   ruling = evidence.rule_on(
-    announced.features,
-    :bounded,
+    criteria(announced),
     Find { document, mappings },
     confirmed,
     family: family,

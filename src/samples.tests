@@ -1,5 +1,6 @@
 // Sample contests and finds for the tests, as a client would send them.
 import json
+import ./evidence { Criterion }
 import ./ranges { Range }
 import ./terms { Terms }
 
@@ -46,6 +47,11 @@ pub fn ContestBody.json(self) -> Text {
 
 pub fn ContestBody.terms(self) -> Terms {
   json.decode<Terms>(@json()) catch _ { panic("those terms are valid") }
+}
+
+// Returns the features as a new contest judges them.
+pub fn criteria(terms: Terms) -> List<Criterion> {
+  terms.features.map(it => Criterion { feature: it })
 }
 
 pub const two_to_five = range_json(`"min":2,"max":5`)

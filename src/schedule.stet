@@ -1,5 +1,7 @@
 // The course of a contest, and when each thing may be done.
+import ./evidence { Criterion }
 import ./ranges { Reach }
+import ./terms { Feature }
 
 // Finds are sealed while it's open, and pooled and ruled on once it's closed, and paid for once
 // it's settled.
@@ -13,10 +15,14 @@ pub data Contest {
   reach_at_closing: Reach = :endless,  // The default is for contests that earlier releases closed.
 }
 
-// Returns how the contest judges an amount with one end. Closing fixes that, since each ruling
-// keeps the support that its mappings gave.
 pub fn Contest.reach(self) -> Reach {
   if @phase is :open { :bounded } else { @reach_at_closing }
+}
+
+pub fn Contest.criterion(self, feature: Feature) -> Criterion {
+  claim result.feature == feature and result.reach == @reach()
+
+  Criterion { feature, reach: @reach() }
 }
 
 pub fn Contest.closed(self) -> Contest {

@@ -130,7 +130,7 @@ test "finds don't change after the deadline or the closing" {
 }
 
 fn add_ruling(edit state: State, find_id: Str) {
-  ruling = evidence.rule_on([], :bounded, titled("A"), [])
+  ruling = evidence.rule_on([], titled("A"), [])
   state.rulings.put(("c", find_id), Private("c", ruling else panic("nothing is confirmed")))
 }
 
