@@ -16,6 +16,7 @@ import ./charts
 import ./contests
 import ./evidence
 import ./finds
+import ./rulings
 import ./secrecy
 import ./settlement
 import ./state { database }
@@ -24,7 +25,7 @@ import ./state { database }
 claim never uses private_rows.read_as except [access.viewer_for, access.read_find]
 
 // So every ruling is made where the claims say what it has to hold.
-claim never uses evidence.rule_on except [finds.save_ruling]
+claim never uses evidence.rule_on except [rulings.save_ruling]
 
 // Every account is made where the join code is checked.
 claim never uses members.sign_up_by_name except [accounts.join]
@@ -33,6 +34,7 @@ fn add_routes(edit router: http.Router<Text>) {
   accounts.add_routes(edit router)
   contests.add_routes(edit router)
   finds.add_routes(edit router)
+  rulings.add_routes(edit router)
   settlement.add_routes(edit router)
   charts.add_routes(edit router)
   router.health("/healthz", () => true)
