@@ -1,7 +1,7 @@
 import json
 import server/private_rows { Private }
 import ./chart { Status }
-import ./evidence { Citation, Find, Mapping }
+import ./evidence { Citation, Correction, Find, Mapping, NewRuling }
 import ./ranges { Fit, Range }
 import ./samples {
   acid, amount_inside, amount_outside, amount_overlapping, criteria, gum, paper, tied_descaler,
@@ -82,8 +82,9 @@ fn ruled(samples: [Sample]) -> State {
     find = sample.find(id)
     positions = List.filled_by(sample.passages.size, at => Size(at)).reversed()
     confirmed = positions.filter(at => sample.passages[at].is_confirmed)
-    ruling = evidence.rule_on(criteria(terms), find, confirmed, sample.citation(sample.year))
-      else panic("those exist")
+    Citation { title, author, published, .. } = sample.citation(sample.year)
+    sent = NewRuling { confirmed, document: Correction { title, author, published } }
+    ruling = evidence.rule_on(criteria(terms), find, sent) else panic("those exist")
     state.finds.put(("c", "{id}"), Private(sample.searcher(), find))
     state.rulings.put(("c", "{id}"), Private("c", ruling))
   }

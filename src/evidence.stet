@@ -1,4 +1,4 @@
-// What a searcher finds, and how it bears on the claim's features.
+// What a searcher finds, how it bears on the claim's features, and the examiner's ruling on it.
 import json { Json }
 import time
 import server/store
@@ -17,6 +17,8 @@ pub data Citation is Json {
   published: time.Date,
   identifiers: Identifiers = [],
 }
+
+pub fn Citation.is_before(self, cutoff: time.Date) -> Bool { @published < cutoff }
 
 // A passage that is said to describe a feature. For a numeric feature, `range` is what it
 // discloses.
@@ -144,26 +146,78 @@ pub spec fn Ruling.follows(self, criteria: [Criterion], find: Find) -> Bool {
   }
 }
 
-// Returns none if a position isn't that of one of the mappings.
+pub type Positions = List<Size> where it.size <= 128, "can't be more than 128"
+
+// Corrects a find's citation, such as its date or the identifiers that link it to other editions.
+pub data Correction {
+  title: Title,
+  author: Label,
+  published: time.Date,
+  identifiers: Identifiers? = none,
+}
+
+// A label, or "" to remove one.
+pub type NewFamily = Text
+  where it.size <= 200 and (it.is_empty() or not it.is_blank()),
+    "must be empty, or have 1 to 200 bytes that aren't all spaces"
+
+// What the examiner sends. Whatever it leaves out of the citation and the label stays as it was.
+pub data NewRuling is Json {
+  confirmed: Positions,
+  document: Correction? = none,
+  family: NewFamily? = none,
+  note: Passage? = none,
+}
+
+// Whether each part of the citation, and the label, is what the examiner sent, or else what it was
+// before: the last ruling's, or the searcher's if there was none.
+pub spec fn Ruling.changes_just_what_was_sent(
+  self,
+  sent: NewRuling,
+  last: Ruling?,
+  find: Find,
+) -> Bool {
+  was = last?.document else find.document
+  @confirmed == sent.confirmed
+    and @document.title == (sent.document?.title else was.title)
+    and @document.author == (sent.document?.author else was.author)
+    and @document.published == (sent.document?.published else was.published)
+    and @document.identifiers == (sent.document?.identifiers else was.identifiers)
+    and match sent.family {
+      none => @family == last?.family
+      some(label) => if label.is_empty() { @family is none } else { @family == label }
+    }
+}
+
+// Returns the ruling that replaces the find's last one, or none if a confirmed position isn't that
+// of one of the mappings.
 pub fn rule_on(
   criteria: [Criterion],
   find: Find,
-  confirmed: [Size],
-  correction: Citation? = none,
-  note: Passage? = none,
-  family: Label? = none,
+  sent: NewRuling,
+  last: Ruling? = none,
 ) -> Ruling? {
-  claim (result is not none) == every at in confirmed { at < find.mappings.size }
+  claim (result is not none) == every at in sent.confirmed { at < find.mappings.size }
   claim if result is some(ruling) {
-    ruling.document == (correction else find.document)
-      and ruling.family == family
-      and ruling.confirmed == confirmed
-      and ruling.follows(criteria, find)
+    ruling.changes_just_what_was_sent(sent, last, find) and ruling.follows(criteria, find)
   }
 
-  if confirmed.any(at => at >= find.mappings.size) { return none }
-  support = criteria.map(criterion => support_for(criterion, find.mappings, confirmed))
-  Ruling { document: correction else find.document, confirmed, support, note, family }
+  if sent.confirmed.any(at => at >= find.mappings.size) { return none }
+  current = last?.document else find.document
+  Ruling {
+    document: sent.document.map(correction => correction.applied_to(current)) else current,
+    confirmed: sent.confirmed,
+    support: criteria.map(criterion => support_for(criterion, find.mappings, sent.confirmed)),
+    note: sent.note,
+    family: match sent.family {
+      none => last?.family
+      some("") => none
+      some(label) => label
+    },
+  }
 }
 
-pub fn Citation.is_before(self, cutoff: time.Date) -> Bool { @published < cutoff }
+fn Correction.applied_to(self, current: Citation) -> Citation {
+  identifiers = @identifiers else current.identifiers
+  Citation { title: @title, author: @author, published: @published, identifiers }
+}

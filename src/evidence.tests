@@ -3,11 +3,8 @@ import ./samples { acid, amount_inside, criteria, descaler, gum, measured, paper
 fn support(mappings: [Text], confirmed: [Size]) -> List<Support>? {
   terms = descaler.terms()
   decoded = mappings.map(mapping => json.decode<Mapping>(mapping))
-  rule_on(
-    criteria(terms),
-    Find { document: json.decode<Citation>(paper("A")), mappings: decoded },
-    confirmed,
-  )?.support
+  find = Find { document: json.decode<Citation>(paper("A")), mappings: decoded }
+  rule_on(criteria(terms), find, NewRuling { confirmed })?.support
 }
 
 test "only confirmed mappings give support" {

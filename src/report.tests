@@ -1,4 +1,4 @@
-import ./evidence { Find, Identifier, Label, Mapping }
+import ./evidence { Find, Identifier, Mapping, NewRuling }
 import ./samples {
   acid, amount_inside, amount_outside, amount_overlapping, criteria, descaler, gum,
 }
@@ -53,13 +53,9 @@ fn Sample.entry(self, id: Int) -> Entry {
 
   mappings = texts.map(text => json.decode<Mapping>(text))
   confirmed = List.filled_by(5, at => Size(at)).filter(at => is_confirmed[at])
-  family: Label? = @label.map(label => "Descalers, part {label}")
-  ruling = evidence.rule_on(
-    criteria(announced),
-    Find { document, mappings },
-    confirmed,
-    family: family,
-  ) else panic("those exist")
+  sent = NewRuling { confirmed, family: @label.map(label => "Descalers, part {label}") }
+  ruling = evidence.rule_on(criteria(announced), Find { document, mappings }, sent)
+    else panic("those exist")
   Entry { find: "{id}", searcher: @searcher.name, ruling }
 }
 

@@ -1,7 +1,7 @@
 // These tests break each rule in `State.rules` on purpose. The routes never do, so nothing else
 // would notice if a rule were weakened or removed.
 import json
-import ./evidence { Citation, Mapping }
+import ./evidence { Citation, Mapping, NewRuling }
 import ./ranges { Reach }
 import ./samples { acid, descaler, paper }
 import ./schedule { Phase }
@@ -130,7 +130,7 @@ test "finds don't change after the deadline or the closing" {
 }
 
 fn add_ruling(edit state: State, find_id: Str) {
-  ruling = evidence.rule_on([], titled("A"), [])
+  ruling = evidence.rule_on([], titled("A"), NewRuling { confirmed: [] })
   state.rulings.put(("c", find_id), Private("c", ruling else panic("nothing is confirmed")))
 }
 
