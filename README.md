@@ -176,7 +176,7 @@ The proofs are about calls that return, and take Stet's store and libraries as g
 code that decides. That each route hands it the real caller and what was sent, and replies with its
 answer, is only tested. A contest that an earlier release settled keeps that release's report.
 src/report_rule.stet and src/reward_rule.stet say exactly what a report has to hold, and
-src/chart_rule.stet does that for a chart.
+src/claim_chart_rule.stet does that for a chart.
 
 **Rulings and the cutoff**
 - A ruling's citation changes only in the parts that the examiner sends. The rest stays as in the last

@@ -3,7 +3,7 @@ import error
 import server/http { Request, Response, SignedIn }
 import server/verbs { Verbs }
 import ./access { Viewer }
-import ./chart { Chart, Quote }
+import ./claim_chart { Chart, Quote }
 import ./report { Document, Findings }
 import ./settlement { ReportResponse }
 import ./state { State, database }
@@ -53,21 +53,21 @@ fn describe(state: State, viewer: Viewer, report: ReportResponse, numbers: [Size
   claim access.stored_terms(state, viewer) is some(stored) and every at, row in result.rows {
     every column, cell in row.cells {
       report.findings.value.documents.get(numbers[column]) is some(document)
-        and is_right(cell.quote, state, viewer, stored, at, document.finds)
+        and is_best_quote(cell.quote, state, viewer, stored, at, document.finds)
     }
   }
 
   findings = report.findings.value
   terms = access.terms(state, viewer)
   quotes = numbers.map(number => quotes_in(state, viewer, terms, findings.documents[number]))
-  chart.draw(findings.features, numbers, quotes, report.is_final)
+  claim_chart.draw(findings.features, numbers, quotes, report.is_final)
 }
 
 fn chosen(findings: Findings, choice: Choice) -> List<Size> {
   list = choice.documents else return findings.covering_sets.first() else []
   error.check_field(
     "documents",
-    chart.parse_numbers(list, findings.documents.size),
+    claim_chart.parse_numbers(list, findings.documents.size),
     "must be 1 to 64 different numbers of the report's documents, with commas between them",
   )
 }
@@ -76,13 +76,15 @@ fn chosen(findings: Findings, choice: Choice) -> List<Size> {
 // may have more of them than fit in a request's memory.
 fn quotes_in(state: State, viewer: Viewer, terms: Terms, document: Document) -> List<Quote?> {
   claim result.size == terms.features.size
-  claim every at, best in result { is_right(best, state, viewer, terms, at, document.finds) }
+  claim every at, best in result {
+    is_best_quote(best, state, viewer, terms, at, document.finds)
+  }
 
   var quotes = List<Quote?>.filled(terms.features.size, none)
   for done, id in document.finds {
     invariant quotes.size == terms.features.size
     invariant every at, best in quotes {
-      is_right(best, state, viewer, terms, at, document.finds[..done])
+      is_best_quote(best, state, viewer, terms, at, document.finds[..done])
     }
 
     entry = access.entry(state, viewer, id)
@@ -93,14 +95,14 @@ fn quotes_in(state: State, viewer: Viewer, terms: Terms, document: Document) -> 
     for at, feature in terms.features {
       invariant quotes.size == terms.features.size
       invariant every i in 0..at {
-        is_right(quotes[i], state, viewer, terms, i, document.finds[..done + 1])
+        is_best_quote(quotes[i], state, viewer, terms, i, document.finds[..done + 1])
       }
 
       invariant every i in at..quotes.size {
-        is_right(quotes[i], state, viewer, terms, i, document.finds[..done])
+        is_best_quote(quotes[i], state, viewer, terms, i, document.finds[..done])
       }
 
-      chart.offer(edit quotes[at], viewer.contest.criterion(feature), entry, find)
+      claim_chart.offer(edit quotes[at], viewer.contest.criterion(feature), entry, find)
     }
   }
 
@@ -109,7 +111,7 @@ fn quotes_in(state: State, viewer: Viewer, terms: Terms, document: Document) -> 
 
 // Whether `best` is the best of these stored finds' confirmed mappings for a feature, or none if
 // they have none. It has to be from an edition that was ruled to be before the cutoff.
-spec fn is_right(
+spec fn is_best_quote(
   best: Quote?,
   state: State,
   viewer: Viewer,
@@ -132,6 +134,6 @@ spec fn is_right(
   is_genuine and every id in finds {
     access.stored_entry(state, viewer, id) is some(entry)
       and access.stored_find(state, viewer, id) is some(find)
-      and chart.is_unbeaten(best, criterion, entry, find)
+      and claim_chart.is_unbeaten(best, criterion, entry, find)
   }
 }

@@ -1,6 +1,6 @@
 import json
 import server/private_rows { Private }
-import ./chart { Status }
+import ./claim_chart { Status }
 import ./evidence { Citation, Correction, Find, Mapping, NewRuling }
 import ./ranges { Fit, Range }
 import ./samples {
@@ -99,8 +99,8 @@ fn charted(state: State) -> (ReportResponse, Chart) {
   (report, describe(state, access.viewer_for(state, "bo", "c"), report, numbers))
 }
 
-// The model is written from the ticket's words, and only asks the report which finds are a
-// document.
+// The model is written from README.md's and NOTES.md's words, and only asks the report which finds
+// are a document.
 test "a chart matches the plain model" (samples: Samples) {
   (report, drawn) = charted(ruled(samples))
   findings = report.findings.value

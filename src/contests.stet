@@ -8,8 +8,9 @@ import server/verbs { Verbs }
 import ./access { Viewer }
 import ./paging { Paging }
 import ./schedule { Contest, Phase }
-import ./state { Seat, State, database, new_id }
+import ./state { Seat, State, database }
 import ./terms { Features, Pot, Terms, Title, Wording }
+import ./ids
 
 pub fn add_routes(edit router: http.Router<Text>) {
   router.write("POST /contests", create)
@@ -55,7 +56,7 @@ fn create(caller: SignedIn<Text>, request: Request, new: NewContest) -> Response
     contest = Contest { examiner: tx.user_id, deadline }
     error.check(contest.takes_finds(tx.now), "the deadline has already passed")
     own = state.contests.all_with_key(it => it.examiner, tx.user_id)
-    id = new_id(tx.now, own.reversed().limit(1).keys().first())
+    id = ids.new_id(tx.now, own.reversed().limit(1).keys().first())
     state.contests.insert(id, contest)
     state.terms.insert(id, Private(id, Terms { title, patent_claim, features, cutoff, pot }))
     state.seats.insert((id, tx.user_id), Private(id, Seat { name: examiner.name }))

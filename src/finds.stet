@@ -10,8 +10,9 @@ import ./evidence { Citation, Criterion, Find, Label, Mapping, Mappings }
 import ./paging { Paging }
 import ./ranges { Fit, Range }
 import ./schedule { Contest }
-import ./state { State, database, new_id }
+import ./state { State, database }
 import ./terms { Passage, Terms }
+import ./ids
 
 pub fn add_routes(edit router: http.Router<Text>) {
   router.write("POST /contests/:contest/finds", seal)
@@ -127,7 +128,7 @@ fn seal(caller: SignedIn<Text>, request: Request, contest: Str, new: NewFind) ->
     contests.require_open(viewer.contest, tx.now)
     terms = access.terms(state, viewer)
     check_mappings(terms, new.mappings)
-    id = new_id(tx.now, access.last_own_find(state, viewer))
+    id = ids.new_id(tx.now, access.last_own_find(state, viewer))
     find = Find { document: new.document, mappings: new.mappings }
     state.finds.insert((contest, id), Private(tx.user_id, find))
     Created(describe(state, viewer, terms, id)).respond()

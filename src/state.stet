@@ -1,6 +1,5 @@
 // The stored data, and the rules that it follows. Rows are kept in memory, and each change is
 // synced to a log on disk before its response is sent.
-import uuid
 import server/private_rows { Private }
 import server/saved_state { Tx }
 import server/store
@@ -53,15 +52,6 @@ pub type State {
 pub State is store.Tables
 
 pub const database = saved_state.Database<State>.new()
-
-// Returns an id that sorts by time, and after `last` whatever the time. That has to be the caller's
-// own, or the id would show what others have saved, as the counter in `tx.new_id()` does.
-pub fn new_id(now: Moment, last: Text?) -> Text {
-  previous = last.map(id => uuid.parse(id) else panic("every id is a UUID"))
-  var random = Random.bytes(16)
-  random[6] &= 0x07  // This leaves room to count on, without running into the next millisecond.
-  "{uuid.v7_after(previous, now, random)}"
-}
 
 pub State is saved_state.Stored {
   keeps_members = true

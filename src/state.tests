@@ -138,8 +138,8 @@ test "only the examiner rules on a find, while it's under review" {
   var before = with_contest()
   (phase, user, find_id) = (each(Phase.all), each("eve", "ann"), each("f", "missing"))
   set_phase(edit before, phase)
-  is_right = phase is :closed and user == "eve" and find_id == "f"
-  expect allows(before, user, state => add_ruling(edit state, find_id)) == is_right
+  is_allowed = phase is :closed and user == "eve" and find_id == "f"
+  expect allows(before, user, state => add_ruling(edit state, find_id)) == is_allowed
 }
 
 test "a ruling is never removed" {
@@ -172,16 +172,4 @@ test "settling takes a ruling on every find and a report, and is final" {
   expect not allows(before, "eve", state => add_report(edit state, "bo"))
   expect not allows(before, "eve", state => state.reports.remove("c"))
   expect not allows(before, "eve", state => set_phase(edit state, :closed))
-}
-
-test "a searcher's 50 ids from one millisecond sort after earlier ids, and before later ones" {
-  for round in 1..=500 {
-    now = Moment.from_ms(round)
-    var last = new_id(now - 1ms, none)
-    for _ in 0..50 {
-      id = new_id(now, last)
-      expect last < id and uuid.parse(id)?.time() == now
-      last = id
-    }
-  }
 }

@@ -1,5 +1,6 @@
-// What a chart has to say, for the claims in chart.stet and charts.stet. None of this is built.
-part of chart
+// What a chart has to say, for the claims in claim_chart.stet and charts.stet. None of this is
+// built.
+part of claim_chart
 
 // Whether each status is the report's, and just what none of the documents covers is uncovered.
 pub spec fn Chart.agrees_with(self, features: [Coverage]) -> Bool {

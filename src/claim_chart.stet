@@ -1,5 +1,5 @@
 // A claim chart: for each feature, the passage in each chosen document that discloses it.
-part chart_rule
+part claim_chart_rule
 
 import json { Json }
 import ./evidence { Citation, Criterion, Find, Label }
