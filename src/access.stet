@@ -92,8 +92,8 @@ pub fn read_find(state: State, viewer: Viewer, id: Str) -> (Text, Find)? {
 // since the time taken would show how many there are.
 pub fn page_of_finds(state: State, viewer: Viewer, paging: Paging) -> store.Page<Text> {
   if viewer.contest.phase is not :open {
-    pooled = state.finds.all().under(viewer.contest_id())
-    return pooled.page<Text>(paging.from, paging.limit, ((_, id), _) => id)
+    unsealed = state.finds.all().under(viewer.contest_id())
+    return unsealed.page<Text>(paging.from, paging.limit, ((_, id), _) => id)
   }
 
   own = state.finds.all_with_key(it => it.searcher, (viewer.id, viewer.contest_id()))
@@ -117,7 +117,7 @@ pub fn last_own_find(state: State, viewer: Viewer) -> Text? {
   own.keys().map(((_, id)) => copy id).max()
 }
 
-// There are no rulings until the finds are pooled, so everyone who takes part may see them.
+// There are no rulings until the finds are unsealed, so everyone who takes part may see them.
 pub fn ruling(state: State, viewer: Viewer, find_id: Str) -> Ruling? {
   stored = try state.rulings.get((viewer.contest_id(), find_id))
   stored.read(viewer.reader) else panic("a ruling belongs to its contest")

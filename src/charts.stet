@@ -89,7 +89,7 @@ fn quotes_in(state: State, viewer: Viewer, terms: Terms, document: Document) -> 
 
     entry = access.entry(state, viewer, id)
     if not entry.ruling.document.is_before(terms.cutoff) { panic("a report lists no late edition") }
-    (_, find) = access.read_find(state, viewer, id) else panic("a report's finds are pooled")
+    (_, find) = access.read_find(state, viewer, id) else panic("a report's finds are unsealed")
     prove access.stored_entry(state, viewer, id) == entry
       and access.stored_find(state, viewer, id) == find
     for at, feature in terms.features {

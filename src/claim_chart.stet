@@ -2,7 +2,7 @@
 part claim_chart_rule
 
 import json { Json }
-import ./evidence { Citation, Criterion, Find, Label }
+import ./evidence { Citation, Criterion, Find, ShortText }
 import ./ranges { Fit, Range }
 import ./report { Coverage, Entry }
 import ./terms { Feature, Passage }
@@ -13,7 +13,7 @@ const max_documents = 64
 // in.
 pub data Quote {
   passage: Passage,
-  location: Label?,
+  location: ShortText?,
   range: Range?,
   converted: Range?,
   fit: Fit,

@@ -29,10 +29,10 @@ pub spec fn share_an_identifier(a: Citation, b: Citation) -> Bool {
 }
 
 // Whether every two editions that are linked are in the same group.
-pub spec fn follows_links(editions: [Edition], labels: [Size]) -> Bool {
-  labels.size == editions.size and every i in 0..editions.size {
+pub spec fn follows_links(editions: [Edition], groups: [Size]) -> Bool {
+  groups.size == editions.size and every i in 0..editions.size {
     every j in 0..editions.size {
-      if are_linked(editions[i], editions[j]) { labels[i] == labels[j] }
+      if are_linked(editions[i], editions[j]) { groups[i] == groups[j] }
     }
   }
 }
@@ -62,7 +62,7 @@ pub fn merge(editions: [Edition]) -> List<Size> {
   numbered(first_editions(keys))
 }
 
-// Whether positions with the same label in `fine` always have the same one in `coarse`.
+// Whether positions with the same group in `fine` always have the same one in `coarse`.
 pub spec fn refines(fine: [Size], coarse: [Size]) -> Bool {
   fine.size == coarse.size and every i in 0..fine.size {
     every j in 0..fine.size {
@@ -87,11 +87,11 @@ pub spec fn is_merging(editions: [Edition], numbers: [Size]) -> Bool {
   }
 }
 
-spec fn follows_keys(keys: [List<Key>], labels: [Size]) -> Bool {
-  labels.size == keys.size and every i in 0..keys.size {
+spec fn follows_keys(keys: [List<Key>], groups: [Size]) -> Bool {
+  groups.size == keys.size and every i in 0..keys.size {
     every j in 0..keys.size {
       every key in keys[i] {
-        if keys[j].has(key) { labels[i] == labels[j] }
+        if keys[j].has(key) { groups[i] == groups[j] }
       }
     }
   }
@@ -135,14 +135,14 @@ fn first_editions(keys: [List<Key>]) -> List<Size> {
   sets.labels(keys.size)
 }
 
-// Replaces the labels with numbers from 0, in the order that they first appear.
-fn numbered(labels: [Size]) -> List<Size> {
-  claim refines(result, labels) and refines(labels, result)
+// Numbers the groups from 0, in the order that they first appear.
+fn numbered(groups: [Size]) -> List<Size> {
+  claim refines(result, groups) and refines(groups, result)
   claim is_numbered_in_order(result)
 
   var numbers = Map<Size, Size>(), documents = List<Size>()
-  for at, label in labels {
-    invariant documents.size == at and every i in 0..at { numbers.get(labels[i]) == documents[i] }
+  for at, group in groups {
+    invariant documents.size == at and every i in 0..at { numbers.get(groups[i]) == documents[i] }
     invariant every _, number in numbers { number < numbers.size }
     invariant every k, a in numbers {
       every l, b in numbers {
@@ -153,7 +153,7 @@ fn numbered(labels: [Size]) -> List<Size> {
     invariant every number in 0..numbers.size { documents.has(number) }
 
     next_number = numbers.size
-    documents.push(numbers.get_or_insert(label, next_number))
+    documents.push(numbers.get_or_insert(group, next_number))
   }
 
   documents

@@ -5,15 +5,15 @@ import server/store
 import ./ranges { Fit, Range, Reach }
 import ./terms { Feature, FeatureName, Passage, Title }
 
-pub type Label = Text where it.size <= 200 and not it.is_blank(), "must have 1 to 200 bytes"
+pub type ShortText = Text where it.size <= 200 and not it.is_blank(), "must have 1 to 200 bytes"
 pub type Scheme = doi | patent | isbn | arxiv | other
-pub data Identifier { scheme: Scheme, value: Label }
+pub data Identifier { scheme: Scheme, value: ShortText }
 pub type Identifiers = List<Identifier> where it.size <= 16, "can't be more than 16"
 
 // One edition of a document. `author` is its first author or inventor.
 pub data Citation is Json {
   title: Title,
-  author: Label,
+  author: ShortText,
   published: time.Date,
   identifiers: Identifiers = [],
 }
@@ -25,7 +25,7 @@ pub fn Citation.is_before(self, cutoff: time.Date) -> Bool { @published < cutoff
 pub data Mapping is Json {
   feature: FeatureName,
   passage: Passage,
-  location: Label? = none,
+  location: ShortText? = none,
   range: Range? = none,
 }
 
@@ -119,13 +119,16 @@ fn support_for(criterion: Criterion, mappings: [Mapping], confirmed: [Size]) -> 
   best
 }
 
+// The examiner's name for a document. It takes the place of a find's title and author in matching.
+pub type Label = ShortText
+
 // The examiner's decision on a find. It has all that the report needs, and none of the passages.
 pub type Ruling {
   pub readonly document: Citation,      // as the examiner accepted or corrected it
   pub readonly confirmed: List<Size>,   // positions in the find's mappings
   pub readonly support: List<Support>,  // for each of the claim's features
   pub readonly note: Passage?,
-  pub readonly family: Label? = none,  // takes the place of the title and author in matching
+  pub readonly family: Label? = none,
 }
 
 pub Ruling is store.Row
@@ -151,13 +154,13 @@ pub type Positions = List<Size> where it.size <= 128, "can't be more than 128"
 // Corrects a find's citation, such as its date or the identifiers that link it to other editions.
 pub data Correction {
   title: Title,
-  author: Label,
+  author: ShortText,
   published: time.Date,
   identifiers: Identifiers? = none,
 }
 
 // A label, or "" to remove one.
-pub type NewFamily = Text
+pub type NewLabel = Text
   where it.size <= 200 and (it.is_empty() or not it.is_blank()),
     "must be empty, or have 1 to 200 bytes that aren't all spaces"
 
@@ -165,7 +168,7 @@ pub type NewFamily = Text
 pub data NewRuling is Json {
   confirmed: Positions,
   document: Correction? = none,
-  family: NewFamily? = none,
+  family: NewLabel? = none,
   note: Passage? = none,
 }
 

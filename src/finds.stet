@@ -6,7 +6,7 @@ import server/private_rows { Private }
 import server/verbs { Verbs }
 import ./access { Viewer }
 import ./contests
-import ./evidence { Citation, Criterion, Find, Label, Mapping, Mappings }
+import ./evidence { Citation, Criterion, Find, Label, Mapping, Mappings, ShortText }
 import ./paging { Paging }
 import ./ranges { Fit, Range }
 import ./schedule { Contest }
@@ -24,7 +24,7 @@ pub fn add_routes(edit router: http.Router<Text>) {
 pub data MappingResponse {
   feature: Text,
   passage: Text,
-  location: Label?,
+  location: ShortText?,
   range: Range?,
   converted: Range?,
   fit: Fit,

@@ -1,5 +1,5 @@
 import ./editions { Edition, cite, merge }
-import ./evidence { Label, Scheme }
+import ./evidence { Scheme, ShortText }
 import ./spelling { chars_in, invisible_chars, with_char }
 
 fn are_merged(scheme: Scheme, first: Str, second: Str) -> Bool {
@@ -176,7 +176,7 @@ test "an identifier matches itself exactly if it has a digit or is an `other`" (
   expect are_merged(scheme, with_digit, with_digit)
 }
 
-test "any identifier with an ASCII digit matches itself" (scheme: Scheme, value: Label) {
+test "any identifier with an ASCII digit matches itself" (scheme: Scheme, value: ShortText) {
   if scheme is :other or value.bytes.any(byte => byte.is_digit()) {
     expect are_merged(scheme, value, value)
   }

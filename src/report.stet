@@ -59,19 +59,19 @@ pub fn build(terms: Terms, searchers: [Text], entries: [Entry]) -> Report {
   claim follows_from(result.findings, terms, searchers, entries)
   claim lists_exclusions(result.excluded, terms, entries)
 
-  admitted = entries.filter(entry => exclusion(entry.ruling, terms.cutoff) is none)
+  counted = entries.filter(entry => exclusion(entry.ruling, terms.cutoff) is none)
   excluded = entries.filter_map(entry => {
     Exclusion { find: entry.find, reason: try exclusion(entry.ruling, terms.cutoff) }
   })
 
-  prove every entry in entries { admitted.has(entry) == counts(entry, terms) }
+  prove every entry in entries { counted.has(entry) == counts(entry, terms) }
   prove have_own_ids(entries)
   proof filter_same(
     entries,
     entry => exclusion(entry.ruling, terms.cutoff) is none,
     entry => counts(entry, terms),
   )
-  Report { findings: weigh(terms, searchers, admitted), excluded }
+  Report { findings: weigh(terms, searchers, counted), excluded }
 }
 
 fn exclusion(ruling: Ruling, cutoff: time.Date) -> Reason? {
@@ -82,35 +82,35 @@ fn exclusion(ruling: Ruling, cutoff: time.Date) -> Reason? {
   if ruling.support.all(it => it is :nothing) { :no_support } else { none }
 }
 
-fn weigh(terms: Terms, searchers: [Text], admitted: [Entry]) -> Findings {
-  // A late document can't cover a feature, earn, dilute another's share or link two editions.
-  proved require every entry in admitted { entry.ruling.document.published < terms.cutoff }
-  proved require every entry in admitted { counts(entry, terms) }
-  proved require have_own_ids(admitted)
+fn weigh(terms: Terms, searchers: [Text], counted: [Entry]) -> Findings {
+  // A late find doesn't count, so it can't cover a feature, earn, dilute another's share or link
+  // two editions.
+  proved require every entry in counted { counts(entry, terms) }
+  proved require have_own_ids(counted)
 
   claim result.award.pot == terms.pot
   claim every document in result.documents {
     every id in document.finds {
-      any entry in admitted { entry.find == id }
+      any entry in counted { entry.find == id }
     }
   }
 
-  claim lists_what_counts(result.documents, terms, admitted)
-  claim shows_coverage(result, terms, admitted)
+  claim lists_what_counts(result.documents, terms, counted)
+  claim shows_coverage(result, terms, counted)
   claim shows_uncovered(result)
   claim sets_cover(result)
-  claim merges_and_pays(result, terms, searchers, admitted)
-  claim pays_only_finders(result, terms, admitted)
+  claim merges_and_pays(result, terms, searchers, counted)
+  claim pays_only_finders(result, terms, counted)
   claim leaves_unfound(result.award, terms, result.features)
 
-  numbers = editions.merge(admitted.map(entry => entry.edition()))
-  merged = grouped(admitted, numbers)
-  pooled = merged.map(entries => pooled_support(entries, terms.features.size))
-  support = pooled.map(it => attached_support(terms.features, it))
+  numbers = editions.merge(counted.map(entry => entry.edition()))
+  merged = grouped(counted, numbers)
+  combined = merged.map(entries => combined_support(entries, terms.features.size))
+  support = combined.map(it => attached_support(terms.features, it))
   features =
-    List.filled_by(terms.features.size, at => coverage(terms.features[at], at, pooled, support))
+    List.filled_by(terms.features.size, at => coverage(terms.features[at], at, combined, support))
   found = covers.find(support)
-  award = pay(terms, searchers, admitted, numbers, features)
+  award = pay(terms, searchers, counted, numbers, features)
   findings = Findings {
     documents: describe_documents(merged, award),
     uncovered: features.filter(it => it.covered_by.is_empty()).map(it => it.name),
@@ -120,13 +120,13 @@ fn weigh(terms: Terms, searchers: [Text], admitted: [Entry]) -> Findings {
     award,
   }
 
-  proof documents_have_support(findings, terms, admitted, merged, pooled)
-  proof coverage_follows(findings, terms, admitted, pooled, support)
-  proof sets_follow(findings, terms, pooled, support)
-  prove are_numbered(findings.documents, admitted, numbers)
-  proof earned_is_found(findings, terms, admitted, numbers)
-  proof earners_are_finders(findings, terms, admitted, numbers)
-  prove editions.is_merging(editions_of(admitted), numbers)
+  proof documents_have_support(findings, terms, counted, merged, combined)
+  proof coverage_follows(findings, terms, counted, combined, support)
+  proof sets_follow(findings, terms, combined, support)
+  prove are_numbered(findings.documents, counted, numbers)
+  proof earned_is_found(findings, terms, counted, numbers)
+  proof earners_are_finders(findings, terms, counted, numbers)
+  prove editions.is_merging(editions_of(counted), numbers)
   findings
 }
 
@@ -152,19 +152,19 @@ fn grouped(entries: [Entry], numbers: [Size]) -> List<List<Entry>> {
 fn pay(
   terms: Terms,
   searchers: [Text],
-  admitted: [Entry],
+  counted: [Entry],
   numbers: [Size],
   features: [Coverage],
 ) -> Award {
-  require numbers.size == admitted.size
+  require numbers.size == counted.size
   proved require features.size == terms.features.size
   claim result.pot == terms.pot
-  claim pays_for(result, terms, searchers, admitted, numbers, features)
-  claim pays_only_earners(result, admitted, numbers, features)
-  claim leaves_unearned(result, admitted, numbers, features)
+  claim pays_for(result, terms, searchers, counted, numbers, features)
+  claim pays_only_earners(result, counted, numbers, features)
+  claim leaves_unearned(result, counted, numbers, features)
 
-  pool = pool_of(features, admitted, numbers)
-  proof unearned_has_no_earner(pool, admitted, numbers, features)
+  pool = pool_of(features, counted, numbers)
+  proof unearned_has_no_earner(pool, counted, numbers, features)
   reward.divide(terms.pot, searchers, pool)
 }
 
@@ -198,7 +198,7 @@ fn pool_of(features: [Coverage], entries: [Entry], numbers: [Size]) -> Pool {
 }
 
 // Returns a document's support for each feature, which is the best of its editions'.
-fn pooled_support(entries: [Entry], feature_count: Size) -> List<Support> {
+fn combined_support(entries: [Entry], feature_count: Size) -> List<Support> {
   // Overlaps in several editions never add up to a cover.
   claim is_best_of(result, entries, feature_count)
 
@@ -211,8 +211,8 @@ fn pooled_support(entries: [Entry], feature_count: Size) -> List<Support> {
 
 // Takes away a document's support for each feature whose parent it doesn't cover. A parent comes
 // first, so its own tie has been applied by then.
-fn attached_support(features: [Feature], pooled: [Support]) -> List<Support> {
-  claim applies_ties(result, features, pooled)
+fn attached_support(features: [Feature], combined: [Support]) -> List<Support> {
+  claim applies_ties(result, features, combined)
 
   var support = List<Support>()
   for at, feature in features {
@@ -220,27 +220,27 @@ fn attached_support(features: [Feature], pooled: [Support]) -> List<Support> {
       support[parent] is :full and feature.of == features[parent].name
     }
 
-    support.push(if is_attached { pooled[at] } else { :nothing })
+    support.push(if is_attached { combined[at] } else { :nothing })
   }
 
   support
 }
 
-// `pooled` has each document's support before ties are applied, and `attached` has it afterward.
+// `combined` has each document's support before ties are applied, and `attached` has it afterward.
 fn coverage(
   feature: Feature,
   at: Size,
-  pooled: [List<Support>],
+  combined: [List<Support>],
   attached: [List<Support>],
 ) -> Coverage {
-  claim lists_support(result, feature, at, pooled, attached)
+  claim lists_support(result, feature, at, combined, attached)
 
   var covered_by = List<Size>(), overlapped_by = List<Size>(), detached_in = List<Size>()
   for number, support in attached {
     match support[at] {
       :full => covered_by.push(number)
       :partial => overlapped_by.push(number)
-      :nothing => if pooled[number][at] is not :nothing { detached_in.push(number) }
+      :nothing => if combined[number][at] is not :nothing { detached_in.push(number) }
     }
   }
 

@@ -232,14 +232,14 @@ spec fn is_best_of(support: [Support], entries: [Entry], feature_count: Int) -> 
   }
 }
 
-// Whether `attached` is one document's `pooled` support, less each feature whose parent it lacks.
-spec fn applies_ties(attached: [Support], features: [Feature], pooled: [Support]) -> Bool {
+// Whether `attached` is one document's `combined` support, less each feature whose parent it lacks.
+spec fn applies_ties(attached: [Support], features: [Feature], combined: [Support]) -> Bool {
   attached.size == features.size and every at, feature in features {
     is_met = feature.of is none or any parent in 0..at {
       feature.of == features[parent].name and attached[parent] is :full
     }
 
-    if is_met { pooled.get(at) == attached[at] } else { attached[at] is :nothing }
+    if is_met { combined.get(at) == attached[at] } else { attached[at] is :nothing }
   }
 }
 
@@ -247,14 +247,14 @@ spec fn lists_support(
   shown: Coverage,
   feature: Feature,
   at: Int,
-  pooled: [List<Support>],
+  combined: [List<Support>],
   attached: [List<Support>],
 ) -> Bool {
   shown.name == feature.name
     and (shown.detached_in is none) == (feature.of is none)
     and every number: Size {
       support = attached.get(number)?.get(at)
-      is_lost = support == :nothing and pooled.get(number)?.get(at) is some(:partial | :full)
+      is_lost = support == :nothing and combined.get(number)?.get(at) is some(:partial | :full)
       shown.covered_by.has(number) == (support == :full)
         and shown.overlapped_by.has(number) == (support == :partial)
         and shown.detaches(number) == (is_lost and feature.of is not none)

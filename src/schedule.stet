@@ -3,7 +3,7 @@ import ./evidence { Criterion }
 import ./ranges { Reach }
 import ./terms { Feature }
 
-// Finds are sealed while it's open, and pooled and ruled on once it's closed, and paid for once
+// Finds are sealed while it's open, unsealed and ruled on once it's closed, and paid for once
 // it's settled.
 pub type Phase = open | closed | settled
 

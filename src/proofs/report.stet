@@ -36,18 +36,20 @@ proof fn documents_have_support(
   claim is_support_of(findings, terms, entries, support)
 }
 
-// Whether the report lists what's left of each document's `pooled` support once ties are applied.
+// Whether the report lists what's left of each document's `combined` support once ties are applied.
 spec fn lists_attached(
   findings: Findings,
   terms: Terms,
-  pooled: [List<Support>],
+  combined: [List<Support>],
   attached: [List<Support>],
 ) -> Bool {
-  attached.size == pooled.size
+  attached.size == combined.size
     and findings.features.size == terms.features.size
-    and every number, support in attached { applies_ties(support, terms.features, pooled[number]) }
+    and every number, support in attached {
+      applies_ties(support, terms.features, combined[number])
+    }
     and every at, shown in findings.features {
-      lists_support(shown, terms.features[at], at, pooled, attached)
+      lists_support(shown, terms.features[at], at, combined, attached)
     }
 }
 
@@ -55,21 +57,21 @@ proof fn coverage_follows(
   findings: Findings,
   terms: Terms,
   entries: [Entry],
-  pooled: [List<Support>],
+  combined: [List<Support>],
   attached: [List<Support>],
 ) {
-  require is_support_of(findings, terms, entries, pooled)
-  require lists_attached(findings, terms, pooled, attached)
+  require is_support_of(findings, terms, entries, combined)
+  require lists_attached(findings, terms, combined, attached)
   claim shows_coverage(findings, terms, entries)
 }
 
 proof fn sets_follow(
   findings: Findings,
   terms: Terms,
-  pooled: [List<Support>],
+  combined: [List<Support>],
   attached: [List<Support>],
 ) {
-  require lists_attached(findings, terms, pooled, attached)
+  require lists_attached(findings, terms, combined, attached)
   require every set in findings.covering_sets { covers.covers_all(attached, set) }
   require findings.covering_sets.is_empty() == not attached.any(it => it.has(:full))
   claim sets_cover(findings)

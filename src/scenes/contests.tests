@@ -94,7 +94,7 @@ test "only the examiner invites, and only other members" {
 
 // Closing
 
-test "closing pools the finds and fixes them" {
+test "closing unseals the finds and fixes them" {
   with_server(() => {
     Cast { path, eve, ann, bo, .. } = start_contest()
     find = seal(ann, path, paper("A"), [acid])
@@ -134,7 +134,7 @@ test "a deadline ends the search, and the examiner can't close before it" {
   })
 }
 
-test "a find that races the closing is pooled exactly if it was accepted" {
+test "a find that races the closing is unsealed exactly if it was accepted" {
   with_server(() => {
     Cast { path, eve, ann, bo, .. } = start_contest()
     body = find_body(paper("A"), [acid])

@@ -82,9 +82,9 @@ test "each searcher's finds stay in the order that they were sealed, whatever co
     for i, it in searchers { expect listed_titles(it, path) == sealed[i] }
 
     close(eve, path)
-    pooled = listed_titles(eve, path, 7)
+    unsealed = listed_titles(eve, path, 7)
     for i, it in searchers {
-      expect pooled.filter(title => title.starts_with(it.name)) == sealed[i]
+      expect unsealed.filter(title => title.starts_with(it.name)) == sealed[i]
     }
   })
 }
