@@ -8,23 +8,22 @@ part of identifiers
 // matches by its first id, and an id with a slip in it still matches its other versions.
 fn normal_arxiv(value: Str) -> Text? {
   lower = value.lower_ascii()
-  var issued = List<Text>()
+  var issued = List<Text>(), first_word: Text? = none
   for candidate in candidates_in(lower) {
     if candidate.as_issued() is some(id) { issued.push_unique(id) }
+    if first_word is none { first_word = candidate.as_word() }
   }
 
-  if issued.size == 1 { return issued.pop() }
-  for candidate in candidates_in(lower) {
-    if candidate.as_word() is some(id) { return id }
-  }
-
-  none
+  if issued.size == 1 { issued.pop() } else { first_word }
 }
 
-// A number that has the shape of an id, and the text on either side of it. The new style is four
-// digits, a full stop and more digits, and the old style is seven digits after a slash.
+// A number that has the shape of an id, and the text on either side of it.
 type Candidate { style: Style, before: Str, number: Str, after: Str }
-type Style = new_style | old_style
+
+type Style =
+  | old_style  // seven digits after a slash
+  | new_style  // a year and a month, a full stop, and a serial of four or five digits
+  | near_miss  // any other four digits, full stop and digits
 
 type Candidates { text: Str, next_start: Size = 0 }
 
@@ -51,9 +50,12 @@ Candidates is Iterator {
       if serial_end == end + 1 { continue }
       number = @text[start..serial_end]
 
+      is_real = serial_end - (end + 1) is 4 | 5 and "01" <= number[2..4] <= "12"
+      style: Style = if is_real { :new_style } else { :near_miss }
+
       // A real serial starts no other id, but what follows the year in 2019.1901.00001 does.
-      if has_month_and_serial(number) { @next_start = serial_end }
-      return Candidate { style: :new_style, before, number, after: @text[serial_end..] }
+      if is_real { @next_start = serial_end }
+      return Candidate { style, before, number, after: @text[serial_end..] }
     }
 
     none
@@ -63,9 +65,9 @@ Candidates is Iterator {
 // Returns the id if arXiv could have issued it, going by its month or its archive.
 fn Candidate.as_issued(self) -> Text? {
   match @style {
-    :new_style if has_month_and_serial(@number) and not is_in_other_doi(@before) => @number
-    :new_style => none
     :old_style => "{try archive_before(@before)}/{@number}"
+    :new_style if not is_in_other_doi(@before) => @number
+    :new_style | :near_miss => none
   }
 }
 
@@ -80,7 +82,7 @@ fn Candidate.as_word(self) -> Text? {
   rest = @after[..(@after.find_in(word_breaks) else @after.size)]
   version = rest.trim_suffix(".").trim_suffix("/").trim_suffix(".pdf")
   if not version.is_empty() and not is_number(try version.strip_prefix("v")) { return none }
-  if @style is :new_style { return @number }
+  if @style is not :old_style { return @number }
 
   (_, archive_and_class) = unicode.split_suffix_where(@before.trim_suffix("/"), c => {
     c != '/' and not (u8.of(u32(c)) is some(byte) and word_breaks.has(byte))
@@ -88,11 +90,6 @@ fn Candidate.as_word(self) -> Text? {
 
   (archive, _) = archive_and_class.cut('.')
   "{archive}/{@number}"
-}
-
-// Whether a number in the new style has a month from 01 to 12, and a serial of four or five digits.
-fn has_month_and_serial(number: Str) -> Bool {
-  "01" <= number[2..4] <= "12" and number[5..].size is 4 | 5
 }
 
 // A journal's DOI, such as 10.3389/fchem.2012.00123, can end just as arXiv's own do.

@@ -73,9 +73,10 @@ pub fn offer(edit best: Quote?, criterion: Criterion, entry: Entry, find: Find) 
     best is some(quote) and (quote == held or held.loses_to(quote.fit, quote.citation))
   }
 
+  name: Str = criterion.feature.name
   citation = entry.ruling.document
   for at, mapping in find.mappings {
-    if mapping.feature != criterion.feature.name or not entry.ruling.confirmed.has(at) { continue }
+    if mapping.feature != name or not entry.ruling.confirmed.has(at) { continue }
     fit = evidence.fit(mapping, criterion) else panic("a find is checked when it's sealed")
     if best is some(held)
         and (rank(held.fit), held.citation.published) <= (rank(fit), citation.published) {
